@@ -1,0 +1,91 @@
+// Keeps the plan, and decides what the machine does next. It knows kinds and items by number.
+import ./plan { Job, Plan }
+import ./routes { Routes, Span }
+
+pub type Step = start(Job) | switch(Size, Moment) | busy(Moment) | empty
+
+// Why an item wasn't queued. A refusal changes nothing.
+pub type Refusal =
+  | unknown_kind  // The table doesn't name its kind.
+  | negative_work
+  | unreachable   // Forbidden switches rule out every order that serves it and the waiting items.
+  | out_of_range  // The work wouldn't end before the last Moment, some 18,000 years from now.
+
+Refusal is Shown {
+  fn text(self) -> Text {
+    match self {
+      :unknown_kind => "the table of switches doesn't name this kind"
+      :negative_work => "the work time is negative"
+      :unreachable => "no allowed switches reach both this kind and those that are waiting"
+      :out_of_range => "the work would end too far in the future"
+    }
+  }
+}
+
+// What the machine was last told to do. It lasts until the plan's `free_at`.
+type Activity = ready | switching
+
+pub type Dispatcher { routes: Routes, plan: Plan, activity: Activity, next_ticket: Int }
+
+const first_moment = Moment.epoch() - Duration.from_seconds(Int.max_value())
+const last_moment = Moment.epoch() + Duration.from_seconds(Int.max_value())
+
+pub fn Dispatcher.new(take routes: Routes, kind: Size) -> Dispatcher {
+  plan = Plan { kind, free_at: first_moment, jobs: [] }
+  Dispatcher { routes, plan, activity: :ready, next_ticket: 0 }
+}
+
+// Puts a new job in the plan, and returns its ticket.
+pub fn Dispatcher.add(edit self, kind: Size, work: Span, latest_start: Moment, now: Moment) -> Int
+    fails Refusal {
+  var plan = @plan_at(now)
+  if @routes.between(plan.kind_after(plan.jobs.size), kind) is none { fail :unreachable }
+
+  ticket = @next_ticket
+  plan.jobs.push(Job { ticket, kind, work, latest_start })
+  if plan.starts(@routes)[plan.jobs.size - 1] + work == last_moment { fail :out_of_range }
+
+  @plan = plan
+  @next_ticket += 1
+  ticket
+}
+
+// The call itself says that the machine has finished its last job, since a work time is only an
+// estimate. A switch can't be cut short in that way.
+pub fn Dispatcher.next(edit self, now: Moment) -> Step {
+  if @activity is :switching and now < @plan.free_at { return :busy(@plan.free_at) }
+  @activity = :ready
+  @plan.free_at = now
+
+  if @plan.jobs.is_empty() { return :empty }
+  if @plan.jobs[0].kind == @plan.kind { @start_first_job() } else { @switch_for_first_job() }
+}
+
+fn Dispatcher.start_first_job(edit self) -> Step {
+  job = @plan.jobs.remove(0)
+  @plan.free_at += job.work
+  :start(job)
+}
+
+fn Dispatcher.switch_for_first_job(edit self) -> Step {
+  route =
+    @routes.between(@plan.kind, @plan.jobs[0].kind) else panic("a plan has a route to each job")
+  time =
+    @routes.listed_time(@plan.kind, route.first_stop) else panic("a route's switches are listed")
+  @plan.kind = route.first_stop
+  @plan.free_at += time
+  @activity = :switching
+  :switch(@plan.kind, @plan.free_at)
+}
+
+// Returns the waiting jobs in order, each with its projected start.
+pub fn Dispatcher.projection(self, now: Moment) -> List<(Job, Moment)> {
+  plan = @plan_at(now)
+  starts = plan.starts(@routes)
+  List.filled_by(starts.size, i => (plan.jobs[i], starts[i]))
+}
+
+// If the machine should have been free by now, the best guess is that it's about to be.
+fn Dispatcher.plan_at(self, now: Moment) -> Plan {
+  Plan { ..@plan, free_at: max(@plan.free_at, now) }
+}

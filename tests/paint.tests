@@ -1,0 +1,40 @@
+// A paint mixer for the example tests. Times are in minutes.
+import changeovers { Queue, Switch }
+
+pub type Color = white | red | black | rinse
+pub type Mixer = Queue<Color, Text>
+
+pub fn at(minutes: Int) -> Moment { Moment.epoch() + minutes * 1m }
+
+pub fn table_of(rows: [(Color, Color, Int)]) -> List<Switch<Color>> {
+  rows.map(((from, to, minutes)) => Switch { from, to, time: minutes * 1m })
+}
+
+// Every switch among white, red and black takes 10 minutes.
+pub fn even_table() -> List<Switch<Color>> {
+  table_of([
+    (:white, :red, 10),
+    (:white, :black, 10),
+    (:red, :white, 10),
+    (:red, :black, 10),
+    (:black, :white, 10),
+    (:black, :red, 10),
+  ])
+}
+
+// Queues each (name, color, work, latest start).
+pub fn add_all(edit mixer: Mixer, now: Int, items: [(Str, Color, Int, Int)]) {
+  for (name, color, work, latest_start) in items {
+    mixer.add(name, color, work * 1m, at(latest_start), at(now))
+  }
+}
+
+// Writes the projected order as in "a@0 b@15+3", where b starts at 15 and is 3 minutes late.
+pub fn order_text(mixer: Mixer, now: Int) -> Text {
+  mixer.order(at(now))
+    .map(slot => {
+      lateness = if slot.lateness > 0s { "+{slot.lateness / 1m}" } else { "" }
+      "{slot.item}@{(slot.start - at(0)) / 1m}{lateness}"
+    })
+    .join(" ")
+}
