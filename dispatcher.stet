@@ -1,5 +1,6 @@
 // Keeps the plan, and decides what the machine does next. It knows kinds and items by number.
 import ./plan { Job, Plan }
+import ./promises
 import ./routes { Routes, Span }
 
 pub type Step = start(Job) | switch(Size, Moment) | busy(Moment) | empty
@@ -9,6 +10,7 @@ pub type Refusal =
   | unknown_kind  // The table doesn't name its kind.
   | negative_work
   | unreachable   // Forbidden switches rule out every order that serves it and the waiting items.
+  | no_room       // Forbidden switches put it ahead of waiting items that have no time to spare.
   | out_of_range  // The work wouldn't end before the last Moment, some 18,000 years from now.
 
 Refusal is Shown {
@@ -17,6 +19,7 @@ Refusal is Shown {
       :unknown_kind => "the table of switches doesn't name this kind"
       :negative_work => "the work time is negative"
       :unreachable => "no allowed switches reach both this kind and those that are waiting"
+      :no_room => "this kind would have to go ahead of items that can't wait for it"
       :out_of_range => "the work would end too far in the future"
     }
   }
@@ -38,16 +41,25 @@ pub fn Dispatcher.new(take routes: Routes, kind: Size) -> Dispatcher {
 // Puts a new job in the plan, and returns its ticket.
 pub fn Dispatcher.add(edit self, kind: Size, work: Span, latest_start: Moment, now: Moment) -> Int
     fails Refusal {
-  var plan = @plan_at(now)
-  if @routes.between(plan.kind_after(plan.jobs.size), kind) is none { fail :unreachable }
+  var pool = @plan_at(now), limits = promises.limits(@routes, pool)
+  place = pool.last_place_for(@routes, kind) else fail :unreachable
 
-  ticket = @next_ticket
-  plan.jobs.push(Job { ticket, kind, work, latest_start })
-  if plan.starts(@routes)[plan.jobs.size - 1] + work == last_moment { fail :out_of_range }
+  // The first offer is the last place that the job can have, which is usually the back.
+  var job = Job { ticket: @next_ticket, kind, work, latest_start, cutoff: latest_start }
+  var draft = copy pool
+  draft.jobs.insert(place, job)
+  starts = draft.starts(@routes)
+  if starts[pool.jobs.size] + draft.jobs[pool.jobs.size].work == last_moment { fail :out_of_range }
+  job.cutoff = promises.cutoff(latest_start, now, starts[place])
 
-  @plan = plan
+  var order = List<Size>.filled_by(pool.jobs.size, i => i)
+  order.insert(place, pool.jobs.size)
+  pool.jobs.push(job)
+  limits.push(promises.limit(job, starts[place]))
+
+  @plan = promises.approve(@routes, pool, limits, order) else fail :no_room
   @next_ticket += 1
-  ticket
+  job.ticket
 }
 
 // The call itself says that the machine has finished its last job, since a work time is only an

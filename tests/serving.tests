@@ -66,3 +66,11 @@ test "a table may repeat a row, have a diagonal of zeros, or be empty" {
   queue.add(7, "A4", 1m, at(0), at(0))
   expect queue.next(at(0)) == :start(7)
 }
+
+test "a kind that there's no way back to goes first, if the others can wait for it" {
+  var mixer = Mixer.new(table_of([(:white, :black, 10)]), :white)
+  add_all(edit mixer, 0, [("b", :black, 5, 15), ("w1", :white, 5, 60)])
+  expect order_text(mixer, 0) == "w1@0 b@15"
+  expect mixer.add("w2", :white, 1us, at(60), at(0)) fails :no_room
+  expect order_text(mixer, 0) == "w1@0 b@15"
+}
