@@ -1,7 +1,9 @@
 // Keeps the plan, and decides what the machine does next. It knows kinds and items by number.
 import ./plan { Job, Plan }
+import ./planner
 import ./promises
 import ./routes { Routes, Span }
+import ./search { Problem }
 
 pub type Step = start(Job) | switch(Size, Moment) | busy(Moment) | empty
 
@@ -57,7 +59,9 @@ pub fn Dispatcher.add(edit self, kind: Size, work: Span, latest_start: Moment, n
   pool.jobs.push(job)
   limits.push(promises.limit(job, starts[place]))
 
-  @plan = promises.approve(@routes, pool, limits, order) else fail :no_room
+  problem = Problem { routes: @routes, pool, limits }
+  proposal = planner.improve(problem, order, place) else fail :no_room
+  @plan = promises.approve(@routes, pool, limits, proposal) else panic("the search broke a rule")
   @next_ticket += 1
   job.ticket
 }
@@ -70,7 +74,18 @@ pub fn Dispatcher.next(edit self, now: Moment) -> Step {
   @plan.free_at = now
 
   if @plan.jobs.is_empty() { return :empty }
+  @replan()
   if @plan.jobs[0].kind == @plan.kind { @start_first_job() } else { @switch_for_first_job() }
+}
+
+// The machine may be ahead of the plan or behind it, so another order may now be better.
+fn Dispatcher.replan(edit self) {
+  limits = promises.limits(@routes, @plan)
+  order = List<Size>.filled_by(@plan.jobs.size, i => i)
+  problem = Problem { routes: @routes, pool: @plan, limits }
+  proposal = planner.improve(problem, order, 0) else return
+  if proposal == order { return }
+  @plan = promises.approve(@routes, @plan, limits, proposal) else panic("the search broke a rule")
 }
 
 fn Dispatcher.start_first_job(edit self) -> Step {

@@ -13,9 +13,9 @@ pub fn Plan.starts(self, routes: Routes) -> List<Moment> {
   var starts = List<Moment>(), kind = @kind, free_at = @free_at
   starts.reserve(@jobs.size)
   for job in @jobs {
-    route = routes.between(kind, job.kind) else panic("a plan has a route to each job")
-    starts.push(free_at + route.time)
-    free_at = free_at + route.time + job.work
+    start = free_at + routes.time(kind, job.kind)
+    starts.push(start)
+    free_at = start + job.work
     kind = job.kind
   }
 

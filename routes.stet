@@ -60,3 +60,8 @@ pub fn Routes.between(self, from: Size, to: Size) -> Route? {
   row = try @quickest.get(from)
   try row.get(to)
 }
+
+// Returns the time of a route that's known to exist.
+pub fn Routes.time(self, from: Size, to: Size) -> Span {
+  @between(from, to)?.time else panic("a plan has a route to each job")
+}

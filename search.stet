@@ -1,0 +1,144 @@
+// Looks for a better order. It cuts the present one into a few pieces, and finds the best way to
+// arrange those. If each piece is one job, that's the best order there is.
+//
+// Times are plain microseconds here, since a piece's times are offsets that mustn't be clamped.
+import ./plan { Plan }
+import ./routes { Routes }
+
+// The search can take more than twice as long for each extra piece.
+pub const max_pieces = 9
+
+// Each of the pool's jobs must start by the limit with its index. An order lists those indexes.
+pub data Problem { routes: read Routes, pool: read Plan, limits: [Moment] }
+
+// Lower is better, and an earlier field outweighs all those after it.
+type Cost { late_jobs: Int = 0, lateness: i128 = 0, switching_time: Int = 0, switches: Int = 0 }
+
+Cost is Ordered
+
+// A set of pieces, with a bit for each.
+type Pieces = Int
+
+// A stretch of the order that moves as a whole. Its times are those at which it could begin.
+type Piece {
+  first_kind: Size,
+  last_kind: Size,
+  duration: Int,
+  limit: Int,
+  deadlines: List<Int>,  // If the piece begins after one of these, that job is late.
+  first_deadline: Int,
+  follows: Pieces,  // These share a kind with it, and so have to stay ahead of it.
+}
+
+// Where the machine stands after some of the pieces.
+type Progress { done: Pieces, kind: Size, free_at: Int, cost: Cost }
+
+type Search {
+  path: List<Size> = [],
+  best: Arrangement? = none,
+  costs_seen: Map<(Pieces, Size), List<Cost>> = Map(),
+}
+
+type Arrangement { path: List<Size>, cost: Cost }
+
+// Returns the best arrangement of the pieces between the cuts, or none if none of them keeps to the
+// limits. The cuts rise from 0 to the order's size. In a tie, the order stays as it is.
+pub fn Problem.rearrange(self, order: [Size], cuts: [Size]) -> List<Size>? {
+  require cuts.size <= max_pieces + 1
+
+  var search = Search {}
+  start = Progress { done: 0, kind: @pool.kind, free_at: @pool.free_at.micros(), cost: Cost {} }
+  search.explore(@routes, @pieces(order, cuts), start)
+  best = try search.best
+
+  var rearranged = List<Size>()
+  for i in best.path { rearranged.extend(order[cuts[i]..cuts[i + 1]]) }
+  rearranged
+}
+
+fn Problem.pieces(self, order: [Size], cuts: [Size]) -> List<Piece> {
+  var pieces = List<Piece>(), pieces_by_kind = List<Pieces>.filled(@routes.kind_count(), 0)
+  for i in 0..cuts.size - 1 {
+    stretch = order[cuts[i]..cuts[i + 1]]
+    first_kind = @pool.jobs[stretch[0]].kind
+    var kind = first_kind, offset = 0, limit = Int.max_value(), deadlines = List<Int>(), follows = 0
+    deadlines.reserve(stretch.size)
+    for index in stretch {
+      job = @pool.jobs[index]
+      offset += @routes.time(kind, job.kind).micros()
+      limit = min(limit, @limits[index].micros() - offset)
+      deadlines.push(job.latest_start.micros() - offset)
+      offset += job.work.micros()
+      kind = job.kind
+      follows |= pieces_by_kind[kind]
+      pieces_by_kind[kind] |= 1 << i
+    }
+
+    pieces.push(Piece {
+      first_kind,
+      last_kind: kind,
+      duration: offset,
+      limit,
+      first_deadline: deadlines.min() else panic("a piece has a job"),
+      deadlines,
+      follows: follows & ~(1 << i),
+    })
+  }
+
+  pieces
+}
+
+// Tries each way to go on from here. The pieces' present order comes first, so it wins ties.
+fn Search.explore(edit self, routes: Routes, pieces: [Piece], progress: Progress) {
+  if @best is some(best) and progress.cost >= best.cost { return }
+  if @path.size == pieces.size {
+    @best = Arrangement { path: @path, cost: progress.cost }
+    return
+  }
+
+  for i, piece in pieces {
+    if not progress.has_done(i) and piece.limit < progress.free_at { return }
+  }
+
+  if not @is_worth_exploring(progress) { return }
+  for i, piece in pieces {
+    if progress.has_done(i) or (piece.follows & ~progress.done) != 0 { continue }
+    next = progress.then(routes, piece, i) else continue
+    @path.push(i)
+    @explore(routes, pieces, next)
+    _ = @path.pop()
+  }
+}
+
+// Returns false if another path has done the same pieces as soon and as cheaply, since whatever
+// could follow this one did at least as well after that one.
+fn Search.is_worth_exploring(edit self, progress: Progress) -> Bool {
+  cost = progress.cost
+  edit costs = @costs_seen.get_or_insert((progress.done, progress.kind), [])
+  if costs.any(seen => seen <= cost and seen.switching_time <= cost.switching_time) { return false }
+  costs.push(cost)
+  true
+}
+
+fn Progress.has_done(self, i: Size) -> Bool { (@done & (1 << i)) != 0 }
+
+// Does piece number i next, unless there's no route to it or it would begin past its limit.
+fn Progress.then(self, routes: Routes, piece: Piece, i: Size) -> Progress? {
+  route = try routes.between(@kind, piece.first_kind)
+  begin = @free_at + route.time.micros()
+  if begin > piece.limit { return none }
+
+  var cost = @cost
+  cost.switching_time += route.time.micros()
+  cost.switches += route.switches
+  if begin > piece.first_deadline {
+    for deadline in piece.deadlines {
+      if begin > deadline {
+        cost.late_jobs += 1
+        cost.lateness += begin - deadline
+      }
+    }
+  }
+
+  Progress { done: @done | (1 << i), kind: piece.last_kind, free_at: begin + piece.duration, cost }
+}
