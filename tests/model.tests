@@ -1,0 +1,172 @@
+// A slow, plain account of the spec, which shares no code with the package. It watches a queue
+// through its public calls, and expects every rule after each one. Times are in minutes.
+import changeovers { Queue, Switch }
+import ./paint { at }
+
+pub const kind_count = 4
+
+pub data Item { id: Int, kind: Int, work: Int, latest_start: Int }
+
+pub type Shop {
+  queue: Queue<Int, Item>,
+  listed: Map<(Int, Int), Int>,
+  quickest: Map<(Int, Int), Int>,
+  pub readonly waiting: List<Item> = [],  // in order of arrival
+  cutoffs: List<Int> = [],                // by id
+  kind: Int = 0,
+  pub readonly now: Int = 0,
+  free_at: Int = 0,
+  switch_ends: Int = 0,
+}
+
+fn minutes(moment: Moment) -> Int { (moment - at(0)) / 1m }
+
+pub fn Shop.new(take listed: Map<(Int, Int), Int>) -> Shop {
+  var quickest = copy listed
+  for kind in 0..kind_count { quickest[(kind, kind)] = 0 }
+  for _ in 0..kind_count {
+    for (from, via), first in copy quickest {
+      for to in 0..kind_count {
+        second = listed.get((via, to)) else continue
+        if quickest.get((from, to)) is some(known) and known <= first + second { continue }
+        quickest[(from, to)] = first + second
+      }
+    }
+  }
+
+  var switches = List.filled_by(kind_count, kind => Switch { from: kind, to: kind, time: 0s })
+  for (from, to), time in listed { switches.push(Switch { from, to, time: time * 1m }) }
+  Shop { queue: Queue<Int, Item>.new(switches, 0), listed, quickest }
+}
+
+// Returns when each item would start in that order, or none if it needs a forbidden switch.
+fn Shop.starts(self, order: [Item]) -> List<Int>? {
+  var starts = List<Int>(), kind = @kind, time = max(@now, @free_at)
+  for item in order {
+    time += try @quickest.get((kind, item.kind))
+    starts.push(time)
+    time += item.work
+    kind = item.kind
+  }
+
+  starts
+}
+
+// Returns each item's projected start by its id, and expects the projection to be true.
+pub fn Shop.projection(self) -> Map<Int, Int> {
+  slots = @queue.order(at(@now))
+  order: List<Item> = slots.map(slot => slot.item)
+  expect @queue.size() == @waiting.size
+  expect order.sorted_by(item => item.kind) == @waiting.sorted_by(item => item.kind)
+  expect @starts(order) == slots.map(slot => minutes(slot.start))
+  for slot in slots {
+    expect slot.kind == slot.item.kind
+    expect slot.lateness == max(minutes(slot.start) - slot.item.latest_start, 0) * 1m
+  }
+
+  Map.of(slots, slot => (slot.item.id, minutes(slot.start)))
+}
+
+fn Shop.expect_no_harm_since(self, before: Map<Int, Int>) {
+  after = @projection()
+  for item in @waiting {
+    was = before.get(item.id) else continue
+    start = after.get(item.id) else panic("an item is missing")
+    expect start
+      <= if was <= item.latest_start { item.latest_start } else { max(was, @cutoffs[item.id]) }
+  }
+}
+
+pub fn Shop.pass(edit self, time: Int) { @now += time }
+
+// Waits until the machine has done what it was last told to.
+pub fn Shop.finish(edit self) { @now = max(@now, @free_at) }
+
+// Returns false if the item is refused.
+pub fn Shop.add(edit self, kind: Int, work: Int, slack: Int) -> Bool {
+  item = Item { id: @cutoffs.size, kind, work, latest_start: @now + slack }
+  before = @projection()
+  offered = @last_offer(item)
+  @queue.add(item, kind, work * 1m, at(item.latest_start), at(@now)) catch refusal {
+    expect refusal == if offered is none { :unreachable } else { :no_room }
+    expect @projection() == before
+    return false
+  }
+
+  wait = (offered else panic("an item with no place was accepted")) - @now
+  @cutoffs.push(max(item.latest_start, @now) + 2 * wait)
+  @waiting.push(item)
+  @expect_no_harm_since(before)
+  true
+}
+
+// Returns the start that a new item would get as far back as the table allows.
+fn Shop.last_offer(self, item: Item) -> Int? {
+  order: List<Item> = @queue.order(at(@now)).map(slot => slot.item)
+  for place in reverse 0..=order.size {
+    var longer = copy order
+    longer.insert(place, item)
+    if @starts(longer) is some(starts) { return starts[place] }
+  }
+
+  none
+}
+
+// Asks for the next action, and takes it. Returns the item, if it starts one.
+pub fn Shop.next(edit self) -> Item? {
+  if @now < @switch_ends {
+    before = @projection()
+    expect @queue.next(at(@now)) == :busy(at(@switch_ends))
+    expect @projection() == before
+    return none
+  }
+
+  // The machine is free now, even if the projection expected it to be busy for longer.
+  order: List<Item> = @queue.order(at(@now)).map(slot => slot.item)
+  @free_at = @now
+  starts = @starts(order) else panic("the order needs a forbidden switch")
+  before = Map.of_pairs(List.filled_by(order.size, i => (order[i].id, starts[i])))
+
+  var started: Item? = none
+  match @queue.next(at(@now)) {
+    :start(item) => {
+      first = @waiting.find_where(other => other.kind == @kind) else panic("it's of the wrong kind")
+      expect @waiting.remove(first) == item
+      if before.get(item.id) is some(was) { expect @now <= was }
+      @free_at = @now + item.work
+      started = item
+    }
+    :switch(kind, until) => {
+      time = @listed.get((@kind, kind)) else panic("the switch is forbidden")
+      expect until == at(@now + time) and kind != @kind and not @waiting.is_empty()
+      @kind = kind
+      @free_at = @now + time
+      @switch_ends = @free_at
+    }
+    :busy(_) => panic("no switch is under way")
+    :empty => expect @waiting.is_empty()
+  }
+
+  @expect_no_harm_since(before)
+  started
+}
+
+// Tries every order of `rest` after `order`. Returns the earliest end of any in which nobody's
+// late.
+pub fn Shop.best_punctual_end(self, order: [Item], rest: [Item]) -> Int? {
+  starts = try @starts(order)
+  if order.last() is some(last) {
+    if starts[order.size - 1] > last.latest_start { return none }
+    if rest.is_empty() { return starts[order.size - 1] + last.work }
+  }
+
+  var ends = List<Int>()
+  for kind in 0..kind_count {
+    first = rest.find_where(item => item.kind == kind) else continue
+    var others = copy rest
+    item = others.remove(first)
+    if @best_punctual_end(order + [item], others) is some(end) { ends.push(end) }
+  }
+
+  ends.min()
+}

@@ -1,0 +1,110 @@
+import random
+import ./model { Shop, kind_count }
+
+type Kind = Int where 0 <= it < kind_count
+type Minutes = Int where 0 <= it <= 12
+type Slack = Int where -10 <= it <= 150
+type Event = add(Kind, Minutes, Slack) | pass(Minutes) | finish | next
+
+// A switch is forbidden one time in four, so some tables have detours and some have dead ends.
+fn random_shop(edit rng: random.Rng) -> Shop {
+  var listed = Map<(Int, Int), Int>()
+  for from in 0..kind_count {
+    for to in 0..kind_count {
+      if from != to and rng.below(4) > 0 { listed[(from, to)] = rng.below(13) }
+    }
+  }
+
+  Shop.new(listed)
+}
+
+fn drain(edit shop: Shop) {
+  for _ in 0..shop.waiting.size * (kind_count + 1) {
+    shop.finish()
+    _ = shop.next()
+  }
+
+  expect shop.waiting.is_empty()
+}
+
+test "every rule holds whatever the table and the calls" (
+  rows: List<(Kind, Kind, Minutes)>,
+  events: List<Event>,
+) {
+  var listed = Map<(Int, Int), Int>()
+  for (from, to, time) in rows {
+    if from != to { listed[(from, to)] = time }
+  }
+
+  var shop = Shop.new(listed)
+  for event in events {
+    match event {
+      :add(kind, work, slack) => _ = shop.add(kind, work, slack)
+      :pass(time) => shop.pass(time)
+      :finish => shop.finish()
+      :next => _ = shop.next()
+    }
+  }
+
+  drain(edit shop)
+}
+
+test "every rule holds in a long queue, with work that ends early and late" {
+  var rng = random.new(each(0..20))
+  var shop = random_shop(edit rng)
+  for _ in 0..60 {
+    for _ in 0..rng.below(4) {
+      _ = shop.add(rng.below(kind_count), rng.below(9), rng.below(300) - 10)
+    }
+
+    shop.pass(rng.below(9))
+    _ = shop.next()
+  }
+
+  drain(edit shop)
+}
+
+test "on a machine that keeps its times, an item that was ever on time starts on time" {
+  var rng = random.new(each(0..20))
+  var shop = random_shop(edit rng), promised = Set<Int>()
+  for round in 0..200 {
+    if round < 60 {
+      for _ in 0..rng.below(3) {
+        _ = shop.add(rng.below(kind_count), rng.below(9), rng.below(200))
+      }
+    }
+
+    starts = shop.projection()
+    for item in shop.waiting {
+      if starts.get(item.id) is some(start) and start <= item.latest_start { promised.add(item.id) }
+    }
+
+    shop.finish()
+    if shop.next() is some(item) and promised.has(item.id) { expect shop.now <= item.latest_start }
+  }
+}
+
+test "a short queue has nobody late if that's possible, and then switches the least" {
+  var rng = random.new(each(0..100))
+  var shop = random_shop(edit rng)
+  for _ in 0..9 {
+    kind = rng.below(kind_count)
+    work = rng.below(9)
+    slack = rng.below(100)
+    item = model.Item { id: -1, kind, work, latest_start: slack }
+    best = shop.best_punctual_end([], shop.waiting + [item])
+    is_accepted = shop.add(kind, work, slack)
+    best_end = best else continue
+    expect is_accepted
+
+    starts = shop.projection()
+    var end = 0
+    for waiting in shop.waiting {
+      start = starts.get(waiting.id) else panic("an item is missing")
+      expect start <= waiting.latest_start
+      end = max(end, start + waiting.work)
+    }
+
+    expect end == best_end
+  }
+}
