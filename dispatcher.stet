@@ -60,7 +60,7 @@ pub fn Dispatcher.add(edit self, kind: Size, work: Span, latest_start: Moment, n
   limits.push(promises.limit(job, starts[place]))
 
   problem = Problem { routes: @routes, pool, limits }
-  proposal = planner.improve(problem, order, place) else fail :no_room
+  proposal = planner.place(problem, order, place) else fail :no_room
   @plan = promises.approve(@routes, pool, limits, proposal) else panic("the search broke a rule")
   @next_ticket += 1
   job.ticket
@@ -83,7 +83,7 @@ fn Dispatcher.replan(edit self) {
   limits = promises.limits(@routes, @plan)
   order = List<Size>.filled_by(@plan.jobs.size, i => i)
   problem = Problem { routes: @routes, pool: @plan, limits }
-  proposal = planner.improve(problem, order, 0) else return
+  proposal = planner.review(problem, order) else return
   if proposal == order { return }
   @plan = promises.approve(@routes, @plan, limits, proposal) else panic("the search broke a rule")
 }

@@ -1,12 +1,84 @@
-// Chooses where to cut an order for the search.
+// Chooses where to cut an order for the search. In a short order it cuts between all the jobs. In a
+// long one it spends its few cuts where a change is likeliest to help.
 import ./search { Problem, max_pieces }
 
-// Returns the best order that it finds near the job at index `focus` of the order, or none if it
-// finds none that keeps to the limits.
-pub fn improve(problem: Problem, order: [Size], focus: Size) -> List<Size>? {
-  first = max(min(focus, order.size - max_pieces + 1), 1)
-  var cuts: List<Size> = [0]
-  for cut in first..min(first + max_pieces - 1, order.size) { cuts.push(cut) }
-  cuts.push(order.size)
-  problem.rearrange(order, cuts)
+// Finds a place for the job at that index of the order. Returns none if it finds no order that
+// keeps to the limits.
+pub fn place(problem: Problem, order: [Size], newcomer: Size) -> List<Size>? {
+  target = last_punctual_place(problem, order, newcomer) else 0
+  problem.rearrange(order, cuts_to_move(problem, order, newcomer, target))
 }
+
+// Looks again at what to do first. Returns none if it finds no order that keeps to the limits.
+pub fn review(problem: Problem, order: [Size]) -> List<Size>? {
+  same_kind = order.find_where(i => problem.pool.jobs[i].kind == problem.pool.kind) else 0
+  problem.rearrange(order, cuts_to_move(problem, order, same_kind, 0))
+}
+
+// Returns the last index that the job could move forward to and be on time, if it took along the
+// jobs of its kind that it would otherwise overtake.
+fn last_punctual_place(problem: Problem, order: [Size], mover: Size) -> Size? {
+  pool = problem.pool
+  job = pool.jobs[order[mover]]
+  var work_ahead = order[..mover].sum(i => if pool.jobs[i].kind == job.kind {
+    pool.jobs[i].work.micros()
+  } else {
+    0
+  })
+
+  var kind = pool.kind, free_at = pool.free_at, found: Size? = none
+  for place, i in order[..mover + 1] {
+    if problem.routes.between(kind, job.kind) is some(route)
+        and free_at + route.time + work_ahead * 1us <= job.latest_start {
+      found = place
+    }
+
+    other = pool.jobs[i]
+    free_at = free_at + problem.routes.time(kind, other.kind) + other.work
+    kind = other.kind
+    if kind == job.kind { work_ahead -= other.work.micros() }
+  }
+
+  found
+}
+
+// Returns cuts that let the job at `mover` go to `target`, and let the runs near there change
+// places.
+fn cuts_to_move(problem: Problem, order: [Size], mover: Size, target: Size) -> List<Size> {
+  kinds = order.map(i => problem.pool.jobs[i].kind)
+  var cuts = Cuts { size: order.size }
+  cuts.add(mover)
+  cuts.add(mover + 1)
+  cuts.add(target)
+
+  // The jobs of its kind have to come along, and it may join the run that's ahead of the target.
+  for at in reverse 1..mover {
+    if (kinds[at - 1] == kinds[mover]) != (kinds[at] == kinds[mover]) {
+      cuts.add(at)
+      if at <= target { break }
+    }
+  }
+
+  cuts.add_nearest(target, at => kinds[at - 1] != kinds[at])
+  cuts.add_nearest(target, _ => true)
+  cuts.all()
+}
+
+type Cuts { size: Size, inner: List<Size> = [] }
+
+fn Cuts.is_full(self) -> Bool { @inner.size == max_pieces - 1 }
+
+fn Cuts.add(edit self, at: Size) {
+  if 0 < at < @size and not @is_full() { @inner.push_unique(at) }
+}
+
+fn Cuts.add_nearest(edit self, center: Size, is_wanted: fn(Size) -> Bool) {
+  for distance in 0..@size {
+    if @is_full() { return }
+    for at in [center - distance, center + distance] {
+      if 0 < at < @size and is_wanted(at) { @add(at) }
+    }
+  }
+}
+
+fn Cuts.all(self) -> List<Size> { [0] + @inner.sorted() + [@size] }
