@@ -11,8 +11,13 @@ pub const max_pieces = 9
 // Each of the pool's jobs must start by the limit with its index. An order lists those indexes.
 pub data Problem { routes: read Routes, pool: read Plan, limits: [Moment] }
 
+// A minute of switching counts as this many of lateness, since it also holds up the items that are
+// still to come. If lateness came first, a busy queue would spend so long switching for each urgent
+// item that most items would end up late. In simulations, weights from 15 to 200 did about as well.
+const switching_weight = 15
+
 // Lower is better, and an earlier field outweighs all those after it.
-type Cost { late_jobs: Int = 0, lateness: i128 = 0, switching_time: Int = 0, switches: Int = 0 }
+type Cost { is_anyone_late: Bool = false, delay: i128 = 0, switches: Int = 0 }
 
 Cost is Ordered
 
@@ -36,7 +41,7 @@ type Progress { done: Pieces, kind: Size, free_at: Int, cost: Cost }
 type Search {
   path: List<Size> = [],
   best: Arrangement? = none,
-  costs_seen: Map<(Pieces, Size), List<Cost>> = Map(),
+  seen: Map<(Pieces, Size), List<Progress>> = Map(),
 }
 
 type Arrangement { path: List<Size>, cost: Cost }
@@ -113,10 +118,12 @@ fn Search.explore(edit self, routes: Routes, pieces: [Piece], progress: Progress
 // Returns false if another path has done the same pieces as soon and as cheaply, since whatever
 // could follow this one did at least as well after that one.
 fn Search.is_worth_exploring(edit self, progress: Progress) -> Bool {
-  cost = progress.cost
-  edit costs = @costs_seen.get_or_insert((progress.done, progress.kind), [])
-  if costs.any(seen => seen <= cost and seen.switching_time <= cost.switching_time) { return false }
-  costs.push(cost)
+  edit rivals = @seen.get_or_insert((progress.done, progress.kind), [])
+  if rivals.any(rival => rival.free_at <= progress.free_at and rival.cost <= progress.cost) {
+    return false
+  }
+
+  rivals.push(progress)
   true
 }
 
@@ -129,15 +136,11 @@ fn Progress.then(self, routes: Routes, piece: Piece, i: Size) -> Progress? {
   if begin > piece.limit { return none }
 
   var cost = @cost
-  cost.switching_time += route.time.micros()
+  cost.delay += i128(route.time.micros()) * switching_weight
   cost.switches += route.switches
   if begin > piece.first_deadline {
-    for deadline in piece.deadlines {
-      if begin > deadline {
-        cost.late_jobs += 1
-        cost.lateness += begin - deadline
-      }
-    }
+    cost.is_anyone_late = true
+    for deadline in piece.deadlines { cost.delay += max(begin - deadline, 0) }
   }
 
   Progress { done: @done | (1 << i), kind: piece.last_kind, free_at: begin + piece.duration, cost }
