@@ -61,7 +61,11 @@ pub fn Dispatcher.add(edit self, kind: Size, work: Span, latest_start: Moment, n
 
   problem = Problem { routes: @routes, pool, limits }
   proposal = planner.place(problem, order, place) else fail :no_room
-  @plan = promises.approve(@routes, pool, limits, proposal) else panic("the search broke a rule")
+  approved = promises.approve(@routes, pool, limits, proposal) else panic("the search broke a rule")
+
+  // If jobs were waiting, the old `free_at` lets `next` tell which ones an overrun has made late.
+  if @plan.jobs.is_empty() { @plan.free_at = approved.free_at }
+  @plan.jobs = approved.jobs
   @next_ticket += 1
   job.ticket
 }
@@ -70,21 +74,26 @@ pub fn Dispatcher.add(edit self, kind: Size, work: Span, latest_start: Moment, n
 // estimate. A switch can't be cut short in that way.
 pub fn Dispatcher.next(edit self, now: Moment) -> Step {
   if @activity is :switching and now < @plan.free_at { return :busy(@plan.free_at) }
+  expected_starts = @plan.starts(@routes)
   @activity = :ready
   @plan.free_at = now
 
   if @plan.jobs.is_empty() { return :empty }
-  @replan()
+  @replan(expected_starts)
   if @plan.jobs[0].kind == @plan.kind { @start_first_job() } else { @switch_for_first_job() }
 }
 
 // The machine may be ahead of the plan or behind it, so another order may now be better.
-fn Dispatcher.replan(edit self) {
+fn Dispatcher.replan(edit self, expected_starts: [Moment]) {
+  starts = @plan.starts(@routes)
+  var slipped = List<Size>()
+  for i, job in @plan.jobs {
+    if expected_starts[i] <= job.latest_start < starts[i] { slipped.push(i) }
+  }
+
   limits = promises.limits(@routes, @plan)
-  order = List<Size>.filled_by(@plan.jobs.size, i => i)
-  problem = Problem { routes: @routes, pool: @plan, limits }
-  proposal = planner.review(problem, order) else return
-  if proposal == order { return }
+  proposal = planner.review(Problem { routes: @routes, pool: @plan, limits }, slipped)
+  if proposal.is_sorted() { return }
   @plan = promises.approve(@routes, @plan, limits, proposal) else panic("the search broke a rule")
 }
 

@@ -4,15 +4,30 @@ import ./search { Problem, max_pieces }
 
 // Finds a place for the job at that index of the order. Returns none if it finds no order that
 // keeps to the limits.
-pub fn place(problem: Problem, order: [Size], newcomer: Size) -> List<Size>? {
-  target = last_punctual_place(problem, order, newcomer) else 0
-  problem.rearrange(order, cuts_to_move(problem, order, newcomer, target))
+pub fn place(problem: Problem, order: [Size], mover: Size) -> List<Size>? {
+  target = last_punctual_place(problem, order, mover) else 0
+  problem.rearrange(order, cuts_to_move(problem, order, mover, target))
 }
 
-// Looks again at what to do first. Returns none if it finds no order that keeps to the limits.
-pub fn review(problem: Problem, order: [Size]) -> List<Size>? {
-  same_kind = order.find_where(i => problem.pool.jobs[i].kind == problem.pool.kind) else 0
-  problem.rearrange(order, cuts_to_move(problem, order, same_kind, 0))
+// Returns the order to go on with, which may be the pool's own. An overrun has made the `slipped`
+// jobs late, and it puts the first few back on time if it can, whatever the cost in switches.
+pub fn review(problem: Problem, slipped: [Size]) -> List<Size> {
+  pool = problem.pool
+  var order = List<Size>.filled_by(pool.jobs.size, i => i), limits = copy problem.limits
+  for i in slipped.first_items(max_pieces) {
+    limits[i] = pool.jobs[i].latest_start
+    mover = order.find(i) else panic("an order has every job")
+    if place(Problem { ..problem, limits }, order, mover) is some(rescue) {
+      order = rescue
+    } else {
+      limits[i] = problem.limits[i]
+    }
+  }
+
+  // The present run may have time for one more job, or the next runs may have a better order.
+  same_kind = order.find_where(i => pool.jobs[i].kind == pool.kind) else 0
+  cuts = cuts_to_move(problem, order, same_kind, 0)
+  Problem { ..problem, limits }.rearrange(order, cuts) else order
 }
 
 // Returns the last index that the job could move forward to and be on time, if it took along the

@@ -80,3 +80,25 @@ test "an endless stream of one kind can't hold back an item that's already late"
   // It was first offered a wait of 10 minutes, so its cutoff is 20.
   expect mixer.next(at(now + 10)) == :start("r") and now == 10
 }
+
+test "an overrun cuts the run short even if some other item is late anyway" {
+  var mixer = Mixer.new(even_table(), :white)
+  add_all(edit mixer, 0, [
+    ("w1", :white, 5, 0),
+    ("w2", :white, 5, 99),
+    ("r1", :red, 5, 20),
+    ("r2", :red, 5, 0),
+  ])
+  expect mixer.next(at(0)) == :start("w1")
+  expect order_text(mixer, 0) == "w2@5 r1@20 r2@25+25"
+  if each(false, true) { add_all(edit mixer, 6, [("r3", :red, 5, 99)]) }
+  expect mixer.next(at(6)) == :switch(:red, at(16))
+}
+
+test "an item that an overrun has made late isn't rescued at another's expense" {
+  var mixer = Mixer.new(even_table(), :white)
+  add_all(edit mixer, 0, [("w1", :white, 5, 0), ("w2", :white, 5, 6), ("r", :red, 5, 20)])
+  expect mixer.next(at(0)) == :start("w1")
+  expect mixer.next(at(6)) == :start("w2")
+  expect order_text(mixer, 6) == "r@21+1"
+}
