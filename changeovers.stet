@@ -12,6 +12,7 @@ pub data Switch<Kind> { from: Kind, to: Kind, time: Duration }
 
 // Why a queue couldn't be made. A number is the index of a row in the table.
 pub type SetupError =
+  | negative_max_idle
   | negative_time(Int)
   | switch_to_itself(Int)  // No such switch is ever made, so any time but 0s would go uncharged.
   | conflicting_time(Int)  // An earlier row gives the same switch another time.
@@ -19,6 +20,7 @@ pub type SetupError =
 SetupError is Shown {
   fn text(self) -> Text {
     match self {
+      :negative_max_idle => "max_idle is negative"
       :negative_time(row) => "the switch at index {row} has a negative time"
       :switch_to_itself(row) => "the switch at index {row} takes time, but doesn't change the kind"
       :conflicting_time(row) => "the switch at index {row} is already listed with another time"
@@ -30,10 +32,11 @@ pub type Refusal = dispatcher.Refusal
 
 // What the machine should do now. Each Moment is when to call `next` again.
 pub type Action<Kind, Item> =
-  | start(Item)           // Work on this item, which has left the queue.
+  | start(Item)  // Work on this item, which has left the queue.
   | switch(Kind, Moment)  // Switch to this kind.
-  | busy(Moment)          // The last switch hasn't had its full time yet.
-  | empty                 // Nothing is waiting.
+  | idle(Moment)  // Wait for more of the same kind. If you add any item first, call `next` then.
+  | busy(Moment)  // The last switch hasn't had its full time yet.
+  | empty  // Nothing is waiting.
 
 // An item's place in the projected order. Its lateness is 0s if it's on time.
 pub data Slot<Kind, Item> { item: read Item, kind: Kind, start: Moment, lateness: Duration }
@@ -45,8 +48,11 @@ pub type Queue<Kind: Key + Copy + Owned, Item: Owned> {
   items: Map<Int, Item>,
 }
 
-// Makes an empty queue, for a machine that's set for `kind`.
-pub fn Queue.new(switches: [Switch<Kind>], kind: Kind) -> Queue<Kind, Item> fails SetupError {
+// Makes an empty queue, for a machine that's set for `kind`. When a run has nothing left, the
+// machine may idle for up to `max_idle` in case more of that kind arrives. With 0s it never does.
+pub fn Queue.new(switches: [Switch<Kind>], kind: Kind, max_idle: Duration) -> Queue<Kind, Item>
+    fails SetupError {
+  patience = Span.of(max_idle) else fail :negative_max_idle
   var kind_numbers = Map<Kind, Size>()
   kind_numbers[kind] = 0
   for switch in switches {
@@ -56,7 +62,7 @@ pub fn Queue.new(switches: [Switch<Kind>], kind: Kind) -> Queue<Kind, Item> fail
 
   routes = Routes.new(numbered_table(switches, kind_numbers))
   Queue {
-    dispatcher: Dispatcher.new(routes, 0),
+    dispatcher: Dispatcher.new(routes, 0, patience),
     kinds: kind_numbers.keys(),
     kind_numbers,
     items: Map(),
@@ -105,6 +111,7 @@ pub fn Queue.next(edit self, now: Moment) -> Action<Kind, Item> {
   match @dispatcher.next(now) {
     :start(job) => :start(@items.swap_remove(job.ticket) else panic("every job has an item"))
     :switch(kind, until) => :switch(@kinds[kind], until)
+    :idle(until) => :idle(until)
     :busy(until) => :busy(until)
     :empty => :empty
   }

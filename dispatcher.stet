@@ -1,11 +1,12 @@
 // Keeps the plan, and decides what the machine does next. It knows kinds and items by number.
+import ./idling { Lull }
 import ./plan { Job, Plan }
 import ./planner
 import ./promises
 import ./routes { Routes, Span }
 import ./search { Problem }
 
-pub type Step = start(Job) | switch(Size, Moment) | busy(Moment) | empty
+pub type Step = start(Job) | switch(Size, Moment) | idle(Moment) | busy(Moment) | empty
 
 // Why an item wasn't queued. A refusal changes nothing.
 pub type Refusal =
@@ -28,22 +29,35 @@ Refusal is Shown {
 }
 
 // What the machine was last told to do. It lasts until the plan's `free_at`.
-type Activity = ready | switching
+type Activity =
+  | ready  // It hasn't begun a run of its present kind.
+  | switching
+  | working(Span)
+  | idle(Lull)
 
-pub type Dispatcher { routes: Routes, plan: Plan, activity: Activity, next_ticket: Int }
+pub type Dispatcher {
+  routes: Routes,
+  max_idle: Span,
+  plan: Plan,
+  activity: Activity,
+  next_ticket: Int,
+}
 
 const first_moment = Moment.epoch() - Duration.from_seconds(Int.max_value())
 const last_moment = Moment.epoch() + Duration.from_seconds(Int.max_value())
 
-pub fn Dispatcher.new(take routes: Routes, kind: Size) -> Dispatcher {
+pub fn Dispatcher.new(take routes: Routes, kind: Size, max_idle: Span) -> Dispatcher {
   plan = Plan { kind, free_at: first_moment, jobs: [] }
-  Dispatcher { routes, plan, activity: :ready, next_ticket: 0 }
+  Dispatcher { routes, max_idle, plan, activity: :ready, next_ticket: 0 }
 }
 
 // Puts a new job in the plan, and returns its ticket.
 pub fn Dispatcher.add(edit self, kind: Size, work: Span, latest_start: Moment, now: Moment) -> Int
     fails Refusal {
-  var pool = @plan_at(now), limits = promises.limits(@routes, pool)
+  // An arrival ends an idle, since the caller then asks what to do next.
+  var pool = @plan_at(now)
+  if @activity is :idle(_) { pool.free_at = now }
+  var limits = promises.limits(@routes, pool)
   place = pool.last_place_for(@routes, kind) else fail :unreachable
 
   // The first offer is the last place that the job can have, which is usually the back.
@@ -64,7 +78,7 @@ pub fn Dispatcher.add(edit self, kind: Size, work: Span, latest_start: Moment, n
   approved = promises.approve(@routes, pool, limits, proposal) else panic("the search broke a rule")
 
   // If jobs were waiting, the old `free_at` lets `next` tell which ones an overrun has made late.
-  if @plan.jobs.is_empty() { @plan.free_at = approved.free_at }
+  if @plan.jobs.is_empty() or @activity is :idle(_) { @plan.free_at = approved.free_at }
   @plan.jobs = approved.jobs
   @next_ticket += 1
   job.ticket
@@ -75,12 +89,28 @@ pub fn Dispatcher.add(edit self, kind: Size, work: Span, latest_start: Moment, n
 pub fn Dispatcher.next(edit self, now: Moment) -> Step {
   if @activity is :switching and now < @plan.free_at { return :busy(@plan.free_at) }
   expected_starts = @plan.starts(@routes)
-  @activity = :ready
+  @activity = @activity.ended_at(now)
   @plan.free_at = now
 
   if @plan.jobs.is_empty() { return :empty }
   @replan(expected_starts)
-  if @plan.jobs[0].kind == @plan.kind { @start_first_job() } else { @switch_for_first_job() }
+  if @plan.jobs[0].kind == @plan.kind { return @start_first_job() }
+  if @activity is :idle(lull)
+      and idling.idle_until(@routes, @plan, lull, @max_idle) is some(until) {
+    @plan.free_at = until
+    return :idle(until)
+  }
+
+  @switch_for_first_job()
+}
+
+fn Activity.ended_at(self, now: Moment) -> Activity {
+  match self {
+    :ready | :switching => :ready
+    :working(work) => :idle(Lull { since: now, last_work: work })
+    // If the clock has been set back, the lull mustn't grow by that much.
+    :idle(lull) => :idle(Lull { ..lull, since: min(lull.since, now) })
+  }
 }
 
 // The machine may be ahead of the plan or behind it, so another order may now be better.
@@ -100,6 +130,7 @@ fn Dispatcher.replan(edit self, expected_starts: [Moment]) {
 fn Dispatcher.start_first_job(edit self) -> Step {
   job = @plan.jobs.remove(0)
   @plan.free_at += job.work
+  @activity = :working(job.work)
   :start(job)
 }
 

@@ -6,7 +6,13 @@ data Job { kind: Int, work: Duration, arrival: Moment, latest_start: Moment }
 data Outcome { late_jobs: Int = 0, switches: Int = 0, longest_wait: Duration = 0s }
 
 // Jobs of four kinds take a minute on average, and a switch takes five to ten.
-fn serve_stream(seed: Int, mean_gap: Int, least_slack: Int, most_slack: Int) -> Outcome {
+fn serve_stream(
+  seed: Int,
+  mean_gap: Int,
+  least_slack: Int,
+  most_slack: Int,
+  max_idle: Duration = 0s,
+) -> Outcome {
   var rng = random.new(seed), switches = List<Switch<Int>>()
   for from in 0..4 {
     for to in 0..4 {
@@ -28,7 +34,7 @@ fn serve_stream(seed: Int, mean_gap: Int, least_slack: Int, most_slack: Int) -> 
     })
   }
 
-  var queue = Queue<Int, Job>.new(switches, 0), now = Moment.epoch(), outcome = Outcome {}
+  var queue = Queue<Int, Job>.new(switches, 0, max_idle), now = Moment.epoch(), outcome = Outcome {}
   loop {
     while jobs.first() is some(first) and first.arrival <= now {
       job = jobs.pop_front() else break
@@ -45,6 +51,7 @@ fn serve_stream(seed: Int, mean_gap: Int, least_slack: Int, most_slack: Int) -> 
         outcome.switches += 1
         now = until
       }
+      :idle(until) => now = min(until, jobs.first()?.arrival else until)
       :busy(until) => now = until
       :empty => now = jobs.first()?.arrival else return outcome
     }
@@ -60,4 +67,11 @@ test "a machine that can only keep up by making runs has few late jobs" {
 test "a machine keeps up even if every job is late as it arrives" {
   outcome = serve_stream(each(1..=5), 80, 0, 0)
   expect outcome.longest_wait <= 3h and outcome.switches <= 150
+}
+
+test "idling saves switches on a quiet machine" {
+  seed = each(1..=5)
+  eager = serve_stream(seed, 400, 60, 180)
+  patient = serve_stream(seed, 400, 60, 180, 15m)
+  expect patient.switches * 100 <= eager.switches * 80 and patient.late_jobs <= 20
 }

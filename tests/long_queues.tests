@@ -11,7 +11,7 @@ fn runs_text(mixer: Mixer) -> Text {
 }
 
 test "an item joins its run from the back of a long queue" {
-  var mixer = Mixer.new(even_table(), :white)
+  var mixer = Mixer.new(even_table(), :white, 0s)
   for _ in 0..50 {
     add_all(edit mixer, 0, [("r", :red, 1, 999), ("b", :black, 1, 999), ("w", :white, 1, 999)])
   }
@@ -20,7 +20,7 @@ test "an item joins its run from the back of a long queue" {
 }
 
 test "a long run is broken for an urgent item" {
-  var mixer = Mixer.new(even_table(), :white)
+  var mixer = Mixer.new(even_table(), :white, 0s)
   add_many(edit mixer, 30, "soon", :white, 30)
   add_many(edit mixer, 70, "w", :white, 999)
   add_many(edit mixer, 20, "r", :red, 999)
@@ -29,7 +29,7 @@ test "a long run is broken for an urgent item" {
 }
 
 test "a long run takes in an item from far back when early work leaves time for it" {
-  var mixer = Mixer.new(even_table(), :white)
+  var mixer = Mixer.new(even_table(), :white, 0s)
   add_many(edit mixer, 1, "first", :white, 0)
   for i in 0..40 { add_many(edit mixer, 1, "r", :red, 11 + i) }
   add_many(edit mixer, 1, "w", :white, 999)

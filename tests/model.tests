@@ -17,11 +17,14 @@ pub type Shop {
   pub readonly now: Int = 0,
   free_at: Int = 0,
   switch_ends: Int = 0,
+  max_idle: Int,
+  is_working: Bool = false,
+  run_ended: Int? = none,
 }
 
 fn minutes(moment: Moment) -> Int { (moment - at(0)) / 1m }
 
-pub fn Shop.new(take listed: Map<(Int, Int), Int>) -> Shop {
+pub fn Shop.new(take listed: Map<(Int, Int), Int>, max_idle: Int) -> Shop {
   var quickest = copy listed
   for kind in 0..kind_count { quickest[(kind, kind)] = 0 }
   for _ in 0..kind_count {
@@ -36,7 +39,7 @@ pub fn Shop.new(take listed: Map<(Int, Int), Int>) -> Shop {
 
   var switches = List.filled_by(kind_count, kind => Switch { from: kind, to: kind, time: 0s })
   for (from, to), time in listed { switches.push(Switch { from, to, time: time * 1m }) }
-  Shop { queue: Queue<Int, Item>.new(switches, 0), listed, quickest }
+  Shop { queue: Queue<Int, Item>.new(switches, 0, max_idle * 1m), listed, quickest, max_idle }
 }
 
 // Returns when each item would start in that order, or none if it needs a forbidden switch.
@@ -86,8 +89,11 @@ pub fn Shop.finish(edit self) { @now = max(@now, @free_at) }
 pub fn Shop.add(edit self, kind: Int, work: Int, slack: Int) -> Bool {
   item = Item { id: @cutoffs.size, kind, work, latest_start: @now + slack }
   before = @projection()
+  free_at = @free_at
+  if @run_ended is not none { @free_at = @now }  // An arrival ends an idle, unless it's refused.
   offered = @last_offer(item)
   @queue.add(item, kind, work * 1m, at(item.latest_start), at(@now)) catch refusal {
+    @free_at = free_at
     expect refusal == if offered is none { :unreachable } else { :no_room }
     expect @projection() == before
     return false
@@ -127,6 +133,9 @@ pub fn Shop.next(edit self) -> Item? {
   starts = @starts(order) else panic("the order needs a forbidden switch")
   before = Map.of_pairs(List.filled_by(order.size, i => (order[i].id, starts[i])))
 
+  if @is_working { @run_ended = @now }
+  @is_working = false
+
   var started: Item? = none
   match @queue.next(at(@now)) {
     :start(item) => {
@@ -134,6 +143,8 @@ pub fn Shop.next(edit self) -> Item? {
       expect @waiting.remove(first) == item
       if before.get(item.id) is some(was) { expect @now <= was }
       @free_at = @now + item.work
+      @is_working = true
+      @run_ended = none
       started = item
     }
     :switch(kind, until) => {
@@ -142,6 +153,13 @@ pub fn Shop.next(edit self) -> Item? {
       @kind = kind
       @free_at = @now + time
       @switch_ends = @free_at
+      @run_ended = none
+    }
+    :idle(until) => {
+      @free_at = minutes(until)
+      expect @run_ended is some(ended) and @now < @free_at <= ended + @max_idle
+      expect not @waiting.is_empty() and @waiting.all(item => item.kind != @kind)
+      expect @queue.order(at(@now)).all(slot => slot.lateness == 0s)
     }
     :busy(_) => panic("no switch is under way")
     :empty => expect @waiting.is_empty()

@@ -15,7 +15,7 @@ fn random_shop(edit rng: random.Rng) -> Shop {
     }
   }
 
-  Shop.new(listed)
+  Shop.new(listed, rng.below(13))
 }
 
 fn drain(edit shop: Shop) {
@@ -29,6 +29,7 @@ fn drain(edit shop: Shop) {
 
 test "every rule holds whatever the table and the calls" (
   rows: List<(Kind, Kind, Minutes)>,
+  max_idle: Minutes,
   events: List<Event>,
 ) {
   var listed = Map<(Int, Int), Int>()
@@ -36,7 +37,7 @@ test "every rule holds whatever the table and the calls" (
     if from != to { listed[(from, to)] = time }
   }
 
-  var shop = Shop.new(listed)
+  var shop = Shop.new(listed, max_idle)
   for event in events {
     match event {
       :add(kind, work, slack) => _ = shop.add(kind, work, slack)

@@ -1,0 +1,33 @@
+// When it's worth waiting for more of the same kind before a switch.
+import ./plan { Plan }
+import ./routes { Routes, Span }
+
+// The time since the run's last job, which took `last_work`.
+pub data Lull { since: Moment, last_work: Span }
+
+// Returns when to stop idling, or none if the machine should switch now. The plan's first job is of
+// another kind than the machine's, and the time now is the plan's `free_at`.
+pub fn idle_until(routes: Routes, plan: Plan, lull: Lull, max_idle: Span) -> Moment? {
+  // If more of the same is already waiting, then the search has found no time for it.
+  if plan.jobs.any(job => job.kind == plan.kind) { return none }
+
+  // An arrival could save one trip away and back, so it can't pay to wait for longer than that.
+  next_kind = plan.jobs[0].kind
+  patience = match routes.between(next_kind, plan.kind) {
+    some(back) => min(max_idle, routes.time(plan.kind, next_kind) + back.time)
+    none => max_idle
+  }
+
+  // An arrival is no use without time to work on it, and the last job is the best guess at that.
+  now = plan.free_at
+  until = min(lull.since + patience, now + (least_slack(routes, plan) - lull.last_work))
+  if until > now { until } else { none }
+}
+
+// Returns how long every job could be put back and still be on time. It's negative if one is late.
+fn least_slack(routes: Routes, plan: Plan) -> Duration {
+  starts = plan.starts(routes)
+  var least = plan.jobs[0].latest_start - starts[0]
+  for i, job in plan.jobs { least = min(least, job.latest_start - starts[i]) }
+  least
+}
