@@ -32,7 +32,10 @@ type Piece {
   limit: Int,
   deadlines: List<Int>,  // If the piece begins after one of these, that job is late.
   first_deadline: Int,
-  follows: Pieces,  // These share a kind with it, and so have to stay ahead of it.
+  last_deadline: Int,
+  deadline_sum: i128,
+  least_switch: Int = 0,  // No arrangement has a quicker switch to it.
+  follows: Pieces,        // These share a kind with it, and so have to stay ahead of it.
 }
 
 // Where the machine stands after some of the pieces.
@@ -85,12 +88,26 @@ fn Problem.pieces(self, order: [Size], cuts: [Size]) -> List<Piece> {
       duration: offset,
       limit,
       first_deadline: deadlines.min() else panic("a piece has a job"),
+      last_deadline: deadlines.max() else panic("a piece has a job"),
+      deadline_sum: deadlines.sum(deadline => i128(deadline)),
       deadlines,
       follows: follows & ~(1 << i),
     })
   }
 
+  for i in 0..pieces.size { pieces[i].least_switch = @least_switch(pieces, i) }
   pieces
+}
+
+fn Problem.least_switch(self, pieces: [Piece], to: Size) -> Int {
+  var least = @routes.time(@pool.kind, pieces[to].first_kind)
+  for from, piece in pieces {
+    if from == to or (piece.follows & (1 << to)) != 0 { continue }
+    route = @routes.between(piece.last_kind, pieces[to].first_kind) else continue
+    least = min(least, route.time)
+  }
+
+  least.micros()
 }
 
 // Tries each way to go on from here. The pieces' present order comes first, so it wins ties.
@@ -135,13 +152,19 @@ fn Progress.then(self, routes: Routes, piece: Piece, i: Size) -> Progress? {
   begin = @free_at + route.time.micros()
   if begin > piece.limit { return none }
 
+  // Every arrangement pays the least switch, so leaving it out exposes a bad one sooner.
   var cost = @cost
-  cost.delay += i128(route.time.micros()) * switching_weight
+  cost.delay += i128(route.time.micros() - piece.least_switch) * switching_weight
   cost.switches += route.switches
   if begin > piece.first_deadline {
     cost.is_anyone_late = true
-    for deadline in piece.deadlines { cost.delay += max(begin - deadline, 0) }
+    cost.delay += piece.lateness(begin)
   }
 
   Progress { done: @done | (1 << i), kind: piece.last_kind, free_at: begin + piece.duration, cost }
+}
+
+fn Piece.lateness(self, begin: Int) -> i128 {
+  if begin >= @last_deadline { return i128(begin) * @deadlines.size - @deadline_sum }
+  @deadlines.sum(deadline => i128(max(begin - deadline, 0)))
 }

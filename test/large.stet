@@ -1,0 +1,62 @@
+// Fills a queue and drains it, with easy, tight and hopeless latest starts, and prints the time
+// that each takes. The arguments, if any, are the number of items and the number of kinds.
+import changeovers { Queue, Switch }
+import random
+
+data Job { id: Int, kind: Int, work: Duration }
+
+fn fill_and_drain(count: Int, kinds: Int, least_slack: Duration, most_slack: Duration) {
+  var rng = random.new(1), switches = List<Switch<Int>>()
+  for from in 0..kinds {
+    for to in 0..kinds {
+      if from != to {
+        switches.push(Switch { from, to, time: 5m + rng.below(300) * 1s })
+      }
+    }
+  }
+
+  began = Clock.monotonic()
+  var queue = Queue<Int, Job>.new(switches, 0, max_idle: 0s), now = Moment.epoch()
+  for id in 0..count {
+    job = Job { id, kind: rng.below(kinds), work: 30s + rng.below(60) * 1s }
+    slack = least_slack + rng.below((most_slack - least_slack).seconds() + 1) * 1s
+    queue.add(job, job.kind, job.work, now + slack, now)
+  }
+
+  late = queue.order(now).count(slot => slot.lateness > 0s)
+  var last_ids = List.filled(kinds, -1), served = 0, switch_count = 0
+  loop {
+    match queue.next(now) {
+      :start(job) => {
+        if job.id <= last_ids[job.kind] { panic("a kind's items are out of order") }
+        last_ids[job.kind] = job.id
+        served += 1
+        now += job.work + (rng.below(21) - 10) * 1s
+      }
+      :switch(_, until) => {
+        switch_count += 1
+        now = until
+      }
+      :idle(_) | :busy(_) => panic("the machine has no reason to wait")
+      :empty => break
+    }
+  }
+
+  if served != count { panic("an item was lost") }
+  took = Clock.monotonic() - began
+  Console.print("{count} items, {late} projected late, {switch_count} switches, {took.ms()} ms")
+}
+
+fn argument(index: Int, otherwise: Int) -> Int {
+  arguments = Env.args()
+  text = arguments.get(index) else return otherwise
+  text.to_int() else panic("an argument isn't a number")
+}
+
+fn main() {
+  count = argument(0, 3000)
+  kinds = argument(1, 10)
+  fill_and_drain(count, kinds, count * 10m, count * 20m)
+  fill_and_drain(count, kinds, count * 30s, count * 10m)
+  fill_and_drain(count, kinds, 0s, 0s)
+}
