@@ -10,9 +10,17 @@ pub data Plan { kind: Size, free_at: Moment, jobs: List<Job> }
 
 // Returns when each job would start.
 pub fn Plan.starts(self, routes: Routes) -> List<Moment> {
+  claim result.size == @jobs.size
+  claim every i in 0..@jobs.size { result[i] == @start_of(routes, i) }
+
   var starts = List<Moment>(), kind = @kind, free_at = @free_at
   starts.reserve(@jobs.size)
-  for job in @jobs {
+  for done, job in @jobs {
+    invariant starts.size == done and kind == @kind_after(done)
+    invariant free_at
+      == if done == 0 { @free_at } else { @start_of(routes, done - 1) + @jobs[done - 1].work }
+    invariant every i in 0..done { starts[i] == @start_of(routes, i) }
+
     start = free_at + routes.time(kind, job.kind)
     starts.push(start)
     free_at = start + job.work
@@ -37,4 +45,32 @@ pub fn Plan.last_place_for(self, routes: Routes, kind: Size) -> Size? {
   }
 
   none
+}
+
+// The claims are written in terms of these definitions, which are never compiled.
+
+// A job starts once the one before it has ended, and the whole route to its kind has been paid for.
+pub spec fn Plan.start_of(self, routes: Routes, i: Int) -> Moment {
+  if i < 0 or i >= @jobs.size { return @free_at }
+  if i == 0 {
+    return @free_at + (routes.between(@kind, @jobs[0].kind)?.time else 0s)
+  }
+
+  previous = @jobs[i - 1]
+  @start_of(routes, i - 1)
+    + previous.work
+    + (routes.between(previous.kind, @jobs[i].kind)?.time else 0s)
+}
+
+// The job is in the plan, and starts no later than `limit`.
+pub spec fn Plan.starts_by(self, routes: Routes, job: Job, limit: Moment) -> Bool {
+  any i in 0..@jobs.size { @jobs[i] == job and @start_of(routes, i) <= limit }
+}
+
+pub spec fn is_in_arrival_order(jobs: [Job]) -> Bool {
+  every j in 0..jobs.size {
+    every i in 0..j {
+      if jobs[i].kind == jobs[j].kind { jobs[i].ticket < jobs[j].ticket }
+    }
+  }
 }

@@ -1,6 +1,6 @@
 // What a change of order may do to the jobs that are waiting. The search only proposes orders, and
 // this module decides whether one is allowed.
-import ./plan { Job, Plan }
+import ./plan { Job, Plan, is_in_arrival_order }
 import ./routes { Routes }
 
 // Returns how far a job may be put back once it's late, given the start that it's offered at the
@@ -16,6 +16,9 @@ pub fn limit(job: Job, start: Moment) -> Moment {
 }
 
 pub fn limits(routes: Routes, plan: Plan) -> List<Moment> {
+  claim result.size == plan.jobs.size
+  claim every i, job in plan.jobs { result[i] == promised_start(job, plan.start_of(routes, i)) }
+
   starts = plan.starts(routes)
   List.filled_by(starts.size, i => limit(plan.jobs[i], starts[i]))
 }
@@ -24,6 +27,18 @@ pub fn limits(routes: Routes, plan: Plan) -> List<Moment> {
 // if that would break a rule. Each job has the limit with its index.
 pub fn approve(routes: Routes, pool: Plan, limits: [Moment], order: [Size]) -> Plan? {
   require limits.size == pool.jobs.size
+  claim if result is some(plan) {
+    plan.kind == pool.kind and plan.free_at == pool.free_at and plan.jobs.size == pool.jobs.size
+  }
+
+  claim if result is some(plan) { is_in_arrival_order(plan.jobs) }
+  claim if result is some(plan) {
+    every job in plan.jobs { pool.jobs.has(job) }
+  }
+
+  claim if result is some(plan) {
+    every i, job in pool.jobs { plan.starts_by(routes, job, limits[i]) }
+  }
 
   places = try places_in(order, pool.jobs.size)
   plan = Plan { kind: pool.kind, free_at: pool.free_at, jobs: order.map(i => pool.jobs[i]) }
@@ -41,6 +56,13 @@ pub fn approve(routes: Routes, pool: Plan, limits: [Moment], order: [Size]) -> P
 
 // Returns where each index below `count` is in the order, or none unless each is there just once.
 fn places_in(order: [Size], count: Size) -> List<Size>? {
+  claim if result is some(places) {
+    order.size == count
+      and places.size == count
+      and (every i in order { i < count })
+      and every i, place in places { place < count and order[place] == i }
+  }
+
   if order.size != count { return none }
   var places = List<Size>.filled(count, 0)
   for place, i in order {
@@ -64,11 +86,24 @@ fn has_routes(routes: Routes, plan: Plan) -> Bool {
 }
 
 fn keeps_arrival_order(jobs: [Job], kind_count: Size) -> Bool {
+  claim if result { is_in_arrival_order(jobs) }
+
   var last_tickets = List.filled(kind_count, -1)
-  for job in jobs {
+  for done, job in jobs {
+    invariant is_in_arrival_order(jobs[..done])
+    invariant every i in 0..done {
+      jobs[i].kind < kind_count and jobs[i].ticket <= last_tickets[jobs[i].kind]
+    }
+
     if job.ticket <= last_tickets[job.kind] { return false }
     last_tickets[job.kind] = job.ticket
   }
 
   true
+}
+
+// The claims' own statement of `limit`. A job that's on time stays on time, and a late one is only
+// put back as far as its cutoff.
+pub spec fn promised_start(job: Job, start: Moment) -> Moment {
+  if start > job.latest_start { max(job.cutoff, start) } else { job.latest_start }
 }

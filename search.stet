@@ -56,7 +56,8 @@ pub fn Problem.rearrange(self, order: [Size], cuts: [Size]) -> List<Size>? {
 
   var search = Search {}
   start = Progress { done: 0, kind: @pool.kind, free_at: @pool.free_at.micros(), cost: Cost {} }
-  search.explore(@routes, @pieces(order, cuts), start)
+  pieces = @pieces(order, cuts)
+  search.explore(@routes, pieces, start, pieces.size)
   best = try search.best
 
   var rearranged = List<Size>()
@@ -111,9 +112,11 @@ fn Problem.least_switch(self, pieces: [Piece], to: Size) -> Int {
 }
 
 // Tries each way to go on from here. The pieces' present order comes first, so it wins ties.
-fn Search.explore(edit self, routes: Routes, pieces: [Piece], progress: Progress) {
+fn Search.explore(edit self, routes: Routes, pieces: [Piece], progress: Progress, left: Size) {
+  decreases left
+
   if @best is some(best) and progress.cost >= best.cost { return }
-  if @path.size == pieces.size {
+  if left == 0 {
     @best = Arrangement { path: @path, cost: progress.cost }
     return
   }
@@ -127,7 +130,7 @@ fn Search.explore(edit self, routes: Routes, pieces: [Piece], progress: Progress
     if progress.has_done(i) or (piece.follows & ~progress.done) != 0 { continue }
     next = progress.then(routes, piece, i) else continue
     @path.push(i)
-    @explore(routes, pieces, next)
+    @explore(routes, pieces, next, left - 1)
     _ = @path.pop()
   }
 }
