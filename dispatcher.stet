@@ -1,6 +1,8 @@
 // Keeps the plan, and decides what the machine does next. It knows kinds and items by number.
 import ./idling { Lull }
-import ./plan { Job, Plan }
+import ./plan {
+  Job, Plan, is_in_arrival_order, pause_delays_by_its_length, starting_delays_nothing,
+}
 import ./planner
 import ./promises
 import ./routes { Routes, Span }
@@ -42,6 +44,11 @@ pub type Dispatcher {
   activity: Activity,
   next_ticket: Int,
 }
+  claim is_in_arrival_order(@plan.jobs)
+  claim every job in @plan.jobs { job.ticket < @next_ticket }
+  claim every pub method {
+    identical(@routes, old @routes) and @max_idle == old @max_idle
+  }
 
 const first_moment = Moment.epoch() - Duration.from_seconds(Int.max_value())
 const last_moment = Moment.epoch() + Duration.from_seconds(Int.max_value())
@@ -54,10 +61,27 @@ pub fn Dispatcher.new(take routes: Routes, kind: Size, max_idle: Span) -> Dispat
 // Puts a new job in the plan, and returns its ticket.
 pub fn Dispatcher.add(edit self, kind: Size, work: Span, latest_start: Moment, now: Moment) -> Int
     fails Refusal {
-  // An arrival ends an idle, since the caller then asks what to do next.
-  var pool = @plan_at(now)
-  if @activity is :idle(_) { pool.free_at = now }
-  var limits = promises.limits(@routes, pool)
+  claim if fails { identical(self, old self) }
+  claim if succeeds { result == old @next_ticket and @next_ticket == result + 1 }
+  claim if succeeds { @plan.jobs.size == old @plan.jobs.size + 1 }
+  claim if succeeds {
+    any job in @plan.jobs {
+      job.ticket == result
+        and job.kind == kind
+        and job.work == work
+        and job.latest_start == latest_start
+    }
+  }
+
+  claim if succeeds {
+    promises.are_kept(@routes, (old self).plan_on_arrival(now), @plan_at(now))
+  }
+
+  // An arrival can't change the machine's kind, or shorten a switch.
+  claim @plan.kind == old @plan.kind and @activity == old @activity
+  claim if @activity is :switching { @plan.free_at >= old @plan.free_at }
+
+  var pool = @plan_on_arrival(now), limits = promises.limits(@routes, pool)
   place = pool.last_place_for(@routes, kind) else fail :unreachable
 
   // The first offer is the last place that the job can have, which is usually the back.
@@ -87,6 +111,50 @@ pub fn Dispatcher.add(edit self, kind: Size, work: Span, latest_start: Moment, n
 // The call itself says that the machine has finished its last job, since a work time is only an
 // estimate. A switch can't be cut short in that way.
 pub fn Dispatcher.next(edit self, now: Moment) -> Step {
+  spec before = Plan { ..old @plan, free_at: now }
+
+  // A switch is listed, and nothing else happens until it has had its full time.
+  claim if result is :switch(kind, until) {
+    @routes.listed_time(before.kind, kind) is some(time)
+      and until == now + time
+      and @plan.kind == kind
+      and @activity is :switching
+      and @plan.free_at == until
+  } else {
+    @plan.kind == before.kind
+  }
+
+  claim (result is :busy(_)) == (old @activity is :switching and now < old @plan.free_at)
+  claim if result is :busy(_) { identical(self, old self) }
+  claim (result is :empty) == (before.jobs.is_empty() and result is not :busy(_))
+
+  // The job that starts is the oldest of the machine's kind, and only that job leaves.
+  claim if result is :start(job) {
+    job.kind == before.kind
+      and before.jobs.has(job)
+      and not @plan.jobs.has(job)
+      and every other in before.jobs {
+        if other.kind == job.kind { job.ticket <= other.ticket }
+      }
+  }
+
+  claim @plan.jobs.size == before.jobs.size - if result is :start(_) { 1 } else { 0 }
+  claim every job in before.jobs { result == :start(job) or @plan.jobs.has(job) }
+
+  // Neither a longer run nor an idle makes a job late.
+  claim if result is :start(started) {
+    every i, job in before.jobs {
+      job == started
+        or @plan.starts_by(@routes, job, promises.promised_start(job, before.start_of(@routes, i)))
+    }
+  }
+
+  claim if result is :idle(until) {
+    now < until <= now + @max_idle
+      and @plan.free_at == until
+      and every job in before.jobs { @plan.starts_by(@routes, job, job.latest_start) }
+  }
+
   if @activity is :switching and now < @plan.free_at { return :busy(@plan.free_at) }
   expected_starts = @plan.starts(@routes)
   @activity = @activity.ended_at(now)
@@ -97,7 +165,14 @@ pub fn Dispatcher.next(edit self, now: Moment) -> Step {
   if @plan.jobs[0].kind == @plan.kind { return @start_first_job() }
   if @activity is :idle(lull)
       and idling.idle_until(@routes, @plan, lull, @max_idle) is some(until) {
+    spec eager = @plan
     @plan.free_at = until
+    prove every i in 0..@plan.jobs.size {
+      @plan.start_of(@routes, i) <= @plan.jobs[i].latest_start
+    } by {
+      pause_delays_by_its_length(@routes, eager, @plan, i)
+    }
+
     return :idle(until)
   }
 
@@ -115,6 +190,11 @@ fn Activity.ended_at(self, now: Moment) -> Activity {
 
 // The machine may be ahead of the plan or behind it, so another order may now be better.
 fn Dispatcher.replan(edit self, expected_starts: [Moment]) {
+  claim identical(self, Dispatcher { ..old self, plan: Plan { ..old @plan, jobs: @plan.jobs } })
+  claim @plan.jobs.size == old @plan.jobs.size
+  claim every job in @plan.jobs { (old @plan.jobs).has(job) }
+  claim promises.are_kept(@routes, old @plan, @plan)
+
   starts = @plan.starts(@routes)
   var slipped = List<Size>()
   for i, job in @plan.jobs {
@@ -128,8 +208,17 @@ fn Dispatcher.replan(edit self, expected_starts: [Moment]) {
 }
 
 fn Dispatcher.start_first_job(edit self) -> Step {
+  require @plan.jobs.size > 0 and @plan.jobs[0].kind == @plan.kind
+
+  spec before = @plan
   job = @plan.jobs.remove(0)
   @plan.free_at += job.work
+  prove every i in 0..@plan.jobs.size {
+    @plan.start_of(@routes, i) <= before.start_of(@routes, i + 1)
+  } by {
+    starting_delays_nothing(@routes, before, @plan, i)
+  }
+
   @activity = :working(job.work)
   :start(job)
 }
@@ -147,6 +236,9 @@ fn Dispatcher.switch_for_first_job(edit self) -> Step {
 
 // Returns the waiting jobs in order, each with its projected start.
 pub fn Dispatcher.projection(self, now: Moment) -> List<(Job, Moment)> {
+  claim result.size == @plan.jobs.size
+  claim every i, job in @plan.jobs { result[i] == (job, @plan_at(now).start_of(@routes, i)) }
+
   plan = @plan_at(now)
   starts = plan.starts(@routes)
   List.filled_by(starts.size, i => (plan.jobs[i], starts[i]))
@@ -155,4 +247,9 @@ pub fn Dispatcher.projection(self, now: Moment) -> List<(Job, Moment)> {
 // If the machine should have been free by now, the best guess is that it's about to be.
 fn Dispatcher.plan_at(self, now: Moment) -> Plan {
   Plan { ..@plan, free_at: max(@plan.free_at, now) }
+}
+
+// An arrival ends an idle, since the caller then asks what to do next.
+fn Dispatcher.plan_on_arrival(self, now: Moment) -> Plan {
+  if @activity is :idle(_) { Plan { ..@plan, free_at: now } } else { @plan_at(now) }
 }

@@ -8,6 +8,13 @@ pub data Lull { since: Moment, last_work: Span }
 // Returns when to stop idling, or none if the machine should switch now. The plan's first job is of
 // another kind than the machine's, and the time now is the plan's `free_at`.
 pub fn idle_until(routes: Routes, plan: Plan, lull: Lull, max_idle: Span) -> Moment? {
+  claim if result is some(until) { plan.free_at < until <= lull.since + max_idle }
+  claim if result is some(until) {
+    every i, job in plan.jobs {
+      until - plan.free_at <= job.latest_start - plan.start_of(routes, i)
+    }
+  }
+
   // If more of the same is already waiting, then the search has found no time for it.
   if plan.jobs.any(job => job.kind == plan.kind) { return none }
 
@@ -26,6 +33,8 @@ pub fn idle_until(routes: Routes, plan: Plan, lull: Lull, max_idle: Span) -> Mom
 
 // Returns how long every job could be put back and still be on time. It's negative if one is late.
 fn least_slack(routes: Routes, plan: Plan) -> Duration {
+  claim every i, job in plan.jobs { result <= job.latest_start - plan.start_of(routes, i) }
+
   starts = plan.starts(routes)
   var least = plan.jobs[0].latest_start - starts[0]
   for i, job in plan.jobs { least = min(least, job.latest_start - starts[i]) }

@@ -74,3 +74,25 @@ pub spec fn is_in_arrival_order(jobs: [Job]) -> Bool {
     }
   }
 }
+
+// Starting the first job when it's due doesn't hold up the others.
+pub proof fn starting_delays_nothing(routes: Routes, before: Plan, after: Plan, i: Int) {
+  require before.jobs.size > 0 and after.jobs == before.jobs[1..]
+  require after.kind == before.jobs[0].kind
+    and after.free_at == before.free_at + before.jobs[0].work
+  require 0 <= i < after.jobs.size
+  claim after.start_of(routes, i) <= before.start_of(routes, i + 1)
+
+  if i > 0 { starting_delays_nothing(routes, before, after, i - 1) }
+}
+
+// A pause holds up each job by no more than its length.
+pub proof fn pause_delays_by_its_length(routes: Routes, before: Plan, after: Plan, i: Int) {
+  require after.kind == before.kind
+    and after.jobs == before.jobs
+    and after.free_at >= before.free_at
+  require 0 <= i < after.jobs.size
+  claim after.start_of(routes, i) - before.start_of(routes, i) <= after.free_at - before.free_at
+
+  if i > 0 { pause_delays_by_its_length(routes, before, after, i - 1) }
+}

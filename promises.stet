@@ -107,3 +107,10 @@ fn keeps_arrival_order(jobs: [Job], kind_count: Size) -> Bool {
 pub spec fn promised_start(job: Job, start: Moment) -> Moment {
   if start > job.latest_start { max(job.cutoff, start) } else { job.latest_start }
 }
+
+// Each job of `before` is in `after`, and starts by the time that `before` promised it.
+pub spec fn are_kept(routes: Routes, before: Plan, after: Plan) -> Bool {
+  every i, job in before.jobs {
+    after.starts_by(routes, job, promised_start(job, before.start_of(routes, i)))
+  }
+}

@@ -11,6 +11,9 @@ pub type Routes { listed: List<List<Span?>>, quickest: List<List<Route?>> }
 // listed[from][to] is the time of that switch, or none if it's forbidden.
 pub fn Routes.new(take listed: List<List<Span?>>) -> Routes {
   require listed.all(row => row.size == listed.size)
+  claim every from, row in old listed {
+    every to, time in row { result.listed_time(from, to) == time }
+  }
 
   size = listed.size
   var quickest = List.filled_by(size, from => List.filled_by(size, to => direct(listed, from, to)))

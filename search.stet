@@ -112,6 +112,7 @@ fn Problem.least_switch(self, pieces: [Piece], to: Size) -> Int {
 }
 
 // Tries each way to go on from here. The pieces' present order comes first, so it wins ties.
+// allow(deep-input): each level places one of at most max_pieces pieces.
 fn Search.explore(edit self, routes: Routes, pieces: [Piece], progress: Progress, left: Size) {
   decreases left
 
