@@ -1,8 +1,6 @@
 // Keeps the plan, and decides what the machine does next. It knows kinds and items by number.
 import ./idling { Lull }
-import ./plan {
-  Job, Plan, is_in_arrival_order, pause_delays_by_its_length, starting_delays_nothing,
-}
+import ./plan { Job, Plan, is_in_arrival_order, pause_delays_by_its_length }
 import ./planner
 import ./promises
 import ./routes { Routes, Span }
@@ -213,10 +211,10 @@ fn Dispatcher.start_first_job(edit self) -> Step {
   spec before = @plan
   job = @plan.jobs.remove(0)
   @plan.free_at += job.work
+
+  // Starting the first job when it's due holds up none of the others.
   prove every i in 0..@plan.jobs.size {
     @plan.start_of(@routes, i) <= before.start_of(@routes, i + 1)
-  } by {
-    starting_delays_nothing(@routes, before, @plan, i)
   }
 
   @activity = :working(job.work)

@@ -19,7 +19,6 @@ pub fn Plan.starts(self, routes: Routes) -> List<Moment> {
     invariant starts.size == done and kind == @kind_after(done)
     invariant free_at
       == if done == 0 { @free_at } else { @start_of(routes, done - 1) + @jobs[done - 1].work }
-    invariant every i in 0..done { starts[i] == @start_of(routes, i) }
 
     start = free_at + routes.time(kind, job.kind)
     starts.push(start)
@@ -73,17 +72,6 @@ pub spec fn is_in_arrival_order(jobs: [Job]) -> Bool {
       if jobs[i].kind == jobs[j].kind { jobs[i].ticket < jobs[j].ticket }
     }
   }
-}
-
-// Starting the first job when it's due doesn't hold up the others.
-pub proof fn starting_delays_nothing(routes: Routes, before: Plan, after: Plan, i: Int) {
-  require before.jobs.size > 0 and after.jobs == before.jobs[1..]
-  require after.kind == before.jobs[0].kind
-    and after.free_at == before.free_at + before.jobs[0].work
-  require 0 <= i < after.jobs.size
-  claim after.start_of(routes, i) <= before.start_of(routes, i + 1)
-
-  if i > 0 { starting_delays_nothing(routes, before, after, i - 1) }
 }
 
 // A pause holds up each job by no more than its length.

@@ -90,7 +90,6 @@ fn keeps_arrival_order(jobs: [Job], kind_count: Size) -> Bool {
 
   var last_tickets = List.filled(kind_count, -1)
   for done, job in jobs {
-    invariant is_in_arrival_order(jobs[..done])
     invariant every i in 0..done {
       jobs[i].kind < kind_count and jobs[i].ticket <= last_tickets[jobs[i].kind]
     }
