@@ -7,12 +7,14 @@
   quickest chain of listed switches, even where a slower direct one is listed. Each switch of the
   chain is its own action, with its own full time.
 - **Which projected order counts after the machine has run late?** The last order, timed again from
-  when the machine is really free. An item that the overrun has made late is rescued if the search
-  finds a way, but never by making another item late.
+  when the machine is really free. The search tries to rescue the first nine items that the overrun
+  has made late, but never by making another item late or putting a late one past its cutoff. So a
+  run can go on although switching would have saved one item at another's expense.
 - **What protects an item that's already late?** By the spec's rule, nothing, so a steady stream of
   another kind could hold it back for ever. Rule 5 is added to stop that.
 - **What if one-way switches leave no place for a new item?** It's refused, and nothing changes. The
-  other choices are to strand an item or to break rule 3.
+  other choices are to strand an item or to break rule 3. With more than nine items, the search may
+  miss a place that exists.
 
 ## Rules that must always hold
 1. Items of one kind leave in the order they arrived.
@@ -21,3 +23,20 @@
 4. Every switch is charged its full listed time.
 5. A late item isn't put off for ever.
 6. Every item that's accepted is in the projected order until it leaves, and it leaves once.
+
+## Other rules that a user would notice
+- An item that starts exactly at its latest start is on time.
+- A late item can be put back only as far as its cutoff. That's its latest start (or its arrival, if
+  that's later) plus twice the wait that it faced at the back of the queue when it arrived.
+- An urgent item takes the earlier items of its kind forward with it.
+- Of two orders that cost the same, the one with fewer switches wins, and then the present one.
+- The machine idles only after an item, when none of that kind is waiting and nobody's late. It
+  stops at `max_idle` after the run's last item, or sooner at the time of a switch away and back, and
+  leaves enough slack for one more item as long as the last. Each item that starts begins this anew.
+- The projected order counts an idle that's under way, but not future ones.
+- An empty queue leaves the machine set for its last kind, and a switch is never called off.
+- A table is refused for a negative time, two times for one switch, or a switch from a kind to
+  itself that takes time. A repeated row and a diagonal of zeros are accepted.
+- The time that's passed in is believed, even if it goes backward.
+- An item is refused if the work wouldn't end before the last `Moment`. If `now` itself nears that
+  `Moment`, projected times stop there, as all arithmetic on a `Moment` does.
