@@ -109,3 +109,57 @@ test "a short queue has nobody late if that's possible, and then switches the le
     expect end == best_end
   }
 }
+
+// Every kind can reach every other, though some only by a detour, so an arrival can always wait.
+fn shop_with_no_dead_end(edit rng: random.Rng) -> Shop {
+  var listed = Map<(Int, Int), Int>()
+  for from in 0..kind_count {
+    for to in 0..kind_count {
+      if from != to and (to == (from + 1) % kind_count or rng.below(4) > 0) {
+        listed[(from, to)] = rng.below(13)
+      }
+    }
+  }
+
+  Shop.new(listed, rng.below(13))
+}
+
+// Ends the overrun at that time, and returns the ids of the items that are then on time.
+fn on_time_after(take shop: Shop, end: Int) -> Set<Int> {
+  var on_time = Set<Int>()
+  shop.pass(end - shop.now)
+  if shop.next() is some(item) and end <= item.latest_start { on_time.add(item.id) }
+  starts = shop.projection()
+  for item in shop.waiting {
+    if starts.get(item.id) is some(start) and start <= item.latest_start { on_time.add(item.id) }
+  }
+
+  on_time
+}
+
+test "whoever would be on time after an overrun still is if one more item arrives during it" {
+  var rng = random.new(each(0..300))
+  var shop = shop_with_no_dead_end(edit rng)
+  for _ in 0..1 + rng.below(4) {
+    _ = shop.add(rng.below(kind_count), rng.below(9), rng.below(50))
+  }
+
+  // This starts either an item or a switch, and some items may arrive before it runs over.
+  _ = shop.next()
+  for _ in 0..rng.below(3) {
+    _ = shop.add(rng.below(kind_count), rng.below(9), rng.below(50))
+  }
+
+  shop.finish()
+  shop.pass(1)
+
+  end = shop.now + rng.below(13)
+  var saved = on_time_after(shop, end)
+  for _ in 0..3 {
+    shop.pass(rng.below(end - shop.now + 1))
+    expect shop.add(rng.below(kind_count), rng.below(9), rng.below(70))
+    on_time = on_time_after(shop, end)
+    expect on_time.has_all(saved)
+    saved = on_time
+  }
+}
