@@ -1,10 +1,9 @@
 // Keeps the plan, and decides what the machine does next. It knows kinds and items by number.
 import ./idling { Lull }
 import ./plan { Job, Plan, is_in_arrival_order, pause_delays_by_its_length }
-import ./planner
 import ./promises
+import ./revisions
 import ./routes { Routes, Span }
-import ./search { Problem }
 
 pub type Step = start(Job) | switch(Size, Moment) | idle(Moment) | busy(Moment) | empty
 
@@ -79,7 +78,7 @@ pub fn Dispatcher.add(edit self, kind: Size, work: Span, latest_start: Moment, n
   claim @plan.kind == old @plan.kind and @activity == old @activity
   claim if @activity is :switching { @plan.free_at >= old @plan.free_at }
 
-  var pool = @plan_on_arrival(now), limits = promises.limits(@routes, pool)
+  pool = @plan_on_arrival(now)
   place = pool.last_place_for(@routes, kind) else fail :unreachable
 
   // The first offer is the last place that the job can have, which is usually the back.
@@ -90,14 +89,8 @@ pub fn Dispatcher.add(edit self, kind: Size, work: Span, latest_start: Moment, n
   if starts[pool.jobs.size] + draft.jobs[pool.jobs.size].work == last_moment { fail :out_of_range }
   job.cutoff = promises.cutoff(latest_start, now, starts[place])
 
-  var order = List<Size>.filled_by(pool.jobs.size, i => i)
-  order.insert(place, pool.jobs.size)
-  pool.jobs.push(job)
-  limits.push(promises.limit(job, starts[place]))
-
-  problem = Problem { routes: @routes, pool, limits }
-  proposal = planner.place(problem, order, place) else fail :no_room
-  approved = promises.approve(@routes, pool, limits, proposal) else panic("the search broke a rule")
+  limit = promises.limit(job, starts[place])
+  approved = revisions.admit(@routes, pool, job, limit) else fail :no_room
 
   // If jobs were waiting, the old `free_at` lets `next` tell which ones an overrun has made late.
   if @plan.jobs.is_empty() or @activity is :idle(_) { @plan.free_at = approved.free_at }
@@ -159,7 +152,7 @@ pub fn Dispatcher.next(edit self, now: Moment) -> Step {
   @plan.free_at = now
 
   if @plan.jobs.is_empty() { return :empty }
-  @replan(expected_starts)
+  revisions.review(@routes, edit @plan, expected_starts)
   if @plan.jobs[0].kind == @plan.kind { return @start_first_job() }
   if @activity is :idle(lull)
       and idling.idle_until(@routes, @plan, lull, @max_idle) is some(until) {
@@ -184,25 +177,6 @@ fn Activity.ended_at(self, now: Moment) -> Activity {
     // If the clock has been set back, the lull mustn't grow by that much.
     :idle(lull) => :idle(Lull { ..lull, since: min(lull.since, now) })
   }
-}
-
-// The machine may be ahead of the plan or behind it, so another order may now be better.
-fn Dispatcher.replan(edit self, expected_starts: [Moment]) {
-  claim identical(self, Dispatcher { ..old self, plan: Plan { ..old @plan, jobs: @plan.jobs } })
-  claim @plan.jobs.size == old @plan.jobs.size
-  claim every job in @plan.jobs { (old @plan.jobs).has(job) }
-  claim promises.are_kept(@routes, old @plan, @plan)
-
-  starts = @plan.starts(@routes)
-  var slipped = List<Size>()
-  for i, job in @plan.jobs {
-    if expected_starts[i] <= job.latest_start < starts[i] { slipped.push(i) }
-  }
-
-  limits = promises.limits(@routes, @plan)
-  proposal = planner.review(Problem { routes: @routes, pool: @plan, limits }, slipped)
-  if proposal.is_sorted() { return }
-  @plan = promises.approve(@routes, @plan, limits, proposal) else panic("the search broke a rule")
 }
 
 fn Dispatcher.start_first_job(edit self) -> Step {

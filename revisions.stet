@@ -1,0 +1,50 @@
+// The two ways in which a plan is revised: a job arrives, or the machine is free at another time
+// than expected. In each, the search proposes an order, and it's checked before it's used.
+import ./plan { Job, Plan, is_in_arrival_order }
+import ./planner
+import ./promises
+import ./routes { Routes }
+import ./search { Problem }
+
+// Returns the plan with one more job, which starts by `limit`, or none if it finds no room for it.
+pub fn admit(routes: Routes, plan: Plan, job: Job, limit: Moment) -> Plan? {
+  claim if result is some(longer) {
+    longer.kind == plan.kind
+      and longer.free_at == plan.free_at
+      and longer.jobs.size == plan.jobs.size + 1
+      and is_in_arrival_order(longer.jobs)
+      and (every other in longer.jobs { other == job or plan.jobs.has(other) })
+      and longer.starts_by(routes, job, limit)
+      and promises.are_kept(routes, plan, longer)
+  }
+
+  place = try plan.last_place_for(routes, job.kind)
+  var order = List<Size>.filled_by(plan.jobs.size, i => i)
+  order.insert(place, plan.jobs.size)
+  pool = Plan { ..plan, jobs: plan.jobs + [job] }
+  limits = promises.limits(routes, plan) + [limit]
+
+  proposal = try planner.place(Problem { routes, pool, limits }, order, place)
+  promises.approve(routes, pool, limits, proposal) else panic("the search broke a rule")
+}
+
+// The machine may be ahead of the plan or behind it, so another order may now be better. A job is
+// rescued, if it can be, when it's late but would have been on time at its expected start.
+pub fn review(routes: Routes, edit plan: Plan, expected_starts: [Moment]) {
+  claim plan.kind == old plan.kind and plan.free_at == old plan.free_at
+  claim plan.jobs.size == old plan.jobs.size
+  claim if is_in_arrival_order(old plan.jobs) { is_in_arrival_order(plan.jobs) }
+  claim every job in plan.jobs { (old plan.jobs).has(job) }
+  claim promises.are_kept(routes, old plan, plan)
+
+  starts = plan.starts(routes)
+  var slipped = List<Size>()
+  for i, job in plan.jobs {
+    if expected_starts[i] <= job.latest_start < starts[i] { slipped.push(i) }
+  }
+
+  limits = promises.limits(routes, plan)
+  proposal = planner.review(Problem { routes, pool: plan, limits }, slipped)
+  if proposal.is_sorted() { return }
+  plan = promises.approve(routes, plan, limits, proposal) else panic("the search broke a rule")
+}
