@@ -1,6 +1,7 @@
 // Keeps the plan, and decides what the machine does next. It knows kinds and items by number.
 import ./idling { Lull }
-import ./plan { Job, Plan, is_in_arrival_order, pause_delays_by_its_length }
+import ./overrun { Overrun }
+import ./plan { Job, Plan, is_in_arrival_order, last_moment, pause_delays_by_its_length }
 import ./promises
 import ./revisions
 import ./routes { Routes, Span }
@@ -39,6 +40,7 @@ pub type Dispatcher {
   max_idle: Span,
   plan: Plan,
   activity: Activity,
+  overrun: Overrun? = none,  // It's kept from the first arrival during an overrun until that ends.
   next_ticket: Int,
 }
   claim is_in_arrival_order(@plan.jobs)
@@ -48,7 +50,6 @@ pub type Dispatcher {
   }
 
 const first_moment = Moment.epoch() - Duration.from_seconds(Int.max_value())
-const last_moment = Moment.epoch() + Duration.from_seconds(Int.max_value())
 
 pub fn Dispatcher.new(take routes: Routes, kind: Size, max_idle: Span) -> Dispatcher {
   plan = Plan { kind, free_at: first_moment, jobs: [] }
@@ -83,20 +84,34 @@ pub fn Dispatcher.add(edit self, kind: Size, work: Span, latest_start: Moment, n
 
   // The first offer is the last place that the job can have, which is usually the back.
   var job = Job { ticket: @next_ticket, kind, work, latest_start, cutoff: latest_start }
-  var draft = copy pool
-  draft.jobs.insert(place, job)
+  draft = pool.with_job_at(place, job)
   starts = draft.starts(@routes)
   if starts[pool.jobs.size] + draft.jobs[pool.jobs.size].work == last_moment { fail :out_of_range }
   job.cutoff = promises.cutoff(latest_start, now, starts[place])
 
   limit = promises.limit(job, starts[place])
-  approved = revisions.admit(@routes, pool, job, limit) else fail :no_room
+  if @is_overrunning(now) {
+    so_far = @overrun else Overrun.new(@plan)
+    overrun = so_far.with_arrival(@routes, job, limit, pool.free_at) else fail :no_room
+    @plan.jobs = overrun.order_on_arrival(@routes, pool.with_job_at(place, job), job).jobs
+    @overrun = overrun
+    @next_ticket += 1
+    if not promises.keeps(@routes, pool, @plan_at(now)) { panic("an arrival broke a promise") }
+  } else {
+    approved = revisions.admit(@routes, pool, job, limit) else fail :no_room
 
-  // If jobs were waiting, the old `free_at` lets `next` tell which ones an overrun has made late.
-  if @plan.jobs.is_empty() or @activity is :idle(_) { @plan.free_at = approved.free_at }
-  @plan.jobs = approved.jobs
-  @next_ticket += 1
+    // If jobs were waiting, the old `free_at` lets `next` tell which ones an overrun has made late.
+    if @plan.jobs.is_empty() or @activity is :idle(_) { @plan.free_at = approved.free_at }
+    @plan.jobs = approved.jobs
+    @next_ticket += 1
+  }
+
   job.ticket
+}
+
+// An idle can't run over in this sense, since an arrival ends it.
+fn Dispatcher.is_overrunning(self, now: Moment) -> Bool {
+  @overrun is not none or (@activity is :working(_) | :switching and now > @plan.free_at)
 }
 
 // The call itself says that the machine has finished its last job, since a work time is only an
@@ -132,11 +147,11 @@ pub fn Dispatcher.next(edit self, now: Moment) -> Step {
   claim @plan.jobs.size == before.jobs.size - if result is :start(_) { 1 } else { 0 }
   claim every job in before.jobs { result == :start(job) or @plan.jobs.has(job) }
 
-  // Neither a longer run nor an idle makes a job late.
-  claim if result is :start(started) {
-    every i, job in before.jobs {
+  // Neither a longer run, with any rescue before it, nor an idle makes a job late.
+  claim if result is :start(started) and (old self).plan_if_free_at(now) returns shown {
+    every i, job in shown.jobs {
       job == started
-        or @plan.starts_by(@routes, job, promises.promised_start(job, before.start_of(@routes, i)))
+        or @plan.starts_by(@routes, job, promises.promised_start(job, shown.start_of(@routes, i)))
     }
   }
 
@@ -152,7 +167,12 @@ pub fn Dispatcher.next(edit self, now: Moment) -> Step {
   @plan.free_at = now
 
   if @plan.jobs.is_empty() { return :empty }
-  revisions.review(@routes, edit @plan, expected_starts)
+  if @overrun.take() is some(ended) {
+    @plan = ended.outcome(@routes, @plan)
+  } else {
+    revisions.review(@routes, edit @plan, expected_starts)
+  }
+
   if @plan.jobs[0].kind == @plan.kind { return @start_first_job() }
   if @activity is :idle(lull)
       and idling.idle_until(@routes, @plan, lull, @max_idle) is some(until) {
@@ -209,17 +229,24 @@ fn Dispatcher.switch_for_first_job(edit self) -> Step {
 // Returns the waiting jobs in order, each with its projected start.
 pub fn Dispatcher.projection(self, now: Moment) -> List<(Job, Moment)> {
   claim result.size == @plan.jobs.size
-  claim every i, job in @plan.jobs { result[i] == (job, @plan_at(now).start_of(@routes, i)) }
+  claim every job in @plan.jobs { result.any(slot => slot.0 == job) }
+  claim every i, job in @plan_at(now).jobs {
+    result[i] == (job, @plan_at(now).start_of(@routes, i))
+  }
 
   plan = @plan_at(now)
   starts = plan.starts(@routes)
   List.filled_by(starts.size, i => (plan.jobs[i], starts[i]))
 }
 
-// If the machine should have been free by now, the best guess is that it's about to be.
-fn Dispatcher.plan_at(self, now: Moment) -> Plan {
-  Plan { ..@plan, free_at: max(@plan.free_at, now) }
+// Returns the projected order for a machine that's free at that time.
+fn Dispatcher.plan_if_free_at(self, free_at: Moment) -> Plan {
+  last = Plan { ..@plan, free_at }
+  if @overrun is some(ongoing) { ongoing.projection(@routes, last) } else { last }
 }
+
+// If the machine should have been free by now, the best guess is that it's about to be.
+fn Dispatcher.plan_at(self, now: Moment) -> Plan { @plan_if_free_at(max(@plan.free_at, now)) }
 
 // An arrival ends an idle, since the caller then asks what to do next.
 fn Dispatcher.plan_on_arrival(self, now: Moment) -> Plan {

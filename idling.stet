@@ -27,16 +27,6 @@ pub fn idle_until(routes: Routes, plan: Plan, lull: Lull, max_idle: Span) -> Mom
 
   // An arrival is no use without time to work on it, and the last job is the best guess at that.
   now = plan.free_at
-  until = min(lull.since + patience, now + (least_slack(routes, plan) - lull.last_work))
+  until = min(lull.since + patience, now + (plan.least_slack(routes) - lull.last_work))
   if until > now { until } else { none }
-}
-
-// Returns how long every job could be put back and still be on time. It's negative if one is late.
-fn least_slack(routes: Routes, plan: Plan) -> Duration {
-  claim every i, job in plan.jobs { result <= job.latest_start - plan.start_of(routes, i) }
-
-  starts = plan.starts(routes)
-  var least = plan.jobs[0].latest_start - starts[0]
-  for i, job in plan.jobs { least = min(least, job.latest_start - starts[i]) }
-  least
 }

@@ -1,6 +1,8 @@
 // An order for the waiting items, and the times at which they would start.
 import ./routes { Routes, Span }
 
+pub const last_moment = Moment.epoch() + Duration.from_seconds(Int.max_value())
+
 // What the scheduling knows of an item. Tickets count up in order of arrival. The cutoff is how
 // far the job may be put back once it's late.
 pub data Job { ticket: Int, kind: Size, work: Span, latest_start: Moment, cutoff: Moment }
@@ -29,6 +31,16 @@ pub fn Plan.starts(self, routes: Routes) -> List<Moment> {
   starts
 }
 
+// Returns how long every job could be put back and still be on time. It's negative if one is late.
+pub fn Plan.least_slack(self, routes: Routes) -> Duration {
+  claim every i, job in @jobs { result <= job.latest_start - @start_of(routes, i) }
+
+  starts = @starts(routes)
+  var least = @jobs[0].latest_start - starts[0]
+  for i, job in @jobs { least = min(least, job.latest_start - starts[i]) }
+  least
+}
+
 // Returns the kind that the machine is set for once it has done that many jobs.
 pub fn Plan.kind_after(self, count: Size) -> Size {
   if count == 0 { @kind } else { @jobs[count - 1].kind }
@@ -44,6 +56,12 @@ pub fn Plan.last_place_for(self, routes: Routes, kind: Size) -> Size? {
   }
 
   none
+}
+
+pub fn Plan.with_job_at(self, place: Size, job: Job) -> Plan {
+  var longer = copy self
+  longer.jobs.insert(place, job)
+  longer
 }
 
 // The claims are written in terms of these definitions, which are never compiled.
@@ -72,6 +90,16 @@ pub spec fn is_in_arrival_order(jobs: [Job]) -> Bool {
       if jobs[i].kind == jobs[j].kind { jobs[i].ticket < jobs[j].ticket }
     }
   }
+}
+
+// The plans differ at most in the order of their jobs, and `after` keeps each kind's order.
+pub spec fn is_reordering(before: Plan, after: Plan) -> Bool {
+  after.kind == before.kind
+    and after.free_at == before.free_at
+    and after.jobs.size == before.jobs.size
+    and is_in_arrival_order(after.jobs)
+    and (every job in after.jobs { before.jobs.has(job) })
+    and every job in before.jobs { after.jobs.has(job) }
 }
 
 // A pause holds up each job by no more than its length.

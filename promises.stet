@@ -1,6 +1,6 @@
 // What a change of order may do to the jobs that are waiting. The search only proposes orders, and
 // this module decides whether one is allowed.
-import ./plan { Job, Plan, is_in_arrival_order }
+import ./plan { Job, Plan, is_in_arrival_order, is_reordering, last_moment }
 import ./routes { Routes }
 
 // Returns how far a job may be put back once it's late, given the start that it's offered at the
@@ -52,6 +52,36 @@ pub fn approve(routes: Routes, pool: Plan, limits: [Moment], order: [Size]) -> P
   }
 
   plan
+}
+
+// Returns the plan that does the pool's jobs in the order of `jobs`, however late that makes them,
+// or none if it would break any other rule.
+pub fn reorder(routes: Routes, pool: Plan, jobs: [Job]) -> Plan? {
+  claim if result is some(plan) { is_reordering(pool, plan) }
+
+  indexes = indexes_by_ticket(pool.jobs)
+  order = jobs.filter_map(job => indexes.get(job.ticket))
+  approve(routes, pool, List.filled(pool.jobs.size, last_moment), order)
+}
+
+// Returns whether each job of `before` is in `after`, and starts there by its limit.
+pub fn keeps(routes: Routes, before: Plan, after: Plan) -> Bool {
+  claim if result { are_kept(routes, before, after) }
+
+  places = indexes_by_ticket(after.jobs)
+  starts = after.starts(routes)
+  for i, promised in limits(routes, before) {
+    place = places.get(before.jobs[i].ticket) else return false
+    if after.jobs[place] != before.jobs[i] or starts[place] > promised { return false }
+  }
+
+  true
+}
+
+fn indexes_by_ticket(jobs: [Job]) -> Map<Int, Size> {
+  var indexes = Map<Int, Size>()
+  for i, job in jobs { indexes[job.ticket] = i }
+  indexes
 }
 
 // Returns where each index below `count` is in the order, or none unless each is there just once.

@@ -37,6 +37,7 @@ pub fn review(routes: Routes, edit plan: Plan, expected_starts: [Moment]) {
   claim every job in plan.jobs { (old plan.jobs).has(job) }
   claim promises.are_kept(routes, old plan, plan)
 
+  if plan.jobs.is_empty() { return }
   starts = plan.starts(routes)
   var slipped = List<Size>()
   for i, job in plan.jobs {

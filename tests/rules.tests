@@ -163,3 +163,20 @@ test "whoever would be on time after an overrun still is if one more item arrive
     saved = on_time
   }
 }
+
+test "every rule holds when many items arrive during one overrun, whatever the table" {
+  var rng = random.new(each(0..40))
+  var shop = random_shop(edit rng)
+  for _ in 0..4 {
+    _ = shop.add(rng.below(kind_count), rng.below(9), rng.below(60))
+  }
+
+  _ = shop.next()
+  shop.finish()
+  for _ in 0..22 {
+    shop.pass(rng.below(3))
+    _ = shop.add(rng.below(kind_count), rng.below(9), rng.below(150))
+  }
+
+  drain(edit shop)
+}

@@ -1,0 +1,112 @@
+// What becomes of the jobs that arrive while work or a switch is running over.
+//
+// Which jobs need a rescue depends on when the overrun ends, so an arrival can't be given its place
+// for good until then. For any end, the jobs that were waiting are reviewed as if nothing had
+// arrived, and then the arrivals are admitted one by one, which makes nobody late.
+import ./plan { Job, Plan, is_reordering }
+import ./promises
+import ./revisions
+import ./routes { Routes }
+import ./search { max_pieces }
+
+// `limit` is the job's latest start if it could be on time as it arrived, and otherwise its cutoff.
+data Arrival { job: Job, limit: Moment }
+
+pub type Overrun {
+  waiting: Plan,  // Its `free_at` is when the machine should have been free.
+  arrivals: List<Arrival>,
+  latest: Plan,  // What `replay` gives for the time of the last arrival.
+}
+
+pub fn Overrun.new(waiting: Plan) -> Overrun { Overrun { waiting, arrivals: [], latest: waiting } }
+
+// Returns the overrun with one more arrival, or none if there's no room for it after the rescues.
+pub fn Overrun.with_arrival(
+  self,
+  routes: Routes,
+  job: Job,
+  limit: Moment,
+  now: Moment,
+) -> Overrun? {
+  before = @replay(routes, now)
+  latest = try fit(routes, before, Arrival { job, limit })
+  arrival = Arrival { job, limit: min(limit, promises.limit(job, start_in(routes, latest, job))) }
+  if @arrivals.size < max_pieces {
+    return Overrun { waiting: @waiting, arrivals: @arrivals + [arrival], latest }
+  }
+
+  // To replay every arrival would make each call slower than the last. So once there are more than
+  // the search can order exactly, the earlier ones count as having been there from the start.
+  Overrun { waiting: Plan { ..@waiting, jobs: before.jobs }, arrivals: [arrival], latest }
+}
+
+// Returns the order to go on with, if the overrun ends at `last.free_at`. `last` is the last order,
+// which has all the same jobs.
+pub fn Overrun.outcome(self, routes: Routes, last: Plan) -> Plan {
+  claim is_reordering(last, result)
+
+  promises.reorder(routes, last, @replay(routes, last.free_at).jobs)
+    else panic("the replay broke a rule")
+}
+
+// Returns the order to project. That's the last one, unless it would promise what the outcome
+// doesn't keep.
+pub fn Overrun.projection(self, routes: Routes, last: Plan) -> Plan {
+  claim result == last or is_reordering(last, result)
+  claim promises.are_kept(routes, result, @outcome(routes, last))
+
+  outcome = @outcome(routes, last)
+  if promises.keeps(routes, last, outcome) { last } else { outcome }
+}
+
+// Returns the order to project just after the job has arrived, given the last order with the job
+// at its last place. To show it any further forward is to promise it slack that a waiting job may
+// yet need, so that waits for the end of the overrun, unless it has the least slack of all.
+pub fn Overrun.order_on_arrival(self, routes: Routes, draft: Plan, job: Job) -> Plan {
+  claim is_reordering(draft, result) or (result == draft and draft.jobs.last() == job)
+
+  outcome = @outcome(routes, draft)
+  if draft.jobs.last() != job or is_first_to_slip(routes, outcome, job) { return outcome }
+  @projection(routes, draft)
+}
+
+// Returns whether every job is on time, and stays so for as long an overrun as this one does.
+fn is_first_to_slip(routes: Routes, plan: Plan, job: Job) -> Bool {
+  0s <= job.latest_start - start_in(routes, plan, job) <= plan.least_slack(routes)
+}
+
+// Reviews the jobs that were waiting, and admits the arrivals, for an overrun that ends at `end`.
+fn Overrun.replay(self, routes: Routes, end: Moment) -> Plan {
+  if end == @latest.free_at { return @latest }
+  var plan = Plan { ..@waiting, free_at: end }
+  revisions.review(routes, edit plan, @waiting.starts(routes))
+  for arrival in @arrivals {
+    plan = fit(routes, plan, arrival) else force(routes, plan, arrival.job)
+  }
+
+  plan
+}
+
+// Admits the job by the limit that it had as it arrived, or failing that, as if it had only just
+// come.
+fn fit(routes: Routes, plan: Plan, arrival: Arrival) -> Plan? {
+  job = arrival.job
+  if revisions.admit(routes, plan, job, arrival.limit) is some(fitted) { return fitted }
+  place = try plan.last_place_for(routes, job.kind)
+  offered = plan.with_job_at(place, job).starts(routes)[place]
+  revisions.admit(routes, plan, job, promises.limit(job, offered))
+}
+
+// One-way switches can put a job ahead of others that had time for it when it was accepted, but no
+// longer do. It has to be served, so it holds them up as a longer overrun would.
+fn force(routes: Routes, plan: Plan, job: Job) -> Plan {
+  place = plan.last_place_for(routes, job.kind) else panic("an accepted job has a place")
+  var forced = plan.with_job_at(place, job), expected_starts = plan.starts(routes)
+  expected_starts.insert(place, plan.free_at)
+  revisions.review(routes, edit forced, expected_starts)
+  forced
+}
+
+fn start_in(routes: Routes, plan: Plan, job: Job) -> Moment {
+  plan.starts(routes)[plan.jobs.find(job) else panic("an admitted job is in the plan")]
+}
