@@ -1,11 +1,18 @@
 // Fills a queue and drains it, with easy, tight and hopeless latest starts, and prints the time
-// that each takes. The arguments, if any, are the number of items and the number of kinds.
+// that each takes. The last time, the items arrive during an overrun. The arguments, if any, are
+// the number of items and the number of kinds.
 import changeovers { Queue, Switch }
 import random
 
 data Job { id: Int, kind: Int, work: Duration }
 
-fn fill_and_drain(count: Int, kinds: Int, least_slack: Duration, most_slack: Duration) {
+fn fill_and_drain(
+  count: Int,
+  kinds: Int,
+  least_slack: Duration,
+  most_slack: Duration,
+  is_overrun: Bool = false,
+) {
   var rng = random.new(1), switches = List<Switch<Int>>()
   for from in 0..kinds {
     for to in 0..kinds {
@@ -17,7 +24,13 @@ fn fill_and_drain(count: Int, kinds: Int, least_slack: Duration, most_slack: Dur
 
   began = Clock.monotonic()
   var queue = Queue<Int, Job>.new(switches, 0, max_idle: 0s), now = Moment.epoch()
+  if is_overrun {
+    queue.add(Job { id: -1, kind: 0, work: 0s }, 0, 0s, now, now)
+    _ = queue.next(now)
+  }
+
   for id in 0..count {
+    if is_overrun { now += 1s }
     job = Job { id, kind: rng.below(kinds), work: 30s + rng.below(60) * 1s }
     slack = least_slack + rng.below((most_slack - least_slack).seconds() + 1) * 1s
     queue.add(job, job.kind, job.work, now + slack, now)
@@ -59,4 +72,5 @@ fn main() {
   fill_and_drain(count, kinds, count * 10m, count * 20m)
   fill_and_drain(count, kinds, count * 30s, count * 10m)
   fill_and_drain(count, kinds, 0s, 0s)
+  fill_and_drain(count, kinds, count * 30s, count * 10m, is_overrun: true)
 }
