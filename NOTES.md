@@ -1,21 +1,5 @@
 # Notes
 
-## Open questions about the spec
-- **What is a kind's limit?** The spec gives limits only as items' latest starts, so a kind's limit
-  is taken to be those of its waiting items.
-- **May the machine pass through a kind without working on it?** Taken as yes. It follows the
-  quickest chain of listed switches, even where a slower direct one is listed. Each switch of the
-  chain is its own action, with its own full time.
-- **Which projected order counts after the machine has run late?** The last order, timed again from
-  when the machine is really free. The search tries to rescue the first nine items that the overrun
-  has made late, but never by making another item late or putting a late one past its cutoff. So a
-  run can go on although switching would have saved one item at another's expense.
-- **What protects an item that's already late?** By the spec's rule, nothing, so a steady stream of
-  another kind could hold it back for ever. Rule 5 is added to stop that.
-- **What if one-way switches leave no place for a new item?** It's refused, and nothing changes. The
-  other choices are to strand an item or to break rule 3. With more than nine items, the search may
-  miss a place that exists.
-
 ## Rules that must always hold
 1. Items of one kind leave in the order they arrived.
 2. A forbidden switch is never made, and an item only starts on a machine that's set for its kind.
@@ -25,6 +9,16 @@
 6. Every item that's accepted is in the projected order until it leaves, and it leaves once.
 
 ## Other rules that a user would notice
+- A kind's limit is the latest starts of its waiting items.
+- The machine may pass through a kind without working on it. It follows the quickest chain of listed
+  switches, even where a slower direct one is listed. Each switch of the chain is its own action,
+  with its own full time.
+- After an overrun, the order that counts is the last one, timed again from when the machine is
+  really free. The search tries to rescue the first nine items that the overrun has made late, but
+  never by making another item late or putting a late one past its cutoff. So a run can go on
+  although switching would have saved one item at another's expense.
+- If one-way switches leave no place for a new item, it's refused, and nothing changes. With more
+  than nine items, the search may miss a place that exists.
 - An item that starts exactly at its latest start is on time.
 - A late item can be put back only as far as its cutoff. That's its latest start (or its arrival, if
   that's later) plus twice the wait that it faced at the back of the queue when it arrived.
