@@ -70,28 +70,38 @@ to be late, it weighs a minute of switching as 15 minutes of lateness. NOTES.md 
 - **It's exact for up to nine waiting items.** A longer queue is improved a few runs at a time, so an
   item can be late although some order would have had everyone on time.
 - **It uses all the slack that you give it.** If work can overrun, make the latest starts earlier.
+- **After an overrun, it rescues the items that were on time,** where that makes no other item late.
+  Items that you add during the overrun are placed after those rescues, so they cost nobody one.
+  With more than nine items waiting, the search may miss a rescue. An item that one-way switches
+  force ahead of others can also cost one, if the overrun goes on after it's accepted.
+- **Until an overrun ends, `order` mostly shows its arrivals at the back.** They may then start
+  sooner than shown. If the overrun goes on, they may also have to give way to a rescue.
 - **Keeping promises has a price.** On a machine that's close to full, breaking off runs for items
   that are on time can leave more items late than simply finishing each run would.
 - **A call takes time in proportion to the queue's length.** With ten kinds, filling and draining a
-  queue took about 0.2 s for 1,000 items and 4 to 7 s for 10,000 (test/large.stet). `new` takes time
-  in proportion to the cube of the number of kinds.
+  queue took about 0.2 s for 1,000 items and 4 to 7 s for 10,000 (test/large.stet). If all of them
+  arrive during one overrun, it took 1.6 s and 65 s, since each call goes over up to nine arrivals
+  again. `new` takes time in proportion to the cube of the number of kinds.
 
 ## What's proved
 These are proved of the scheduler in dispatcher.stet, for each call that returns.
 - The item that starts is of the machine's kind, and is the oldest waiting item of that kind.
 - Every switch is in the table. Until its full listed time has passed, `next` only answers `:busy`.
 - Starting an item, idling or adding an item never makes late an item that was on time in the order
-  as it stood at that call. A late item is put back no further than its cutoff.
+  as it stood at that call, even with a rescue. A late item is put back no further than its cutoff.
 - An idle ends within `max_idle`, and leaves every waiting item on time.
 - An item leaves the order only by starting, and a refused item changes nothing.
 - Each projected start counts all the work and the routes between kinds that are ahead of it.
 
 The search itself isn't proved. Each order that it proposes is checked, on every call, by a proved
-check, and the call would panic if that failed.
+check, and the call would panic if that failed. The same goes for the order after an arrival during
+an overrun.
 
 ## What's only tested
 - That a route is the quickest chain of listed switches, and takes the time that was projected, so
   that a switch makes no item late either.
+- That items are rescued, and that an arrival during an overrun costs none its rescue. Drawn
+  overruns are run with and without each arrival, and compared.
 - The size of a late item's cutoff, when the machine idles, and when an item is refused.
 - How good the order is: against every order for short queues, and by simulated days of work.
 - The layer in changeovers.stet that numbers your kinds and items, and subtracts to get lateness.
