@@ -1,6 +1,7 @@
 // Items that arrive while work or a switch is running over. An item's name begins with its kind,
 // where a is white, b is red and c is black.
-import ./paint { Mixer, add_all, at, even_table, order_text, table_of }
+import random
+import ./paint { Color, Mixer, add_all, at, even_table, order_text, table_of }
 
 // Returns a mixer that should finish a1 at minute 5.
 fn working_on_a1(a2_by: Int = 999, b_by: Int = 20) -> Mixer {
@@ -90,15 +91,68 @@ test "an arrival doesn't block a rescue that only a longer overrun makes possibl
   expect order_text(mixer, 18) == "b@28 a2@43+26 a3@48+23"
 }
 
-test "an arrival is shown at the back, and goes forward if the slack turns out to be free" {
+// Returns a mixer that should finish a1 at minute 5, and then switch.
+fn ending_a_run() -> Mixer {
+  var mixer = Mixer.new(even_table(), :white, 0s)
+  add_all(edit mixer, 0, [("a1", :white, 5, 0), ("b1", :red, 5, 21), ("c1", :black, 5, 999)])
+  expect mixer.next(at(0)) == :start("a1")
+  expect order_text(mixer, 0) == "b1@15 c1@30"
+  mixer
+}
+
+test "an arrival is shown in its place, for as long as the overrun lasts" {
+  var mixer = ending_a_run()
+  add_all(edit mixer, 6, [("b2", :red, 5, 30)])
+  expect order_text(mixer, 6) == "b1@16 b2@21 c1@36"
+  expect order_text(mixer, 9) == "b1@19 b2@24 c1@39"
+}
+
+test "an arrival takes its place when the overrun ends" {
+  var mixer = ending_a_run()
+  add_all(edit mixer, 6, [("b2", :red, 5, 30)])
+  expect mixer.next(at(6)) == :switch(:red, at(16))
+  expect order_text(mixer, 6) == "b1@16 b2@21 c1@36"
+}
+
+test "arrivals with hours to spare are shown in their runs" {
+  var mixer = ending_a_run()
+  add_all(edit mixer, 6, [("b2", :red, 5, 999), ("c2", :black, 5, 999), ("b3", :red, 5, 999)])
+  expect order_text(mixer, 6) == "b1@16 b2@21 b3@26 c1@41 c2@46"
+}
+
+test "an arrival is shown in its place while a switch runs over" {
+  var mixer = Mixer.new(even_table(), :white, 0s)
+  add_all(edit mixer, 0, [("b1", :red, 5, 14), ("c1", :black, 5, 999)])
+  expect mixer.next(at(0)) == :switch(:red, at(10))
+  add_all(edit mixer, 12, [("b2", :red, 5, 30)])
+  expect order_text(mixer, 12) == "b1@12 b2@17 c1@32"
+}
+
+test "an arrival is shown ahead of a waiting item for as long as that has time for it" {
   var mixer = working_on_a1(b_by: 27)
   add_all(edit mixer, 6, [("a3", :white, 5, 15)])
-  expect order_text(mixer, 6) == "a2@6 b@21 c@36+36 a3@51+36"
+  expect order_text(mixer, 6) == "a2@6 a3@11 b@26 c@41+41"
+  expect order_text(mixer, 8) == "b@18 c@33+33 a2@48 a3@53+38"
   expect mixer.next(at(7)) == :start("a2")
   expect order_text(mixer, 7) == "a3@12 b@27 c@42+42"
 }
 
-test "an arrival is shown in its place at once if nobody's late and it has the least slack" {
+test "a rescue is shown once an item has arrived during the overrun, and not before" {
+  var mixer = working_on_a1()
+  expect order_text(mixer, 7) == "a2@7 b@22+2 c@37+37"
+  add_all(edit mixer, 7, [("a3", :white, 5, 999)])
+  expect order_text(mixer, 8) == "b@18 c@33+33 a2@48 a3@53"
+}
+
+test "the order shown is the one that's followed, even if the clock is set back" {
+  var mixer = ending_a_run()
+  add_all(edit mixer, 6, [("b2", :red, 5, 30)])
+  expect order_text(mixer, 3) == "b1@13 b2@18 c1@33"
+  expect mixer.next(at(3)) == :switch(:red, at(13))
+  expect order_text(mixer, 3) == "b1@13 b2@18 c1@33"
+}
+
+test "an urgent arrival is shown ahead of the run" {
   var mixer = Mixer.new(even_table(), :white, 0s)
   add_all(edit mixer, 0, [("a1", :white, 5, 0), ("a2", :white, 5, 999)])
   expect mixer.next(at(0)) == :start("a1")
@@ -125,6 +179,25 @@ test "the order stops showing an arrival on time once a waiting item needs its p
   expect order_text(mixer, 6) == "a2@6 b@21 c@36"
   expect order_text(mixer, 8) == "b@18 a2@33 c@48+8"
   expect mixer.next(at(8)) == :switch(:red, at(18))
+}
+
+test "a batch that arrives during an overrun is shown as it would be if the work had just ended" {
+  var rng = random.new(each(0..40))
+  var overrunning = Mixer.new(even_table(), :white, 0s)
+  add_all(edit overrunning, 0, [("a1", :white, 5, 0)])
+  expect overrunning.next(at(0)) == :start("a1")
+  var free = copy overrunning
+  expect free.next(at(6)) == :empty
+
+  for i in 0..30 {
+    color = Color.all[rng.below(3)]
+    work = 1m + rng.below(5) * 1m
+    latest_start = at(30 + rng.below(300))
+    overrunning.add("{i}", color, work, latest_start, at(6))
+    free.add("{i}", color, work, latest_start, at(6))
+  }
+
+  expect order_text(overrunning, 6) == order_text(free, 6)
 }
 
 // There's no way back to white, so a white arrival has to go first.
