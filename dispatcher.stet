@@ -155,6 +155,14 @@ pub fn Dispatcher.next(edit self, now: Moment) -> Step {
     }
   }
 
+  // After an arrival during an overrun, the machine goes on with the very order that's shown.
+  claim if old @overrun is not none and result is not :busy(_)
+      and (old self).plan_at(now) returns shown {
+    shown.kind == before.kind
+      and shown.free_at == now
+      and shown.jobs == if result is :start(job) { [job] + @plan.jobs } else { @plan.jobs }
+  }
+
   claim if result is :idle(until) {
     now < until <= now + @max_idle
       and @plan.free_at == until

@@ -19,6 +19,8 @@ pub type Shop {
   switch_ends: Int = 0,
   max_idle: Int,
   is_working: Bool = false,
+  is_switching: Bool = false,
+  has_overrun_arrival: Bool = false,  // An item has arrived during the overrun that's under way.
   run_ended: Int? = none,
 }
 
@@ -45,6 +47,7 @@ pub fn Shop.new(take listed: Map<(Int, Int), Int>, max_idle: Int) -> Shop {
 // Returns when each item would start in that order, or none if it needs a forbidden switch.
 fn Shop.starts(self, order: [Item]) -> List<Int>? {
   var starts = List<Int>(), kind = @kind, time = max(@now, @free_at)
+  if @is_working and @has_overrun_arrival { time = @now }  // Even if the clock has been set back.
   for item in order {
     time += try @quickest.get((kind, item.kind))
     starts.push(time)
@@ -102,6 +105,7 @@ pub fn Shop.add(edit self, kind: Int, work: Int, slack: Int) -> Bool {
   wait = (offered else panic("an item with no place was accepted")) - @now
   @cutoffs.push(max(item.latest_start, @now) + 2 * wait)
   @waiting.push(item)
+  if (@is_working or @is_switching) and @now > @free_at { @has_overrun_arrival = true }
   @expect_no_harm_since(before)
   true
 }
@@ -127,6 +131,8 @@ pub fn Shop.next(edit self) -> Item? {
     return none
   }
 
+  shown = @projection()
+
   // The machine is free now, even if the projection expected it to be busy for longer.
   order: List<Item> = @queue.order(at(@now)).map(slot => slot.item)
   @free_at = @now
@@ -135,6 +141,7 @@ pub fn Shop.next(edit self) -> Item? {
 
   if @is_working { @run_ended = @now }
   @is_working = false
+  @is_switching = false
 
   var started: Item? = none
   match @queue.next(at(@now)) {
@@ -153,6 +160,7 @@ pub fn Shop.next(edit self) -> Item? {
       @kind = kind
       @free_at = @now + time
       @switch_ends = @free_at
+      @is_switching = true
       @run_ended = none
     }
     :idle(until) => {
@@ -163,6 +171,13 @@ pub fn Shop.next(edit self) -> Item? {
     }
     :busy(_) => panic("no switch is under way")
     :empty => expect @waiting.is_empty()
+  }
+
+  // After an arrival during an overrun, only an idle moves an item from the start that was shown.
+  if replace(edit @has_overrun_arrival, false) and (@is_working or @is_switching) {
+    var followed = @projection()
+    if started is some(item) { followed[item.id] = @now }
+    expect followed == shown
   }
 
   @expect_no_harm_since(before)

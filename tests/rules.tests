@@ -180,3 +180,26 @@ test "every rule holds when many items arrive during one overrun, whatever the t
 
   drain(edit shop)
 }
+
+test "the order shown after an arrival is followed, whenever the overrun ends" {
+  var rng = random.new(each(0..60))
+  var shop = random_shop(edit rng)
+  for _ in 0..1 + rng.below(6) {
+    _ = shop.add(rng.below(kind_count), rng.below(9), rng.below(60))
+  }
+
+  _ = shop.next()
+  shop.finish()
+  shop.pass(1)
+  for _ in 0..12 {
+    shop.pass(rng.below(3))
+    _ = shop.add(rng.below(kind_count), rng.below(9), rng.below(100))
+
+    // The overrun ends at once, or later, or by a clock that has been set back.
+    for delay in [0, 1 + rng.below(12), -1 - rng.below(12)] {
+      var ended = copy shop
+      ended.pass(delay)
+      _ = ended.next()
+    }
+  }
+}
