@@ -93,7 +93,7 @@ pub fn Dispatcher.add(edit self, kind: Size, work: Span, latest_start: Moment, n
   if @is_overrunning(now) {
     so_far = @overrun else Overrun.new(@plan)
     overrun = so_far.with_arrival(@routes, job, limit, pool.free_at) else fail :no_room
-    @plan.jobs = overrun.order_on_arrival(@routes, pool.with_job_at(place, job), job).jobs
+    @plan.jobs = overrun.outcome(@routes, pool.with_job_at(place, job)).jobs
     @overrun = overrun
     @next_ticket += 1
     if not promises.keeps(@routes, pool, @plan_at(now)) { panic("an arrival broke a promise") }
@@ -156,7 +156,8 @@ pub fn Dispatcher.next(edit self, now: Moment) -> Step {
   }
 
   // After an arrival during an overrun, the machine goes on with the very order that's shown.
-  claim if old @overrun is not none and result is not :busy(_)
+  claim if old @overrun is not none
+      and result is not :busy(_)
       and (old self).plan_at(now) returns shown {
     shown.kind == before.kind
       and shown.free_at == now
@@ -250,11 +251,15 @@ pub fn Dispatcher.projection(self, now: Moment) -> List<(Job, Moment)> {
 // Returns the projected order for a machine that's free at that time.
 fn Dispatcher.plan_if_free_at(self, free_at: Moment) -> Plan {
   last = Plan { ..@plan, free_at }
-  if @overrun is some(ongoing) { ongoing.projection(@routes, last) } else { last }
+  if @overrun is some(ongoing) { ongoing.outcome(@routes, last) } else { last }
 }
 
-// If the machine should have been free by now, the best guess is that it's about to be.
-fn Dispatcher.plan_at(self, now: Moment) -> Plan { @plan_if_free_at(max(@plan.free_at, now)) }
+// If the machine should have been free by now, the best guess is that it's about to be. That goes
+// for work that an arrival has found running over, even if the clock has been set back since.
+fn Dispatcher.plan_at(self, now: Moment) -> Plan {
+  is_work_overdue = @overrun is not none and @activity is not :switching
+  @plan_if_free_at(if is_work_overdue { now } else { max(@plan.free_at, now) })
+}
 
 // An arrival ends an idle, since the caller then asks what to do next.
 fn Dispatcher.plan_on_arrival(self, now: Moment) -> Plan {

@@ -2,7 +2,8 @@
 //
 // Which jobs need a rescue depends on when the overrun ends, so an arrival can't be given its place
 // for good until then. For any end, the jobs that were waiting are reviewed as if nothing had
-// arrived, and then the arrivals are admitted one by one, which makes nobody late.
+// arrived, and then the arrivals are admitted one by one, which makes nobody late. Meanwhile, the
+// order that's shown is the one for an overrun that ends at that moment.
 import ./plan { Job, Plan, is_reordering }
 import ./promises
 import ./revisions
@@ -47,32 +48,6 @@ pub fn Overrun.outcome(self, routes: Routes, last: Plan) -> Plan {
 
   promises.reorder(routes, last, @replay(routes, last.free_at).jobs)
     else panic("the replay broke a rule")
-}
-
-// Returns the order to project. That's the last one, unless it would promise what the outcome
-// doesn't keep.
-pub fn Overrun.projection(self, routes: Routes, last: Plan) -> Plan {
-  claim result == last or is_reordering(last, result)
-  claim promises.are_kept(routes, result, @outcome(routes, last))
-
-  outcome = @outcome(routes, last)
-  if promises.keeps(routes, last, outcome) { last } else { outcome }
-}
-
-// Returns the order to project just after the job has arrived, given the last order with the job
-// at its last place. To show it any further forward is to promise it slack that a waiting job may
-// yet need, so that waits for the end of the overrun, unless it has the least slack of all.
-pub fn Overrun.order_on_arrival(self, routes: Routes, draft: Plan, job: Job) -> Plan {
-  claim is_reordering(draft, result) or (result == draft and draft.jobs.last() == job)
-
-  outcome = @outcome(routes, draft)
-  if draft.jobs.last() != job or is_first_to_slip(routes, outcome, job) { return outcome }
-  @projection(routes, draft)
-}
-
-// Returns whether every job is on time, and stays so for as long an overrun as this one does.
-fn is_first_to_slip(routes: Routes, plan: Plan, job: Job) -> Bool {
-  0s <= job.latest_start - start_in(routes, plan, job) <= plan.least_slack(routes)
 }
 
 // Reviews the jobs that were waiting, and admits the arrivals, for an overrun that ends at `end`.

@@ -16,7 +16,6 @@ pub type Shop {
   kind: Int = 0,
   pub readonly now: Int = 0,
   free_at: Int = 0,
-  switch_ends: Int = 0,
   max_idle: Int,
   is_working: Bool = false,
   is_switching: Bool = false,
@@ -104,8 +103,13 @@ pub fn Shop.add(edit self, kind: Int, work: Int, slack: Int) -> Bool {
 
   wait = (offered else panic("an item with no place was accepted")) - @now
   @cutoffs.push(max(item.latest_start, @now) + 2 * wait)
+  if @is_working or @is_switching {
+    if @now > @free_at { @has_overrun_arrival = true }
+  } else if @waiting.is_empty() {
+    @free_at = max(@free_at, @now)  // The machine has had nothing to do until now.
+  }
+
   @waiting.push(item)
-  if (@is_working or @is_switching) and @now > @free_at { @has_overrun_arrival = true }
   @expect_no_harm_since(before)
   true
 }
@@ -124,9 +128,9 @@ fn Shop.last_offer(self, item: Item) -> Int? {
 
 // Asks for the next action, and takes it. Returns the item, if it starts one.
 pub fn Shop.next(edit self) -> Item? {
-  if @now < @switch_ends {
+  if @is_switching and @now < @free_at {
     before = @projection()
-    expect @queue.next(at(@now)) == :busy(at(@switch_ends))
+    expect @queue.next(at(@now)) == :busy(at(@free_at))
     expect @projection() == before
     return none
   }
@@ -159,7 +163,6 @@ pub fn Shop.next(edit self) -> Item? {
       expect until == at(@now + time) and kind != @kind and not @waiting.is_empty()
       @kind = kind
       @free_at = @now + time
-      @switch_ends = @free_at
       @is_switching = true
       @run_ended = none
     }
