@@ -1,29 +1,21 @@
 # Notes
 
 ## Open questions about the spec
-- **Which of rules 3 and 7 gives way when they clash?** An arrival can be on time even at the back,
-  and yet be in the way of a rescue that's only needed if the overrun goes on. The item that was
-  waiting wins, and from that moment `order` shows the arrival as late. In the same way, a rescue
-  that `order` has shown can give way to an item that would have been on time with no arrival. So
-  during an overrun with arrivals, rule 3 holds of the order that's shown at the time of each call,
-  and not always of an earlier one timed again.
-- **Should an arrival during an overrun be refused if one-way switches force it ahead of others?**
-  It's refused only if that would cost an item its time or its rescue, were the overrun to end then.
-  If the overrun goes on, it's still served first, and can leave an item late against rule 7. The
-  other choice is to refuse every such arrival, however much slack there is.
-- **Is a late call of `next` an overrun, after an idle or before the machine has started?** Taken as
-  no, so an arrival then gets its place at once, and can cost an item its rescue.
+None.
 
 ## Rules that must always hold
 1. Items of one kind leave in the order they arrived.
 2. A forbidden switch is never made, and an item only starts on a machine that's set for its kind.
 3. An item that's projected on time is never made late by a longer run, an idle, an arrival or a
-   rescue.
+   rescue. During an overrun with arrivals, that goes for the order shown at the moment of the call.
 4. Every switch is charged its full listed time.
 5. A late item isn't put off for ever.
 6. Every item that's accepted is in the projected order until it leaves, and it leaves once.
 7. Adding an item during an overrun, of work or of a switch, never leaves late a waiting item that
    the queue would otherwise have saved. With more than nine waiting, the search may miss a rescue.
+   The one exception is an arrival that one-way switches force ahead of others, as below.
+8. After an arrival during an overrun, asking for the next action moves no item from the start
+   that's shown at that moment, unless the machine idles.
 
 ## Other rules that a user would notice
 - A kind's limit is the latest starts of its waiting items.
@@ -36,9 +28,17 @@
   although switching would have saved one item at another's expense.
 - Items that arrive during an overrun get their places when it ends, in order of arrival and after
   the rescues. Each that could be on time as it arrived is rescued in its turn, on the same terms.
-- Until then an arrival is shown at the back. The order that would follow if the overrun ended now
-  is shown instead if nobody's late in it and the arrival has the least slack, if the arrival can't
-  go last, or if that order leaves an item late, or past its cutoff, that the back wouldn't.
+- Once an item has arrived during an overrun, `order` shows what would follow if the overrun ended
+  at that moment, with its rescues and with each arrival in its place. If it's work that has run
+  over, that's so even when the clock is set back. Until an item is accepted, `order` shows the last
+  order timed again, with no rescues.
+- The item that was waiting wins over an arrival. An order shown during an overrun with arrivals
+  holds if the overrun ends then, and a longer overrun may change it.
+- An arrival during an overrun that one-way switches force ahead of others is refused only if that
+  would cost an item its time or its rescue, were the overrun to end then. If the overrun goes on,
+  it's still served first, and can cost a rescue.
+- A late call after an idle, or before the first action, isn't an overrun. An arrival then gets its
+  place at once, and can cost an item its rescue.
 - After every nine arrivals in one overrun, those nine count as having been waiting from its start.
 - If one-way switches leave no place for a new item, it's refused, and nothing changes. With more
   than nine items, the search may miss a place that exists.
