@@ -74,8 +74,12 @@ to be late, it weighs a minute of switching as 15 minutes of lateness. NOTES.md 
   Items that you add during the overrun are placed after those rescues, so they cost nobody one.
   With more than nine items waiting, the search may miss a rescue. An item that one-way switches
   force ahead of others can also cost one, if the overrun goes on after it's accepted.
-- **Until an overrun ends, `order` mostly shows its arrivals at the back.** They may then start
-  sooner than shown. If the overrun goes on, they may also have to give way to a rescue.
+- **Once an item has arrived during an overrun, `order` shows what follows if it ends now,** with the
+  rescues and with each arrival in its place. If you call `next` at that moment, every item keeps
+  the start that's shown, unless the machine idles. A longer overrun may change the order, and an
+  arrival that was shown on time may then have to give way to an item that was waiting.
+- **Only work or a switch can overrun.** A late call after an idle, or before the first action,
+  isn't an overrun. An item that you add then gets its place at once, and can cost another a rescue.
 - **Keeping promises has a price.** On a machine that's close to full, breaking off runs for items
   that are on time can leave more items late than simply finishing each run would.
 - **A call takes time in proportion to the queue's length.** With ten kinds, filling and draining a
@@ -89,6 +93,8 @@ These are proved of the scheduler in dispatcher.stet, for each call that returns
 - Every switch is in the table. Until its full listed time has passed, `next` only answers `:busy`.
 - Starting an item, idling or adding an item never makes late an item that was on time in the order
   as it stood at that call, even with a rescue. A late item is put back no further than its cutoff.
+- After an arrival during an overrun, `next` goes on with exactly the order that's shown at that
+  moment, though it may idle first.
 - An idle ends within `max_idle`, and leaves every waiting item on time.
 - An item leaves the order only by starting, and a refused item changes nothing.
 - Each projected start counts all the work and the routes between kinds that are ahead of it.
@@ -100,6 +106,8 @@ an overrun.
 ## What's only tested
 - That a route is the quickest chain of listed switches, and takes the time that was projected, so
   that a switch makes no item late either.
+- That the starts shown after an arrival during an overrun are exactly the same once `next` has
+  started an item or a switch. Drawn overruns are ended after each arrival, at several times.
 - That items are rescued, and that an arrival during an overrun costs none its rescue. Drawn
   overruns are run with and without each arrival, and compared.
 - The size of a late item's cutoff, when the machine idles, and when an item is refused.
