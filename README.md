@@ -74,8 +74,8 @@ to be late, it weighs a minute of switching as 15 minutes of lateness. NOTES.md 
   Items that you add during the overrun are placed after those rescues, so they cost nobody one.
   With more than nine items waiting, the search may miss a rescue. An item that one-way switches
   force ahead of others can also cost one, if the overrun goes on after it's accepted.
-- **Once an item has arrived during an overrun, `order` shows what follows if it ends now,** with the
-  rescues and with each arrival in its place. If you call `next` at that moment, every item keeps
+- **Once an item has arrived during an overrun, `order` shows what follows if it ends now,** with
+  its rescues and with each arrival in its place. If you call `next` at that time, every item keeps
   the start that's shown, unless the machine idles. A longer overrun may change the order, and an
   arrival that was shown on time may then have to give way to an item that was waiting.
 - **Only work or a switch can overrun.** A late call after an idle, or before the first action,
@@ -93,8 +93,8 @@ These are proved of the scheduler in dispatcher.stet, for each call that returns
 - Every switch is in the table. Until its full listed time has passed, `next` only answers `:busy`.
 - Starting an item, idling or adding an item never makes late an item that was on time in the order
   as it stood at that call, even with a rescue. A late item is put back no further than its cutoff.
-- After an arrival during an overrun, `next` goes on with exactly the order that's shown at that
-  moment, though it may idle first.
+- After an arrival during an overrun, `next` keeps the items in exactly the order that's shown at
+  that moment, and any item that it starts is the first of them.
 - An idle ends within `max_idle`, and leaves every waiting item on time.
 - An item leaves the order only by starting, and a refused item changes nothing.
 - Each projected start counts all the work and the routes between kinds that are ahead of it.
