@@ -1,7 +1,7 @@
 // Keeps the plan, and decides what the machine does next. It knows kinds and items by number.
 import ./idling { Lull }
 import ./overrun { Overrun }
-import ./plan { Job, Plan, is_in_arrival_order, last_moment, pause_delays_by_its_length }
+import ./plan { Job, Plan, is_in_arrival_order, pause_delays_by_its_length }
 import ./promises
 import ./revisions
 import ./routes { Routes, Span }
@@ -84,15 +84,16 @@ pub fn Dispatcher.add(edit self, kind: Size, work: Span, latest_start: Moment, n
 
   // The first offer is the last place that the job can have, which is usually the back.
   var job = Job { ticket: @next_ticket, kind, work, latest_start, cutoff: latest_start }
-  draft = pool.with_job_at(place, job)
-  starts = draft.starts(@routes)
-  if starts[pool.jobs.size] + draft.jobs[pool.jobs.size].work == last_moment { fail :out_of_range }
-  job.cutoff = promises.cutoff(latest_start, now, starts[place])
+  offered = pool.offer(@routes, place, job) else fail :out_of_range
+  job.cutoff = promises.cutoff(latest_start, now, offered)
 
-  limit = promises.limit(job, starts[place])
+  limit = promises.limit(job, offered)
   if @is_overrunning(now) {
     so_far = @overrun else Overrun.new(@plan)
-    overrun = so_far.with_arrival(@routes, job, limit, pool.free_at) else fail :no_room
+    overrun = so_far.with_arrival(@routes, job, limit, pool.free_at) else {
+      fail if so_far.is_out_of_range(@routes, job, pool.free_at) { :out_of_range } else { :no_room }
+    }
+
     @plan.jobs = overrun.outcome(@routes, pool.with_job_at(place, job)).jobs
     @overrun = overrun
     @next_ticket += 1

@@ -41,6 +41,13 @@ pub fn Overrun.with_arrival(
   Overrun { waiting: Plan { ..@waiting, jobs: before.jobs }, arrivals: [arrival], latest }
 }
 
+// Rescues can add switches, so the work may pass the last Moment although the last order didn't.
+pub fn Overrun.is_out_of_range(self, routes: Routes, job: Job, now: Moment) -> Bool {
+  rescued = @replay(routes, now)
+  rescued.last_place_for(routes, job.kind) is some(place)
+    and rescued.offer(routes, place, job) is none
+}
+
 // Returns the order to go on with, if the overrun ends at `last.free_at`. `last` is the last order,
 // which has all the same jobs.
 pub fn Overrun.outcome(self, routes: Routes, last: Plan) -> Plan {

@@ -58,6 +58,15 @@ pub fn Plan.last_place_for(self, routes: Routes, kind: Size) -> Size? {
   none
 }
 
+// Returns the start that the job would get at that place, or none if the work wouldn't then end
+// before the last Moment.
+pub fn Plan.offer(self, routes: Routes, place: Size, job: Job) -> Moment? {
+  draft = @with_job_at(place, job)
+  starts = draft.starts(routes)
+  if starts[@jobs.size] + draft.jobs[@jobs.size].work == last_moment { return none }
+  starts[place]
+}
+
 pub fn Plan.with_job_at(self, place: Size, job: Job) -> Plan {
   var longer = copy self
   longer.jobs.insert(place, job)

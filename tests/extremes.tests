@@ -43,3 +43,19 @@ test "an item with no real deadline waits behind one whose deadline is as old as
   expect queue.next(now) == :switch(1, now + 1m)
   expect queue.order(now).map(slot => slot.lateness) == [now + 1m - first_moment, 0s]
 }
+
+test "an arrival that only a rescue puts past the last Moment is refused as out of range" {
+  forever = Duration.from_seconds(Int.max_value())
+  first = Moment.epoch() - forever
+  time = forever / 3
+  var queue =
+    Queue<Int, Text>.new([Switch { from: 0, to: 1, time }, Switch { from: 1, to: 0, time }], 0, 0s)
+  queue.add("a1", 0, 1m, first, first)
+  queue.add("a2", 0, 1m, last_moment, first)
+  queue.add("b1", 1, 1m, first + 2m + time, first)
+  expect queue.next(first) == :start("a1")
+
+  // There's time for it after a2 and b1, but the rescue of b1 adds a switch.
+  expect queue.add("b2", 1, forever / 2, last_moment, first + 2m) fails :out_of_range
+  expect queue.next(first + 2m) == :switch(1, first + 2m + time)
+}
