@@ -1,7 +1,11 @@
 # Notes
 
 ## Open questions about the spec
-None.
+- Should an arrival always be put on time if some order allows it? Today, once another item is late
+  anyway, the arrival can be left late to save a switch, whether or not it comes during an overrun.
+  It then doesn't count as needing a rescue. These notes used to say that each arrival during an
+  overrun that "could be on time" is rescued, which can be read as promising more. The case is in
+  tests/overruns.tests, as "an arrival that's left late to save a switch isn't rescued".
 
 ## Rules that must always hold
 1. Items of one kind leave in the order they arrived.
@@ -27,7 +31,7 @@ None.
   never by making another item late or putting a late one past its cutoff. So a run can go on
   although switching would have saved one item at another's expense.
 - Items that arrive during an overrun get their places when it ends, in order of arrival and after
-  the rescues. Each that could be on time as it arrived is rescued in its turn, on the same terms.
+  the rescues. Each that was shown on time as it arrived is rescued in its turn, on the same terms.
 - Once an item has arrived during an overrun, `order` shows what would follow if the overrun ended
   at that moment, with its rescues and with each arrival in its place. If it's work that has run
   over, that's so even when the clock is set back. Until an item is accepted, `order` shows the last

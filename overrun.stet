@@ -10,7 +10,7 @@ import ./revisions
 import ./routes { Routes }
 import ./search { max_pieces }
 
-// `limit` is the job's latest start if it could be on time as it arrived, and otherwise its cutoff.
+// `limit` is the job's latest start if it was on time as it arrived, and otherwise its cutoff.
 data Arrival { job: Job, limit: Moment }
 
 pub type Overrun {

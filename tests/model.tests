@@ -1,6 +1,7 @@
 // A slow, plain account of the spec, which shares no code with the package. It watches a queue
 // through its public calls, and expects every rule after each one. Times are in minutes.
 import changeovers { Queue, Switch }
+import random
 import ./paint { at }
 
 pub const kind_count = 4
@@ -43,10 +44,26 @@ pub fn Shop.new(take listed: Map<(Int, Int), Int>, max_idle: Int) -> Shop {
   Shop { queue: Queue<Int, Item>.new(switches, 0, max_idle * 1m), listed, quickest, max_idle }
 }
 
+// A switch is forbidden one time in four, so some tables have detours and some have dead ends.
+pub fn random_shop(edit rng: random.Rng) -> Shop {
+  var listed = Map<(Int, Int), Int>()
+  for from in 0..kind_count {
+    for to in 0..kind_count {
+      if from != to and rng.below(4) > 0 { listed[(from, to)] = rng.below(13) }
+    }
+  }
+
+  Shop.new(listed, rng.below(13))
+}
+
 // Returns when each item would start in that order, or none if it needs a forbidden switch.
 fn Shop.starts(self, order: [Item]) -> List<Int>? {
-  var starts = List<Int>(), kind = @kind, time = max(@now, @free_at)
-  if @is_working and @has_overrun_arrival { time = @now }  // Even if the clock has been set back.
+  is_overdue = @is_working and @has_overrun_arrival  // Even if the clock has been set back.
+  @starts_from(if is_overdue { @now } else { max(@now, @free_at) }, order)
+}
+
+fn Shop.starts_from(self, free_at: Int, order: [Item]) -> List<Int>? {
+  var starts = List<Int>(), kind = @kind, time = free_at
   for item in order {
     time += try @quickest.get((kind, item.kind))
     starts.push(time)
@@ -56,6 +73,8 @@ fn Shop.starts(self, order: [Item]) -> List<Int>? {
 
   starts
 }
+
+pub fn Shop.order(self) -> List<Item> { @queue.order(at(@now)).map(slot => slot.item) }
 
 // Returns each item's projected start by its id, and expects the projection to be true.
 pub fn Shop.projection(self) -> Map<Int, Int> {
@@ -77,9 +96,13 @@ fn Shop.expect_no_harm_since(self, before: Map<Int, Int>) {
   for item in @waiting {
     was = before.get(item.id) else continue
     start = after.get(item.id) else panic("an item is missing")
-    expect start
-      <= if was <= item.latest_start { item.latest_start } else { max(was, @cutoffs[item.id]) }
+    expect start <= @limit(item, was)
   }
+}
+
+// Returns how far an item that's projected for `start` may be put back.
+fn Shop.limit(self, item: Item, start: Int) -> Int {
+  if start <= item.latest_start { item.latest_start } else { max(start, @cutoffs[item.id]) }
 }
 
 pub fn Shop.pass(edit self, time: Int) { @now += time }
@@ -116,7 +139,7 @@ pub fn Shop.add(edit self, kind: Int, work: Int, slack: Int) -> Bool {
 
 // Returns the start that a new item would get as far back as the table allows.
 fn Shop.last_offer(self, item: Item) -> Int? {
-  order: List<Item> = @queue.order(at(@now)).map(slot => slot.item)
+  order = @order()
   for place in reverse 0..=order.size {
     var longer = copy order
     longer.insert(place, item)
@@ -138,10 +161,8 @@ pub fn Shop.next(edit self) -> Item? {
   shown = @projection()
 
   // The machine is free now, even if the projection expected it to be busy for longer.
-  order: List<Item> = @queue.order(at(@now)).map(slot => slot.item)
+  before = @timed_from_now(@order())
   @free_at = @now
-  starts = @starts(order) else panic("the order needs a forbidden switch")
-  before = Map.of_pairs(List.filled_by(order.size, i => (order[i].id, starts[i])))
 
   if @is_working { @run_ended = @now }
   @is_working = false
@@ -205,4 +226,45 @@ pub fn Shop.best_punctual_end(self, order: [Item], rest: [Item]) -> Int? {
   }
 
   ends.min()
+}
+
+// Returns each item's start by its id, if the machine did them in that order from now.
+pub fn Shop.timed_from_now(self, order: [Item]) -> Map<Int, Int> {
+  starts = @starts_from(@now, order) else panic("the order needs a forbidden switch")
+  Map.of_pairs(List.filled_by(order.size, i => (order[i].id, starts[i])))
+}
+
+// Returns how far each waiting item may be put back from these starts, by its id.
+pub fn Shop.limits(self, starts: Map<Int, Int>) -> Map<Int, Int> {
+  Map.of(@waiting, item => {
+    (item.id, @limit(item, starts.get(item.id) else panic("an item is missing")))
+  })
+}
+
+// Returns the order that the machine would go on with if it were free now.
+pub fn Shop.order_if_free(self) -> List<Item> {
+  var queue = copy @queue, order = List<Item>()
+  if queue.next(at(@now)) is :start(item) { order.push(item) }
+  for slot in queue.order(at(@now)) { order.push(slot.item) }
+  order
+}
+
+// Tries every order of the items, which are listed as they arrived. Returns whether there's one
+// that starts each by its limit, if it has one, on a machine that's free at that time.
+pub fn Shop.can_meet(self, items: [Item], limits: Map<Int, Int>, free_at: Int) -> Bool {
+  @can_meet_from(@kind, free_at, items, limits)
+}
+
+fn Shop.can_meet_from(self, from: Int, free_at: Int, rest: [Item], limits: Map<Int, Int>) -> Bool {
+  if rest.is_empty() { return true }
+  for kind in 0..kind_count {
+    first = rest.find_where(item => item.kind == kind) else continue
+    start = free_at + (@quickest.get((from, kind)) else return false)
+    var others = copy rest
+    item = others.remove(first)
+    if limits.get(item.id) is some(limit) and start > limit { return false }
+    if @can_meet_from(kind, start + item.work, others, limits) { return true }
+  }
+
+  false
 }

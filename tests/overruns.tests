@@ -171,6 +171,20 @@ test "a rescue keeps an arrival on time if both can be" {
   expect order_text(mixer, 8) == "b@18 c@33 a2@48"
 }
 
+test "an arrival that's left late to save a switch isn't rescued, during an overrun or not" {
+  var mixer = Mixer.new(even_table(), :white, 0s)
+  add_all(edit mixer, 0, [
+    ("a1", :white, each(5, 7), 0),
+    ("a2", :white, 5, 0),
+    ("a3", :white, 5, 99),
+  ])
+  expect mixer.next(at(0)) == :start("a1")
+
+  // One more switch would have b on time, but a2 is late anyway, so lateness is only a cost.
+  add_all(edit mixer, 7, [("b", :red, 5, 22)])
+  expect order_text(mixer, 7) == "a2@7+7 a3@12 b@27+5"
+}
+
 test "the order stops showing an arrival on time once a waiting item needs its place" {
   var mixer = Mixer.new(even_table(), :white, 0s)
   add_all(edit mixer, 0, [("a1", :white, 5, 0), ("a2", :white, 5, 35), ("b", :red, 5, 22)])

@@ -1,22 +1,10 @@
 import random
-import ./model { Shop, kind_count }
+import ./model { Shop, kind_count, random_shop }
 
 type Kind = Int where 0 <= it < kind_count
 type Minutes = Int where 0 <= it <= 12
 type Slack = Int where -10 <= it <= 150
 type Event = add(Kind, Minutes, Slack) | pass(Minutes) | finish | next
-
-// A switch is forbidden one time in four, so some tables have detours and some have dead ends.
-fn random_shop(edit rng: random.Rng) -> Shop {
-  var listed = Map<(Int, Int), Int>()
-  for from in 0..kind_count {
-    for to in 0..kind_count {
-      if from != to and rng.below(4) > 0 { listed[(from, to)] = rng.below(13) }
-    }
-  }
-
-  Shop.new(listed, rng.below(13))
-}
 
 fn drain(edit shop: Shop) {
   for _ in 0..shop.waiting.size * (kind_count + 1) {
