@@ -22,6 +22,7 @@ pub type Shop {
   is_switching: Bool = false,
   has_overrun_arrival: Bool = false,  // An item has arrived during the overrun that's under way.
   run_ended: Int? = none,
+  last_work: Int = 0,
 }
 
 fn minutes(moment: Moment) -> Int { (moment - at(0)) / 1m }
@@ -121,6 +122,7 @@ pub fn Shop.add(edit self, kind: Int, work: Int, slack: Int) -> Bool {
     @free_at = free_at
     expect refusal == if offered is none { :unreachable } else { :no_room }
     expect @projection() == before
+    if refusal == :no_room { @expect_no_room_for(item) }
     return false
   }
 
@@ -135,6 +137,19 @@ pub fn Shop.add(edit self, kind: Int, work: Int, slack: Int) -> Bool {
   @waiting.push(item)
   @expect_no_harm_since(before)
   true
+}
+
+// An item that the table has a place for is only refused if it has to go ahead of others, and no
+// order has time for that. In a long queue, the search may miss one that has.
+fn Shop.expect_no_room_for(self, item: Item) {
+  expect @starts(@order() + [item]) is none
+  if @waiting.size >= 9 { return }
+
+  is_busy = @is_working or @is_switching
+  is_overdue = (is_busy and @now > @free_at) or (@is_working and @has_overrun_arrival)
+  free_at = if is_overdue or @run_ended is not none { @now } else { max(@now, @free_at) }
+  order = if is_overdue { @order_if_free() } else { @order() }
+  expect not @can_meet(@waiting + [item], @limits(@timed_from(free_at, order)), free_at)
 }
 
 // Returns the start that a new item would get as far back as the table allows.
@@ -161,10 +176,11 @@ pub fn Shop.next(edit self) -> Item? {
   shown = @projection()
 
   // The machine is free now, even if the projection expected it to be busy for longer.
-  before = @timed_from_now(@order())
+  before = @timed_from(@now, @order())
   @free_at = @now
 
   if @is_working { @run_ended = @now }
+  @run_ended = @run_ended.map(ended => min(ended, @now))  // The clock may have been set back.
   @is_working = false
   @is_switching = false
 
@@ -176,18 +192,21 @@ pub fn Shop.next(edit self) -> Item? {
       if before.get(item.id) is some(was) { expect @now <= was }
       @free_at = @now + item.work
       @is_working = true
+      @last_work = item.work
       @run_ended = none
       started = item
     }
     :switch(kind, until) => {
       time = @listed.get((@kind, kind)) else panic("the switch is forbidden")
       expect until == at(@now + time) and kind != @kind and not @waiting.is_empty()
+      expect @idle_end() is none
       @kind = kind
       @free_at = @now + time
       @is_switching = true
       @run_ended = none
     }
     :idle(until) => {
+      expect @idle_end() == minutes(until)
       @free_at = minutes(until)
       expect @run_ended is some(ended) and @now < @free_at <= ended + @max_idle
       expect not @waiting.is_empty() and @waiting.all(item => item.kind != @kind)
@@ -206,6 +225,25 @@ pub fn Shop.next(edit self) -> Item? {
 
   @expect_no_harm_since(before)
   started
+}
+
+// Returns how long the notes have the machine idle, now that the order begins with another kind.
+fn Shop.idle_end(self) -> Int? {
+  ended = try @run_ended
+  if @waiting.any(item => item.kind == @kind) { return none }
+
+  order = @order()
+  var end = ended + @max_idle
+  if @quickest.get((@kind, order[0].kind)) is some(away)
+      and @quickest.get((order[0].kind, @kind)) is some(back) {
+    end = min(end, ended + away + back)
+  }
+
+  for i, start in @starts_from(@now, order) else panic("the order needs a forbidden switch") {
+    end = min(end, @now + order[i].latest_start - start - @last_work)
+  }
+
+  if end > @now { end } else { none }
 }
 
 // Tries every order of `rest` after `order`. Returns the earliest end of any in which nobody's
@@ -228,9 +266,9 @@ pub fn Shop.best_punctual_end(self, order: [Item], rest: [Item]) -> Int? {
   ends.min()
 }
 
-// Returns each item's start by its id, if the machine did them in that order from now.
-pub fn Shop.timed_from_now(self, order: [Item]) -> Map<Int, Int> {
-  starts = @starts_from(@now, order) else panic("the order needs a forbidden switch")
+// Returns each item's start by its id, if the machine did them in that order from that time.
+pub fn Shop.timed_from(self, free_at: Int, order: [Item]) -> Map<Int, Int> {
+  starts = @starts_from(free_at, order) else panic("the order needs a forbidden switch")
   Map.of_pairs(List.filled_by(order.size, i => (order[i].id, starts[i])))
 }
 

@@ -31,14 +31,14 @@ fn at_time(take shop: Shop, time: Int) -> Shop {
   shop
 }
 
-fn starts_if_free(shop: Shop) -> Map<Int, Int> { shop.timed_from_now(shop.order_if_free()) }
+fn starts_if_free(shop: Shop) -> Map<Int, Int> { shop.timed_from(shop.now, shop.order_if_free()) }
 
 // The items that the overrun makes late take their turns in the last order. Each has to be rescued
 // if some order does that, harms nobody, and leaves the earlier rescues in place.
 fn expect_rescues(shop: Shop, end: Int, edit tally: Tally) {
   expected = shop.projection()
   ended = at_time(shop, end)
-  delayed = ended.timed_from_now(shop.order())
+  delayed = ended.timed_from(end, shop.order())
   starts = starts_if_free(ended)
 
   var limits = ended.limits(delayed)
@@ -86,7 +86,7 @@ fn expect_turn_of_arrival(without: Shop, shop: Shop, end: Int, edit tally: Tally
   }
 
   expect is_on_time(arrival, starts)
-  if not is_on_time(arrival, ended.timed_from_now(shop.order())) { tally.due += 1 }
+  if not is_on_time(arrival, ended.timed_from(end, shop.order())) { tally.due += 1 }
 }
 
 test "an arrival during an overrun costs nobody a rescue, and is then rescued if it can be" {

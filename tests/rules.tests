@@ -53,6 +53,28 @@ test "every rule holds in a long queue, with work that ends early and late" {
   drain(edit shop)
 }
 
+// Kinds 2 and 3 can't reach 0 or 1, so many arrivals have to go ahead of others.
+test "every rule holds on a table with no way back, where items are often refused" {
+  var rng = random.new(each(0..60)), listed = Map<(Int, Int), Int>()
+  for from in 0..kind_count {
+    for to in 0..kind_count {
+      if from / 2 <= to / 2 and from != to { listed[(from, to)] = rng.below(13) }
+    }
+  }
+
+  var shop = Shop.new(listed, rng.below(13))
+  for _ in 0..8 {
+    for _ in 0..rng.below(4) {
+      _ = shop.add(rng.below(kind_count), rng.below(9), rng.below(60))
+    }
+
+    shop.pass(rng.below(9))
+    if rng.below(2) == 0 { _ = shop.next() }
+  }
+
+  drain(edit shop)
+}
+
 test "on a machine that keeps its times, an item that was ever on time starts on time" {
   var rng = random.new(each(0..20))
   var shop = random_shop(edit rng), promised = Set<Int>()
