@@ -1,16 +1,49 @@
 // The table of switching times, and the quickest way from each kind to each other one.
 // Kinds are numbered from 0 here.
 
+part proofs/routes
+
 pub type Span = Duration where it >= 0s
+
+pub const forever = Duration.from_seconds(Int.max_value())
 
 // A chain of listed switches. It has none if it ends at the kind where it began.
 pub data Route { time: Span, switches: Size, first_stop: Size }
 
-pub type Routes { listed: List<List<Span?>>, quickest: List<List<Route?>> }
+// Holds the best route that's known from each kind to each other one.
+type Chart = List<List<Route?>>
+
+pub type Routes { listed: List<List<Span?>>, quickest: Chart }
+  claim is_square(@listed, @listed.size) and is_square(@quickest, @listed.size)
+  // A kind needs no switch to reach itself.
+  claim every kind in 0..@kind_count() { @between(kind, kind)?.time == 0s }
+  // Any other route is a listed switch and then the route from there, and takes both their times.
+  // That route has fewer switches, so it can't circle, unless it's longer than any Duration.
+  claim every from: Size {
+    every to: Size {
+      if from != to and @between(from, to) is some(route) {
+        @listed_time(from, route.first_stop) is some(time)
+          and @between(route.first_stop, to) is some(rest)
+          and route.time == time + rest.time
+          and (rest.switches < route.switches or route.time == forever)
+      }
+    }
+  }
+  // No other switch begins a quicker route, or one that was missed.
+  claim every from: Size {
+    every stop: Size {
+      every to: Size {
+        if @listed_time(from, stop) is some(time) and @between(stop, to) is some(rest) {
+          @between(from, to) is some(route) and route.time <= time + rest.time
+        }
+      }
+    }
+  }
 
 // listed[from][to] is the time of that switch, or none if it's forbidden.
 pub fn Routes.new(take listed: List<List<Span?>>) -> Routes {
   require listed.all(row => row.size == listed.size)
+  claim result.kind_count() == (old listed).size
   claim every from, row in old listed {
     every to, time in row { result.listed_time(from, to) == time }
   }
@@ -20,24 +53,55 @@ pub fn Routes.new(take listed: List<List<Span?>>) -> Routes {
 
   // This is the Floyd-Warshall algorithm.
   for via in 0..size {
-    onward = copy quickest[via]
-    for edit row in quickest {
-      first = row[via] else continue
-      for to, leg in onward {
-        second = leg else continue
-        joined = Route {
-          time: first.time + second.time,
-          switches: first.switches + second.switches,
-          first_stop: first.first_stop,
-        }
+    invariant is_square(quickest, size) and is_sound(listed, quickest)
+    invariant has_no_shortcut(quickest, via)
 
-        if row[to] is some(known) and not joined.is_better_than(known) { continue }
-        row[to] = joined
-      }
-    }
+    spec before = quickest
+    add_routes_through(edit quickest, via)
+    proof round_keeps_chart_sound(listed, before, quickest, via)
+    proof round_leaves_no_shortcut(listed, before, quickest, via)
   }
 
   Routes { listed, quickest }
+}
+
+// Replaces each route by the one that goes through that kind, if that's better.
+fn add_routes_through(edit chart: Chart, via: Size) {
+  proved require is_square(chart, chart.size) and via < chart.size
+  claim is_round(old chart, chart, via)
+
+  spec before = chart
+  onward = copy chart[via]
+  for from in 0..chart.size {
+    invariant is_square(chart, before.size)
+    invariant every i in from..chart.size { chart[i] == before[i] }
+    invariant every i in 0..from { is_best_row(chart[i], before[i], before[i][via], onward) }
+
+    first = chart[from][via] else continue
+    add_routes_onward(edit chart[from], first, onward)
+  }
+}
+
+// Does that for the routes from one kind. `first` leads to where the `onward` routes begin.
+fn add_routes_onward(edit row: List<Route?>, first: Route, onward: [Route?]) {
+  proved require row.size == onward.size
+  claim is_best_row(row, old row, first, onward)
+
+  for to, leg in onward {
+    invariant row.size == onward.size
+    invariant every i in to..row.size { row[i] == (old row)[i] }
+    invariant every i in 0..to { is_best_of(row[i], (old row)[i], first, onward[i]) }
+
+    second = leg else continue
+    joined = Route {
+      time: first.time + second.time,
+      switches: first.switches + second.switches,
+      first_stop: first.first_stop,
+    }
+
+    if row[to] is some(known) and not joined.is_better_than(known) { continue }
+    row[to] = joined
+  }
 }
 
 fn direct(listed: [List<Span?>], from: Size, to: Size) -> Route? {
