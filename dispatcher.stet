@@ -1,7 +1,9 @@
 // Keeps the plan, and decides what the machine does next. It knows kinds and items by number.
 import ./idling { Lull }
 import ./overrun { Overrun }
-import ./plan { Job, Plan, is_in_arrival_order, pause_delays_by_its_length }
+import ./plan {
+  Job, Plan, is_in_arrival_order, pause_delays_by_its_length, same_first_start_keeps_all,
+}
 import ./promises
 import ./revisions
 import ./routes { Routes, Span }
@@ -44,6 +46,7 @@ pub type Dispatcher {
   next_ticket: Int,
 }
   claim is_in_arrival_order(@plan.jobs)
+  claim @plan.has_routes(@routes)
   claim every job in @plan.jobs { job.ticket < @next_ticket }
   claim every pub method {
     identical(@routes, old @routes) and @max_idle == old @max_idle
@@ -145,13 +148,18 @@ pub fn Dispatcher.next(edit self, now: Moment) -> Step {
       }
   }
 
+  // The machine is then taken up for just that job's work time.
+  claim if result is :start(job) {
+    @activity == :working(job.work) and @plan.free_at == now + job.work
+  }
+
   claim @plan.jobs.size == before.jobs.size - if result is :start(_) { 1 } else { 0 }
   claim every job in before.jobs { result == :start(job) or @plan.jobs.has(job) }
 
-  // Neither a longer run, with any rescue before it, nor an idle makes a job late.
-  claim if result is :start(started) and (old self).plan_if_free_at(now) returns shown {
+  // No longer run, switch or idle makes a job late, and nor does any rescue before it.
+  claim if result is not :busy(_) and (old self).plan_if_free_at(now) returns shown {
     every i, job in shown.jobs {
-      job == started
+      result == :start(job)
         or @plan.starts_by(@routes, job, promises.promised_start(job, shown.start_of(@routes, i)))
     }
   }
@@ -163,6 +171,17 @@ pub fn Dispatcher.next(edit self, now: Moment) -> Step {
     shown.kind == before.kind
       and shown.free_at == now
       and shown.jobs == if result is :start(job) { [job] + @plan.jobs } else { @plan.jobs }
+  }
+
+  // Unless it idles, each job then keeps the start that's shown.
+  claim if old @overrun is not none
+      and result is :start(_) | :switch(_, _)
+      and (old self).plan_at(now) returns shown {
+    if result is :start(_) {
+      shown.start_of(@routes, 0) == now and @plan.keeps_starts(@routes, shown, 1)
+    } else {
+      @plan.keeps_starts(@routes, shown, 0)
+    }
   }
 
   claim if result is :idle(until) {
@@ -217,21 +236,27 @@ fn Dispatcher.start_first_job(edit self) -> Step {
   @plan.free_at += job.work
 
   // Starting the first job when it's due holds up none of the others.
-  prove every i in 0..@plan.jobs.size {
-    @plan.start_of(@routes, i) <= before.start_of(@routes, i + 1)
-  }
+  prove before.start_of(@routes, 0) == before.free_at
+  proof same_first_start_keeps_all(@routes, before, @plan, 1)
 
   @activity = :working(job.work)
   :start(job)
 }
 
 fn Dispatcher.switch_for_first_job(edit self) -> Step {
+  require @plan.jobs.size > 0 and @plan.jobs[0].kind != @plan.kind
+
+  spec before = @plan
   route =
     @routes.between(@plan.kind, @plan.jobs[0].kind) else panic("a plan has a route to each job")
   time =
     @routes.listed_time(@plan.kind, route.first_stop) else panic("a route's switches are listed")
   @plan.kind = route.first_stop
   @plan.free_at += time
+
+  // What's left of the route takes just the rest of its time.
+  proof same_first_start_keeps_all(@routes, before, @plan, 0)
+
   @activity = :switching
   :switch(@plan.kind, @plan.free_at)
 }

@@ -51,7 +51,7 @@ pub fn Overrun.is_out_of_range(self, routes: Routes, job: Job, now: Moment) -> B
 // Returns the order to go on with, if the overrun ends at `last.free_at`. `last` is the last order,
 // which has all the same jobs.
 pub fn Overrun.outcome(self, routes: Routes, last: Plan) -> Plan {
-  claim is_reordering(last, result)
+  claim is_reordering(last, result) and result.has_routes(routes)
 
   promises.reorder(routes, last, @replay(routes, last.free_at).jobs)
     else panic("the replay broke a rule")

@@ -75,7 +75,15 @@ pub fn Plan.with_job_at(self, place: Size, job: Job) -> Plan {
 
 // The claims are written in terms of these definitions, which are never compiled.
 
+// Listed switches lead from the machine's kind to the first job's, and from each job's to the next.
+pub spec fn Plan.has_routes(self, routes: Routes) -> Bool {
+  every i, job in @jobs {
+    routes.between(if i == 0 { @kind } else { @jobs[i - 1].kind }, job.kind) is not none
+  }
+}
+
 // A job starts once the one before it has ended, and the whole route to its kind has been paid for.
+// This means nothing unless the plan `has_routes`.
 pub spec fn Plan.start_of(self, routes: Routes, i: Int) -> Moment {
   if i < 0 or i >= @jobs.size { return @free_at }
   if i == 0 {
@@ -91,6 +99,13 @@ pub spec fn Plan.start_of(self, routes: Routes, i: Int) -> Moment {
 // The job is in the plan, and starts no later than `limit`.
 pub spec fn Plan.starts_by(self, routes: Routes, job: Job, limit: Moment) -> Bool {
   any i in 0..@jobs.size { @jobs[i] == job and @start_of(routes, i) <= limit }
+}
+
+// The jobs are those of `before` after its first `done`, and each has the start that it had there.
+pub spec fn Plan.keeps_starts(self, routes: Routes, before: Plan, done: Int) -> Bool {
+  done >= 0 and @jobs.size + done == before.jobs.size and every i, job in @jobs {
+    job == before.jobs[done + i] and @start_of(routes, i) == before.start_of(routes, done + i)
+  }
 }
 
 pub spec fn is_in_arrival_order(jobs: [Job]) -> Bool {
@@ -120,4 +135,15 @@ pub proof fn pause_delays_by_its_length(routes: Routes, before: Plan, after: Pla
   claim after.start_of(routes, i) - before.start_of(routes, i) <= after.free_at - before.free_at
 
   if i > 0 { pause_delays_by_its_length(routes, before, after, i - 1) }
+}
+
+// Each start is counted from the one before it, so only the first depends on the machine.
+pub proof fn same_first_start_keeps_all(routes: Routes, before: Plan, after: Plan, done: Int) {
+  require 0 <= done <= before.jobs.size and after.jobs == before.jobs[done..]
+  require after.jobs.is_empty() or after.start_of(routes, 0) == before.start_of(routes, done)
+  claim after.keeps_starts(routes, before, done)
+
+  prove every i in 0..after.jobs.size {
+    after.start_of(routes, i) == before.start_of(routes, done + i)
+  }
 }

@@ -31,7 +31,7 @@ pub fn approve(routes: Routes, pool: Plan, limits: [Moment], order: [Size]) -> P
     plan.kind == pool.kind and plan.free_at == pool.free_at and plan.jobs.size == pool.jobs.size
   }
 
-  claim if result is some(plan) { is_in_arrival_order(plan.jobs) }
+  claim if result is some(plan) { is_in_arrival_order(plan.jobs) and plan.has_routes(routes) }
   claim if result is some(plan) {
     every job in plan.jobs { pool.jobs.has(job) }
   }
@@ -57,7 +57,7 @@ pub fn approve(routes: Routes, pool: Plan, limits: [Moment], order: [Size]) -> P
 // Returns the plan that does the pool's jobs in the order of `jobs`, however late that makes them,
 // or none if it would break any other rule.
 pub fn reorder(routes: Routes, pool: Plan, jobs: [Job]) -> Plan? {
-  claim if result is some(plan) { is_reordering(pool, plan) }
+  claim if result is some(plan) { is_reordering(pool, plan) and plan.has_routes(routes) }
 
   indexes = indexes_by_ticket(pool.jobs)
   order = jobs.filter_map(job => indexes.get(job.ticket))
@@ -108,6 +108,8 @@ fn places_in(order: [Size], count: Size) -> List<Size>? {
 }
 
 fn has_routes(routes: Routes, plan: Plan) -> Bool {
+  claim result == plan.has_routes(routes)
+
   for i, job in plan.jobs {
     if routes.between(plan.kind_after(i), job.kind) is none { return false }
   }

@@ -13,6 +13,7 @@ pub fn admit(routes: Routes, plan: Plan, job: Job, limit: Moment) -> Plan? {
       and longer.free_at == plan.free_at
       and longer.jobs.size == plan.jobs.size + 1
       and is_in_arrival_order(longer.jobs)
+      and longer.has_routes(routes)
       and (every other in longer.jobs { other == job or plan.jobs.has(other) })
       and longer.starts_by(routes, job, limit)
       and promises.are_kept(routes, plan, longer)
@@ -34,6 +35,7 @@ pub fn review(routes: Routes, edit plan: Plan, expected_starts: [Moment]) {
   claim plan.kind == old plan.kind and plan.free_at == old plan.free_at
   claim plan.jobs.size == old plan.jobs.size
   claim if is_in_arrival_order(old plan.jobs) { is_in_arrival_order(plan.jobs) }
+  claim if (old plan).has_routes(routes) { plan.has_routes(routes) }
   claim every job in plan.jobs { (old plan.jobs).has(job) }
   claim promises.are_kept(routes, old plan, plan)
 
