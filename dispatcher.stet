@@ -2,7 +2,8 @@
 import ./idling { Lull }
 import ./overrun { Overrun }
 import ./plan {
-  Job, Plan, is_in_arrival_order, pause_delays_by_its_length, same_first_start_keeps_all,
+  Job, Plan, is_in_arrival_order, is_reordering, pause_delays_by_its_length,
+  same_first_start_keeps_all,
 }
 import ./promises
 import ./revisions
@@ -48,6 +49,9 @@ pub type Dispatcher {
   claim is_in_arrival_order(@plan.jobs)
   claim @plan.has_routes(@routes)
   claim every job in @plan.jobs { job.ticket < @next_ticket }
+  claim if @overrun is not none {
+    @activity is :working(_) | :switching and @plan.jobs.size > 0
+  }
   claim every pub method {
     identical(@routes, old @routes) and @max_idle == old @max_idle
   }
@@ -55,6 +59,9 @@ pub type Dispatcher {
 const first_moment = Moment.epoch() - Duration.from_seconds(Int.max_value())
 
 pub fn Dispatcher.new(take routes: Routes, kind: Size, max_idle: Span) -> Dispatcher {
+  claim identical(result.routes, old routes) and result.max_idle == max_idle
+  claim result.plan.kind == kind and result.plan.jobs.is_empty() and result.activity is :ready
+
   plan = Plan { kind, free_at: first_moment, jobs: [] }
   Dispatcher { routes, max_idle, plan, activity: :ready, next_ticket: 0 }
 }
@@ -81,6 +88,13 @@ pub fn Dispatcher.add(edit self, kind: Size, work: Span, latest_start: Moment, n
   // An arrival can't change the machine's kind, or shorten a switch.
   claim @plan.kind == old @plan.kind and @activity == old @activity
   claim if @activity is :switching { @plan.free_at >= old @plan.free_at }
+
+  // Nor does it change when work or a switch is due to end. If that's past, it's in an overrun.
+  spec is_busy = (old @activity) is :working(_) | :switching
+  claim if is_busy { @plan.free_at == old @plan.free_at }
+  claim if succeeds {
+    (@overrun is not none) == (old @overrun is not none or (is_busy and now > @plan.free_at))
+  }
 
   pool = @plan_on_arrival(now)
   place = pool.last_place_for(@routes, kind) else fail :unreachable
@@ -136,6 +150,7 @@ pub fn Dispatcher.next(edit self, now: Moment) -> Step {
 
   claim (result is :busy(_)) == (old @activity is :switching and now < old @plan.free_at)
   claim if result is :busy(_) { identical(self, old self) }
+  claim if result is not :busy(_) { @overrun is none and @plan.free_at >= now }
   claim (result is :empty) == (before.jobs.is_empty() and result is not :busy(_))
 
   // The job that starts is the oldest of the machine's kind, and only that job leaves.
@@ -230,6 +245,7 @@ fn Activity.ended_at(self, now: Moment) -> Activity {
 
 fn Dispatcher.start_first_job(edit self) -> Step {
   require @plan.jobs.size > 0 and @plan.jobs[0].kind == @plan.kind
+  proved require @overrun is none
 
   spec before = @plan
   job = @plan.jobs.remove(0)
@@ -276,6 +292,11 @@ pub fn Dispatcher.projection(self, now: Moment) -> List<(Job, Moment)> {
 
 // Returns the projected order for a machine that's free at that time.
 fn Dispatcher.plan_if_free_at(self, free_at: Moment) -> Plan {
+  // It's the last order, timed again, unless something has arrived during an overrun.
+  claim result.kind == @plan.kind and result.free_at == free_at
+  claim if @overrun is none { result.jobs == @plan.jobs }
+  claim is_reordering(Plan { ..@plan, free_at }, result) and result.has_routes(@routes)
+
   last = Plan { ..@plan, free_at }
   if @overrun is some(ongoing) { ongoing.outcome(@routes, last) } else { last }
 }
@@ -283,11 +304,25 @@ fn Dispatcher.plan_if_free_at(self, free_at: Moment) -> Plan {
 // If the machine should have been free by now, the best guess is that it's about to be. That goes
 // for work that an arrival has found running over, even if the clock has been set back since.
 fn Dispatcher.plan_at(self, now: Moment) -> Plan {
+  claim result.free_at
+    == if now >= @plan.free_at or (@overrun is not none and @activity is :working(_)) {
+      now
+    } else {
+      @plan.free_at
+    }
+
+  claim if @overrun is none { result.jobs == @plan.jobs }
+  claim is_reordering(Plan { ..@plan, free_at: result.free_at }, result)
+  claim result.has_routes(@routes)
+
   is_work_overdue = @overrun is not none and @activity is not :switching
   @plan_if_free_at(if is_work_overdue { now } else { max(@plan.free_at, now) })
 }
 
 // An arrival ends an idle, since the caller then asks what to do next.
 fn Dispatcher.plan_on_arrival(self, now: Moment) -> Plan {
+  claim result == if @activity is :idle(_) { Plan { ..@plan, free_at: now } } else { @plan_at(now) }
+  claim if @overrun is none { result.kind == @plan.kind and result.jobs == @plan.jobs }
+
   if @activity is :idle(_) { Plan { ..@plan, free_at: now } } else { @plan_at(now) }
 }
