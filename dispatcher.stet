@@ -85,6 +85,23 @@ pub fn Dispatcher.add(edit self, kind: Size, work: Span, latest_start: Moment, n
     promises.are_kept(@routes, (old self).plan_on_arrival(now), @plan_at(now))
   }
 
+  // No other job is added or changed, so each keeps the cutoff that it got as it arrived.
+  claim every job in @plan.jobs { job.ticket == old @next_ticket or (old @plan.jobs).has(job) }
+
+  // The new job's cutoff allows for twice the wait that it faces at the back. Unless it has to wait
+  // for the rescues after an overrun, it's on time if it would be there, or else within the cutoff.
+  claim if succeeds and (old self).plan_on_arrival(now) returns shown {
+    shown.last_offer(@routes, kind, shown.jobs.size) is some(offered) and every job in @plan.jobs {
+      if job.ticket == result {
+        job.cutoff == max(latest_start, now) + (offered - now) * 2
+          and if @overrun is none {
+            deadline = if offered <= latest_start { latest_start } else { job.cutoff }
+            @plan_at(now).starts_by(@routes, job, deadline)
+          }
+      }
+    }
+  }
+
   // An arrival can't change the machine's kind, or shorten a switch.
   claim @plan.kind == old @plan.kind and @activity == old @activity
   claim if @activity is :switching { @plan.free_at >= old @plan.free_at }
@@ -122,6 +139,11 @@ pub fn Dispatcher.add(edit self, kind: Size, work: Span, latest_start: Moment, n
     if @plan.jobs.is_empty() or @activity is :idle(_) { @plan.free_at = approved.free_at }
     @plan.jobs = approved.jobs
     @next_ticket += 1
+
+    // The order that's shown from here on is the approved one, and the limit is within the cutoff.
+    spec shown = Plan { ..@plan, free_at: max(@plan.free_at, now) }
+    prove now <= offered <= job.cutoff
+    prove shown.starts_by(@routes, job, limit)
   }
 
   job.ticket

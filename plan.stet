@@ -12,7 +12,7 @@ pub data Plan { kind: Size, free_at: Moment, jobs: List<Job> }
 
 // Returns when each job would start.
 pub fn Plan.starts(self, routes: Routes) -> List<Moment> {
-  claim result.size == @jobs.size
+  claim result.size == @jobs.size and @has_routes(routes)
   claim every i in 0..@jobs.size { result[i] == @start_of(routes, i) }
 
   var starts = List<Moment>(), kind = @kind, free_at = @free_at
@@ -50,6 +50,11 @@ pub fn Plan.kind_after(self, count: Size) -> Size {
 // kinds can't reach each other either way, or the machine can't reach this one, and then no other
 // order would help.
 pub fn Plan.last_place_for(self, routes: Routes, kind: Size) -> Size? {
+  claim if result is some(place) {
+    place <= @jobs.size
+      and @last_offer(routes, kind, @jobs.size) == @start_after(routes, kind, place)
+  }
+
   for place in reverse 0..=@jobs.size {
     if routes.between(@kind_after(place), kind) is not none { return place }
     if routes.between(kind, @kind_after(place)) is none { return none }
@@ -61,8 +66,17 @@ pub fn Plan.last_place_for(self, routes: Routes, kind: Size) -> Size? {
 // Returns the start that the job would get at that place, or none if the work wouldn't then end
 // before the last Moment.
 pub fn Plan.offer(self, routes: Routes, place: Size, job: Job) -> Moment? {
+  require place <= @jobs.size
+  claim if result is some(start) {
+    @start_after(routes, job.kind, place) == start and start >= @free_at
+  }
+
   draft = @with_job_at(place, job)
   starts = draft.starts(routes)
+
+  // The job holds up none of those ahead of it.
+  prove every i in 0..place { draft.start_of(routes, i) == @start_of(routes, i) }
+
   if starts[@jobs.size] + draft.jobs[@jobs.size].work == last_moment { return none }
   starts[place]
 }
@@ -85,6 +99,8 @@ pub spec fn Plan.has_routes(self, routes: Routes) -> Bool {
 // A job starts once the one before it has ended, and the whole route to its kind has been paid for.
 // This means nothing unless the plan `has_routes`.
 pub spec fn Plan.start_of(self, routes: Routes, i: Int) -> Moment {
+  claim result >= @free_at
+
   if i < 0 or i >= @jobs.size { return @free_at }
   if i == 0 {
     return @free_at + (routes.between(@kind, @jobs[0].kind)?.time else 0s)
@@ -94,6 +110,24 @@ pub spec fn Plan.start_of(self, routes: Routes, i: Int) -> Moment {
   @start_of(routes, i - 1)
     + previous.work
     + (routes.between(previous.kind, @jobs[i].kind)?.time else 0s)
+}
+
+// When a new job of that kind would start right after the first `count` jobs, if a route allows it.
+pub spec fn Plan.start_after(self, routes: Routes, kind: Size, count: Int) -> Moment? {
+  if count <= 0 or count > @jobs.size {
+    first = try routes.between(@kind, kind)
+    return @free_at + first.time
+  }
+
+  previous = @jobs[count - 1]
+  route = try routes.between(previous.kind, kind)
+  @start_of(routes, count - 1) + previous.work + route.time
+}
+
+// When it would start behind as many of the first `count` jobs as the table allows.
+pub spec fn Plan.last_offer(self, routes: Routes, kind: Size, count: Int) -> Moment? {
+  start = @start_after(routes, kind, count)
+  if start is not none or count <= 0 { start } else { @last_offer(routes, kind, count - 1) }
 }
 
 // The job is in the plan, and starts no later than `limit`.
