@@ -47,19 +47,56 @@ pub type Queue<Kind: Key + Copy + Owned, Item: Owned> {
   kind_numbers: Map<Kind, Size>,
   items: Map<Int, Item>,
 }
+  // Each kind has one number, and each number one kind.
+  claim @dispatcher.routes.kind_count() == @kinds.size and @dispatcher.plan.kind < @kinds.size
+  claim every number, kind in @kinds { @kind_numbers.get(kind) == number }
+  claim every kind, number in @kind_numbers { @kinds.get(number) == kind }
+  // Each waiting item has one job in the plan, and each job has its item.
+  claim @items.size == @dispatcher.plan.jobs.size
+  claim every job in @dispatcher.plan.jobs { @items.has(job.ticket) and job.kind < @kinds.size }
+  claim every ticket, _ in @items { @dispatcher.plan.jobs.any(job => job.ticket == ticket) }
+  claim every pub method {
+    identical(@dispatcher.routes, old @dispatcher.routes)
+      and identical(@kind_numbers, old @kind_numbers)
+      and @dispatcher.max_idle == old @dispatcher.max_idle
+  }
+
+// The kind that the machine is set for, or is switching to.
+spec fn Queue.is_set_for(self, kind: Kind) -> Bool {
+  @kind_numbers.get(kind) == @dispatcher.plan.kind
+}
+
+// The table's time for one switch, or none if it's forbidden.
+spec fn Queue.listed_time(self, from: Kind, to: Kind) -> Duration? {
+  row = try @kind_numbers.get(from)
+  column = try @kind_numbers.get(to)
+  try @dispatcher.routes.listed_time(row, column)
+}
 
 // Makes an empty queue, for a machine that's set for `kind`. When a run has nothing left, the
 // machine may idle for up to `max_idle` in case more of that kind arrives. With 0s it never does.
 pub fn Queue.new(switches: [Switch<Kind>], kind: Kind, max_idle: Duration) -> Queue<Kind, Item>
     fails SetupError {
-  patience = Span.of(max_idle) else fail :negative_max_idle
-  var kind_numbers = Map<Kind, Size>()
-  kind_numbers[kind] = 0
-  for switch in switches {
-    if not kind_numbers.has(switch.from) { kind_numbers.put(switch.from, kind_numbers.size) }
-    if not kind_numbers.has(switch.to) { kind_numbers.put(switch.to, kind_numbers.size) }
+  claim if succeeds {
+    result.size() == 0 and result.is_set_for(kind) and result.dispatcher.max_idle == max_idle
   }
 
+  // The queue's table has each of the user's switches with its time, and has no others.
+  claim if succeeds {
+    every switch in switches { result.listed_time(switch.from, switch.to) == switch.time }
+  }
+
+  claim if succeeds {
+    every from in result.kinds {
+      every to in result.kinds {
+        result.listed_time(from, to) is none
+          or any switch in switches { switch.from == from and switch.to == to }
+      }
+    }
+  }
+
+  patience = Span.of(max_idle) else fail :negative_max_idle
+  kind_numbers = number_kinds(switches, kind)
   routes = Routes.new(numbered_table(switches, kind_numbers))
   Queue {
     dispatcher: Dispatcher.new(routes, 0, patience),
@@ -69,10 +106,52 @@ pub fn Queue.new(switches: [Switch<Kind>], kind: Kind, max_idle: Duration) -> Qu
   }
 }
 
+// Numbers the kinds in the order that they're first named, so `first` is 0.
+fn number_kinds<Kind: Key + Copy + Owned>(
+  switches: [Switch<Kind>],
+  first: Kind,
+) -> Map<Kind, Size> {
+  claim result.get(first) == 0
+  claim every i, entry in result.entry_list() { entry.value == i }
+
+  var numbers = Map<Kind, Size>()
+  numbers[first] = 0
+  for switch in switches {
+    if not numbers.has(switch.from) { numbers.put(switch.from, numbers.size) }
+    if not numbers.has(switch.to) { numbers.put(switch.to, numbers.size) }
+  }
+
+  numbers
+}
+
 fn numbered_table<Kind: Key>(
   switches: [Switch<Kind>],
   numbers: Map<Kind, Size>,
 ) -> List<List<Span?>> fails SetupError {
+  claim if succeeds {
+    result.size == numbers.size and result.all(row => row.size == numbers.size)
+  }
+
+  claim if succeeds {
+    every switch in switches {
+      numbers.get(switch.from) is some(from)
+        and numbers.get(switch.to) is some(to)
+        and from < result.size
+        and to < result[from].size
+        and result[from][to] == switch.time
+    }
+  }
+
+  claim if succeeds {
+    every from, row in result {
+      every to, time in row {
+        time is none or any switch in switches {
+          numbers.get(switch.from) == from and numbers.get(switch.to) == to
+        }
+      }
+    }
+  }
+
   var listed = List.filled(numbers.size, List<Span?>.filled(numbers.size, none))
   for row, switch in switches {
     from = numbers.get(switch.from) else panic("every kind has a number")

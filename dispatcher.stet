@@ -39,16 +39,19 @@ type Activity =
   | idle(Lull)
 
 pub type Dispatcher {
-  routes: Routes,
-  max_idle: Span,
-  plan: Plan,
+  pub readonly routes: Routes,
+  pub readonly max_idle: Span,
+  pub readonly plan: Plan,
   activity: Activity,
   overrun: Overrun? = none,  // It's kept from the first arrival during an overrun until that ends.
-  next_ticket: Int,
+  pub readonly next_ticket: Int,
 }
   claim is_in_arrival_order(@plan.jobs)
   claim @plan.has_routes(@routes)
   claim every job in @plan.jobs { job.ticket < @next_ticket }
+  claim every job in @plan.jobs {
+    every other in @plan.jobs { job.ticket != other.ticket or job == other }
+  }
   claim if @overrun is not none {
     @activity is :working(_) | :switching and @plan.jobs.size > 0
   }
@@ -64,6 +67,11 @@ pub fn Dispatcher.new(take routes: Routes, kind: Size, max_idle: Span) -> Dispat
 
   plan = Plan { kind, free_at: first_moment, jobs: [] }
   Dispatcher { routes, max_idle, plan, activity: :ready, next_ticket: 0 }
+}
+
+// The switch that was last ordered hasn't had its full time.
+pub spec fn Dispatcher.is_switching_at(self, now: Moment) -> Bool {
+  @activity is :switching and now < @plan.free_at
 }
 
 // Puts a new job in the plan, and returns its ticket.
@@ -87,6 +95,7 @@ pub fn Dispatcher.add(edit self, kind: Size, work: Span, latest_start: Moment, n
 
   // No other job is added or changed, so each keeps the cutoff that it got as it arrived.
   claim every job in @plan.jobs { job.ticket == old @next_ticket or (old @plan.jobs).has(job) }
+  claim every job in old @plan.jobs { @plan.jobs.has(job) }
 
   // The new job's cutoff allows for twice the wait that it faces at the back. Unless it has to wait
   // for the rescues after an overrun, it's on time if it would be there, or else within the cutoff.
@@ -170,7 +179,7 @@ pub fn Dispatcher.next(edit self, now: Moment) -> Step {
     @plan.kind == before.kind
   }
 
-  claim (result is :busy(_)) == (old @activity is :switching and now < old @plan.free_at)
+  claim (result is :busy(_)) == (old self).is_switching_at(now)
   claim if result is :busy(_) { identical(self, old self) }
   claim if result is not :busy(_) { @overrun is none and @plan.free_at >= now }
   claim (result is :empty) == (before.jobs.is_empty() and result is not :busy(_))
@@ -192,6 +201,7 @@ pub fn Dispatcher.next(edit self, now: Moment) -> Step {
 
   claim @plan.jobs.size == before.jobs.size - if result is :start(_) { 1 } else { 0 }
   claim every job in before.jobs { result == :start(job) or @plan.jobs.has(job) }
+  claim @next_ticket == old @next_ticket and every job in @plan.jobs { before.jobs.has(job) }
 
   // No longer run, switch or idle makes a job late, and nor does any rescue before it.
   claim if result is not :busy(_) and (old self).plan_if_free_at(now) returns shown {
@@ -325,7 +335,7 @@ fn Dispatcher.plan_if_free_at(self, free_at: Moment) -> Plan {
 
 // If the machine should have been free by now, the best guess is that it's about to be. That goes
 // for work that an arrival has found running over, even if the clock has been set back since.
-fn Dispatcher.plan_at(self, now: Moment) -> Plan {
+pub fn Dispatcher.plan_at(self, now: Moment) -> Plan {
   claim result.free_at
     == if now >= @plan.free_at or (@overrun is not none and @activity is :working(_)) {
       now
