@@ -5,6 +5,7 @@
 pub module
 
 import ./dispatcher { Dispatcher }
+import ./plan { Job }
 import ./routes { Routes, Span }
 
 // One row of the table. A switch that has no row is forbidden.
@@ -71,6 +72,23 @@ spec fn Queue.listed_time(self, from: Kind, to: Kind) -> Duration? {
   row = try @kind_numbers.get(from)
   column = try @kind_numbers.get(to)
   try @dispatcher.routes.listed_time(row, column)
+}
+
+spec fn Queue.holds(self, ticket: Int, item: Item) -> Bool {
+  @items.get(ticket) is some(held) and identical(held, item)
+}
+
+// The job is still waiting, for the same item as before.
+spec fn Queue.still_has(self, before: Queue<Kind, Item>, job: Job) -> Bool {
+  @dispatcher.plan.jobs.has(job) and identical(@items.get(job.ticket), before.items.get(job.ticket))
+}
+
+// The slot has the job's item and kind, and says by how much that start is past its latest start.
+spec fn Queue.is_slot_for(self, slot: Slot<Kind, Item>, job: Job, start: Moment) -> Bool {
+  @holds(job.ticket, slot.item)
+    and @kind_numbers.get(slot.kind) == job.kind
+    and slot.start == start
+    and slot.lateness == if start <= job.latest_start { 0s } else { start - job.latest_start }
 }
 
 // Makes an empty queue, for a machine that's set for `kind`. When a run has nothing left, the
@@ -178,6 +196,31 @@ pub fn Queue.add(
   latest_start: Moment,
   now: Moment,
 ) fails Refusal {
+  claim if fails { identical(self, old self) }
+  claim if succeeds { @size() == (old self).size() + 1 }
+
+  // An arrival can't change the machine's kind, or end a switch early.
+  claim @dispatcher.plan.kind == old @dispatcher.plan.kind
+  claim every later: Moment {
+    @dispatcher.is_switching_at(later) == (old @dispatcher).is_switching_at(later)
+  }
+
+  // The item is kept under the next ticket, with a job that says just what the user did.
+  spec next_ticket = old @dispatcher.next_ticket
+  claim if succeeds {
+    @holds(next_ticket, old item) and any job in @dispatcher.plan.jobs {
+      job.ticket == next_ticket
+        and @kind_numbers.get(kind) == job.kind
+        and job.work == work
+        and job.latest_start == latest_start
+    }
+  }
+
+  // Each item that was waiting has an earlier ticket, and is left as it was.
+  claim every job in old @dispatcher.plan.jobs {
+    job.ticket < next_ticket and @still_has(old self, job)
+  }
+
   number = @kind_numbers.get(kind) else fail :unknown_kind
   span = Span.of(work) else fail :negative_work
   ticket = @dispatcher.add(number, span, latest_start, now)
@@ -187,6 +230,42 @@ pub fn Queue.add(
 // Decides what the machine does now, and takes it that you do so. Call it only when the machine
 // isn't working on an item, since the call is how the queue learns that the work has ended.
 pub fn Queue.next(edit self, now: Moment) -> Action<Kind, Item> {
+  spec before = old @dispatcher.plan
+
+  // The item that starts is the oldest of the machine's kind. It leaves, and no other does.
+  claim if result is :start(item) {
+    any job in before.jobs {
+      (old self).holds(job.ticket, item)
+        and job.kind == before.kind
+        and @dispatcher.plan.free_at == now + job.work
+        and not @items.has(job.ticket)
+        and every other in before.jobs {
+          other == job
+            or (@still_has(old self, other)
+              and (other.kind != job.kind or other.ticket > job.ticket))
+        }
+    }
+  } else {
+    every job in before.jobs { @still_has(old self, job) }
+  }
+
+  claim @size() == (old self).size() - if result is :start(_) { 1 } else { 0 }
+  claim (result is :empty) == ((old self).size() == 0 and result is not :busy(_))
+
+  // A switch is in the user's table, and the answer is `:busy` until it has had its full time.
+  claim if result is :switch(kind, until) {
+    @listed_time(@kinds[before.kind], kind) is some(time)
+      and until == now + time
+      and @is_set_for(kind)
+      and every later: Moment { @dispatcher.is_switching_at(later) == (later < until) }
+  } else {
+    @dispatcher.plan.kind == before.kind
+  }
+
+  claim (result is :busy(_)) == (old @dispatcher).is_switching_at(now)
+  claim if result is :busy(until) { until == before.free_at and identical(self, old self) }
+  claim if result is :idle(until) { now < until <= now + @dispatcher.max_idle }
+
   match @dispatcher.next(now) {
     :start(job) => :start(@items.swap_remove(job.ticket) else panic("every job has an item"))
     :switch(kind, until) => :switch(@kinds[kind], until)
@@ -198,6 +277,13 @@ pub fn Queue.next(edit self, now: Moment) -> Action<Kind, Item> {
 
 // Returns every waiting item in the projected order, with its start and any lateness.
 pub fn Queue.order(self, now: Moment) -> List<Slot<Kind, Item>> {
+  claim result.size == @size()
+  claim if @dispatcher.plan_at(now) returns shown {
+    every i, job in shown.jobs {
+      @is_slot_for(result[i], job, shown.start_of(@dispatcher.routes, i))
+    }
+  }
+
   var slots = List<Slot<Kind, Item>>()
   for (job, start) in @dispatcher.projection(now) {
     slots.push(Slot {

@@ -180,7 +180,7 @@ pub fn Dispatcher.next(edit self, now: Moment) -> Step {
   }
 
   claim (result is :busy(_)) == (old self).is_switching_at(now)
-  claim if result is :busy(_) { identical(self, old self) }
+  claim if result is :busy(until) { until == old @plan.free_at and identical(self, old self) }
   claim if result is not :busy(_) { @overrun is none and @plan.free_at >= now }
   claim (result is :empty) == (before.jobs.is_empty() and result is not :busy(_))
 
