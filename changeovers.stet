@@ -91,6 +91,10 @@ spec fn Queue.is_slot_for(self, slot: Slot<Kind, Item>, job: Job, start: Moment)
     and slot.lateness == if start <= job.latest_start { 0s } else { start - job.latest_start }
 }
 
+spec fn shows_on_time<Kind, Item>(slots: [Slot<Kind, Item>], item: Item) -> Bool {
+  any slot in slots { identical(slot.item, item) and slot.lateness == 0s }
+}
+
 // Makes an empty queue, for a machine that's set for `kind`. When a run has nothing left, the
 // machine may idle for up to `max_idle` in case more of that kind arrives. With 0s it never does.
 pub fn Queue.new(switches: [Switch<Kind>], kind: Kind, max_idle: Duration) -> Queue<Kind, Item>
@@ -221,6 +225,11 @@ pub fn Queue.add(
     job.ticket < next_ticket and @still_has(old self, job)
   }
 
+  // Nobody who was shown on time is now shown late.
+  claim if (old self).order(now) returns shown and @order(now) returns after {
+    every slot in shown { slot.lateness > 0s or shows_on_time(after, slot.item) }
+  }
+
   number = @kind_numbers.get(kind) else fail :unknown_kind
   span = Span.of(work) else fail :negative_work
   ticket = @dispatcher.add(number, span, latest_start, now)
@@ -266,6 +275,15 @@ pub fn Queue.next(edit self, now: Moment) -> Action<Kind, Item> {
   claim if result is :busy(until) { until == before.free_at and identical(self, old self) }
   claim if result is :idle(until) { now < until <= now + @dispatcher.max_idle }
 
+  // Whoever was shown on time either starts now or is still shown on time.
+  claim if (old self).order(now) returns shown and @order(now) returns after {
+    every slot in shown {
+      slot.lateness > 0s
+        or (result is :start(item) and identical(item, slot.item))
+        or shows_on_time(after, slot.item)
+    }
+  }
+
   match @dispatcher.next(now) {
     :start(job) => :start(@items.swap_remove(job.ticket) else panic("every job has an item"))
     :switch(kind, until) => :switch(@kinds[kind], until)
@@ -278,9 +296,28 @@ pub fn Queue.next(edit self, now: Moment) -> Action<Kind, Item> {
 // Returns every waiting item in the projected order, with its start and any lateness.
 pub fn Queue.order(self, now: Moment) -> List<Slot<Kind, Item>> {
   claim result.size == @size()
+  claim @dispatcher.plan_at(now) returns _
   claim if @dispatcher.plan_at(now) returns shown {
     every i, job in shown.jobs {
       @is_slot_for(result[i], job, shown.start_of(@dispatcher.routes, i))
+    }
+  }
+
+  // No start is in the past, and an item is shown on time just when its job is on time.
+  claim every slot in result { slot.start >= now }
+  claim if @dispatcher.plan_at(now) returns shown {
+    every job in @dispatcher.plan.jobs {
+      if shown.has_on_time(@dispatcher.routes, job) {
+        @items.get(job.ticket) is some(item) and shows_on_time(result, item)
+      }
+    }
+  }
+
+  claim if @dispatcher.plan_at(now) returns shown {
+    every slot in result {
+      slot.lateness > 0s or any job in @dispatcher.plan.jobs {
+        @holds(job.ticket, slot.item) and shown.has_on_time(@dispatcher.routes, job)
+      }
     }
   }
 

@@ -2,7 +2,7 @@
 import ./idling { Lull }
 import ./overrun { Overrun }
 import ./plan {
-  Job, Plan, is_in_arrival_order, is_reordering, pause_delays_by_its_length,
+  Job, Plan, earlier_is_never_later, is_in_arrival_order, is_reordering, pause_delays_by_its_length,
   same_first_start_keeps_all,
 }
 import ./promises
@@ -93,6 +93,13 @@ pub fn Dispatcher.add(edit self, kind: Size, work: Span, latest_start: Moment, n
     promises.are_kept(@routes, (old self).plan_on_arrival(now), @plan_at(now))
   }
 
+  // That holds of the order that's shown too, though it counts an idle that the arrival ends.
+  claim if (old self).plan_at(now) returns shown and @plan_at(now) returns after {
+    every job in old @plan.jobs {
+      if shown.has_on_time(@routes, job) { after.has_on_time(@routes, job) }
+    }
+  }
+
   // No other job is added or changed, so each keeps the cutoff that it got as it arrived.
   claim every job in @plan.jobs { job.ticket == old @next_ticket or (old @plan.jobs).has(job) }
   claim every job in old @plan.jobs { @plan.jobs.has(job) }
@@ -123,6 +130,7 @@ pub fn Dispatcher.add(edit self, kind: Size, work: Span, latest_start: Moment, n
   }
 
   pool = @plan_on_arrival(now)
+  proof earlier_is_never_later(@routes, pool, @plan.free_at)
   place = pool.last_place_for(@routes, kind) else fail :unreachable
 
   // The first offer is the last place that the job can have, which is usually the back.
@@ -211,6 +219,15 @@ pub fn Dispatcher.next(edit self, now: Moment) -> Step {
     }
   }
 
+  // That holds of the order that's shown too, though work or an idle may have ended sooner.
+  claim if (old self).plan_at(now) returns shown and @plan_at(now) returns after {
+    every job in before.jobs {
+      if shown.has_on_time(@routes, job) {
+        result == :start(job) or after.has_on_time(@routes, job)
+      }
+    }
+  }
+
   // After an arrival during an overrun, the machine goes on with the very order that's shown.
   claim if old @overrun is not none
       and result is not :busy(_)
@@ -240,6 +257,7 @@ pub fn Dispatcher.next(edit self, now: Moment) -> Step {
   if @activity is :switching and now < @plan.free_at { return :busy(@plan.free_at) }
   expected_starts = @plan.starts(@routes)
   @activity = @activity.ended_at(now)
+  proof earlier_is_never_later(@routes, Plan { ..@plan, free_at: now }, @plan.free_at)
   @plan.free_at = now
 
   if @plan.jobs.is_empty() { return :empty }
@@ -313,6 +331,7 @@ fn Dispatcher.switch_for_first_job(edit self) -> Step {
 pub fn Dispatcher.projection(self, now: Moment) -> List<(Job, Moment)> {
   claim result.size == @plan.jobs.size
   claim every job in @plan.jobs { result.any(slot => slot.0 == job) }
+  claim @plan_at(now) returns _
   claim every i, job in @plan_at(now).jobs {
     result[i] == (job, @plan_at(now).start_of(@routes, i))
   }

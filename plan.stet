@@ -135,6 +135,10 @@ pub spec fn Plan.starts_by(self, routes: Routes, job: Job, limit: Moment) -> Boo
   any i in 0..@jobs.size { @jobs[i] == job and @start_of(routes, i) <= limit }
 }
 
+pub spec fn Plan.has_on_time(self, routes: Routes, job: Job) -> Bool {
+  @starts_by(routes, job, job.latest_start)
+}
+
 // The jobs are those of `before` after its first `done`, and each has the start that it had there.
 pub spec fn Plan.keeps_starts(self, routes: Routes, before: Plan, done: Int) -> Bool {
   done >= 0 and @jobs.size + done == before.jobs.size and every i, job in @jobs {
@@ -179,5 +183,14 @@ pub proof fn same_first_start_keeps_all(routes: Routes, before: Plan, after: Pla
 
   prove every i in 0..after.jobs.size {
     after.start_of(routes, i) == before.start_of(routes, done + i)
+  }
+}
+
+// No job starts later because the machine is free sooner than expected.
+pub proof fn earlier_is_never_later(routes: Routes, plan: Plan, expected: Moment) {
+  claim if plan.free_at <= expected {
+    every i in 0..plan.jobs.size {
+      plan.start_of(routes, i) <= Plan { ..plan, free_at: expected }.start_of(routes, i)
+    }
   }
 }
