@@ -62,39 +62,6 @@ pub type Queue<Kind: Key + Copy + Owned, Item: Owned> {
       and @dispatcher.max_idle == old @dispatcher.max_idle
   }
 
-// The kind that the machine is set for, or is switching to.
-spec fn Queue.is_set_for(self, kind: Kind) -> Bool {
-  @kind_numbers.get(kind) == @dispatcher.plan.kind
-}
-
-// The table's time for one switch, or none if it's forbidden.
-spec fn Queue.listed_time(self, from: Kind, to: Kind) -> Duration? {
-  row = try @kind_numbers.get(from)
-  column = try @kind_numbers.get(to)
-  try @dispatcher.routes.listed_time(row, column)
-}
-
-spec fn Queue.holds(self, ticket: Int, item: Item) -> Bool {
-  @items.get(ticket) is some(held) and identical(held, item)
-}
-
-// The job is still waiting, for the same item as before.
-spec fn Queue.still_has(self, before: Queue<Kind, Item>, job: Job) -> Bool {
-  @dispatcher.plan.jobs.has(job) and identical(@items.get(job.ticket), before.items.get(job.ticket))
-}
-
-// The slot has the job's item and kind, and says by how much that start is past its latest start.
-spec fn Queue.is_slot_for(self, slot: Slot<Kind, Item>, job: Job, start: Moment) -> Bool {
-  @holds(job.ticket, slot.item)
-    and @kind_numbers.get(slot.kind) == job.kind
-    and slot.start == start
-    and slot.lateness == if start <= job.latest_start { 0s } else { start - job.latest_start }
-}
-
-spec fn shows_on_time<Kind, Item>(slots: [Slot<Kind, Item>], item: Item) -> Bool {
-  any slot in slots { identical(slot.item, item) and slot.lateness == 0s }
-}
-
 // Makes an empty queue, for a machine that's set for `kind`. When a run has nothing left, the
 // machine may idle for up to `max_idle` in case more of that kind arrives. With 0s it never does.
 pub fn Queue.new(switches: [Switch<Kind>], kind: Kind, max_idle: Duration) -> Queue<Kind, Item>
@@ -332,4 +299,39 @@ pub fn Queue.order(self, now: Moment) -> List<Slot<Kind, Item>> {
   }
 
   slots
+}
+
+// The claims are written in terms of these definitions, which are never compiled.
+
+// The kind that the machine is set for, or is switching to.
+spec fn Queue.is_set_for(self, kind: Kind) -> Bool {
+  @kind_numbers.get(kind) == @dispatcher.plan.kind
+}
+
+// The table's time for one switch, or none if it's forbidden.
+spec fn Queue.listed_time(self, from: Kind, to: Kind) -> Duration? {
+  row = try @kind_numbers.get(from)
+  column = try @kind_numbers.get(to)
+  try @dispatcher.routes.listed_time(row, column)
+}
+
+spec fn Queue.holds(self, ticket: Int, item: Item) -> Bool {
+  @items.get(ticket) is some(held) and identical(held, item)
+}
+
+// The job is still waiting, for the same item as before.
+spec fn Queue.still_has(self, before: Queue<Kind, Item>, job: Job) -> Bool {
+  @dispatcher.plan.jobs.has(job) and identical(@items.get(job.ticket), before.items.get(job.ticket))
+}
+
+// The slot has the job's item and kind, and says by how much that start is past its latest start.
+spec fn Queue.is_slot_for(self, slot: Slot<Kind, Item>, job: Job, start: Moment) -> Bool {
+  @holds(job.ticket, slot.item)
+    and @kind_numbers.get(slot.kind) == job.kind
+    and slot.start == start
+    and slot.lateness == if start <= job.latest_start { 0s } else { start - job.latest_start }
+}
+
+spec fn shows_on_time<Kind, Item>(slots: [Slot<Kind, Item>], item: Item) -> Bool {
+  any slot in slots { identical(slot.item, item) and slot.lateness == 0s }
 }
