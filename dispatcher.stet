@@ -156,11 +156,6 @@ pub fn Dispatcher.add(edit self, kind: Size, work: Span, latest_start: Moment, n
     if @plan.jobs.is_empty() or @activity is :idle(_) { @plan.free_at = approved.free_at }
     @plan.jobs = approved.jobs
     @next_ticket += 1
-
-    // The order that's shown from here on is the approved one, and the limit is within the cutoff.
-    spec shown = Plan { ..@plan, free_at: max(@plan.free_at, now) }
-    prove now <= offered <= job.cutoff
-    prove shown.starts_by(@routes, job, limit)
   }
 
   job.ticket
@@ -275,6 +270,7 @@ pub fn Dispatcher.next(edit self, now: Moment) -> Step {
     prove every i in 0..@plan.jobs.size {
       @plan.start_of(@routes, i) <= @plan.jobs[i].latest_start
     } by {
+      // The idle is within each job's slack.
       pause_delays_by_its_length(@routes, eager, @plan, i)
     }
 

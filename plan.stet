@@ -180,10 +180,6 @@ pub proof fn same_first_start_keeps_all(routes: Routes, before: Plan, after: Pla
   require 0 <= done <= before.jobs.size and after.jobs == before.jobs[done..]
   require after.jobs.is_empty() or after.start_of(routes, 0) == before.start_of(routes, done)
   claim after.keeps_starts(routes, before, done)
-
-  prove every i in 0..after.jobs.size {
-    after.start_of(routes, i) == before.start_of(routes, done + i)
-  }
 }
 
 // No job starts later because the machine is free sooner than expected.

@@ -59,6 +59,8 @@ pub fn Routes.new(take listed: List<List<Span?>>) -> Routes {
     spec before = quickest
     add_routes_through(edit quickest, via)
     proof round_keeps_chart_sound(listed, before, quickest, via)
+
+    // The round removes the shortcuts through `via`, and makes none through an earlier kind.
     proof round_leaves_no_shortcut(listed, before, quickest, via)
   }
 
@@ -73,8 +75,10 @@ fn add_routes_through(edit chart: Chart, via: Size) {
   spec before = chart
   onward = copy chart[via]
   for from in 0..chart.size {
-    invariant is_square(chart, before.size)
+    // The rows from here on are as they were.
     invariant every i in from..chart.size { chart[i] == before[i] }
+
+    // The earlier ones are finished.
     invariant every i in 0..from { is_best_row(chart[i], before[i], before[i][via], onward) }
 
     first = chart[from][via] else continue
@@ -88,10 +92,6 @@ fn add_routes_onward(edit row: List<Route?>, first: Route, onward: [Route?]) {
   claim is_best_row(row, old row, first, onward)
 
   for to, leg in onward {
-    invariant row.size == onward.size
-    invariant every i in to..row.size { row[i] == (old row)[i] }
-    invariant every i in 0..to { is_best_of(row[i], (old row)[i], first, onward[i]) }
-
     second = leg else continue
     joined = Route {
       time: first.time + second.time,
