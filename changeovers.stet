@@ -240,7 +240,9 @@ pub fn Queue.next(edit self, now: Moment) -> Action<Kind, Item> {
 
   claim (result is :busy(_)) == (old @dispatcher).is_switching_at(now)
   claim if result is :busy(until) { until == before.free_at and identical(self, old self) }
-  claim if result is :idle(until) { now < until <= now + @dispatcher.max_idle }
+  claim if result is :idle(until) {
+    now < until <= now + @dispatcher.max_idle and @dispatcher.plan.free_at == until
+  }
 
   // Whoever was shown on time either starts now or is still shown on time.
   claim if (old self).order(now) returns shown and @order(now) returns after {

@@ -129,6 +129,13 @@ pub fn Dispatcher.add(edit self, kind: Size, work: Span, latest_start: Moment, n
     (@overrun is not none) == (old @overrun is not none or (is_busy and now > @plan.free_at))
   }
 
+  // From here on, starts are counted from the same time as those that the job was placed among.
+  claim if succeeds
+      and (old self).plan_on_arrival(now) returns shown
+      and @plan_at(now) returns after {
+    after.free_at == shown.free_at
+  }
+
   pool = @plan_on_arrival(now)
   proof earlier_is_never_later(@routes, pool, @plan.free_at)
   place = pool.last_place_for(@routes, kind) else fail :unreachable
@@ -185,6 +192,7 @@ pub fn Dispatcher.next(edit self, now: Moment) -> Step {
   claim (result is :busy(_)) == (old self).is_switching_at(now)
   claim if result is :busy(until) { until == old @plan.free_at and identical(self, old self) }
   claim if result is not :busy(_) { @overrun is none and @plan.free_at >= now }
+  claim if result is :empty { @plan.free_at == now and @activity is :ready | :idle(_) }
   claim (result is :empty) == (before.jobs.is_empty() and result is not :busy(_))
 
   // The job that starts is the oldest of the machine's kind, and only that job leaves.
@@ -245,6 +253,7 @@ pub fn Dispatcher.next(edit self, now: Moment) -> Step {
 
   claim if result is :idle(until) {
     now < until <= now + @max_idle
+      and @activity is :idle(_)
       and @plan.free_at == until
       and every job in before.jobs { @plan.starts_by(@routes, job, job.latest_start) }
   }
