@@ -88,32 +88,59 @@ to be late, it weighs a minute of switching as 15 minutes of lateness. NOTES.md 
   again. `new` takes time in proportion to the cube of the number of kinds.
 
 ## What's proved
-These are proved of the scheduler in dispatcher.stet, for each call that returns.
-- The item that starts is of the machine's kind, and is the oldest waiting item of that kind.
-- Every switch is in the table. Until its full listed time has passed, `next` only answers `:busy`.
-- Starting an item, idling or adding an item never makes late an item that was on time in the order
-  as it stood at that call, even with a rescue. A late item is put back no further than its cutoff.
-- After an arrival during an overrun, `next` keeps the items in exactly the order that's shown at
-  that moment, and any item that it starts is the first of them.
-- An idle ends within `max_idle`, and leaves every waiting item on time.
-- An item leaves the order only by starting, and a refused item changes nothing.
-- Each projected start counts all the work and the routes between kinds that are ahead of it.
+The proofs cover each call that returns. Those of `Queue` are checked for kinds and items of Int,
+and for the types that the demo and test/large.stet use. The scheduler under it only sees numbers,
+so its proofs don't depend on your types.
 
-The search itself isn't proved. Each order that it proposes is checked, on every call, by a proved
-check, and the call would panic if that failed. The same goes for the order after an arrival during
-an overrun.
+**Items**
+- `order` lists every item that's been accepted and hasn't started, once each and with its own kind.
+  An item leaves only by starting, and a refused item changes nothing.
+- The item that starts is of the machine's kind, and is the oldest waiting item of that kind.
+
+**Switches**
+- Every switch is in your table. Until its full listed time has passed, `next` only answers `:busy`.
+- A route from one kind to another is a chain of listed switches, and its time is the sum of theirs.
+  No chain is quicker, and none is missed. A route can't circle, unless it takes 36,000 years.
+
+**Projected times**
+- Every order has a route to each item. Each start counts all the work and the routes ahead of it,
+  from when the machine is free. After `:start`, that's when the item's work time is up, and after
+  `:switch` or `:idle` it's `until`. It's now if that has passed, if an arrival has ended the idle,
+  or if one has found the work running over.
+- An item's lateness is how far its start is past its latest start, or else 0s.
+- The order shown is the last one, timed again, unless an item has arrived during an overrun.
+- After such an arrival, `next` keeps the items in exactly the order that's shown at that moment.
+  Unless it idles, each also keeps exactly the start that's shown.
+
+**Promises**
+- If `order` shows an item on time, then after an `add` or a `next` at the same moment it still
+  does, or the item has started. That covers longer runs, switches, idles, arrivals and rescues.
+- No call puts a late item back past its cutoff, or any further if it's already past. The cutoff is
+  its latest start (or its arrival, if that's later) plus twice the wait that it faced as far back
+  as the table allows, and it never changes.
+- Outside an overrun, a new item is on time if it would be at the back, and else within its cutoff.
+- Each `:idle` ends within `max_idle` of the call, and leaves every waiting item on time.
+
+### Where the proofs stop
+The search isn't proved. Each order that it proposes is checked, on every call, by a proved check,
+and the call would panic if that failed. The same goes for the order after an arrival during an
+overrun. So which items an order has, their order within a kind, its routes and the promises are
+checked at run time wherever the order changes. What's proved is that no order gets past unchecked.
+
+The proofs are about one call. They don't say that an item or a table is ever accepted, that a
+rescue is made, or that a queue is drained in the end. An overrun can itself make an item late, or
+hold it past its cutoff.
 
 ## What's only tested
-- That a route is the quickest chain of listed switches, and takes the time that was projected, so
-  that a switch makes no item late either.
-- That the starts shown after an arrival during an overrun are exactly the same once `next` has
-  started an item or a switch. Drawn overruns are ended after each arrival, at several times.
-- That items are rescued, and that an arrival during an overrun costs none its rescue. Drawn
-  overruns are run with and without each arrival, and compared.
-- The size of a late item's cutoff, when the machine idles, and when an item is refused.
+- That with up to nine items waiting, every rescue is made that some order allows, and an arrival
+  during an overrun costs none. Drawn overruns are compared with trying every order.
+- That an item is only refused if the table has no place for it, no order has room for it, or its
+  work is out of range. Room is checked against every order, for up to nine items.
+- Which tables are refused.
+- When the machine idles and for how long, and that a run's idles add up to at most `max_idle`.
+- That a queue is drained, in a bounded number of actions for each item.
 - How good the order is: against every order for short queues, and by simulated days of work.
-- The layer in changeovers.stet that numbers your kinds and items, and subtracts to get lateness.
-- That no call panics, even with extreme times.
+- That no call panics, even with extreme times on tables with one-way switches.
 
 A plain model in tests/model.tests checks the rules through the public calls, with generated tables
 and arrivals.
