@@ -49,6 +49,8 @@
 - An item that starts exactly at its latest start is on time.
 - A late item can be put back only as far as its cutoff. That's its latest start (or its arrival, if
   that's later) plus twice the wait that it faced at the back of the queue when it arrived.
+- An item with a work time of 0s never goes ahead of one whose cutoff had passed as it arrived. If
+  one-way switches leave it no other place, it's refused as `:no_room`.
 - An urgent item takes the earlier items of its kind forward with it.
 - Of two orders that cost the same, the one with fewer switches wins, and then the present one.
 - The machine idles only after an item, when none of that kind is waiting and nobody's late. It

@@ -138,6 +138,7 @@ hold it past its cutoff.
   work is out of range. Room is checked against every order, for up to nine items.
 - Which tables are refused.
 - When the machine idles and for how long, and that a run's idles add up to at most `max_idle`.
+- That a late item isn't put off for ever, however many others arrive, even with work times of 0s.
 - That a queue is drained, in a bounded number of actions for each item.
 - How good the order is: against every order for short queues, and by simulated days of work.
 - That no call panics, even with extreme times on tables with one-way switches.

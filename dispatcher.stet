@@ -141,7 +141,15 @@ pub fn Dispatcher.add(edit self, kind: Size, work: Span, latest_start: Moment, n
   place = pool.last_place_for(@routes, kind) else fail :unreachable
 
   // The first offer is the last place that the job can have, which is usually the back.
-  var job = Job { ticket: @next_ticket, kind, work, latest_start, cutoff: latest_start }
+  var job = Job {
+    ticket: @next_ticket,
+    kind,
+    work,
+    arrival: now,
+    latest_start,
+    cutoff: latest_start,
+  }
+
   offered = pool.offer(@routes, place, job) else fail :out_of_range
   job.cutoff = promises.cutoff(latest_start, now, offered)
 

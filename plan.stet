@@ -5,7 +5,18 @@ pub const last_moment = Moment.epoch() + Duration.from_seconds(Int.max_value())
 
 // What the scheduling knows of an item. Tickets count up in order of arrival. The cutoff is how
 // far the job may be put back once it's late.
-pub data Job { ticket: Int, kind: Size, work: Span, latest_start: Moment, cutoff: Moment }
+pub data Job {
+  ticket: Int,
+  kind: Size,
+  work: Span,
+  arrival: Moment,
+  latest_start: Moment,
+  cutoff: Moment,
+}
+
+// Returns whether the job has to stay behind one with that cutoff. A job with no work delays no
+// projected start, so without this, an endless stream of them could go ahead of a late job.
+pub fn Job.yields_to(self, cutoff: Moment) -> Bool { @work == 0s and cutoff < @arrival }
 
 // The machine is set for `kind` from `free_at` on, and then does the jobs in order.
 pub data Plan { kind: Size, free_at: Moment, jobs: List<Job> }

@@ -16,6 +16,7 @@ fn plan_of(jobs: [(Size, Int, Int)]) -> Plan {
       ticket,
       kind,
       work: 5m,
+      arrival: at(0),
       latest_start: at(latest_start),
       cutoff: at(cutoff),
     })

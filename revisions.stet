@@ -20,6 +20,8 @@ pub fn admit(routes: Routes, plan: Plan, job: Job, limit: Moment) -> Plan? {
   }
 
   place = try plan.last_place_for(routes, job.kind)
+  if plan.jobs[place..].any(other => job.yields_to(other.cutoff)) { return none }
+
   var order = List<Size>.filled_by(plan.jobs.size, i => i)
   order.insert(place, plan.jobs.size)
   pool = Plan { ..plan, jobs: plan.jobs + [job] }

@@ -2,7 +2,7 @@
 // arrange those. If each piece is one job, that's the best order there is.
 //
 // Times are plain microseconds here, since a piece's times are offsets that mustn't be clamped.
-import ./plan { Plan }
+import ./plan { Plan, last_moment }
 import ./routes { Routes }
 
 // The search can take more than twice as long for each extra piece.
@@ -34,8 +34,9 @@ type Piece {
   first_deadline: Int,
   last_deadline: Int,
   deadline_sum: i128,
+  first_cutoff: Moment,
   least_switch: Int = 0,  // No arrangement has a quicker switch to it.
-  follows: Pieces,        // These share a kind with it, and so have to stay ahead of it.
+  follows: Pieces,        // These stay ahead of it, as they share a kind or it yields to them.
 }
 
 // Where the machine stands after some of the pieces.
@@ -71,6 +72,7 @@ fn Problem.pieces(self, order: [Size], cuts: [Size]) -> List<Piece> {
     stretch = order[cuts[i]..cuts[i + 1]]
     first_kind = @pool.jobs[stretch[0]].kind
     var kind = first_kind, offset = 0, limit = Int.max_value(), deadlines = List<Int>(), follows = 0
+    var first_cutoff = last_moment
     deadlines.reserve(stretch.size)
     for index in stretch {
       job = @pool.jobs[index]
@@ -81,6 +83,11 @@ fn Problem.pieces(self, order: [Size], cuts: [Size]) -> List<Piece> {
       kind = job.kind
       follows |= pieces_by_kind[kind]
       pieces_by_kind[kind] |= 1 << i
+
+      first_cutoff = min(first_cutoff, job.cutoff)
+      for earlier, piece in pieces {
+        if job.yields_to(piece.first_cutoff) { follows |= 1 << earlier }
+      }
     }
 
     pieces.push(Piece {
@@ -92,6 +99,7 @@ fn Problem.pieces(self, order: [Size], cuts: [Size]) -> List<Piece> {
       last_deadline: deadlines.max() else panic("a piece has a job"),
       deadline_sum: deadlines.sum(deadline => i128(deadline)),
       deadlines,
+      first_cutoff,
       follows: follows & ~(1 << i),
     })
   }

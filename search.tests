@@ -10,7 +10,12 @@ fn plain_cost(problem: Problem, order: [Size]) -> (Bool, Duration, Int)? {
   var kind = problem.pool.kind, time = problem.pool.free_at
   var lateness = 0s, switching = 0s, switches = 0
   for place, i in order {
-    if order[..place].any(other => other > i and jobs[other].kind == jobs[i].kind) { return none }
+    for other in order[..place] {
+      if other < i { continue }
+      if jobs[other].kind == jobs[i].kind { return none }
+      if jobs[other].work == 0s and jobs[other].arrival > jobs[i].cutoff { return none }
+    }
+
     route = try problem.routes.between(kind, jobs[i].kind)
     time += route.time
     if time > problem.limits[i] { return none }
@@ -49,6 +54,7 @@ test "the search finds the cheapest arrangement of its pieces" {
         ticket,
         kind: rng.below(5),
         work: rng.below(9) * 1m,
+        arrival: at(3 * ticket),
         latest_start,
         cutoff: latest_start,
       })

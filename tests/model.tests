@@ -6,7 +6,7 @@ import ./paint { at }
 
 pub const kind_count = 4
 
-pub data Item { id: Int, kind: Int, work: Int, latest_start: Int }
+pub data Item { id: Int, kind: Int, work: Int, arrival: Int, latest_start: Int }
 
 pub type Shop {
   queue: Queue<Int, Item>,
@@ -106,6 +106,11 @@ fn Shop.limit(self, item: Item, start: Int) -> Int {
   if start <= item.latest_start { item.latest_start } else { max(start, @cutoffs[item.id]) }
 }
 
+// An item with no work time waits for each earlier one whose cutoff had passed as it arrived.
+fn Shop.has_to_wait(self, item: Item, others: [Item]) -> Bool {
+  item.work == 0 and others.any(other => other.id < item.id and @cutoffs[other.id] < item.arrival)
+}
+
 pub fn Shop.pass(edit self, time: Int) { @now += time }
 
 // Waits until the machine has done what it was last told to.
@@ -113,7 +118,7 @@ pub fn Shop.finish(edit self) { @now = max(@now, @free_at) }
 
 // Returns false if the item is refused.
 pub fn Shop.add(edit self, kind: Int, work: Int, slack: Int) -> Bool {
-  item = Item { id: @cutoffs.size, kind, work, latest_start: @now + slack }
+  item = Item { id: @cutoffs.size, kind, work, arrival: @now, latest_start: @now + slack }
   before = @projection()
   free_at = @free_at
   if @run_ended is not none { @free_at = @now }  // An arrival ends an idle, unless it's refused.
@@ -189,6 +194,7 @@ pub fn Shop.next(edit self) -> Item? {
     :start(item) => {
       first = @waiting.find_where(other => other.kind == @kind) else panic("it's of the wrong kind")
       expect @waiting.remove(first) == item
+      expect not @has_to_wait(item, @waiting)
       if before.get(item.id) is some(was) { expect @now <= was }
       @free_at = @now + item.work
       @is_working = true
@@ -301,6 +307,7 @@ fn Shop.can_meet_from(self, from: Int, free_at: Int, rest: [Item], limits: Map<I
     var others = copy rest
     item = others.remove(first)
     if limits.get(item.id) is some(limit) and start > limit { return false }
+    if @has_to_wait(item, others) { continue }
     if @can_meet_from(kind, start + item.work, others, limits) { return true }
   }
 

@@ -102,7 +102,7 @@ test "a short queue has nobody late if that's possible, and then switches the le
     kind = rng.below(kind_count)
     work = rng.below(9)
     slack = rng.below(100)
-    item = model.Item { id: -1, kind, work, latest_start: slack }
+    item = model.Item { id: -1, kind, work, arrival: 0, latest_start: slack }
     best = shop.best_punctual_end([], shop.waiting + [item])
     is_accepted = shop.add(kind, work, slack)
     best_end = best else continue
