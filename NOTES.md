@@ -1,11 +1,26 @@
 # Notes
 
 ## Open questions about the spec
-- Should an arrival always be put on time if some order allows it? Today, once another item is late
-  anyway, the arrival can be left late to save a switch, whether or not it comes during an overrun.
-  It then doesn't count as needing a rescue. These notes used to say that each arrival during an
-  overrun that "could be on time" is rescued, which can be read as promising more. The case is in
-  tests/overruns.tests, as "an arrival that's left late to save a switch isn't rescued".
+In the examples, times are minutes and every switch takes 10.
+
+- **Should an arrival always be put on time if some order allows it?** Today, once another item is
+  late anyway, the arrival can be left late to save a switch, during an overrun or not, and isn't
+  rescued. Say that four white items of 15 can wait all day, and two red ones of 5 arrive, due by 9
+  and by 20. Switching at once would have the first 1 late and the second on time. The queue does
+  the white ones first, and the red ones are 61 and 55 late. The other choice costs more switches on
+  a busy machine. tests/overruns.tests has a case, "an arrival that's left late to save a switch…".
+- **Is the search good enough for long, tight queues?** Batches of four kinds were drawn so that
+  some order had 30 to spare for every item, and were added with the kinds shuffled. An item was
+  served late in 4 of 300 batches of 30 items, and in 99 of 300 batches of 100, by up to 514. The
+  other choice is a wider search whenever an arrival would be late, which makes `add` slower.
+- **Should an order that's shown during an overrun be kept for as long as it still works?** Today
+  it's worked out afresh for each moment. While white work runs over, add red by 0, white by 87 and
+  white by 21, each of 5, at 7. The last is shown at 12, with 9 to spare. If the work ends a
+  microsecond later, it starts at 37, since the red one would have been a microsecond past its
+  cutoff. The other choice keeps the order shown unless a new one saves an item from being late.
+- **Should more than nine items be tried for a rescue?** If an overrun of 1 makes nine items late
+  that can't be saved, a tenth that could be saved isn't tried, and the run can go on ahead of it.
+  Each further try costs one more search in that call.
 
 ## Rules that must always hold
 1. Items of one kind leave in the order they arrived.
@@ -41,8 +56,8 @@
 - An arrival during an overrun that one-way switches force ahead of others is refused only if that
   would cost an item its time or its rescue, were the overrun to end then. If the overrun goes on,
   it's still served first, and can cost a rescue.
-- A late call after an idle, or before the first action, isn't an overrun. An arrival then gets its
-  place at once, and can cost an item its rescue.
+- A late call after an idle or an empty queue, or before the first action, isn't an overrun. An
+  arrival then gets its place at once, and can cost an item its rescue.
 - After every nine arrivals in one overrun, those nine count as having been waiting from its start.
 - If one-way switches leave no place for a new item, it's refused, and nothing changes. With more
   than nine items, the search may miss a place that exists.

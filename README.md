@@ -65,7 +65,9 @@ demo/main.stet is a longer example, with arrivals during the day and a forbidden
 ## How it chooses
 An item that's projected on time stays on time, as long as the machine keeps its times. Within that
 rule, the queue looks for an order in which nobody's late, with the least switching. If somebody has
-to be late, it weighs a minute of switching as 15 minutes of lateness. NOTES.md has the finer rules.
+to be late, it weighs a minute of switching as 15 minutes of lateness. So once one item is late by a
+minute, it and a new arrival may both be left an hour late to save a ten-minute switch. NOTES.md has
+the finer rules.
 
 - **It's exact for up to nine waiting items.** A longer queue is improved a few runs at a time, so an
   item can be late although some order would have had everyone on time.
@@ -77,9 +79,11 @@ to be late, it weighs a minute of switching as 15 minutes of lateness. NOTES.md 
 - **Once an item has arrived during an overrun, `order` shows what follows if it ends now,** with
   its rescues and with each arrival in its place. If you call `next` at that time, every item keeps
   the start that's shown, unless the machine idles. A longer overrun may change the order, and an
-  arrival that was shown on time may then have to give way to an item that was waiting.
-- **Only work or a switch can overrun.** A late call after an idle, or before the first action,
-  isn't an overrun. An item that you add then gets its place at once, and can cost another a rescue.
+  arrival that was shown on time may then have to give way to an item that was waiting. A
+  microsecond more can do that, so pass the same `now` to `order` and `next` if they have to agree.
+- **Only work or a switch can overrun.** A late call after `:idle` or `:empty`, or before the first
+  action, isn't an overrun. An item that you add then gets its place at once, and can cost another a
+  rescue.
 - **Keeping promises has a price.** On a machine that's close to full, breaking off runs for items
   that are on time can leave more items late than simply finishing each run would.
 - **A call takes time in proportion to the queue's length.** With ten kinds, filling and draining a
@@ -104,9 +108,10 @@ so its proofs don't depend on your types.
 
 **Projected times**
 - Every order has a route to each item. Each start counts all the work and the routes ahead of it,
-  from when the machine is free. After `:start`, that's when the item's work time is up, and after
-  `:switch` or `:idle` it's `until`. It's now if that has passed, if an arrival has ended the idle,
-  or if one has found the work running over.
+  from when the machine is free.
+- The machine counts as free when the started item's work time is up, or at the `until` of a switch
+  or an idle. It counts as free now if that time has passed, or if an item has arrived during the
+  idle or while the work was running over.
 - An item's lateness is how far its start is past its latest start, or else 0s.
 - The order shown is the last one, timed again, unless an item has arrived during an overrun.
 - After such an arrival, `next` keeps the items in exactly the order that's shown at that moment.
@@ -128,8 +133,9 @@ overrun. So which items an order has, their order within a kind, its routes and 
 checked at run time wherever the order changes. What's proved is that no order gets past unchecked.
 
 The proofs are about one call. They don't say that an item or a table is ever accepted, that a
-rescue is made, or that a queue is drained in the end. An overrun can itself make an item late, or
-hold it past its cutoff.
+rescue is made, or that an item is served in the end. The promises compare two orders for the same
+moment, so they don't cover an overrun between calls. That can make an item late, or hold it past
+its cutoff. If items arrive during it, an item can lose much more time than the overrun took.
 
 ## What's only tested
 - That with up to nine items waiting, every rescue is made that some order allows, and an arrival
