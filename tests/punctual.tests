@@ -1,0 +1,135 @@
+// If some order has everyone on time, the queue takes one, even with too many items to try every
+// order. Times are in minutes. A switch takes 10 and an item 5, and a name begins with its kind.
+import changeovers { Queue, Switch }
+import ./paint { at }
+
+data Item { name: Text, latest_start: Moment }
+
+type Line = Queue<Int, Item>
+
+const letters = "abcdef"
+
+// Returns an empty queue for a machine that's set for a.
+fn line_with(kind_count: Int) -> Line {
+  var switches = List<Switch<Int>>()
+  for from in 0..kind_count {
+    for to in 0..kind_count {
+      if from != to { switches.push(Switch { from, to, time: 10m }) }
+    }
+  }
+
+  Line.new(switches, 0, 0s)
+}
+
+fn add_one(edit line: Line, now: Int, name: Str, latest_start: Int) {
+  kind = letters.find(name[0]) else panic("a name begins with its kind")
+  line.add(Item { name, latest_start: at(latest_start) }, kind, 5m, at(latest_start), at(now))
+}
+
+// Adds a1, a2 and so on with the first list of latest starts, then b1 with the second, and so on.
+fn add_by_kind(edit line: Line, now: Int, latest_starts: [List<Int>]) {
+  for kind, of_kind in latest_starts {
+    for i, latest_start in of_kind {
+      add_one(edit line, now, "{Char(letters[kind])}{i + 1}", latest_start)
+    }
+  }
+}
+
+// Writes the projected order as in "a@0 b@15+3", where b starts at 15 and is 3 minutes late.
+fn order_text(line: Line, now: Int) -> Text {
+  line.order(at(now))
+    .map(slot => {
+      lateness = if slot.lateness > 0s { "+{slot.lateness / 1m}" } else { "" }
+      "{slot.item.name}@{(slot.start - at(0)) / 1m}{lateness}"
+    })
+    .join(" ")
+}
+
+// Expects those latenesses of the late items, both as projected at 0 and as they're served.
+fn expect_lateness(take line: Line, expected: [Duration]) {
+  slots = line.order(at(0))
+  expect slots.map(slot => slot.lateness).filter(lateness => lateness > 0s) == expected
+
+  var now = at(0), served = List<Duration>()
+  loop {
+    match line.next(now) {
+      :start(item) => {
+        if now > item.latest_start { served.push(now - item.latest_start) }
+        now += 5m
+      }
+      :switch(_, until) => now = until
+      :idle(_) | :busy(_) => panic("the machine has no reason to wait")
+      :empty => break
+    }
+  }
+
+  expect served == expected
+}
+
+// Returns a line that started a0 at minute 0, with the other items waiting.
+fn working_on_a0(latest_starts: [List<Int>]) -> Line {
+  var line = line_with(3)
+  add_one(edit line, 0, "a0", 0)
+  add_by_kind(edit line, 0, latest_starts)
+  expect line.next(at(0)) is :start(item) and item.name == "a0"
+  line
+}
+
+test "ten items get the one order that has them all on time" {
+  var line = line_with(3)
+  add_by_kind(edit line, 0, [[30, 35, 75, 80], [50, 55, 60, 95], [10, 15]])
+  expect order_text(line, 0) == "c1@10 c2@15 a1@30 a2@35 b1@50 b2@55 b3@60 a3@75 a4@80 b4@95"
+}
+
+test "if no order has everyone on time, lateness is weighed against switching" {
+  var line = line_with(3)
+  add_by_kind(edit line, 0, [[30, 35, 75, 80], [50, 55, 60, 95], [10, 14]])
+  expect order_text(line, 0) == "c1@10 a1@25 a2@30 a3@35 b1@50 b2@55 b3@60 b4@65 a4@80 c2@95+81"
+}
+
+test "ten items that arrive during an overrun are all on time" {
+  var line = working_on_a0([])
+  add_by_kind(edit line, 100, [[130, 135, 175, 180], [150, 155, 160, 195], [110, 115]])
+  expect order_text(line, 100)
+    == "c1@110 c2@115 a1@130 a2@135 b1@150 b2@155 b3@160 a3@175 a4@180 b4@195"
+  expect line.next(at(100)) == :switch(2, at(110))
+}
+
+test "work that ends early lets everyone be on time" {
+  var line = working_on_a0([[64, 59], [39, 84, 84, 89], [19, 19, 24, 104]])
+  expect line.next(at(4)) == :switch(2, at(14))
+  expect order_text(line, 4) == "c1@14 c2@19 c3@24 b1@39 a1@54 a2@59 b2@74 b3@79 b4@84 c4@99"
+}
+
+test "work that ends late leaves everyone on time" {
+  var line = working_on_a0([[75], [20, 30, 30, 105], [50, 55, 55, 65, 95]])
+  expect line.order(at(0)).all(slot => slot.lateness == 0s)
+  expect line.next(at(6)) == :switch(1, at(16))
+  expect order_text(line, 6) == "b1@16 b2@21 b3@26 c1@41 c2@46 c3@51 c4@56 a1@71 c5@86 b4@101"
+}
+
+// Returns each kind's latest starts, for runs that go round the kinds with that much to spare.
+fn rounds_of_runs(kind_count: Int, rounds: Int, run_size: Int, slack: Int) -> List<List<Int>> {
+  run_time = 5 * run_size + 10
+  List.filled_by(kind_count, kind => List.filled_by(rounds * run_size, i => {
+    (i / run_size * kind_count + kind) * run_time + i % run_size * 5 + slack
+  }))
+}
+
+test "a hundred items of four kinds are all on time, however many kinds the table has" {
+  var line = line_with(each(4, 40))
+  add_by_kind(edit line, 0, rounds_of_runs(4, 5, 5, 30))
+  expect_lateness(line, [])
+}
+
+test "96 items of six kinds are all on time, with no time to spare" {
+  var line = line_with(6)
+  add_by_kind(edit line, 0, rounds_of_runs(6, 4, 4, 0))
+  expect_lateness(line, [])
+}
+
+test "of a hundred items that just miss fitting, only the last is late" {
+  var line = line_with(4)
+  for i in 0..100 { add_one(edit line, 0, "{Char(letters[i % 4])}{i}", 524) }
+  expect_lateness(line, [1m])
+}
