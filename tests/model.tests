@@ -58,9 +58,11 @@ pub fn random_shop(edit rng: random.Rng) -> Shop {
 }
 
 // Returns when each item would start in that order, or none if it needs a forbidden switch.
-fn Shop.starts(self, order: [Item]) -> List<Int>? {
+fn Shop.starts(self, order: [Item]) -> List<Int>? { @starts_from(@shown_free_at(), order) }
+
+fn Shop.shown_free_at(self) -> Int {
   is_overdue = @is_working and @has_overrun_arrival  // Even if the clock has been set back.
-  @starts_from(if is_overdue { @now } else { max(@now, @free_at) }, order)
+  if is_overdue { @now } else { max(@now, @free_at) }
 }
 
 fn Shop.starts_from(self, free_at: Int, order: [Item]) -> List<Int>? {
@@ -113,6 +115,32 @@ fn Shop.has_to_wait(self, item: Item, others: [Item]) -> Bool {
 
 pub fn Shop.pass(edit self, time: Int) { @now += time }
 
+// Returns items in an order that the table allows, in short runs. Each is due that long after its
+// start in that order, and up to `spread` later.
+pub fn Shop.draw_batch(
+  self,
+  edit rng: random.Rng,
+  size: Int,
+  slack: Int,
+  spread: Int,
+) -> List<Item> {
+  var batch = List<Item>(), kind = @kind, time = max(@now, @free_at)
+  for id in 0..size {
+    to = rng.below(kind_count)
+    if rng.below(2) == 0 and @quickest.get((kind, to)) is some(switch_time) {
+      time += switch_time
+      kind = to
+    }
+
+    work = rng.below(9)
+    latest_start = time + slack + rng.below(spread + 1)
+    batch.push(Item { id, kind, work, arrival: @now, latest_start })
+    time += work
+  }
+
+  batch
+}
+
 // Waits until the machine has done what it was last told to.
 pub fn Shop.finish(edit self) { @now = max(@now, @free_at) }
 
@@ -141,18 +169,24 @@ pub fn Shop.add(edit self, kind: Int, work: Int, slack: Int) -> Bool {
 
   @waiting.push(item)
   @expect_no_harm_since(before)
+  if @shows_anyone_late() {
+    expect not @can_all_be_on_time(@waiting, @kind, @shown_free_at())
+  }
+
   true
 }
 
 // An item that the table has a place for is only refused if it has to go ahead of others, and no
-// order has time for that. In a long queue, the search may miss one that has.
+// order has time for that. In a long queue, the search may miss one in which somebody's late.
 fn Shop.expect_no_room_for(self, item: Item) {
   expect @starts(@order() + [item]) is none
-  if @waiting.size >= 9 { return }
 
   is_busy = @is_working or @is_switching
   is_overdue = (is_busy and @now > @free_at) or (@is_working and @has_overrun_arrival)
   free_at = if is_overdue or @run_ended is not none { @now } else { max(@now, @free_at) }
+  expect not @can_all_be_on_time(@waiting + [item], @kind, free_at)
+  if @waiting.size >= 9 { return }
+
   order = if is_overdue { @order_if_free() } else { @order() }
   expect not @can_meet(@waiting + [item], @limits(@timed_from(free_at, order)), free_at)
 }
@@ -189,6 +223,8 @@ pub fn Shop.next(edit self) -> Item? {
   @is_working = false
   @is_switching = false
 
+  waiting_before = copy @waiting
+  kind_before = @kind
   var started: Item? = none
   match @queue.next(at(@now)) {
     :start(item) => {
@@ -230,7 +266,43 @@ pub fn Shop.next(edit self) -> Item? {
   }
 
   @expect_no_harm_since(before)
+  if @shows_anyone_late() or (started is some(item) and @now > item.latest_start) {
+    expect not @can_all_be_on_time(waiting_before, kind_before, @now)
+  }
+
   started
+}
+
+pub fn Shop.shows_anyone_late(self) -> Bool {
+  @queue.order(at(@now)).any(slot => slot.lateness > 0s)
+}
+
+// Returns whether any order starts all the items on time. They're listed as they arrived. Of the
+// orders that have done the same items and end in the same kind, only the soonest has to go on.
+fn Shop.can_all_be_on_time(self, items: [Item], from: Int, free_at: Int) -> Bool {
+  by_kind = List.filled_by(kind_count, kind => items.filter(item => item.kind == kind))
+  var soonest = Map.of_pairs([((List.filled(kind_count, 0), from), free_at)])
+  for _ in items {
+    var longer = Map<(List<Int>, Int), Int>()
+    for (done, last_kind), time in soonest {
+      rest = List.filled_by(kind_count, kind => by_kind[kind][done[kind]..])
+      if rest.any(of_kind => of_kind.any(item => item.latest_start < time)) { continue }
+      for kind, of_kind in rest {
+        item = of_kind.first() else continue
+        start = time + (@quickest.get((last_kind, kind)) else continue)
+        if start > item.latest_start or rest.any(others => @has_to_wait(item, others)) { continue }
+
+        var more = copy done
+        more[kind] += 1
+        edit end = longer.get_or_insert((more, kind), start + item.work)
+        end = min(end, start + item.work)
+      }
+    }
+
+    soonest = longer
+  }
+
+  not soonest.is_empty()
 }
 
 // Returns how long the notes have the machine idle, now that the order begins with another kind.

@@ -1,0 +1,66 @@
+// Long, tight batches, each built from an order that has everyone on time or just fails to. After
+// every call that leaves somebody late, the model expects that no order would have done better.
+import random
+import ./model { Item, Shop, random_shop }
+
+// Shuffles the batch, but keeps the order within each kind.
+fn shuffled(edit rng: random.Rng, batch: [Item]) -> List<Item> {
+  var kinds = batch.map(item => item.kind), rest = copy batch
+  if rng.below(2) == 0 { kinds.sort() } else { rng.shuffle(edit kinds) }
+  kinds.map(kind => {
+    rest.remove(rest.find_where(item => item.kind == kind) else panic("an item is missing"))
+  })
+}
+
+fn add(edit shop: Shop, item: Item) -> Bool {
+  shop.add(item.kind, item.work, item.latest_start - shop.now)
+}
+
+// Each action ends up to that much early or late.
+fn drain(edit rng: random.Rng, edit shop: Shop, most_error: Int) {
+  while not shop.waiting.is_empty() {
+    shop.finish()
+    shop.pass(rng.below(2 * most_error + 1) - most_error)
+    _ = shop.next()
+  }
+}
+
+test "a batch that can be on time is accepted and served on time, whatever the table" {
+  var rng = random.new(each(0..12))
+  var shop = random_shop(edit rng)
+  batch = shop.draw_batch(edit rng, each(12, 30, 100), 0, rng.below(30))
+  for item in shuffled(edit rng, batch) {
+    expect add(edit shop, item) and not shop.shows_anyone_late()
+  }
+
+  while not shop.waiting.is_empty() {
+    shop.finish()
+    if shop.next() is some(item) { expect shop.now <= item.latest_start }
+  }
+}
+
+test "nobody is left late who needn't be, as work ends early and late" {
+  var rng = random.new(each(0..60))
+  var shop = random_shop(edit rng)
+  batch = shop.draw_batch(edit rng, 10 + rng.below(25), rng.below(12) - 6, rng.below(20))
+  for item in shuffled(edit rng, batch) { _ = add(edit shop, item) }
+  drain(edit rng, edit shop, 3)
+}
+
+test "nobody is left late who needn't be, as a batch arrives during an overrun" {
+  var rng = random.new(each(0..60))
+  var shop = random_shop(edit rng)
+  expect shop.add(0, 5, 0) and shop.next() is not none
+
+  batch = shop.draw_batch(edit rng, 10 + rng.below(20), rng.below(12), rng.below(20))
+  overrun_from = rng.below(batch.size)
+  for i, item in shuffled(edit rng, batch) {
+    if i == overrun_from { shop.pass(6) }
+    if i > overrun_from { shop.pass([-2, 0, 0, 1, 2][rng.below(5)]) }
+    _ = add(edit shop, item)
+  }
+
+  shop.pass(rng.below(3))
+  _ = shop.next()
+  drain(edit rng, edit shop, 1)
+}
