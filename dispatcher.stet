@@ -165,7 +165,7 @@ pub fn Dispatcher.add(edit self, kind: Size, work: Span, latest_start: Moment, n
     @next_ticket += 1
     if not promises.keeps(@routes, pool, @plan_at(now)) { panic("an arrival broke a promise") }
   } else {
-    approved = revisions.admit(@routes, pool, job, limit) else fail :no_room
+    approved = revisions.admit_on_time(@routes, pool, job, limit) else fail :no_room
 
     // If jobs were waiting, the old `free_at` lets `next` tell which ones an overrun has made late.
     if @plan.jobs.is_empty() or @activity is :idle(_) { @plan.free_at = approved.free_at }
@@ -277,6 +277,7 @@ pub fn Dispatcher.next(edit self, now: Moment) -> Step {
     @plan = ended.outcome(@routes, @plan)
   } else {
     revisions.review(@routes, edit @plan, expected_starts)
+    revisions.put_on_time(@routes, edit @plan)
   }
 
   if @plan.jobs[0].kind == @plan.kind { return @start_first_job() }

@@ -30,7 +30,8 @@ pub fn Overrun.with_arrival(
   now: Moment,
 ) -> Overrun? {
   before = @replay(routes, now)
-  latest = try fit(routes, before, Arrival { job, limit })
+  after = try before.then(routes, job, plan => fit(routes, plan, Arrival { job, limit }))
+  latest = after.plan
   arrival = Arrival { job, limit: min(limit, promises.limit(job, start_in(routes, latest, job))) }
   if @arrivals.size < max_pieces {
     return Overrun { waiting: @waiting, arrivals: @arrivals + [arrival], latest }
@@ -38,12 +39,12 @@ pub fn Overrun.with_arrival(
 
   // To replay every arrival would make each call slower than the last. So once there are more than
   // the search can order exactly, the earlier ones count as having been there from the start.
-  Overrun { waiting: Plan { ..@waiting, jobs: before.jobs }, arrivals: [arrival], latest }
+  Overrun { waiting: Plan { ..@waiting, jobs: before.plan.jobs }, arrivals: [arrival], latest }
 }
 
 // Rescues can add switches, so the work may pass the last Moment although the last order didn't.
 pub fn Overrun.is_out_of_range(self, routes: Routes, job: Job, now: Moment) -> Bool {
-  rescued = @replay(routes, now)
+  rescued = @replay(routes, now).plan
   rescued.last_place_for(routes, job.kind) is some(place)
     and rescued.offer(routes, place, job) is none
 }
@@ -53,20 +54,64 @@ pub fn Overrun.is_out_of_range(self, routes: Routes, job: Job, now: Moment) -> B
 pub fn Overrun.outcome(self, routes: Routes, last: Plan) -> Plan {
   claim is_reordering(last, result) and result.has_routes(routes)
 
-  promises.reorder(routes, last, @replay(routes, last.free_at).jobs)
+  promises.reorder(routes, last, @replay(routes, last.free_at).plan.jobs)
     else panic("the replay broke a rule")
 }
 
 // Reviews the jobs that were waiting, and admits the arrivals, for an overrun that ends at `end`.
-fn Overrun.replay(self, routes: Routes, end: Moment) -> Plan {
-  if end == @latest.free_at { return @latest }
+fn Overrun.replay(self, routes: Routes, end: Moment) -> Replay {
+  if end == @latest.free_at { return Replay.of(routes, @latest) }
   var plan = Plan { ..@waiting, free_at: end }
   revisions.review(routes, edit plan, @waiting.starts(routes))
-  for arrival in @arrivals {
-    plan = fit(routes, plan, arrival) else force(routes, plan, arrival.job)
+  var replay = Replay.of(routes, plan)
+  if not replay.is_punctual and revisions.all_on_time(routes, replay.plan) is some(punctual) {
+    replay = Replay { plan: punctual, is_punctual: true, usual: replay.plan }
   }
 
-  plan
+  for arrival in @arrivals {
+    job = arrival.job
+    replay = replay.then(routes, job, so_far => {
+      fit(routes, so_far, arrival) else force(routes, so_far, job)
+    }) else panic("an accepted job has a place")
+  }
+
+  replay
+}
+
+// The order part of the way through a replay. Each step looks for one with nobody late, and not
+// just the last, so that an arrival that can't be on time costs the others nothing.
+data Replay {
+  plan: Plan,
+  is_punctual: Bool,
+  // If that search has changed the order, this is what it would have been. A later arrival may put
+  // everyone on time there too, and then it's preferred, as it is outside an overrun.
+  usual: Plan? = none,
+}
+
+fn Replay.of(routes: Routes, take plan: Plan) -> Replay {
+  Replay { is_punctual: plan.is_punctual(routes), plan }
+}
+
+// Adds the job, which `admit` puts into a plan. Returns none if there's no room for it.
+fn Replay.then(self, routes: Routes, job: Job, admit: fn(Plan) -> Plan?) -> Replay? {
+  // If the others can't all be on time, one more job won't help.
+  if not @is_punctual { return Replay { plan: try admit(@plan), is_punctual: false } }
+
+  var usual: Plan? = none
+  if @usual is some(shorter) and admit(shorter) is some(longer) {
+    if longer.is_punctual(routes) { return Replay { plan: longer, is_punctual: true } }
+    usual = longer
+  }
+
+  admitted = admit(@plan)
+  if admitted is some(plan) and plan.is_punctual(routes) {
+    return Replay { plan, is_punctual: true, usual }
+  }
+
+  match revisions.all_on_time(routes, @plan.with_job_at(@plan.jobs.size, job)) {
+    some(plan) => Replay { plan, is_punctual: true, usual: usual else admitted }
+    none => Replay { plan: try admitted, is_punctual: false }
+  }
 }
 
 // Admits the job by the limit that it had as it arrived, or failing that, as if it had only just

@@ -52,6 +52,10 @@ pub fn Plan.least_slack(self, routes: Routes) -> Duration {
   least
 }
 
+pub fn Plan.is_punctual(self, routes: Routes) -> Bool {
+  @jobs.is_empty() or @least_slack(routes) >= 0s
+}
+
 // Returns the kind that the machine is set for once it has done that many jobs.
 pub fn Plan.kind_after(self, count: Size) -> Size {
   if count == 0 { @kind } else { @jobs[count - 1].kind }

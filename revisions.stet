@@ -1,8 +1,10 @@
 // The two ways in which a plan is revised: a job arrives, or the machine is free at another time
-// than expected. In each, the search proposes an order, and it's checked before it's used.
+// than expected. In each, the search proposes an order, and it's checked before it's used. That
+// search only moves a few pieces, so if it leaves somebody late, the whole queue is searched.
 import ./plan { Job, Plan, is_in_arrival_order }
 import ./planner
 import ./promises
+import ./punctual
 import ./routes { Routes }
 import ./search { Problem }
 
@@ -52,4 +54,24 @@ pub fn review(routes: Routes, edit plan: Plan, expected_starts: [Moment]) {
   proposal = planner.review(Problem { routes, pool: plan, limits }, slipped)
   if proposal.is_sorted() { return }
   plan = promises.approve(routes, plan, limits, proposal) else panic("the search broke a rule")
+}
+
+// Admits the job as `admit` does. If that refuses it or leaves somebody late, it takes an order
+// that has everyone on time instead, if it finds one.
+pub fn admit_on_time(routes: Routes, plan: Plan, job: Job, limit: Moment) -> Plan? {
+  usual = admit(routes, plan, job, limit)
+  if usual is some(longer) and longer.is_punctual(routes) { return usual }
+  all_on_time(routes, Plan { ..plan, jobs: plan.jobs + [job] }) else usual
+}
+
+// If somebody's late, takes an order that has everyone on time, if it finds one.
+pub fn put_on_time(routes: Routes, edit plan: Plan) {
+  if not plan.is_punctual(routes) and all_on_time(routes, plan) is some(better) { plan = better }
+}
+
+// Returns the pool's jobs in an order with nobody late, or none if it finds no such order.
+pub fn all_on_time(routes: Routes, pool: Plan) -> Plan? {
+  proposal = try punctual.find_order(routes, pool)
+  promises.approve(routes, pool, pool.jobs.map(job => job.latest_start), proposal)
+    else panic("the search broke a rule")
 }

@@ -108,6 +108,20 @@ test "work that ends late leaves everyone on time" {
   expect order_text(line, 6) == "b1@16 b2@21 b3@26 c1@41 c2@46 c3@51 c4@56 a1@71 c5@86 b4@101"
 }
 
+test "an arrival that can't be on time doesn't cost the others the order in which they are" {
+  var line = working_on_a0([[75], [20, 30, 30, 105], [50, 55, 55, 65, 95]])
+  add_one(edit line, each(6, 7), "a2", 0)
+  expect line.next(at(6)) == :switch(1, at(16))
+  expect line.order(at(6)).filter(slot => slot.lateness > 0s).map(slot => slot.item.name) == ["a2"]
+}
+
+test "an overrun's usual outcome stands if it has nobody late" {
+  // The rescues alone leave an item late, but admitting c1 mends that.
+  var line = working_on_a0([[20, 30, 50, 55, 70, 105], [35, 50, 75, 95]])
+  add_one(edit line, 6, "c1", 110)
+  expect order_text(line, 6) == "a1@6 a2@11 a3@16 b1@31 b2@36 a4@51 a5@56 b3@71 b4@76 a6@91 c1@106"
+}
+
 // Returns each kind's latest starts, for runs that go round the kinds with that much to spare.
 fn rounds_of_runs(kind_count: Int, rounds: Int, run_size: Int, slack: Int) -> List<List<Int>> {
   run_time = 5 * run_size + 10

@@ -1,0 +1,195 @@
+// Looks through the orders of the whole queue for one in which nobody's late.
+//
+// Each kind keeps its order, so what's been done is just a count for each lane. Of the orders that
+// have done the same and end in the same kind, only the soonest has to go on. For 100 jobs of four
+// kinds, that leaves at most 26^4 sets of counts, which is few enough to try them all.
+import ./lanes { Block, Lane }
+import ./plan { Plan }
+import ./routes { Routes }
+import ./search { max_pieces }
+
+// With no more jobs and kinds than these, the search never gives up.
+const exact_jobs = 100
+const exact_kinds = 4
+
+// A sweep's width is how many sets of counts it keeps after each block.
+const narrow_width = 8
+const any_width = Size.largest()
+
+// Returns how many times a sweep may try a block, which takes about a tenth of a microsecond. It
+// falls with the square of the length, since a long queue may be searched in vain in every call.
+fn effort_for(job_count: Size) -> Size {
+  if job_count <= exact_jobs { 200_000 } else { max(1_000_000_000 / job_count / job_count, 2000) }
+}
+
+// Returns the indexes of the pool's jobs in an order that starts each on time, with little
+// switching. Returns none if there's no such order, or if it gives up.
+pub fn find_order(routes: Routes, pool: Plan) -> List<Size>? {
+  require pool.jobs.size > 0
+
+  if pool.jobs.any(job => job.latest_start < pool.free_at) { return none }
+  may_yield = lanes.may_yield(pool)
+  if may_yield and pool.jobs.size > exact_jobs { return none }
+
+  search = Search {
+    routes,
+    pool,
+    lanes: if may_yield { lanes.unjoined(routes, pool) } else { lanes.joined(routes, pool) },
+  }
+
+  for width in search.widths() {
+    match search.sweep(width) {
+      :found(order) => return order
+      :impossible => return none
+      :gave_up => {}
+    }
+  }
+
+  none
+}
+
+type Search { routes: read Routes, pool: read Plan, lanes: List<Lane> }
+
+type Outcome = found(List<Size>) | impossible | gave_up
+
+// How many blocks of each lane have been done.
+type Counts = List<Size>
+
+// Where the machine stands after some blocks. `last_move` is an index into the sweep's moves.
+type Progress { kind: Size, free_at: Int, cost: Cost, last_move: Size? }
+
+// Lower is better. After the same blocks, the one with less switching is also free sooner.
+type Cost { switching: Int = 0, switches: Int = 0 }
+
+Cost is Ordered
+
+// An order that goes on with that lane's next block.
+type Move { previous: Size?, lane: Size }
+
+// The orders of one length. Those with the same counts each end in a different kind.
+type Layer = List<(Counts, List<Progress>)>
+
+fn Search.block_count(self) -> Size { @lanes.sum(lane => lane.blocks.size) }
+
+// Returns the widths to try in turn. A narrow sweep is quick, and usually finds an order if there
+// is one, though maybe not the one with the least switching.
+fn Search.widths(self) -> List<Size> {
+  job_count = @pool.jobs.size
+  if job_count <= max_pieces { return [any_width] }
+
+  widest = effort_for(job_count) / (@block_count() * @lanes.size)
+  var widths = List<Size>()
+  if widest > narrow_width { widths.push(narrow_width) }
+  if widest > 0 { widths.push(widest) }
+  if job_count <= exact_jobs and @lanes.size <= exact_kinds { widths.push(any_width) }
+  widths
+}
+
+// Builds the orders a block at a time. If there are too many, it keeps those that switch least.
+fn Search.sweep(self, width: Size) -> Outcome {
+  start = Progress {
+    kind: @pool.kind,
+    free_at: @pool.free_at.micros(),
+    cost: Cost {},
+    last_move: none,
+  }
+
+  var layer: Layer = [(List<Size>.filled(@lanes.size, 0), [start])]
+  var moves = List<Move>(), has_dropped_any = false
+  for _ in 0..@block_count() {
+    layer = @next_layer(layer, edit moves)
+    if layer.is_empty() {
+      return if has_dropped_any { :gave_up } else { :impossible }
+    }
+
+    if layer.size > width {
+      layer.sort_by_int(((_, ways)) => cheapest(ways).cost.switching)
+      layer.truncate(width)
+      has_dropped_any = true
+    }
+  }
+
+  :found(@order_of(moves, cheapest(layer[0].1).last_move))
+}
+
+fn cheapest(ways: [Progress]) -> Progress {
+  ways.min_by(way => way.cost) else panic("counts are only kept with a way to reach them")
+}
+
+fn Search.next_layer(self, take layer: Layer, edit moves: List<Move>) -> Layer {
+  var longer = Map<Counts, List<Progress>>()
+  longer.reserve(layer.size)
+  for edit entry in layer {
+    edit done = entry.0
+    for i, lane in @lanes {
+      block = lane.blocks.get(done[i]) else continue
+      if is_held_back(block, done) { continue }
+      next = @best_way_through(entry.1, lane.kind, block) else continue
+
+      done[i] += 1
+      if @can_reach_each_lane(next, done) {
+        moves.push(Move { previous: next.last_move, lane: i })
+        longer.get_or_insert(done, []).push(Progress { ..next, last_move: moves.size - 1 })
+      }
+
+      done[i] -= 1
+    }
+  }
+
+  longer.into_list()
+}
+
+fn is_held_back(block: Block, done: Counts) -> Bool {
+  for i, count in block.follows {
+    if done[i] < count { return true }
+  }
+
+  false
+}
+
+// Does the block after whichever of the ways gets to it soonest, unless none gets there on time.
+fn Search.best_way_through(self, ways: [Progress], kind: Size, block: Block) -> Progress? {
+  var best: Progress? = none
+  for way in ways {
+    route = @routes.between(way.kind, kind) else continue
+    start = way.free_at + route.time.micros()
+    if start > block.latest_start { continue }
+    cost = Cost {
+      switching: way.cost.switching + route.time.micros(),
+      switches: way.cost.switches + route.switches,
+    }
+
+    if best is some(known) and known.cost <= cost { continue }
+    best = Progress { kind, free_at: start + block.duration, cost, last_move: way.last_move }
+  }
+
+  best
+}
+
+// Returns false if some lane's next block would be late even if it came next.
+fn Search.can_reach_each_lane(self, progress: Progress, done: Counts) -> Bool {
+  for i, lane in @lanes {
+    block = lane.blocks.get(done[i]) else continue
+    route = @routes.between(progress.kind, lane.kind) else return false
+    if progress.free_at + route.time.micros() > block.latest_start { return false }
+  }
+
+  true
+}
+
+// Follows the moves back from the last, taking each one's jobs off the end of its lane.
+fn Search.order_of(self, moves: [Move], last_move: Size?) -> List<Size> {
+  var order = List<Size>(), rest = copy @lanes, at = last_move
+  while at is some(index) {
+    edit lane = rest[moves[index].lane]
+    block = lane.blocks.pop() else panic("each move does a block")
+    for _ in 0..block.size {
+      order.push(lane.jobs.pop() else panic("a block has its jobs"))
+    }
+
+    at = moves[index].previous
+  }
+
+  order.reverse()
+  order
+}
