@@ -1,7 +1,7 @@
 // Long, tight batches, each built from an order that has everyone on time or just fails to. After
 // every call that leaves somebody late, the model expects that no order would have done better.
 import random
-import ./model { Item, Shop, random_shop }
+import ./model { Item, Shop, kind_count, random_shop }
 
 // Shuffles the batch, but keeps the order within each kind.
 fn shuffled(edit rng: random.Rng, batch: [Item]) -> List<Item> {
@@ -63,4 +63,28 @@ test "nobody is left late who needn't be, as a batch arrives during an overrun" 
   shop.pass(rng.below(3))
   _ = shop.next()
   drain(edit rng, edit shop, 1)
+}
+
+// There's no way back to kind 0, so its items have to go ahead of all the others. They come last.
+test "an arrival that has to go first is accepted if some order has everyone on time" {
+  var rng = random.new(each(0..150)), listed = Map<(Int, Int), Int>()
+  for from in 0..kind_count {
+    for to in 1..kind_count {
+      if from != to { listed[(from, to)] = 5 + rng.below(8) }
+    }
+  }
+
+  var shop = Shop.new(listed, 0)
+  expect shop.add(0, 5, 0) and shop.next() is not none
+  overrun = each(0, 1)
+  batch = shop.draw_batch(edit rng, 30, overrun, rng.below(10))
+  for item in shuffled(edit rng, batch.filter(item => item.kind != 0)) {
+    expect add(edit shop, item)
+  }
+
+  shop.finish()
+  shop.pass(overrun)
+  for item in batch.filter(item => item.kind == 0) {
+    expect add(edit shop, item) and not shop.shows_anyone_late()
+  }
 }
