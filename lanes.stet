@@ -20,6 +20,8 @@ fn Block.of(job: Job) -> Block {
   Block { size: 1, duration: job.work.micros(), latest_start: job.latest_start.micros() }
 }
 
+pub fn Block.latest_end(self) -> Int { @latest_start + @duration }
+
 fn Block.then(self, next: Block) -> Block {
   Block {
     size: @size + next.size,
@@ -36,8 +38,7 @@ pub fn joined(routes: Routes, pool: Plan) -> List<Lane> {
   for edit lane in lanes {
     for i in reverse lane.jobs {
       block = Block.of(pool.jobs[i])
-      if edit lane.blocks.last() is some(next)
-          and block.latest_start + block.duration >= next.latest_start {
+      if edit lane.blocks.last() is some(next) and block.latest_end() >= next.latest_start {
         next = block.then(next)
       } else {
         lane.blocks.push(block)

@@ -3,6 +3,7 @@
 // Each kind keeps its order, so what's been done is just a count for each lane. Of the orders that
 // have done the same and end in the same kind, only the soonest has to go on. For 100 jobs of four
 // kinds, that leaves at most 26^4 sets of counts, which is few enough to try them all.
+import ./bottleneck { Bottleneck }
 import ./lanes { Block, Lane }
 import ./plan { Plan }
 import ./routes { Routes }
@@ -31,13 +32,12 @@ pub fn find_order(routes: Routes, pool: Plan) -> List<Size>? {
   may_yield = lanes.may_yield(pool)
   if may_yield and pool.jobs.size > exact_jobs { return none }
 
-  search = Search {
-    routes,
-    pool,
-    lanes: if may_yield { lanes.unjoined(routes, pool) } else { lanes.joined(routes, pool) },
-  }
+  waiting = if may_yield { lanes.unjoined(routes, pool) } else { lanes.joined(routes, pool) }
+  widths = widths_for(pool.jobs.size, waiting)
+  if widths.is_empty() { return none }
 
-  for width in search.widths() {
+  search = Search { routes, pool, bottleneck: Bottleneck.new(routes, waiting), lanes: waiting }
+  for width in widths {
     match search.sweep(width) {
       :found(order) => return order
       :impossible => return none
@@ -48,7 +48,7 @@ pub fn find_order(routes: Routes, pool: Plan) -> List<Size>? {
   none
 }
 
-type Search { routes: read Routes, pool: read Plan, lanes: List<Lane> }
+type Search { routes: read Routes, pool: read Plan, lanes: List<Lane>, bottleneck: Bottleneck }
 
 type Outcome = found(List<Size>) | impossible | gave_up
 
@@ -69,19 +69,18 @@ type Move { previous: Size?, lane: Size }
 // The orders of one length. Those with the same counts each end in a different kind.
 type Layer = List<(Counts, List<Progress>)>
 
-fn Search.block_count(self) -> Size { @lanes.sum(lane => lane.blocks.size) }
+fn block_count(waiting: [Lane]) -> Size { waiting.sum(lane => lane.blocks.size) }
 
 // Returns the widths to try in turn. A narrow sweep is quick, and usually finds an order if there
 // is one, though maybe not the one with the least switching.
-fn Search.widths(self) -> List<Size> {
-  job_count = @pool.jobs.size
+fn widths_for(job_count: Size, waiting: [Lane]) -> List<Size> {
   if job_count <= max_pieces { return [any_width] }
 
-  widest = effort_for(job_count) / (@block_count() * @lanes.size)
+  widest = effort_for(job_count) / (block_count(waiting) * waiting.size)
   var widths = List<Size>()
   if widest > narrow_width { widths.push(narrow_width) }
   if widest > 0 { widths.push(widest) }
-  if job_count <= exact_jobs and @lanes.size <= exact_kinds { widths.push(any_width) }
+  if job_count <= exact_jobs and waiting.size <= exact_kinds { widths.push(any_width) }
   widths
 }
 
@@ -96,7 +95,7 @@ fn Search.sweep(self, width: Size) -> Outcome {
 
   var layer: Layer = [(List<Size>.filled(@lanes.size, 0), [start])]
   var moves = List<Move>(), has_dropped_any = false
-  for _ in 0..@block_count() {
+  for _ in 0..block_count(@lanes) {
     layer = @next_layer(layer, edit moves)
     if layer.is_empty() {
       return if has_dropped_any { :gave_up } else { :impossible }
@@ -127,7 +126,7 @@ fn Search.next_layer(self, take layer: Layer, edit moves: List<Move>) -> Layer {
       next = @best_way_through(entry.1, lane.kind, block) else continue
 
       done[i] += 1
-      if @can_reach_each_lane(next, done) {
+      if @bottleneck.allows(done, i, next.free_at) and @can_reach_each_lane(next, done) {
         moves.push(Move { previous: next.last_move, lane: i })
         longer.get_or_insert(done, []).push(Progress { ..next, last_move: moves.size - 1 })
       }
