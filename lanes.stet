@@ -51,6 +51,20 @@ pub fn joined(routes: Routes, pool: Plan) -> List<Lane> {
   lanes
 }
 
+// Leaves the most urgent blocks as they are, and joins the rest of each lane into one. That may
+// rule out every punctual order, but not if the rest have time enough.
+pub fn join_all_but(edit lanes: List<Lane>, urgent_count: Size) {
+  var latest_starts = lanes.flat_map(lane => lane.blocks.map(block => block.latest_start))
+  latest_starts.sort_by_int(start => start)
+  horizon = latest_starts[urgent_count]
+  for edit lane in lanes {
+    first = lane.blocks.find_where(block => block.latest_start >= horizon) else continue
+    for block in lane.blocks.split_off(first + 1) {
+      lane.blocks[first] = lane.blocks[first].then(block)
+    }
+  }
+}
+
 // Returns whether a job may have to stay behind one of another kind. Then `joined` can't be used,
 // since it may put that one back. Unless the clock has been set back, that one is late anyway.
 pub fn may_yield(pool: Plan) -> Bool {

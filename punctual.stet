@@ -29,13 +29,8 @@ pub fn find_order(routes: Routes, pool: Plan) -> List<Size>? {
   require pool.jobs.size > 0
 
   if pool.jobs.any(job => job.latest_start < pool.free_at) { return none }
-  may_yield = lanes.may_yield(pool)
-  if may_yield and pool.jobs.size > exact_jobs { return none }
-
-  waiting = if may_yield { lanes.unjoined(routes, pool) } else { lanes.joined(routes, pool) }
+  waiting = try lanes_to_search(routes, pool)
   widths = widths_for(pool.jobs.size, waiting)
-  if widths.is_empty() { return none }
-
   search = Search { routes, pool, bottleneck: Bottleneck.new(routes, waiting), lanes: waiting }
   for width in widths {
     match search.sweep(width) {
@@ -46,6 +41,21 @@ pub fn find_order(routes: Routes, pool: Plan) -> List<Size>? {
   }
 
   none
+}
+
+// Returns lanes with few enough blocks for a sweep, or none if the effort doesn't allow for one.
+fn lanes_to_search(routes: Routes, pool: Plan) -> List<Lane>? {
+  if lanes.may_yield(pool) {
+    return if pool.jobs.size <= exact_jobs { lanes.unjoined(routes, pool) } else { none }
+  }
+
+  var waiting = lanes.joined(routes, pool)
+  most_blocks = effort_for(pool.jobs.size) / waiting.size
+  if block_count(waiting) > most_blocks {
+    lanes.join_all_but(edit waiting, try Size.of(most_blocks / narrow_width - waiting.size))
+  }
+
+  waiting
 }
 
 type Search { routes: read Routes, pool: read Plan, lanes: List<Lane>, bottleneck: Bottleneck }
@@ -77,9 +87,7 @@ fn widths_for(job_count: Size, waiting: [Lane]) -> List<Size> {
   if job_count <= max_pieces { return [any_width] }
 
   widest = effort_for(job_count) / (block_count(waiting) * waiting.size)
-  var widths = List<Size>()
-  if widest > narrow_width { widths.push(narrow_width) }
-  if widest > 0 { widths.push(widest) }
+  var widths: List<Size> = if widest > narrow_width { [narrow_width, widest] } else { [widest] }
   if job_count <= exact_jobs and waiting.size <= exact_kinds { widths.push(any_width) }
   widths
 }

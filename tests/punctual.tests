@@ -1,6 +1,7 @@
 // If some order has everyone on time, the queue takes one, even with too many items to try every
 // order. Times are in minutes. A switch takes 10 and an item 5, and a name begins with its kind.
 import changeovers { Queue, Switch }
+import random
 import ./paint { at }
 
 data Item { name: Text, latest_start: Moment }
@@ -146,4 +147,35 @@ test "of a hundred items that just miss fitting, only the last is late" {
   var line = line_with(4)
   for i in 0..100 { add_one(edit line, 0, "{Char(letters[i % 4])}{i}", 524) }
   expect_lateness(line, [1m])
+}
+
+test "ten urgent items are all on time in a queue of any length, if the others can wait" {
+  var line = line_with(6)
+  for i in 0..each(91, 300, 1500) {
+    add_one(edit line, 0, "{Char(letters[3 + i % 3])}{i}", 10_000 + 10 * i)
+  }
+
+  add_by_kind(edit line, 0, [[30, 35, 75, 80], [50, 55, 60, 95], [10, 15]])
+  expect line.order(at(0)).all(slot => slot.lateness == 0s)
+}
+
+// Each batch is built from an order with at least 30 minutes to spare for every item.
+test "drawn batches with more items or kinds than the search is exact for are on time" {
+  var rng = random.new(each(0..10))
+  (size, kind_count) = each((100, 6), (100, 5), (200, 4))
+  spread = each(0, 30)
+  var latest_starts = List.filled(kind_count, List<Int>()), kind = 0, start = 0
+  for _ in 0..size {
+    if rng.below(4) == 0 {
+      kind = (kind + 1 + rng.below(kind_count - 1)) % kind_count
+      start += 10
+    }
+
+    latest_starts[kind].push(start + 30 + rng.below(spread + 1))
+    start += 5
+  }
+
+  var line = line_with(kind_count)
+  add_by_kind(edit line, 0, latest_starts)
+  expect_lateness(line, [])
 }
