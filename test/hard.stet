@@ -1,0 +1,69 @@
+// Times each call for queues of 100 items that can't all be on time, where the search for an order
+// in which they are has the most to try. A call should take no more than about a second.
+import changeovers { Queue, Switch }
+
+data Job { kind: Int, work: Duration, due_in: Duration }
+
+// The kinds take turns, and the last item is a minute short.
+fn just_too_full() -> List<Job> {
+  List.filled_by(100, i => Job { kind: i % 4, work: 5m, due_in: 524m })
+}
+
+// The first 92 items can go in any order, and no two have to stay together. The last eight are so
+// long that they have to take turns, and only the time of all those switches makes one late.
+fn late_at_the_very_end(kinds: Int) -> List<Job> {
+  loose = List.filled_by(92, i => Job { kind: i % kinds, work: 1s, due_in: 400m + i * 1s })
+  loose + List.filled_by(8, i => Job {
+    kind: i % kinds,
+    work: 1000m,
+    due_in: i * 1000m + if i < 6 { 500m } else { kinds * 10m + 30m },
+  })
+}
+
+fn time_calls(name: Str, jobs: [Job], is_overrun: Bool) {
+  kinds = Set.of(jobs.map(job => job.kind))
+  var switches = List<Switch<Int>>()
+  for from in kinds {
+    for to in kinds {
+      if from != to { switches.push(Switch { from, to, time: 10m }) }
+    }
+  }
+
+  var queue = Queue<Int, Job>.new(switches, 0, max_idle: 0s), now = Moment.epoch(), slowest = 0s
+  if is_overrun {
+    queue.add(Job { kind: 0, work: 0s, due_in: 0s }, 0, 0s, now, now)
+    _ = queue.next(now)
+  }
+
+  for job in jobs {
+    if is_overrun { now += 1us }
+    began = Clock.monotonic()
+    queue.add(job, job.kind, job.work, Moment.epoch() + job.due_in, now)
+    slowest = max(slowest, Clock.monotonic() - began)
+  }
+
+  if queue.order(now).all(slot => slot.lateness == 0s) { panic("nobody is late") }
+  while queue.size() > 0 {
+    began = Clock.monotonic()
+    match queue.next(now) {
+      :start(job) => now += job.work
+      :switch(_, until) => now = until
+      :idle(_) | :busy(_) | :empty => panic("the machine has no reason to wait")
+    }
+
+    slowest = max(slowest, Clock.monotonic() - began)
+  }
+
+  Console.print("{name}{if is_overrun { ", in an overrun" } else { "" }}: {slowest.ms()} ms")
+
+  // This leaves room for a machine that's busy with the other scripts.
+  if slowest > 2s { panic("a call took too long") }
+}
+
+fn main() {
+  for is_overrun in [false, true] {
+    time_calls("just too full", just_too_full(), is_overrun)
+    time_calls("late at the very end", late_at_the_very_end(4), is_overrun)
+    time_calls("the same with six kinds", late_at_the_very_end(6), is_overrun)
+  }
+}
