@@ -276,8 +276,7 @@ pub fn Dispatcher.next(edit self, now: Moment) -> Step {
   if @overrun.take() is some(ended) {
     @plan = ended.outcome(@routes, @plan)
   } else {
-    revisions.review(@routes, edit @plan, expected_starts)
-    revisions.put_on_time(@routes, edit @plan)
+    revisions.review_on_time(@routes, edit @plan, expected_starts)
   }
 
   if @plan.jobs[0].kind == @plan.kind { return @start_first_job() }

@@ -1,7 +1,7 @@
 // The two ways in which a plan is revised: a job arrives, or the machine is free at another time
 // than expected. In each, the search proposes an order, and it's checked before it's used. That
 // search only moves a few pieces, so if it leaves somebody late, the whole queue is searched.
-import ./plan { Job, Plan, is_in_arrival_order }
+import ./plan { Job, Plan, is_in_arrival_order, is_reordering }
 import ./planner
 import ./promises
 import ./punctual
@@ -10,16 +10,7 @@ import ./search { Problem }
 
 // Returns the plan with one more job, which starts by `limit`, or none if it finds no room for it.
 pub fn admit(routes: Routes, plan: Plan, job: Job, limit: Moment) -> Plan? {
-  claim if result is some(longer) {
-    longer.kind == plan.kind
-      and longer.free_at == plan.free_at
-      and longer.jobs.size == plan.jobs.size + 1
-      and is_in_arrival_order(longer.jobs)
-      and longer.has_routes(routes)
-      and (every other in longer.jobs { other == job or plan.jobs.has(other) })
-      and longer.starts_by(routes, job, limit)
-      and promises.are_kept(routes, plan, longer)
-  }
+  claim if result is some(longer) { is_admission(routes, plan, job, limit, longer) }
 
   place = try plan.last_place_for(routes, job.kind)
   if plan.jobs[place..].any(other => job.yields_to(other.cutoff)) { return none }
@@ -36,12 +27,7 @@ pub fn admit(routes: Routes, plan: Plan, job: Job, limit: Moment) -> Plan? {
 // The machine may be ahead of the plan or behind it, so another order may now be better. A job is
 // rescued, if it can be, when it's late but would have been on time at its expected start.
 pub fn review(routes: Routes, edit plan: Plan, expected_starts: [Moment]) {
-  claim plan.kind == old plan.kind and plan.free_at == old plan.free_at
-  claim plan.jobs.size == old plan.jobs.size
-  claim if is_in_arrival_order(old plan.jobs) { is_in_arrival_order(plan.jobs) }
-  claim if (old plan).has_routes(routes) { plan.has_routes(routes) }
-  claim every job in plan.jobs { (old plan.jobs).has(job) }
-  claim promises.are_kept(routes, old plan, plan)
+  claim is_revision(routes, old plan, plan)
 
   if plan.jobs.is_empty() { return }
   starts = plan.starts(routes)
@@ -59,19 +45,62 @@ pub fn review(routes: Routes, edit plan: Plan, expected_starts: [Moment]) {
 // Admits the job as `admit` does. If that refuses it or leaves somebody late, it takes an order
 // that has everyone on time instead, if it finds one.
 pub fn admit_on_time(routes: Routes, plan: Plan, job: Job, limit: Moment) -> Plan? {
+  proved require limit >= job.latest_start
+  claim if result is some(longer) { is_admission(routes, plan, job, limit, longer) }
+
   usual = admit(routes, plan, job, limit)
   if usual is some(longer) and longer.is_punctual(routes) { return usual }
   all_on_time(routes, Plan { ..plan, jobs: plan.jobs + [job] }) else usual
 }
 
-// If somebody's late, takes an order that has everyone on time, if it finds one.
-pub fn put_on_time(routes: Routes, edit plan: Plan) {
+// Reviews the plan as `review` does. If that leaves somebody late, it takes an order that has
+// everyone on time instead, if it finds one.
+pub fn review_on_time(routes: Routes, edit plan: Plan, expected_starts: [Moment]) {
+  claim is_revision(routes, old plan, plan)
+
+  review(routes, edit plan, expected_starts)
   if not plan.is_punctual(routes) and all_on_time(routes, plan) is some(better) { plan = better }
 }
 
 // Returns the pool's jobs in an order with nobody late, or none if it finds no such order.
 pub fn all_on_time(routes: Routes, pool: Plan) -> Plan? {
+  claim if result is some(plan) { is_reordering(pool, plan) and plan.has_routes(routes) }
+  claim if result is some(plan) {
+    every job in pool.jobs { plan.has_on_time(routes, job) }
+  }
+
   proposal = try punctual.find_order(routes, pool)
   promises.approve(routes, pool, pool.jobs.map(job => job.latest_start), proposal)
     else panic("the search broke a rule")
+}
+
+// The claims are written in terms of these definitions, which are never compiled.
+
+// `longer` has the plan's jobs with their promises kept, and the new job by its limit.
+pub spec fn is_admission(
+  routes: Routes,
+  plan: Plan,
+  job: Job,
+  limit: Moment,
+  longer: Plan,
+) -> Bool {
+  longer.kind == plan.kind
+    and longer.free_at == plan.free_at
+    and longer.jobs.size == plan.jobs.size + 1
+    and is_in_arrival_order(longer.jobs)
+    and longer.has_routes(routes)
+    and (every other in longer.jobs { other == job or plan.jobs.has(other) })
+    and longer.starts_by(routes, job, limit)
+    and promises.are_kept(routes, plan, longer)
+}
+
+// `after` has the same jobs with their promises kept, and breaks no rule that `before` didn't.
+pub spec fn is_revision(routes: Routes, before: Plan, after: Plan) -> Bool {
+  after.kind == before.kind
+    and after.free_at == before.free_at
+    and after.jobs.size == before.jobs.size
+    and (is_in_arrival_order(after.jobs) or not is_in_arrival_order(before.jobs))
+    and (after.has_routes(routes) or not before.has_routes(routes))
+    and (every job in after.jobs { before.jobs.has(job) })
+    and promises.are_kept(routes, before, after)
 }
