@@ -44,17 +44,18 @@ fn least_cost(routes: Routes, pool: Plan, order: [Size]) -> (Duration, Int)? {
 // Half of the pools have arrivals after `free_at`, as if the clock had been set back.
 test "a short pool gets the punctual order with the least switching, if it has one" {
   var rng = random.new(each(0..4)), found = 0
-  for _ in 0..200 {
+  for _ in 0..1000 {
     routes = Routes.new(List.filled_by(5, _ => List<Span?>.filled_by(5, _ => {
       if rng.below(3) > 0 { rng.below(6) * 1m } else { none }
     })))
 
     last_arrival = rng.below(2) * 60
+    kind_count = 2 + rng.below(4)
     jobs = List.filled_by(8, ticket => {
       latest_start = at(5 + rng.below(45))
       Job {
         ticket,
-        kind: rng.below(5),
+        kind: rng.below(kind_count),
         work: rng.below(5) * 1m,
         arrival: at(rng.below(last_arrival + 1)),
         latest_start,
@@ -74,5 +75,5 @@ test "a short pool gets the punctual order with the least switching, if it has o
     found += 1
   }
 
-  expect 40 <= found <= 160
+  expect 200 <= found <= 800
 }

@@ -179,3 +179,16 @@ test "drawn batches with more items or kinds than the search is exact for are on
   add_by_kind(edit line, 0, latest_starts)
   expect_lateness(line, [])
 }
+
+// Each kind has a first latest start, and a gap from each to the next.
+test "a hundred items of four kinds are on time even if only a search of every order shows how" {
+  kinds = each(
+    [(390, 9), (210, 7), (240, 12), (220, 7)],
+    [(275, 15), (245, 6), (165, 10), (285, 12)],
+    [(295, 12), (275, 13), (205, 13), (265, 7)],
+  )
+
+  var line = line_with(4)
+  add_by_kind(edit line, 0, kinds.map(((first, gap)) => List.filled_by(25, i => first + i * gap)))
+  expect_lateness(line, [])
+}
