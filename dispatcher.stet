@@ -156,7 +156,7 @@ pub fn Dispatcher.add(edit self, kind: Size, work: Span, latest_start: Moment, n
   limit = promises.limit(job, offered)
   if @is_overrunning(now) {
     so_far = @overrun else Overrun.new(@plan)
-    overrun = so_far.with_arrival(@routes, job, limit, pool.free_at) else {
+    overrun = so_far.with_arrival(@routes, job, limit, pool) else {
       fail if so_far.is_out_of_range(@routes, job, pool.free_at) { :out_of_range } else { :no_room }
     }
 

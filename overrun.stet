@@ -16,20 +16,21 @@ data Arrival { job: Job, limit: Moment }
 pub type Overrun {
   waiting: Plan,  // Its `free_at` is when the machine should have been free.
   arrivals: List<Arrival>,
-  latest: Plan,  // What `replay` gives for the time of the last arrival.
+  latest: Plan,  // The order that was shown after the last arrival.
 }
 
 pub fn Overrun.new(waiting: Plan) -> Overrun { Overrun { waiting, arrivals: [], latest: waiting } }
 
 // Returns the overrun with one more arrival, or none if there's no room for it after the rescues.
+// `shown` is the projected order as the job arrives.
 pub fn Overrun.with_arrival(
   self,
   routes: Routes,
   job: Job,
   limit: Moment,
-  now: Moment,
+  shown: Plan,
 ) -> Overrun? {
-  before = @replay(routes, now)
+  before = @resume(routes, shown)
   after = try before.then(routes, job, plan => fit(routes, plan, Arrival { job, limit }))
   latest = after.plan
   arrival = Arrival { job, limit: min(limit, promises.limit(job, start_in(routes, latest, job))) }
@@ -40,6 +41,20 @@ pub fn Overrun.with_arrival(
   // To replay every arrival would make each call slower than the last. So once there are more than
   // the search can order exactly, the earlier ones count as having been there from the start.
   Overrun { waiting: Plan { ..@waiting, jobs: before.plan.jobs }, arrivals: [arrival], latest }
+}
+
+// Returns what `replay` gives for the time of the order that's shown. After an arrival, that's the
+// same order, so the whole queue needn't be searched again.
+fn Overrun.resume(self, routes: Routes, shown: Plan) -> Replay {
+  if @arrivals.is_empty() { return @replay(routes, shown.free_at) }
+  var replay = Replay.of(routes, shown)
+  if replay.is_punctual and shown.free_at != @latest.free_at {
+    var usual = @reviewed(routes, shown.free_at)
+    for arrival in @arrivals { usual = fit_or_force(routes, usual, arrival) }
+    if usual != shown { replay.usual = usual }
+  }
+
+  replay
 }
 
 // Rescues can add switches, so the work may pass the last Moment although the last order didn't.
@@ -61,21 +76,23 @@ pub fn Overrun.outcome(self, routes: Routes, last: Plan) -> Plan {
 // Reviews the jobs that were waiting, and admits the arrivals, for an overrun that ends at `end`.
 fn Overrun.replay(self, routes: Routes, end: Moment) -> Replay {
   if end == @latest.free_at { return Replay.of(routes, @latest) }
-  var plan = Plan { ..@waiting, free_at: end }
-  revisions.review(routes, edit plan, @waiting.starts(routes))
-  var replay = Replay.of(routes, plan)
+  var replay = Replay.of(routes, @reviewed(routes, end))
   if not replay.is_punctual and revisions.all_on_time(routes, replay.plan) is some(punctual) {
     replay = Replay { plan: punctual, is_punctual: true, usual: replay.plan }
   }
 
   for arrival in @arrivals {
-    job = arrival.job
-    replay = replay.then(routes, job, so_far => {
-      fit(routes, so_far, arrival) else force(routes, so_far, job)
-    }) else panic("an accepted job has a place")
+    replay = replay.then(routes, arrival.job, plan => fit_or_force(routes, plan, arrival))
+      else panic("an accepted job has a place")
   }
 
   replay
+}
+
+fn Overrun.reviewed(self, routes: Routes, end: Moment) -> Plan {
+  var plan = Plan { ..@waiting, free_at: end }
+  revisions.review(routes, edit plan, @waiting.starts(routes))
+  plan
 }
 
 // The order part of the way through a replay. Each step looks for one with nobody late, and not
@@ -112,6 +129,10 @@ fn Replay.then(self, routes: Routes, job: Job, admit: fn(Plan) -> Plan?) -> Repl
     some(plan) => Replay { plan, is_punctual: true, usual: usual else admitted }
     none => Replay { plan: try admitted, is_punctual: false }
   }
+}
+
+fn fit_or_force(routes: Routes, plan: Plan, arrival: Arrival) -> Plan {
+  fit(routes, plan, arrival) else force(routes, plan, arrival.job)
 }
 
 // Admits the job by the limit that it had as it arrived, or failing that, as if it had only just
