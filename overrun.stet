@@ -50,7 +50,10 @@ fn Overrun.resume(self, routes: Routes, shown: Plan) -> Replay {
   var replay = Replay.of(routes, shown)
   if replay.is_punctual and shown.free_at != @latest.free_at {
     var usual = @reviewed(routes, shown.free_at)
-    for arrival in @arrivals { usual = fit_or_force(routes, usual, arrival) }
+    for arrival in @arrivals {
+      usual = fit(routes, usual, arrival) else force(routes, usual, arrival.job)
+    }
+
     if usual != shown { replay.usual = usual }
   }
 
@@ -82,8 +85,12 @@ fn Overrun.replay(self, routes: Routes, end: Moment) -> Replay {
   }
 
   for arrival in @arrivals {
-    replay = replay.then(routes, arrival.job, plan => fit_or_force(routes, plan, arrival))
-      else panic("an accepted job has a place")
+    job = arrival.job
+    replay = replay.then(
+      routes,
+      job,
+      plan => fit(routes, plan, arrival) else force(routes, plan, job),
+    ) else panic("an accepted job has a place")
   }
 
   replay
@@ -129,10 +136,6 @@ fn Replay.then(self, routes: Routes, job: Job, admit: fn(Plan) -> Plan?) -> Repl
     some(plan) => Replay { plan, is_punctual: true, usual: usual else admitted }
     none => Replay { plan: try admitted, is_punctual: false }
   }
-}
-
-fn fit_or_force(routes: Routes, plan: Plan, arrival: Arrival) -> Plan {
-  fit(routes, plan, arrival) else force(routes, plan, arrival.job)
 }
 
 // Admits the job by the limit that it had as it arrived, or failing that, as if it had only just
