@@ -64,23 +64,32 @@ demo/main.stet is a longer example, with arrivals during the day and a forbidden
 
 ## How it chooses
 An item that's projected on time stays on time, as long as the machine keeps its times. Within that
-rule, the queue looks for an order in which nobody's late, with the least switching. If somebody has
-to be late, it weighs a minute of switching as 15 minutes of lateness. So once one item is late by a
-minute, it and a new arrival may both be left an hour late to save a ten-minute switch. NOTES.md has
-the finer rules.
+rule, each `add` and `next` looks for an order in which nobody's late, with little switching. If
+somebody has to be late, it weighs a minute of switching as 15 minutes of lateness. So once one item
+is late by a minute, it and a new arrival may both be left an hour late to save a ten-minute switch.
+NOTES.md has the finer rules.
 
-- **It's exact for up to nine waiting items.** A longer queue is improved a few runs at a time, so an
-  item can be late although some order would have had everyone on time.
+- **If some order has everyone on time, it takes one,** for up to 100 waiting items of up to four
+  kinds, and for up to nine items of any kinds. That counts an arrival, and not the table's other
+  kinds. It holds during and after an overrun too. Up to nine items, it also switches the least.
+- **With more items or kinds it still looks, but may give up.** Up to 100 items, a search makes
+  about 200,000 tries at what to do next. For n items beyond that it makes about 1,000,000,000 / n²,
+  and 2,000 from about 700 items on. If that's too few for the whole queue, it reorders only the
+  most urgent items, and with over 15 kinds it may not look at all. Of 240 drawn batches of 100
+  items in six kinds that could be on time, all were. With 500 items, 16 of 20 were projected on
+  time.
 - **It uses all the slack that you give it.** If work can overrun, make the latest starts earlier.
 - **After an overrun, it rescues the items that were on time,** where that makes no other item late.
   Items that you add during the overrun are placed after those rescues, so they cost nobody one.
-  With more than nine items waiting, the search may miss a rescue. An item that one-way switches
-  force ahead of others can also cost one, if the overrun goes on after it's accepted.
+  When not everyone can be on time, only the first nine items that the overrun has made late are
+  tried, and with more than nine waiting, the search may miss a rescue. An item that one-way
+  switches force ahead of others can also cost one, if the overrun goes on after it's accepted.
 - **Once an item has arrived during an overrun, `order` shows what follows if it ends now,** with
   its rescues and with each arrival in its place. If you call `next` at that time, every item keeps
-  the start that's shown, unless the machine idles. A longer overrun may change the order, and an
-  arrival that was shown on time may then have to give way to an item that was waiting. A
-  microsecond more can do that, so pass the same `now` to `order` and `next` if they have to agree.
+  the start that's shown, unless the machine idles. The order is worked out afresh for each moment,
+  so if somebody has to be late, an arrival that was shown on time may have to give way to an item
+  that was waiting. A microsecond more can do that, so pass the same `now` to `order` and `next` if
+  they have to agree.
 - **Only work or a switch can overrun.** A late call after `:idle` or `:empty`, or before the first
   action, isn't an overrun. An item that you add then gets its place at once, and can cost another a
   rescue.
@@ -90,6 +99,9 @@ the finer rules.
   queue took about 0.2 s for 1,000 items and 4 to 7 s for 10,000 (test/large.stet). If all of them
   arrive during one overrun, it took 1.6 s and 65 s, since each call goes over up to nine arrivals
   again. `new` takes time in proportion to the cube of the number of kinds.
+- **A queue that only just fits, or just fails to, costs more.** With up to 100 items, the slowest
+  call that was found took 0.4 s (test/hard.stet has some). Filling and draining such a queue of
+  1,000 to 5,000 items took up to about a second longer.
 
 ## What's proved
 The proofs cover each call that returns. Those of `Queue` are checked for kinds and items of Int,
@@ -127,17 +139,20 @@ so its proofs don't depend on your types.
 - Each `:idle` ends within `max_idle` of the call, and leaves every waiting item on time.
 
 ### Where the proofs stop
-The search isn't proved. Each order that it proposes is checked, on every call, by a proved check,
-and the call would panic if that failed. The same goes for the order after an arrival during an
-overrun. So which items an order has, their order within a kind, its routes and the promises are
+The searches aren't proved. Each order that they propose is checked, on every call, by a proved
+check, and the call would panic if that failed. The same goes for the order after an arrival during
+an overrun. So which items an order has, their order within a kind, its routes and the promises are
 checked at run time wherever the order changes. What's proved is that no order gets past unchecked.
 
 The proofs are about one call. They don't say that an item or a table is ever accepted, that a
-rescue is made, or that an item is served in the end. The promises compare two orders for the same
-moment, so they don't cover an overrun between calls. That can make an item late, or hold it past
-its cutoff. If items arrive during it, an item can lose much more time than the overrun took.
+rescue is made, that an order with everyone on time is found, or that an item is served in the end.
+The promises compare two orders for the same moment, so they don't cover an overrun between calls.
+That can make an item late, or hold it past its cutoff. If items arrive during it, an item can lose
+much more time than the overrun took.
 
 ## What's only tested
+- That nobody is left late, and no arrival refused for want of room, if some order has everyone on
+  time. After each call, the model works out whether one does, for up to 100 items of four kinds.
 - That with up to nine items waiting, every rescue is made that some order allows, and an arrival
   during an overrun costs none. Drawn overruns are compared with trying every order.
 - That an item is only refused if the table has no place for it, no order has room for it, or its
