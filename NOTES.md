@@ -1,27 +1,33 @@
 # Notes
 
 ## Open questions about the spec
-- **During an overrun, should the items that can all be on time stay so, when an arrival can't?**
-  They do, since rules 3 and 7 need it, although no order then has everyone on time. The other
-  choice is to drop their order, which lets one hopeless arrival leave a waiting item an hour late.
-  tests/punctual.tests has a case, "an arrival that can't be on time doesn't cost the others…".
+- **If a stop is booked during an overrun, may an item that it makes late be rescued at the expense
+  of one that arrived earlier in that overrun?** Rule 7 says that the waiting item wins, and rule 3
+  that an item that's shown on time stays so. At the moment of the booking, rule 3 wins. If the
+  overrun goes on, the order is worked out afresh, and the waiting item wins.
+- **Should an item that's too long for every gap hold up its kind for as long as stops are booked?**
+  It does, since it goes after the last stop, and rule 1 keeps its kind behind it. So a user who
+  keeps booking nights ahead puts them off each time, and rule 5 only holds once the booking ends.
 
 ## Rules that must always hold
 1. Items of one kind leave in the order they arrived.
 2. A forbidden switch is never made, and an item only starts on a machine that's set for its kind.
 3. An item that's projected on time is never made late by a longer run, an idle, an arrival or a
    rescue. During an overrun with arrivals, that goes for the order shown at the moment of the call.
-4. Every switch is charged its full listed time.
-5. A late item isn't put off for ever.
+   As long as the machine keeps its times, only a new stop can make it late.
+4. Every switch gets its full listed time, outside the stops.
+5. A late item isn't put off for ever, except by one new stop after another.
 6. Every item that's accepted is in the projected order until it leaves, and it leaves once.
 7. Adding an item during an overrun, of work or of a switch, never leaves late a waiting item that
    the queue would otherwise have saved. With more than nine waiting, the search may miss a rescue.
    The one exception is an arrival that one-way switches force ahead of others, as below.
 8. After an arrival during an overrun, asking for the next action moves no item from the start
    that's shown at that moment, unless the machine idles.
-9. Nobody is left late by an arrival or an action if some allowed order has everyone on time, and an
-   arrival isn't refused for want of room if such an order has a place for it. That holds for up to
-   100 waiting items of up to four kinds, counting the arrival, and for up to nine of any kinds.
+9. Nobody is left late by an arrival, a new stop or an action if some allowed order has everyone on
+   time around the stops, and an arrival isn't refused for want of room if such an order has a place
+   for it. That holds for up to 100 waiting items of up to four kinds, counting the arrival, and for
+   up to nine of any kinds.
+10. No item is started during a stop, or when its work time would run into a stop that's booked.
 
 ## Other rules that a user would notice
 - A kind's limit is the latest starts of its waiting items.
@@ -42,16 +48,17 @@
   the rescues. Each that was shown on time as it arrived is rescued in its turn, on the same terms.
 - Once an item has arrived during an overrun, `order` shows what would follow if the overrun ended
   at that moment, with its rescues and with each arrival in its place. If it's work that has run
-  over, that's so even when the clock is set back. Until an item is accepted, `order` shows the last
-  order timed again, with no rescues.
+  over, that's so even when the clock is set back. Until an item or a stop is accepted, `order` shows
+  the last order timed again, with no rescues.
+- During an overrun, items that can all be on time stay so, even if an arrival can't.
 - The item that was waiting wins over an arrival. An order shown during an overrun with arrivals is
   worked out afresh for each moment. It holds if the overrun ends then, and a longer overrun may
   change it, even if it would still have worked.
 - An arrival during an overrun that one-way switches force ahead of others is refused only if that
   would cost an item its time or its rescue, were the overrun to end then. If the overrun goes on,
   it's still served first, and can cost a rescue.
-- A late call after an idle or an empty queue, or before the first action, isn't an overrun. An
-  arrival then gets its place at once, and can cost an item its rescue.
+- A late call after an idle, a wait or an empty queue, or before the first action, isn't an overrun.
+  An arrival then gets its place at once, and can cost an item its rescue.
 - After every nine arrivals in one overrun, those nine count as having been waiting from its start.
 - If one-way switches leave no place for a new item, it's refused, and nothing changes. With more
   than nine items, the search may miss a place that exists, unless rule 9 covers it.
@@ -70,6 +77,15 @@
 - An empty queue leaves the machine set for its last kind, and a switch is never called off.
 - A table is refused for a negative time, two times for one switch, or a switch from a kind to
   itself that takes time. A repeated row and a diagonal of zeros are accepted.
+- A stop that's booked during an overrun makes the overrun's rescues along with its own. From then
+  on, `order` shows what would follow if the overrun ended at that moment, as after an arrival.
+- A stop may put a late item past its cutoff. The wait from which a cutoff is worked out is by the
+  clock, so it includes the stops that were booked by then.
+- An item or a switch of 0s doesn't start during a stop either, nor at its very beginning.
+- A switch that's done just as a stop begins ends then, and not after the stop.
+- An idle ends by the next stop's beginning, and the one more item that it leaves slack for has to
+  fit around the stops too. `max_idle` is by the clock, so a stop or a wait uses it up.
+- A stop can't be called off. One that's over is kept, and counts again if the clock is set back.
 - The time that's passed in is believed, even if it goes backward.
 - An item is refused if the work wouldn't end before the last `Moment`. If `now` itself nears that
   `Moment`, projected times stop there, as all arithmetic on a `Moment` does.
