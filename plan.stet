@@ -1,7 +1,6 @@
 // An order for the waiting items, and the times at which they would start.
 import ./routes { Routes, Span }
-
-pub const last_moment = Moment.epoch() + Duration.from_seconds(Int.max_value())
+import ./stops { last_moment }
 
 // What the scheduling knows of an item. Tickets count up in order of arrival. The cutoff is how
 // far the job may be put back once it's late.

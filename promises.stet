@@ -1,7 +1,8 @@
 // What a change of order may do to the jobs that are waiting. The search only proposes orders, and
 // this module decides whether one is allowed.
-import ./plan { Job, Plan, is_in_arrival_order, is_reordering, last_moment }
+import ./plan { Job, Plan, is_in_arrival_order, is_reordering }
 import ./routes { Routes }
+import ./stops { last_moment }
 
 // Returns how far a job may be put back once it's late, given the start that it's offered at the
 // back of the queue. The allowance grows with the backlog, so an overloaded queue makes longer runs

@@ -2,8 +2,9 @@
 // arrange those. If each piece is one job, that's the best order there is.
 //
 // Times are plain microseconds here, since a piece's times are offsets that mustn't be clamped.
-import ./plan { Plan, last_moment }
+import ./plan { Plan }
 import ./routes { Routes }
+import ./stops { last_moment }
 
 // The search can take more than twice as long for each extra piece.
 pub const max_pieces = 9
