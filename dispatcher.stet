@@ -107,15 +107,16 @@ pub fn Dispatcher.add(edit self, kind: Size, work: Span, latest_start: Moment, n
   // The new job's cutoff allows for twice the wait that it faces at the back. Unless it has to wait
   // for the rescues after an overrun, it's on time if it would be there, or else within the cutoff.
   claim if succeeds and (old self).plan_on_arrival(now) returns shown {
-    shown.last_offer(@routes, kind, shown.jobs.size) is some(offered) and every job in @plan.jobs {
-      if job.ticket == result {
-        job.cutoff == max(latest_start, now) + (offered - now) * 2
-          and if @overrun is none {
-            deadline = if offered <= latest_start { latest_start } else { job.cutoff }
-            @plan_at(now).starts_by(@routes, job, deadline)
-          }
+    shown.last_offer(@routes, kind, work, shown.jobs.size) is some(offered)
+      and every job in @plan.jobs {
+        if job.ticket == result {
+          job.cutoff == max(latest_start, now) + (offered - now) * 2
+            and if @overrun is none {
+              deadline = if offered <= latest_start { latest_start } else { job.cutoff }
+              @plan_at(now).starts_by(@routes, job, deadline)
+            }
+        }
       }
-    }
   }
 
   // An arrival can't change the machine's kind, or shorten a switch.

@@ -1,6 +1,6 @@
 // An order for the waiting items, and the times at which they would start.
 import ./routes { Routes, Span }
-import ./stops { last_moment }
+import ./stops { Stops, last_moment }
 
 // What the scheduling knows of an item. Tickets count up in order of arrival. The cutoff is how
 // far the job may be put back once it's late.
@@ -17,8 +17,9 @@ pub data Job {
 // projected start, so without this, an endless stream of them could go ahead of a late job.
 pub fn Job.yields_to(self, cutoff: Moment) -> Bool { @work == 0s and cutoff < @arrival }
 
-// The machine is set for `kind` from `free_at` on, and then does the jobs in order.
-pub data Plan { kind: Size, free_at: Moment, jobs: List<Job> }
+// The machine is set for `kind` from `free_at` on, and then does the jobs in order, around the
+// stops.
+pub data Plan { kind: Size, free_at: Moment, stops: Stops = Stops.new(), jobs: List<Job> }
 
 // Returns when each job would start.
 pub fn Plan.starts(self, routes: Routes) -> List<Moment> {
@@ -32,7 +33,7 @@ pub fn Plan.starts(self, routes: Routes) -> List<Moment> {
     invariant free_at
       == if done == 0 { @free_at } else { @start_of(routes, done - 1) + @jobs[done - 1].work }
 
-    start = free_at + routes.time(kind, job.kind)
+    start = @stops.start_after(free_at, routes.time(kind, job.kind), job.work)
     starts.push(start)
     free_at = start + job.work
     kind = job.kind
@@ -65,8 +66,9 @@ pub fn Plan.kind_after(self, count: Size) -> Size {
 // order would help.
 pub fn Plan.last_place_for(self, routes: Routes, kind: Size) -> Size? {
   claim if result is some(place) {
-    place <= @jobs.size
-      and @last_offer(routes, kind, @jobs.size) == @start_after(routes, kind, place)
+    place <= @jobs.size and every work: Span {
+      @last_offer(routes, kind, work, @jobs.size) == @start_after(routes, kind, work, place)
+    }
   }
 
   for place in reverse 0..=@jobs.size {
@@ -82,7 +84,7 @@ pub fn Plan.last_place_for(self, routes: Routes, kind: Size) -> Size? {
 pub fn Plan.offer(self, routes: Routes, place: Size, job: Job) -> Moment? {
   require place <= @jobs.size
   claim if result is some(start) {
-    @start_after(routes, job.kind, place) == start and start >= @free_at
+    @start_after(routes, job.kind, job.work, place) == start and start >= @free_at
   }
 
   draft = @with_job_at(place, job)
@@ -110,38 +112,38 @@ pub spec fn Plan.has_routes(self, routes: Routes) -> Bool {
   }
 }
 
-// A job starts once the one before it has ended, and the whole route to its kind has been paid for.
-// This means nothing unless the plan `has_routes`.
+// A job starts once the one before it has ended, the whole route to its kind has been paid for, and
+// it fits. This means nothing unless the plan `has_routes`.
 pub spec fn Plan.start_of(self, routes: Routes, i: Int) -> Moment {
   claim result >= @free_at
 
   if i < 0 or i >= @jobs.size { return @free_at }
+  job = @jobs[i]
   if i == 0 {
-    return @free_at + (routes.between(@kind, @jobs[0].kind)?.time else 0s)
+    return @stops.start_after(@free_at, routes.between(@kind, job.kind)?.time else 0s, job.work)
   }
 
   previous = @jobs[i - 1]
-  @start_of(routes, i - 1)
-    + previous.work
-    + (routes.between(previous.kind, @jobs[i].kind)?.time else 0s)
+  switching = routes.between(previous.kind, job.kind)?.time else 0s
+  @stops.start_after(@start_of(routes, i - 1) + previous.work, switching, job.work)
 }
 
 // When a new job of that kind would start right after the first `count` jobs, if a route allows it.
-pub spec fn Plan.start_after(self, routes: Routes, kind: Size, count: Int) -> Moment? {
+pub spec fn Plan.start_after(self, routes: Routes, kind: Size, work: Span, count: Int) -> Moment? {
   if count <= 0 or count > @jobs.size {
     first = try routes.between(@kind, kind)
-    return @free_at + first.time
+    return @stops.start_after(@free_at, first.time, work)
   }
 
   previous = @jobs[count - 1]
   route = try routes.between(previous.kind, kind)
-  @start_of(routes, count - 1) + previous.work + route.time
+  @stops.start_after(@start_of(routes, count - 1) + previous.work, route.time, work)
 }
 
 // When it would start behind as many of the first `count` jobs as the table allows.
-pub spec fn Plan.last_offer(self, routes: Routes, kind: Size, count: Int) -> Moment? {
-  start = @start_after(routes, kind, count)
-  if start is not none or count <= 0 { start } else { @last_offer(routes, kind, count - 1) }
+pub spec fn Plan.last_offer(self, routes: Routes, kind: Size, work: Span, count: Int) -> Moment? {
+  start = @start_after(routes, kind, work, count)
+  if start is not none or count <= 0 { start } else { @last_offer(routes, kind, work, count - 1) }
 }
 
 // The job is in the plan, and starts no later than `limit`.

@@ -42,7 +42,7 @@ pub fn approve(routes: Routes, pool: Plan, limits: [Moment], order: [Size]) -> P
   }
 
   places = try places_in(order, pool.jobs.size)
-  plan = Plan { kind: pool.kind, free_at: pool.free_at, jobs: order.map(i => pool.jobs[i]) }
+  plan = Plan { ..pool, jobs: order.map(i => pool.jobs[i]) }
   if not has_routes(routes, plan) or not keeps_arrival_order(plan.jobs, routes.kind_count()) {
     return none
   }

@@ -76,6 +76,11 @@ pub fn Stops.switch_end(self, begin: Moment, time: Span) -> Moment {
   resumed + left
 }
 
+// Returns when work starts on a machine that's free at that time, and has to switch first.
+pub fn Stops.start_after(self, free_at: Moment, switching: Span, work: Span) -> Moment {
+  @first_fit(@switch_end(free_at, switching), work)
+}
+
 // The claims are written in terms of these definitions, which are never compiled.
 
 pub spec fn Stops.covers(self, moment: Moment) -> Bool {
