@@ -1,5 +1,6 @@
 // Chooses where to cut an order for the search. In a short order it cuts between all the jobs. In a
 // long one it spends its few cuts where a change is likeliest to help.
+import ./gaps { Gaps }
 import ./search { Problem, max_pieces }
 
 // Finds a place for the job at that index of the order. Returns none if it finds no order that
@@ -34,24 +35,31 @@ pub fn review(problem: Problem, slipped: [Size]) -> List<Size> {
 // jobs of its kind that it would otherwise overtake.
 fn last_punctual_place(problem: Problem, order: [Size], mover: Size) -> Size? {
   pool = problem.pool
+  gaps = Gaps.of(pool)
   job = pool.jobs[order[mover]]
-  var work_ahead = order[..mover].sum(i => if pool.jobs[i].kind == job.kind {
-    pool.jobs[i].work.micros()
-  } else {
-    0
-  })
 
-  var kind = pool.kind, free_at = pool.free_at, found: Size? = none
+  // This is the latest start for the first of those jobs, with a stack of those for the others.
+  var latest = gaps.last_fit(gaps.deadline(job.latest_start.micros()), job.work.micros())
+  var later_starts = List<Int>()
+  for i in reverse order[..mover] {
+    if pool.jobs[i].kind != job.kind { continue }
+    later_starts.push(latest)
+    work = pool.jobs[i].work.micros()
+    latest = gaps.last_fit(latest - work, work)
+  }
+
+  var kind = pool.kind, free_at = pool.free_at.micros(), found: Size? = none
   for place, i in order[..mover + 1] {
     if problem.routes.between(kind, job.kind) is some(route)
-        and free_at + route.time + work_ahead * 1us <= job.latest_start {
+        and free_at + route.time.micros() <= latest {
       found = place
     }
 
     other = pool.jobs[i]
-    free_at = free_at + problem.routes.time(kind, other.kind) + other.work
+    work = other.work.micros()
+    free_at = gaps.first_fit(free_at + problem.routes.time(kind, other.kind).micros(), work) + work
     kind = other.kind
-    if kind == job.kind { work_ahead -= other.work.micros() }
+    if kind == job.kind and later_starts.pop() is some(later) { latest = later }
   }
 
   found

@@ -2,6 +2,8 @@
 // arrange those. If each piece is one job, that's the best order there is.
 //
 // Times are plain microseconds here, since a piece's times are offsets that mustn't be clamped.
+// The machine's are running times (gaps.stet), while limits and deadlines are by the real clock.
+import ./gaps { Gaps }
 import ./plan { Plan }
 import ./routes { Routes }
 import ./stops { last_moment }
@@ -15,6 +17,7 @@ pub data Problem { routes: read Routes, pool: read Plan, limits: [Moment] }
 // A minute of switching counts as this many of lateness, since it also holds up the items that are
 // still to come. If lateness came first, a busy queue would spend so long switching for each urgent
 // item that most items would end up late. In simulations, weights from 15 to 200 did about as well.
+// Time that's lost waiting for a job to fit counts the same.
 const switching_weight = 15
 
 // Lower is better, and an earlier field outweighs all those after it.
@@ -25,8 +28,10 @@ Cost is Ordered
 // A set of pieces, with a bit for each.
 type Pieces = Int
 
-// A stretch of the order that moves as a whole. Its times are those at which it could begin.
+// A stretch of the order that moves as a whole. Its times are those at which it could begin, and
+// they suppose that no stop falls within it.
 type Piece {
+  stretch: [Size],
   first_kind: Size,
   last_kind: Size,
   duration: Int,
@@ -43,7 +48,12 @@ type Piece {
 // Where the machine stands after some of the pieces.
 type Progress { done: Pieces, kind: Size, free_at: Int, cost: Cost }
 
+// How a piece turns out, once it has been given its time.
+type Timing { end: Int, lateness: i128 }
+
 type Search {
+  problem: read Problem,
+  gaps: Gaps,
   path: List<Size> = [],
   best: Arrangement? = none,
   seen: Map<(Pieces, Size), List<Progress>> = Map(),
@@ -56,10 +66,10 @@ type Arrangement { path: List<Size>, cost: Cost }
 pub fn Problem.rearrange(self, order: [Size], cuts: [Size]) -> List<Size>? {
   require cuts.size <= max_pieces + 1
 
-  var search = Search {}
+  var search = Search { problem: self, gaps: Gaps.of(@pool) }
   start = Progress { done: 0, kind: @pool.kind, free_at: @pool.free_at.micros(), cost: Cost {} }
   pieces = @pieces(order, cuts)
-  search.explore(@routes, pieces, start, pieces.size)
+  search.explore(pieces, start, pieces.size)
   best = try search.best
 
   var rearranged = List<Size>()
@@ -92,6 +102,7 @@ fn Problem.pieces(self, order: [Size], cuts: [Size]) -> List<Piece> {
     }
 
     pieces.push(Piece {
+      stretch,
       first_kind,
       last_kind: kind,
       duration: offset,
@@ -122,7 +133,7 @@ fn Problem.least_switch(self, pieces: [Piece], to: Size) -> Int {
 
 // Tries each way to go on from here. The pieces' present order comes first, so it wins ties.
 // allow(deep-input): each level places one of at most max_pieces pieces.
-fn Search.explore(edit self, routes: Routes, pieces: [Piece], progress: Progress, left: Size) {
+fn Search.explore(edit self, pieces: [Piece], progress: Progress, left: Size) {
   decreases left
 
   if @best is some(best) and progress.cost >= best.cost { return }
@@ -138,9 +149,9 @@ fn Search.explore(edit self, routes: Routes, pieces: [Piece], progress: Progress
   if not @is_worth_exploring(progress) { return }
   for i, piece in pieces {
     if progress.has_done(i) or (piece.follows & ~progress.done) != 0 { continue }
-    next = progress.then(routes, piece, i) else continue
+    next = @then(progress, piece, i) else continue
     @path.push(i)
-    @explore(routes, pieces, next, left - 1)
+    @explore(pieces, next, left - 1)
     _ = @path.pop()
   }
 }
@@ -149,35 +160,62 @@ fn Search.explore(edit self, routes: Routes, pieces: [Piece], progress: Progress
 // could follow this one did at least as well after that one.
 fn Search.is_worth_exploring(edit self, progress: Progress) -> Bool {
   edit rivals = @seen.get_or_insert((progress.done, progress.kind), [])
-  if rivals.any(rival => rival.free_at <= progress.free_at and rival.cost <= progress.cost) {
-    return false
-  }
-
+  if rivals.any(rival => rival.beats(progress, @gaps)) { return false }
   rivals.push(progress)
   true
 }
 
+// A path that's ahead may still have to wait for a stop, and lose the time that it had saved.
+fn Progress.beats(self, other: Progress, gaps: Gaps) -> Bool {
+  if @free_at > other.free_at { return false }
+  at_risk = if gaps.has_stop_after(@free_at) { other.free_at - @free_at } else { 0 }
+  Cost { ..@cost, delay: @cost.delay + i128(at_risk) * switching_weight } <= other.cost
+}
+
 fn Progress.has_done(self, i: Size) -> Bool { (@done & (1 << i)) != 0 }
 
-// Does piece number i next, unless there's no route to it or it would begin past its limit.
-fn Progress.then(self, routes: Routes, piece: Piece, i: Size) -> Progress? {
-  route = try routes.between(@kind, piece.first_kind)
-  begin = @free_at + route.time.micros()
-  if begin > piece.limit { return none }
+// Does piece number i next, unless there's no route to it or a job would start past its limit.
+fn Search.then(edit self, progress: Progress, piece: Piece, i: Size) -> Progress? {
+  route = try @problem.routes.between(progress.kind, piece.first_kind)
+  timing = try @timing(piece, progress.free_at + route.time.micros())
+  lost = timing.end - progress.free_at - piece.duration
 
   // Every arrangement pays the least switch, so leaving it out exposes a bad one sooner.
-  var cost = @cost
-  cost.delay += i128(route.time.micros() - piece.least_switch) * switching_weight
+  var cost = progress.cost
+  cost.delay += i128(lost - piece.least_switch) * switching_weight + timing.lateness
   cost.switches += route.switches
-  if begin > piece.first_deadline {
-    cost.is_anyone_late = true
-    cost.delay += piece.lateness(begin)
+  if timing.lateness > 0 { cost.is_anyone_late = true }
+
+  Progress { done: progress.done | (1 << i), kind: piece.last_kind, free_at: timing.end, cost }
+}
+
+// Times a piece that the machine is ready for. Returns none if a job would start past its limit.
+fn Search.timing(edit self, piece: Piece, ready: Int) -> Timing? {
+  gap = @gaps.list[@gaps.index_at(ready)]
+  begin = ready + gap.stopped
+  if begin > piece.limit { return none }
+  if ready + piece.duration >= gap.end { return @timing_across_stops(piece.stretch, ready) }
+  Timing { end: ready + piece.duration, lateness: piece.lateness(begin) }
+}
+
+fn Search.timing_across_stops(edit self, stretch: [Size], ready: Int) -> Timing? {
+  jobs = @problem.pool.jobs
+  var time = ready, lateness: i128 = 0, kind = jobs[stretch[0]].kind
+  for index in stretch {
+    job = jobs[index]
+    time = @gaps.first_fit(time + @problem.routes.time(kind, job.kind).micros(), job.work.micros())
+    start = time + @gaps.list[@gaps.index_at(time)].stopped
+    if start > @problem.limits[index].micros() { return none }
+    lateness += max(start - job.latest_start.micros(), 0)
+    time += job.work.micros()
+    kind = job.kind
   }
 
-  Progress { done: @done | (1 << i), kind: piece.last_kind, free_at: begin + piece.duration, cost }
+  Timing { end: time, lateness }
 }
 
 fn Piece.lateness(self, begin: Int) -> i128 {
+  if begin <= @first_deadline { return 0 }
   if begin >= @last_deadline { return i128(begin) * @deadlines.size - @deadline_sum }
   @deadlines.sum(deadline => i128(max(begin - deadline, 0)))
 }

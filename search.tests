@@ -1,6 +1,7 @@
 import random
 import ./plan { Job }
 import ./routes { Span }
+import ./stops { Stop }
 
 fn at(minutes: Int) -> Moment { Moment.epoch() + minutes * 1m }
 
@@ -8,7 +9,8 @@ fn at(minutes: Int) -> Moment { Moment.epoch() + minutes * 1m }
 fn plain_cost(problem: Problem, order: [Size]) -> (Bool, Duration, Int)? {
   jobs = problem.pool.jobs
   var kind = problem.pool.kind, time = problem.pool.free_at
-  var lateness = 0s, switching = 0s, switches = 0
+  stops = problem.pool.stops
+  var lateness = 0s, lost = 0s, switches = 0
   for place, i in order {
     for other in order[..place] {
       if other < i { continue }
@@ -17,16 +19,18 @@ fn plain_cost(problem: Problem, order: [Size]) -> (Bool, Duration, Int)? {
     }
 
     route = try problem.routes.between(kind, jobs[i].kind)
-    time += route.time
+    start = stops.start_after(time, route.time, jobs[i].work)
+    stopped = stops.list.sum(stop => max(min(stop.end, start) - max(stop.begin, time), 0s).micros())
+    lost += start - time - stopped * 1us
+    time = start
     if time > problem.limits[i] { return none }
     lateness += max(time - jobs[i].latest_start, 0s)
-    switching += route.time
     switches += route.switches
     time += jobs[i].work
     kind = jobs[i].kind
   }
 
-  (lateness > 0s, lateness + switching * 15, switches)
+  (lateness > 0s, lateness + lost * 15, switches)
 }
 
 // Tries every way to put the stretches after `order`.
@@ -64,6 +68,11 @@ test "the search finds the cheapest arrangement of its pieces" {
 
     stretches.push(stretch)
     cuts.push(pool.jobs.size)
+  }
+
+  for _ in 0..each(0, 2, 6) {
+    begin = at(rng.below(90) - 5)
+    pool.stops = pool.stops.with_stop(Stop { begin, end: begin + 1m + rng.below(8) * 1m })
   }
 
   problem = Problem { routes, pool, limits }
