@@ -24,6 +24,8 @@ pub fn Gaps.of(plan: Plan) -> Gaps {
   Gaps { list }
 }
 
+pub fn Gaps.has_stops(self) -> Bool { @list.size > 1 }
+
 pub fn Gaps.has_stop_after(self, time: Int) -> Bool { time < @list[@list.size - 1].begin }
 
 pub fn Gaps.index_at(self, time: Int) -> Size { @list.partition_point(gap => gap.end <= time) }

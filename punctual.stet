@@ -4,6 +4,7 @@
 // have done the same and end in the same kind, only the soonest has to go on. For 100 jobs of four
 // kinds, that leaves at most 26^4 sets of counts, which is few enough to try them all.
 import ./bottleneck { Bottleneck }
+import ./gaps { Gaps }
 import ./lanes { Block, Lane }
 import ./plan { Plan }
 import ./routes { Routes }
@@ -29,9 +30,11 @@ pub fn find_order(routes: Routes, pool: Plan) -> List<Size>? {
   require pool.jobs.size > 0
 
   if pool.jobs.any(job => job.latest_start < pool.free_at) { return none }
-  waiting = try lanes_to_search(routes, pool)
+  gaps = Gaps.of(pool)
+  waiting = try lanes_to_search(routes, pool, gaps)
   widths = widths_for(pool.jobs.size, waiting)
-  search = Search { routes, pool, bottleneck: Bottleneck.new(routes, waiting), lanes: waiting }
+  bottleneck = Bottleneck.new(routes, waiting)
+  search = Search { routes, pool, gaps, bottleneck, lanes: waiting }
   for width in widths {
     match search.sweep(width) {
       :found(order) => return order
@@ -44,12 +47,15 @@ pub fn find_order(routes: Routes, pool: Plan) -> List<Size>? {
 }
 
 // Returns lanes with few enough blocks for a sweep, or none if the effort doesn't allow for one.
-fn lanes_to_search(routes: Routes, pool: Plan) -> List<Lane>? {
+fn lanes_to_search(routes: Routes, pool: Plan, gaps: Gaps) -> List<Lane>? {
+  var waiting = lanes.unjoined(routes, pool, gaps)
   if lanes.may_yield(pool) {
-    return if pool.jobs.size <= exact_jobs { lanes.unjoined(routes, pool) } else { none }
+    if pool.jobs.size > exact_jobs { return none }
+    lanes.hold_back(edit waiting, pool)
+    return waiting
   }
 
-  var waiting = lanes.joined(routes, pool)
+  if not gaps.has_stops() { lanes.join_neighbors(edit waiting) }
   most_blocks = effort_for(pool.jobs.size) / waiting.size
   if block_count(waiting) > most_blocks {
     lanes.join_all_but(edit waiting, try Size.of(most_blocks / narrow_width - waiting.size))
@@ -58,7 +64,13 @@ fn lanes_to_search(routes: Routes, pool: Plan) -> List<Lane>? {
   waiting
 }
 
-type Search { routes: read Routes, pool: read Plan, lanes: List<Lane>, bottleneck: Bottleneck }
+type Search {
+  routes: read Routes,
+  pool: read Plan,
+  gaps: Gaps,
+  lanes: List<Lane>,
+  bottleneck: Bottleneck,
+}
 
 type Outcome = found(List<Size>) | impossible | gave_up
 
@@ -68,8 +80,9 @@ type Counts = List<Size>
 // Where the machine stands after some blocks. `last_move` is an index into the sweep's moves.
 type Progress { kind: Size, free_at: Int, cost: Cost, last_move: Size? }
 
-// Lower is better. After the same blocks, the one with less switching is also free sooner.
-type Cost { switching: Int = 0, switches: Int = 0 }
+// Lower is better. Time is lost to switches, and to waiting for a job to fit. After the same
+// blocks, the one that has lost less is also free sooner.
+type Cost { lost: Int = 0, switches: Int = 0 }
 
 Cost is Ordered
 
@@ -92,7 +105,7 @@ fn widths_for(job_count: Size, waiting: [Lane]) -> List<Size> {
   widths
 }
 
-// Builds the orders a block at a time. If there are too many, it keeps those that switch least.
+// Builds the orders a block at a time. If there are too many, it keeps those that lose least.
 fn Search.sweep(self, width: Size) -> Outcome {
   start = Progress {
     kind: @pool.kind,
@@ -110,7 +123,7 @@ fn Search.sweep(self, width: Size) -> Outcome {
     }
 
     if layer.size > width {
-      layer.sort_by_int(((_, ways)) => cheapest(ways).cost.switching)
+      layer.sort_by_int(((_, ways)) => cheapest(ways).cost.lost)
       layer.truncate(width)
       has_dropped_any = true
     }
@@ -131,7 +144,7 @@ fn Search.next_layer(self, take layer: Layer, edit moves: List<Move>) -> Layer {
     for i, lane in @lanes {
       block = lane.blocks.get(done[i]) else continue
       if is_held_back(block, done) { continue }
-      next = @best_way_through(entry.1, lane.kind, block) else continue
+      next = @best_way_through(entry.1, lane, block) else continue
 
       done[i] += 1
       if @bottleneck.allows(done, i, next.free_at) and @can_reach_each_lane(next, done) {
@@ -155,22 +168,34 @@ fn is_held_back(block: Block, done: Counts) -> Bool {
 }
 
 // Does the block after whichever of the ways gets to it soonest, unless none gets there on time.
-fn Search.best_way_through(self, ways: [Progress], kind: Size, block: Block) -> Progress? {
+fn Search.best_way_through(self, ways: [Progress], lane: Lane, block: Block) -> Progress? {
   var best: Progress? = none
   for way in ways {
-    route = @routes.between(way.kind, kind) else continue
-    start = way.free_at + route.time.micros()
-    if start > block.latest_start { continue }
+    route = @routes.between(way.kind, lane.kind) else continue
+    ready = way.free_at + route.time.micros()
+    if ready > block.latest_start { continue }
+    free_at = @end_of(lane, block, ready)
     cost = Cost {
-      switching: way.cost.switching + route.time.micros(),
+      lost: way.cost.lost + free_at - way.free_at - block.duration,
       switches: way.cost.switches + route.switches,
     }
 
     if best is some(known) and known.cost <= cost { continue }
-    best = Progress { kind, free_at: start + block.duration, cost, last_move: way.last_move }
+    best = Progress { kind: lane.kind, free_at, cost, last_move: way.last_move }
   }
 
   best
+}
+
+fn Search.end_of(self, lane: Lane, block: Block, ready: Int) -> Int {
+  if not @gaps.has_stop_after(ready) { return ready + block.duration }
+  var end = ready
+  for i in lane.jobs[block.first..block.first + block.size] {
+    work = @pool.jobs[i].work.micros()
+    end = @gaps.first_fit(end, work) + work
+  }
+
+  end
 }
 
 // Returns false if some lane's next block would be late even if it came next.

@@ -1,12 +1,13 @@
 import random
 import ./plan { Job }
 import ./routes { Span }
+import ./stops { Stop, Stops }
 
 fn at(minutes: Int) -> Moment { Moment.epoch() + minutes * 1m }
 
-// Returns an order's time in switches and their number, or none if it's late or isn't allowed.
+// Returns the time that an order loses and its switches, or none if it's late or isn't allowed.
 fn plain_cost(routes: Routes, pool: Plan, order: [Size]) -> (Duration, Int)? {
-  var kind = pool.kind, time = pool.free_at, switching = 0s, switches = 0
+  var kind = pool.kind, time = pool.free_at, lost = 0s, switches = 0
   for place, i in order {
     job = pool.jobs[i]
     for earlier in 0..i {
@@ -16,15 +17,19 @@ fn plain_cost(routes: Routes, pool: Plan, order: [Size]) -> (Duration, Int)? {
     }
 
     route = try routes.between(kind, job.kind)
-    time += route.time
-    if time > job.latest_start { return none }
-    switching += route.time
+    start = pool.stops.start_after(time, route.time, job.work)
+    if start > job.latest_start { return none }
+    lost += start - time
+    for stop in pool.stops.list {
+      lost -= max(min(stop.end, start) - max(stop.begin, time), 0s)
+    }
+
     switches += route.switches
-    time += job.work
+    time = start + job.work
     kind = job.kind
   }
 
-  (switching, switches)
+  (lost, switches)
 }
 
 // Tries every way to put the other jobs after `order`.
@@ -42,8 +47,9 @@ fn least_cost(routes: Routes, pool: Plan, order: [Size]) -> (Duration, Int)? {
 }
 
 // Half of the pools have arrivals after `free_at`, as if the clock had been set back.
-test "a short pool gets the punctual order with the least switching, if it has one" {
+test "a short pool gets the punctual order that loses the least time, if it has one" {
   var rng = random.new(each(0..4)), found = 0
+  stop_count = each(0, 3)
   for _ in 0..1000 {
     routes = Routes.new(List.filled_by(5, _ => List<Span?>.filled_by(5, _ => {
       if rng.below(3) > 0 { rng.below(6) * 1m } else { none }
@@ -63,7 +69,13 @@ test "a short pool gets the punctual order with the least switching, if it has o
       }
     })
 
-    pool = Plan { kind: 0, free_at: at(0), jobs }
+    var stops = Stops.new()
+    for _ in 0..stop_count {
+      begin = at(rng.below(40) - 2)
+      stops = stops.with_stop(Stop { begin, end: begin + 1m + rng.below(2) * 1m })
+    }
+
+    pool = Plan { kind: 0, free_at: at(0), stops, jobs }
     least = least_cost(routes, pool, [])
     order = find_order(routes, pool) else {
       expect least is none
@@ -71,7 +83,11 @@ test "a short pool gets the punctual order with the least switching, if it has o
     }
 
     expect order.sorted() == [0, 1, 2, 3, 4, 5, 6, 7]
-    expect least is not none and plain_cost(routes, pool, order) == least
+    cost = plain_cost(routes, pool, order)
+    expect least is not none and cost.map(pair => pair.0) == least.map(pair => pair.0)
+
+    // Only the soonest way is kept, so if a wait evens two out, it may have the more switches.
+    if stop_count == 0 { expect cost == least }
     found += 1
   }
 
