@@ -7,6 +7,7 @@ pub module
 import ./dispatcher { Dispatcher }
 import ./plan { Job }
 import ./routes { Routes, Span }
+import ./stops { Stop }
 
 // One row of the table. A switch that has no row is forbidden.
 pub data Switch<Kind> { from: Kind, to: Kind, time: Duration }
@@ -31,11 +32,26 @@ SetupError is Shown {
 
 pub type Refusal = dispatcher.Refusal
 
+// Why a stop wasn't booked. A refusal changes nothing.
+pub type StopRefusal =
+  | no_length     // It doesn't end after it begins.
+  | already_over  // It doesn't end after now.
+
+StopRefusal is Shown {
+  fn text(self) -> Text {
+    match self {
+      :no_length => "the stop doesn't end after it begins"
+      :already_over => "the stop is already over"
+    }
+  }
+}
+
 // What the machine should do now. Each Moment is when to call `next` again.
 pub type Action<Kind, Item> =
   | start(Item)  // Work on this item, which has left the queue.
   | switch(Kind, Moment)  // Switch to this kind.
-  | idle(Moment)  // Wait for more of the same kind. If you add any item first, call `next` then.
+  | idle(Moment)  // Wait for more of the same kind. If you add an item or a stop, ask again then.
+  | wait(Moment)  // A stop is in the way. If you add an item or a stop, ask again then.
   | busy(Moment)  // The last switch hasn't had its full time yet.
   | empty  // Nothing is waiting.
 
@@ -203,6 +219,14 @@ pub fn Queue.add(
   @items[ticket] = item
 }
 
+// Books a time in which the machine stands still, from `begin` up to but not including `end`. If it
+// has already begun, it counts from now. It's accepted even if it makes items late.
+pub fn Queue.book_stop(edit self, begin: Moment, end: Moment, now: Moment) fails StopRefusal {
+  if end <= begin { fail :no_length }
+  if end <= now { fail :already_over }
+  @dispatcher.book(Stop { begin: max(begin, now), end }, now)
+}
+
 // Decides what the machine does now, and takes it that you do so. Call it only when the machine
 // isn't working on an item, since the call is how the queue learns that the work has ended.
 pub fn Queue.next(edit self, now: Moment) -> Action<Kind, Item> {
@@ -257,6 +281,7 @@ pub fn Queue.next(edit self, now: Moment) -> Action<Kind, Item> {
     :start(job) => :start(@items.swap_remove(job.ticket) else panic("every job has an item"))
     :switch(kind, until) => :switch(@kinds[kind], until)
     :idle(until) => :idle(until)
+    :wait(until) => :wait(until)
     :busy(until) => :busy(until)
     :empty => :empty
   }

@@ -8,8 +8,15 @@ import ./plan {
 import ./promises
 import ./revisions
 import ./routes { Routes, Span }
+import ./stops { Stop }
 
-pub type Step = start(Job) | switch(Size, Moment) | idle(Moment) | busy(Moment) | empty
+pub type Step =
+  | start(Job)
+  | switch(Size, Moment)
+  | idle(Moment)
+  | wait(Moment)
+  | busy(Moment)
+  | empty
 
 // Why an item wasn't queued. A refusal changes nothing.
 pub type Refusal =
@@ -33,10 +40,10 @@ Refusal is Shown {
 
 // What the machine was last told to do. It lasts until the plan's `free_at`.
 type Activity =
-  | ready  // It hasn't begun a run of its present kind.
-  | switching
+  | ready                    // It hasn't begun a run of its present kind.
+  | switching(Moment, Span)  // It began then, and needs that long outside the stops.
   | working(Span)
-  | idle(Lull)
+  | idle(Lull?)  // It idles, or waits because of a stop. There's no lull unless a run has begun.
 
 pub type Dispatcher {
   pub readonly routes: Routes,
@@ -53,7 +60,7 @@ pub type Dispatcher {
     every other in @plan.jobs { job.ticket != other.ticket or job == other }
   }
   claim if @overrun is not none {
-    @activity is :working(_) | :switching and @plan.jobs.size > 0
+    @activity is :working(_) | :switching(_, _) and @plan.jobs.size > 0
   }
   claim every pub method {
     identical(@routes, old @routes) and @max_idle == old @max_idle
@@ -71,7 +78,7 @@ pub fn Dispatcher.new(take routes: Routes, kind: Size, max_idle: Span) -> Dispat
 
 // The switch that was last ordered hasn't had its full time.
 pub spec fn Dispatcher.is_switching_at(self, now: Moment) -> Bool {
-  @activity is :switching and now < @plan.free_at
+  @activity is :switching(_, _) and now < @plan.free_at
 }
 
 // Puts a new job in the plan, and returns its ticket.
@@ -121,10 +128,10 @@ pub fn Dispatcher.add(edit self, kind: Size, work: Span, latest_start: Moment, n
 
   // An arrival can't change the machine's kind, or shorten a switch.
   claim @plan.kind == old @plan.kind and @activity == old @activity
-  claim if @activity is :switching { @plan.free_at >= old @plan.free_at }
+  claim if @activity is :switching(_, _) { @plan.free_at >= old @plan.free_at }
 
   // Nor does it change when work or a switch is due to end. If that's past, it's in an overrun.
-  spec is_busy = (old @activity) is :working(_) | :switching
+  spec is_busy = (old @activity) is :working(_) | :switching(_, _)
   claim if is_busy { @plan.free_at == old @plan.free_at }
   claim if succeeds {
     (@overrun is not none) == (old @overrun is not none or (is_busy and now > @plan.free_at))
@@ -177,9 +184,27 @@ pub fn Dispatcher.add(edit self, kind: Size, work: Span, latest_start: Moment, n
   job.ticket
 }
 
-// An idle can't run over in this sense, since an arrival ends it.
+// Books a stop that begins no sooner than now, and rescues the jobs that it makes late.
+pub fn Dispatcher.book(edit self, stop: Stop, now: Moment) {
+  var pool = @plan_on_arrival(now)
+  expected_starts = pool.starts(@routes)
+
+  pool.stops = pool.stops.with_stop(stop)
+  if @activity is :switching(began, time) {
+    @plan.free_at = pool.stops.switch_end(began, time)
+    pool.free_at = max(@plan.free_at, now)
+  }
+
+  // The caller asks again now, so an idle or a wait is over.
+  if @activity is :idle(_) { @plan.free_at = min(@plan.free_at, now) }
+
+  revisions.review_on_time(@routes, edit pool, expected_starts)
+  @plan = Plan { ..pool, free_at: @plan.free_at }
+}
+
+// An idle or a wait can't run over in this sense, since an arrival ends it.
 fn Dispatcher.is_overrunning(self, now: Moment) -> Bool {
-  @overrun is not none or (@activity is :working(_) | :switching and now > @plan.free_at)
+  @overrun is not none or (@activity is :working(_) | :switching(_, _) and now > @plan.free_at)
 }
 
 // The call itself says that the machine has finished its last job, since a work time is only an
@@ -192,7 +217,7 @@ pub fn Dispatcher.next(edit self, now: Moment) -> Step {
     @routes.listed_time(before.kind, kind) is some(time)
       and until == now + time
       and @plan.kind == kind
-      and @activity is :switching
+      and @activity is :switching(_, _)
       and @plan.free_at == until
   } else {
     @plan.kind == before.kind
@@ -267,7 +292,7 @@ pub fn Dispatcher.next(edit self, now: Moment) -> Step {
       and every job in before.jobs { @plan.starts_by(@routes, job, job.latest_start) }
   }
 
-  if @activity is :switching and now < @plan.free_at { return :busy(@plan.free_at) }
+  if @activity is :switching(_, _) and now < @plan.free_at { return :busy(@plan.free_at) }
   expected_starts = @plan.starts(@routes)
   @activity = @activity.ended_at(now)
   proof earlier_is_never_later(@routes, Plan { ..@plan, free_at: now }, @plan.free_at)
@@ -280,8 +305,17 @@ pub fn Dispatcher.next(edit self, now: Moment) -> Step {
     revisions.review_on_time(@routes, edit @plan, expected_starts)
   }
 
-  if @plan.jobs[0].kind == @plan.kind { return @start_first_job() }
-  if @activity is :idle(lull)
+  // No job starts and no switch begins during a stop, and a job has to end by the next one.
+  first = @plan.jobs[0]
+  is_set_for_first = first.kind == @plan.kind
+  start = @plan.stops.first_fit(now, if is_set_for_first { first.work } else { 0s })
+  if start > now {
+    if @activity is :ready { @activity = :idle(none) }
+    return :wait(start)
+  }
+
+  if is_set_for_first { return @start_first_job() }
+  if @activity is :idle(some(lull))
       and idling.idle_until(@routes, @plan, lull, @max_idle) is some(until) {
     spec eager = @plan
     @plan.free_at = until
@@ -300,10 +334,10 @@ pub fn Dispatcher.next(edit self, now: Moment) -> Step {
 
 fn Activity.ended_at(self, now: Moment) -> Activity {
   match self {
-    :ready | :switching => :ready
+    :ready | :switching(_, _) => :ready
     :working(work) => :idle(Lull { since: now, last_work: work })
     // If the clock has been set back, the lull mustn't grow by that much.
-    :idle(lull) => :idle(Lull { ..lull, since: min(lull.since, now) })
+    :idle(lull) => :idle(lull.map(known => Lull { ..known, since: min(known.since, now) }))
   }
 }
 
@@ -332,12 +366,13 @@ fn Dispatcher.switch_for_first_job(edit self) -> Step {
   time =
     @routes.listed_time(@plan.kind, route.first_stop) else panic("a route's switches are listed")
   @plan.kind = route.first_stop
-  @plan.free_at += time
+  began = @plan.free_at
+  @plan.free_at = @plan.stops.switch_end(began, time)
 
   // What's left of the route takes just the rest of its time.
   proof same_first_start_keeps_all(@routes, before, @plan, 0)
 
-  @activity = :switching
+  @activity = :switching(began, time)
   :switch(@plan.kind, @plan.free_at)
 }
 
@@ -380,11 +415,11 @@ pub fn Dispatcher.plan_at(self, now: Moment) -> Plan {
   claim is_reordering(Plan { ..@plan, free_at: result.free_at }, result)
   claim result.has_routes(@routes)
 
-  is_work_overdue = @overrun is not none and @activity is not :switching
+  is_work_overdue = @overrun is not none and @activity is not :switching(_, _)
   @plan_if_free_at(if is_work_overdue { now } else { max(@plan.free_at, now) })
 }
 
-// An arrival ends an idle, since the caller then asks what to do next.
+// An arrival or a new stop ends an idle or a wait, since the caller then asks what to do next.
 fn Dispatcher.plan_on_arrival(self, now: Moment) -> Plan {
   claim result == if @activity is :idle(_) { Plan { ..@plan, free_at: now } } else { @plan_at(now) }
   claim if @overrun is none { result.kind == @plan.kind and result.jobs == @plan.jobs }

@@ -66,6 +66,7 @@ fn main() {
         Console.print("{clock(now)}  idle until {clock(until)}, in case more of the same comes")
         now = min(until, next_arrival else until)
       }
+      :wait(until) => now = min(until, next_arrival else until)
       :busy(until) => now = until
       :empty => now = next_arrival else return
     }

@@ -48,7 +48,7 @@ fn time_calls(name: Str, jobs: [Job], is_overrun: Bool) {
     match queue.next(now) {
       :start(job) => now += job.work
       :switch(_, until) => now = until
-      :idle(_) | :busy(_) | :empty => panic("the machine has no reason to wait")
+      :idle(_) | :wait(_) | :busy(_) | :empty => panic("the machine has no reason to wait")
     }
 
     slowest = max(slowest, Clock.monotonic() - began)

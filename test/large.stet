@@ -50,7 +50,7 @@ fn fill_and_drain(
         switch_count += 1
         now = until
       }
-      :idle(_) | :busy(_) => panic("the machine has no reason to wait")
+      :idle(_) | :wait(_) | :busy(_) => panic("the machine has no reason to wait")
       :empty => break
     }
   }

@@ -53,6 +53,7 @@ fn serve_stream(
       }
       :idle(until) => now = min(until, jobs.first()?.arrival else until)
       :busy(until) => now = until
+      :wait(_) => panic("no stop is booked")
       :empty => now = jobs.first()?.arrival else return outcome
     }
   }

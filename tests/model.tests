@@ -254,6 +254,7 @@ pub fn Shop.next(edit self) -> Item? {
       expect not @waiting.is_empty() and @waiting.all(item => item.kind != @kind)
       expect @queue.order(at(@now)).all(slot => slot.lateness == 0s)
     }
+    :wait(_) => panic("no stop is booked")
     :busy(_) => panic("no switch is under way")
     :empty => expect @waiting.is_empty()
   }

@@ -92,6 +92,7 @@ fn Machine.next(edit self, now: Moment) {
       @switch_end = until
     }
     :idle(until) => expect now < until and @queue.order(now).all(slot => slot.lateness == 0s)
+    :wait(_) => panic("no stop is booked")
     :busy(_) => panic("no switch is under way")
     :empty => expect @waiting.is_empty()
   }

@@ -29,6 +29,10 @@ pub fn add_all(edit mixer: Mixer, now: Int, items: [(Str, Color, Int, Int)]) {
   }
 }
 
+pub fn book(edit mixer: Mixer, now: Int, begin: Int, end: Int) {
+  mixer.book_stop(at(begin), at(end), at(now))
+}
+
 // Writes the projected order as in "a@0 b@15+3", where b starts at 15 and is 3 minutes late.
 pub fn order_text(mixer: Mixer, now: Int) -> Text {
   mixer.order(at(now))

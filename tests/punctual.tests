@@ -59,7 +59,7 @@ fn expect_lateness(take line: Line, expected: [Duration]) {
         now += 5m
       }
       :switch(_, until) => now = until
-      :idle(_) | :busy(_) => panic("the machine has no reason to wait")
+      :idle(_) | :wait(_) | :busy(_) => panic("the machine has no reason to wait")
       :empty => break
     }
   }
