@@ -2,8 +2,7 @@
 import ./idling { Lull }
 import ./overrun { Overrun }
 import ./plan {
-  Job, Plan, earlier_is_never_later, is_in_arrival_order, is_reordering, pause_delays_by_its_length,
-  same_first_start_keeps_all,
+  Job, Plan, earlier_is_never_later, is_in_arrival_order, is_reordering, same_first_start_keeps_all,
 }
 import ./promises
 import ./revisions
@@ -317,15 +316,7 @@ pub fn Dispatcher.next(edit self, now: Moment) -> Step {
   if is_set_for_first { return @start_first_job() }
   if @activity is :idle(some(lull))
       and idling.idle_until(@routes, @plan, lull, @max_idle) is some(until) {
-    spec eager = @plan
     @plan.free_at = until
-    prove every i in 0..@plan.jobs.size {
-      @plan.start_of(@routes, i) <= @plan.jobs[i].latest_start
-    } by {
-      // The idle is within each job's slack.
-      pause_delays_by_its_length(@routes, eager, @plan, i)
-    }
-
     return :idle(until)
   }
 

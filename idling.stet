@@ -1,4 +1,5 @@
 // When it's worth waiting for more of the same kind before a switch.
+import ./gaps { Gaps }
 import ./plan { Plan }
 import ./routes { Routes, Span }
 
@@ -10,8 +11,8 @@ pub data Lull { since: Moment, last_work: Span }
 pub fn idle_until(routes: Routes, plan: Plan, lull: Lull, max_idle: Span) -> Moment? {
   claim if result is some(until) { plan.free_at < until <= lull.since + max_idle }
   claim if result is some(until) {
-    every i, job in plan.jobs {
-      until - plan.free_at <= job.latest_start - plan.start_of(routes, i)
+    plan.stops.have_room(plan.free_at, until - plan.free_at) and every i, job in plan.jobs {
+      Plan { ..plan, free_at: until }.start_of(routes, i) <= job.latest_start
     }
   }
 
@@ -27,6 +28,26 @@ pub fn idle_until(routes: Routes, plan: Plan, lull: Lull, max_idle: Span) -> Mom
 
   // An arrival is no use without time to work on it, and the last job is the best guess at that.
   now = plan.free_at
-  until = min(lull.since + patience, now + (plan.least_slack(routes) - lull.last_work))
-  if until > now { until } else { none }
+  var until = min(lull.since + patience, now + try time_to_spare(routes, plan, lull.last_work))
+  if plan.stops.left_at(now).first() is some(stop) { until = min(until, stop.begin) }
+  if until <= now { return none }
+
+  if not Plan { ..plan, free_at: until }.is_punctual(routes) { panic("an idle broke a promise") }
+  until
+}
+
+// Returns for how much running time that much work could be put off, and still be done ahead of the
+// plan with everyone on time. It's negative or none if that can't be done at all.
+fn time_to_spare(routes: Routes, plan: Plan, work: Span) -> Duration? {
+  gaps = Gaps.of(plan)
+  now = plan.free_at.micros()
+  var latest_end = Int.max_value()
+  for i, job in reverse plan.jobs {
+    limit = min(gaps.deadline(job.latest_start.micros()), latest_end - job.work.micros())
+    switching = routes.time(plan.kind_after(i), job.kind)
+    latest_end = gaps.last_fit(limit, job.work.micros()) - switching.micros()
+    if latest_end < now { return none }
+  }
+
+  (gaps.last_fit(latest_end - work.micros(), work.micros()) - now) * 1us
 }

@@ -180,17 +180,6 @@ pub spec fn is_reordering(before: Plan, after: Plan) -> Bool {
     and every job in before.jobs { after.jobs.has(job) }
 }
 
-// A pause holds up each job by no more than its length.
-pub proof fn pause_delays_by_its_length(routes: Routes, before: Plan, after: Plan, i: Int) {
-  require after.kind == before.kind
-    and after.jobs == before.jobs
-    and after.free_at >= before.free_at
-  require 0 <= i < after.jobs.size
-  claim after.start_of(routes, i) - before.start_of(routes, i) <= after.free_at - before.free_at
-
-  if i > 0 { pause_delays_by_its_length(routes, before, after, i - 1) }
-}
-
 // Each start is counted from the one before it, so only the first depends on the machine.
 pub proof fn same_first_start_keeps_all(routes: Routes, before: Plan, after: Plan, done: Int) {
   require 0 <= done <= before.jobs.size and after.jobs == before.jobs[done..]

@@ -118,6 +118,46 @@ test "a switch may end just as a stop begins, and the next one waits even if it 
   expect mixer.next(at(30)) == :switch(:white, at(30))
 }
 
+// Returns a mixer that may idle for 15 minutes, and should finish a1 at that minute.
+fn ending_a_run(end: Int, b1_work: Int, b1_by: Int) -> Mixer {
+  var mixer = with_lunch(15m)
+  add_all(edit mixer, end - 5, [("a1", :white, 5, 0), ("b1", :red, b1_work, b1_by)])
+  expect mixer.next(at(end - 5)) == :start("a1")
+  mixer
+}
+
+test "there's no idle that would put an item after a stop and make it late" {
+  var mixer = ending_a_run(5, 45, 80)
+  expect mixer.next(at(5)) == :switch(:red, at(15))
+
+  var steady = Mixer.new(even_table(), :white, 15m)
+  add_all(edit steady, 0, [("a1", :white, 5, 0), ("b1", :red, 45, 80)])
+  expect steady.next(at(0)) == :start("a1") and steady.next(at(5)) == :idle(at(20))
+}
+
+test "a switch that's due during a stop waits for its end" {
+  var mixer = ending_a_run(5, 45, 80)
+  expect mixer.next(at(65)) == :wait(at(90))
+  expect order_text(mixer, 65) == "b1@100+20"
+  expect mixer.next(at(90)) == :switch(:red, at(100))
+  expect mixer.next(at(100)) == :start("b1")
+}
+
+test "an idle ends by the next stop's beginning, even if that's booked during the idle" {
+  var mixer = ending_a_run(50, 5, 999)
+  expect mixer.next(at(50)) == :idle(at(60))
+  book(edit mixer, 52, 55, 58)
+  expect order_text(mixer, 52) == "b1@95"
+  expect mixer.next(at(52)) == :idle(at(55))
+  expect mixer.next(at(55)) == :wait(at(58))
+}
+
+test "an idle leaves time for one more item like the last, around the stop" {
+  // The switch has to begin by 91, so a like item has to be done before the stop.
+  var mixer = ending_a_run(50, 5, 101)
+  expect mixer.next(at(50)) == :idle(at(55))
+}
+
 test "a hundred items are all on time around ten stops, whenever those are booked" {
   var switches = List<Switch<Int>>()
   for from in 0..4 {
