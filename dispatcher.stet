@@ -49,7 +49,7 @@ pub type Dispatcher {
   pub readonly max_idle: Span,
   pub readonly plan: Plan,
   activity: Activity,
-  overrun: Overrun? = none,  // It's kept from the first arrival during an overrun until that ends.
+  overrun: Overrun? = none,  // It's kept from an overrun's first arrival or new stop to its end.
   pub readonly next_ticket: Int,
 }
   claim is_in_arrival_order(@plan.jobs)
@@ -186,7 +186,12 @@ pub fn Dispatcher.add(edit self, kind: Size, work: Span, latest_start: Moment, n
 // Books a stop that begins no sooner than now, and rescues the jobs that it makes late.
 pub fn Dispatcher.book(edit self, stop: Stop, now: Moment) {
   var pool = @plan_on_arrival(now)
-  expected_starts = pool.starts(@routes)
+  var expected_starts = pool.starts(@routes)
+  if @overrun is none and @is_overrunning(now) and not @plan.jobs.is_empty() {
+    // The order that's shown has none of the overrun's rescues yet, so they're made as well.
+    expected_starts = @plan.starts(@routes)
+    @overrun = Overrun.new(@plan)
+  }
 
   pool.stops = pool.stops.with_stop(stop)
   if @activity is :switching(began, time) {
@@ -199,6 +204,7 @@ pub fn Dispatcher.book(edit self, stop: Stop, now: Moment) {
 
   revisions.review_on_time(@routes, edit pool, expected_starts)
   @plan = Plan { ..pool, free_at: @plan.free_at }
+  if edit @overrun is some(ongoing) { ongoing.show(pool) }
 }
 
 // An idle or a wait can't run over in this sense, since an arrival ends it.
@@ -383,7 +389,7 @@ pub fn Dispatcher.projection(self, now: Moment) -> List<(Job, Moment)> {
 
 // Returns the projected order for a machine that's free at that time.
 fn Dispatcher.plan_if_free_at(self, free_at: Moment) -> Plan {
-  // It's the last order, timed again, unless something has arrived during an overrun.
+  // It's the last order, timed again, unless a job or a stop has come during an overrun.
   claim result.kind == @plan.kind and result.free_at == free_at
   claim if @overrun is none { result.jobs == @plan.jobs }
   claim is_reordering(Plan { ..@plan, free_at }, result) and result.has_routes(@routes)
@@ -393,7 +399,7 @@ fn Dispatcher.plan_if_free_at(self, free_at: Moment) -> Plan {
 }
 
 // If the machine should have been free by now, the best guess is that it's about to be. That goes
-// for work that an arrival has found running over, even if the clock has been set back since.
+// for work that a job or a stop has found running over, even if the clock has been set back since.
 pub fn Dispatcher.plan_at(self, now: Moment) -> Plan {
   claim result.free_at
     == if now >= @plan.free_at or (@overrun is not none and @activity is :working(_)) {

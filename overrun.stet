@@ -4,6 +4,9 @@
 // for good until then. For any end, the jobs that were waiting are reviewed as if nothing had
 // arrived, and then the arrivals are admitted one by one, which makes nobody late. Meanwhile, the
 // order that's shown is the one for an overrun that ends at that moment.
+//
+// A stop that's booked meanwhile revises the order that's shown. For any other end, it counts as
+// part of the overrun, and so comes before all the arrivals.
 import ./plan { Job, Plan, is_reordering }
 import ./promises
 import ./revisions
@@ -14,9 +17,9 @@ import ./search { max_pieces }
 data Arrival { job: Job, limit: Moment }
 
 pub type Overrun {
-  waiting: Plan,  // Its `free_at` is when the machine should have been free.
+  waiting: Plan,  // It has the `free_at` and the stops that were expected before the overrun.
   arrivals: List<Arrival>,
-  latest: Plan,  // The order that was shown after the last arrival.
+  latest: Plan,  // The order that was shown after the last arrival or new stop. It has every stop.
 }
 
 pub fn Overrun.new(waiting: Plan) -> Overrun { Overrun { waiting, arrivals: [], latest: waiting } }
@@ -42,6 +45,9 @@ pub fn Overrun.with_arrival(
   // the search can order exactly, the earlier ones count as having been there from the start.
   Overrun { waiting: Plan { ..@waiting, jobs: before.plan.jobs }, arrivals: [arrival], latest }
 }
+
+// Takes the order that's shown after a stop has been booked.
+pub fn Overrun.show(edit self, take revised: Plan) { @latest = revised }
 
 // Returns what `replay` gives for the time of the order that's shown. After an arrival, that's the
 // same order, so the whole queue needn't be searched again.
@@ -97,7 +103,7 @@ fn Overrun.replay(self, routes: Routes, end: Moment) -> Replay {
 }
 
 fn Overrun.reviewed(self, routes: Routes, end: Moment) -> Plan {
-  var plan = Plan { ..@waiting, free_at: end }
+  var plan = Plan { ..@waiting, free_at: end, stops: @latest.stops }
   revisions.review(routes, edit plan, @waiting.starts(routes))
   plan
 }

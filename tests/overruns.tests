@@ -1,7 +1,7 @@
 // Items that arrive while work or a switch is running over. An item's name begins with its kind,
 // where a is white, b is red and c is black.
 import random
-import ./paint { Color, Mixer, add_all, at, even_table, order_text, table_of }
+import ./paint { Color, Mixer, add_all, at, book, even_table, order_text, table_of }
 
 // Returns a mixer that should finish a1 at minute 5.
 fn working_on_a1(a2_by: Int = 999, b_by: Int = 20) -> Mixer {
@@ -237,4 +237,47 @@ test "an arrival that has to go first is still served if the overrun outlasts th
   expect order_text(mixer, 7) == "a2@7 b@27 c@42"
   expect mixer.next(at(11)) == :start("a2")
   expect order_text(mixer, 11) == "b@31+1 c@46"
+}
+
+test "a stop that's booked during an overrun shows its rescues, and costs none" {
+  var mixer = working_on_a1()
+  book(edit mixer, 7, 500, 600)
+  expect order_text(mixer, 7) == "b@17 c@32+32 a2@47"
+  expect mixer.next(at(8)) == :switch(:red, at(18))
+}
+
+test "a stop doesn't let an arrival take the slack that a waiting item needs later in the overrun" {
+  var mixer = working_on_a1(b_by: 27)
+  add_all(edit mixer, 6, [("a3", :white, 5, 15)])
+  book(edit mixer, 6, 500, 600)
+  expect order_text(mixer, 6) == "a2@6 a3@11 b@26 c@41+41"
+  expect mixer.next(at(8)) == :switch(:red, at(18))
+  expect order_text(mixer, 8) == "b@18 c@33+33 a2@48 a3@53+38"
+}
+
+test "an item that a stop makes late during an overrun is rescued, whenever that ends" {
+  var mixer = working_on_a1(b_by: 27)
+  book(edit mixer, 6, 24, 40)
+  expect order_text(mixer, 6) == "b@16 c@47+47 a2@62"
+  expect mixer.next(at(8)) == :switch(:red, at(18))
+  expect order_text(mixer, 8) == "b@18 c@49+49 a2@64"
+}
+
+test "a stop's rescue spares an arrival that's shown on time, unless the overrun goes on" {
+  var mixer = working_on_a1(b_by: 27)
+  add_all(edit mixer, 6, [("a3", :white, 5, 15)])
+  book(edit mixer, 6, 24, 40)
+  expect order_text(mixer, 6) == "a2@6 a3@11 b@42+15 c@57+57"
+  expect order_text(mixer, 7) == "b@17 c@48+48 a2@63 a3@68+53"
+}
+
+test "asking late after a wait isn't an overrun" {
+  var mixer = Mixer.new(even_table(), :white, 0s)
+  book(edit mixer, 0, 0, 5)
+  add_all(edit mixer, 0, [("a2", :white, 5, 999), ("b", :red, 5, 20), ("c", :black, 5, 0)])
+  expect mixer.next(at(0)) == :wait(at(5))
+
+  // In an overrun, b's rescue would be shown.
+  add_all(edit mixer, 7, [("a3", :white, 5, 999)])
+  expect order_text(mixer, 7) == "a2@7 a3@12 b@27+7 c@42+42"
 }
