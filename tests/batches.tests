@@ -28,6 +28,7 @@ fn drain(edit rng: random.Rng, edit shop: Shop, most_error: Int) {
 test "a batch that can be on time is accepted and served on time, whatever the table" {
   var rng = random.new(each(0..12))
   var shop = random_shop(edit rng)
+  if each(false, true) { shop.book_drawn(edit rng, 800) }
   batch = shop.draw_batch(edit rng, each(12, 30, 100), 0, rng.below(30))
   for item in shuffled(edit rng, batch) {
     expect add(edit shop, item) and not shop.shows_anyone_late()
@@ -42,6 +43,7 @@ test "a batch that can be on time is accepted and served on time, whatever the t
 test "nobody is left late who needn't be, as work ends early and late" {
   var rng = random.new(each(0..60))
   var shop = random_shop(edit rng)
+  if each(false, true) { shop.book_drawn(edit rng, 300) }
   batch = shop.draw_batch(edit rng, 10 + rng.below(25), rng.below(12) - 6, rng.below(20))
   for item in shuffled(edit rng, batch) { _ = add(edit shop, item) }
   drain(edit rng, edit shop, 3)
@@ -51,6 +53,7 @@ test "nobody is left late who needn't be, as a batch arrives during an overrun" 
   var rng = random.new(each(0..60))
   var shop = random_shop(edit rng)
   expect shop.add(0, 5, 0) and shop.next() is not none
+  if each(false, true) { shop.book_drawn(edit rng, 300) }
 
   batch = shop.draw_batch(edit rng, 10 + rng.below(20), rng.below(12), rng.below(20))
   overrun_from = rng.below(batch.size)
@@ -63,6 +66,20 @@ test "nobody is left late who needn't be, as a batch arrives during an overrun" 
   shop.pass(rng.below(3))
   _ = shop.next()
   drain(edit rng, edit shop, 1)
+}
+
+test "a batch that can be on time around some stops is, if they're booked after it" {
+  var rng = random.new(each(0..40))
+  var shop = random_shop(edit rng)
+  expect shop.add(0, 5, 0) and shop.next() is not none
+  shop.pass(each(5, 6))  // The second is an overrun.
+
+  var stopping = copy shop, same_draws = copy rng
+  stopping.book_drawn(edit rng, 400)
+  batch = stopping.draw_batch(edit rng, 10 + rng.below(40), 0, rng.below(20))
+  for item in shuffled(edit rng, batch) { expect add(edit shop, item) }
+  shop.book_drawn(edit same_draws, 400)
+  expect not shop.shows_anyone_late()
 }
 
 // There's no way back to kind 0, so its items have to go ahead of all the others. They come last.

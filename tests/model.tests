@@ -16,11 +16,16 @@ pub type Shop {
   cutoffs: List<Int> = [],                // by id
   kind: Int = 0,
   pub readonly now: Int = 0,
-  free_at: Int = 0,
+  free_at: Int = Int.min_value(),
   max_idle: Int,
   is_working: Bool = false,
   is_switching: Bool = false,
-  has_overrun_arrival: Bool = false,  // An item has arrived during the overrun that's under way.
+  is_waiting: Bool = false,
+  wait_end: Int = 0,
+  has_overrun_arrival: Bool = false,  // An item or a stop has come during the present overrun.
+  pub readonly stop_count: Int = 0,
+  stopped: Set<Int> = Set(),         // Each minute of each stop is here.
+  last_switch: (Int, Int) = (0, 0),  // This is when it began, and its listed time.
   run_ended: Int? = none,
   last_work: Int = 0,
 }
@@ -57,6 +62,35 @@ pub fn random_shop(edit rng: random.Rng) -> Shop {
   Shop.new(listed, rng.below(13))
 }
 
+// A switch only gets on in the minutes outside the stops.
+fn Shop.switch_end(self, begin: Int, time: Int) -> Int {
+  if @stopped.is_empty() { return begin + time }
+  var end = begin
+  for _ in 0..time {
+    while @stopped.has(end) { end += 1 }
+    end += 1
+  }
+
+  end
+}
+
+// Work needs all its minutes to be outside the stops, and so does the start of work that has none.
+fn Shop.first_fit(self, ready: Int, work: Int) -> Int {
+  if @stopped.is_empty() { return ready }
+  var start = ready, minute = ready
+  while minute < start + max(work, 1) {
+    if @stopped.has(minute) { start = minute + 1 }
+    minute += 1
+  }
+
+  start
+}
+
+// Returns when that work would start on a machine that's set for `from`, and free at that time.
+fn Shop.start_after(self, from: Int, free_at: Int, kind: Int, work: Int) -> Int? {
+  @first_fit(@switch_end(free_at, try @quickest.get((from, kind))), work)
+}
+
 // Returns when each item would start in that order, or none if it needs a forbidden switch.
 fn Shop.starts(self, order: [Item]) -> List<Int>? { @starts_from(@shown_free_at(), order) }
 
@@ -68,7 +102,7 @@ fn Shop.shown_free_at(self) -> Int {
 fn Shop.starts_from(self, free_at: Int, order: [Item]) -> List<Int>? {
   var starts = List<Int>(), kind = @kind, time = free_at
   for item in order {
-    time += try @quickest.get((kind, item.kind))
+    time = try @start_after(kind, time, item.kind, item.work)
     starts.push(time)
     time += item.work
     kind = item.kind
@@ -128,11 +162,12 @@ pub fn Shop.draw_batch(
   for id in 0..size {
     to = rng.below(kind_count)
     if rng.below(2) == 0 and @quickest.get((kind, to)) is some(switch_time) {
-      time += switch_time
+      time = @switch_end(time, switch_time)
       kind = to
     }
 
     work = rng.below(9)
+    time = @first_fit(time, work)
     latest_start = time + slack + rng.below(spread + 1)
     batch.push(Item { id, kind, work, arrival: @now, latest_start })
     time += work
@@ -142,14 +177,25 @@ pub fn Shop.draw_batch(
 }
 
 // Waits until the machine has done what it was last told to.
-pub fn Shop.finish(edit self) { @now = max(@now, @free_at) }
+pub fn Shop.finish(edit self) {
+  @now = max(@now, if @is_waiting { @wait_end } else { @free_at })
+}
+
+// Asks for actions until one starts an item or a switch, since only those can run over.
+pub fn Shop.get_busy(edit self) {
+  _ = @next()
+  while @is_waiting {
+    @finish()
+    _ = @next()
+  }
+}
 
 // Returns false if the item is refused.
 pub fn Shop.add(edit self, kind: Int, work: Int, slack: Int) -> Bool {
   item = Item { id: @cutoffs.size, kind, work, arrival: @now, latest_start: @now + slack }
   before = @projection()
   free_at = @free_at
-  if @run_ended is not none { @free_at = @now }  // An arrival ends an idle, unless it's refused.
+  if @is_resting() { @free_at = @now }  // An arrival ends an idle or a wait, unless it's refused.
   offered = @last_offer(item)
   @queue.add(item, kind, work * 1m, at(item.latest_start), at(@now)) catch refusal {
     @free_at = free_at
@@ -167,6 +213,7 @@ pub fn Shop.add(edit self, kind: Int, work: Int, slack: Int) -> Bool {
     @free_at = max(@free_at, @now)  // The machine has had nothing to do until now.
   }
 
+  @wait_end = @now
   @waiting.push(item)
   @expect_no_harm_since(before)
   if @shows_anyone_late() {
@@ -176,6 +223,51 @@ pub fn Shop.add(edit self, kind: Int, work: Int, slack: Int) -> Bool {
   true
 }
 
+fn Shop.is_resting(self) -> Bool { @run_ended is not none or @is_waiting }
+
+// Books a stop that begins after that many minutes, which may be negative.
+pub fn Shop.book(edit self, delay: Int, length: Int) {
+  (begin, end) = (@now + delay, @now + delay + length)
+  before = @projection()
+  order = @order()
+  @queue.book_stop(at(begin), at(end), at(@now)) catch refusal {
+    expect if end <= begin {
+      refusal == :no_length
+    } else {
+      refusal == :already_over and end <= @now
+    }
+
+    expect @projection() == before
+    return
+  }
+
+  expect end > begin and end > @now
+  @stop_count += 1
+  for minute in max(begin, @now)..end { @stopped.add(minute) }
+  if @is_switching { @free_at = @switch_end(@last_switch.0, @last_switch.1) }
+  if @is_resting() { @free_at = min(@free_at, @now) }
+  @wait_end = @now
+  if (@is_working or @is_switching) and @now > @free_at and not @waiting.is_empty() {
+    @has_overrun_arrival = true
+  }
+
+  // The stop may harm anyone, but the new order may not add to that.
+  @expect_no_harm_since(@timed_from(@shown_free_at(), order))
+  if @shows_anyone_late() {
+    expect not @can_all_be_on_time(@waiting, @kind, @shown_free_at())
+  }
+}
+
+// Books stops at drawn times, from now until that many minutes have passed.
+pub fn Shop.book_drawn(edit self, edit rng: random.Rng, period: Int) {
+  var delay = rng.below(30)
+  while delay < period {
+    length = 1 + rng.below(15)
+    @book(delay, length)
+    delay += length + rng.below(50)
+  }
+}
+
 // An item that the table has a place for is only refused if it has to go ahead of others, and no
 // order has time for that. In a long queue, the search may miss one in which somebody's late.
 fn Shop.expect_no_room_for(self, item: Item) {
@@ -183,7 +275,7 @@ fn Shop.expect_no_room_for(self, item: Item) {
 
   is_busy = @is_working or @is_switching
   is_overdue = (is_busy and @now > @free_at) or (@is_working and @has_overrun_arrival)
-  free_at = if is_overdue or @run_ended is not none { @now } else { max(@now, @free_at) }
+  free_at = if is_overdue or @is_resting() { @now } else { max(@now, @free_at) }
   expect not @can_all_be_on_time(@waiting + [item], @kind, free_at)
   if @waiting.size >= 9 { return }
 
@@ -222,6 +314,7 @@ pub fn Shop.next(edit self) -> Item? {
   @run_ended = @run_ended.map(ended => min(ended, @now))  // The clock may have been set back.
   @is_working = false
   @is_switching = false
+  @is_waiting = false
 
   waiting_before = copy @waiting
   kind_before = @kind
@@ -230,7 +323,7 @@ pub fn Shop.next(edit self) -> Item? {
     :start(item) => {
       first = @waiting.find_where(other => other.kind == @kind) else panic("it's of the wrong kind")
       expect @waiting.remove(first) == item
-      expect not @has_to_wait(item, @waiting)
+      expect not @has_to_wait(item, @waiting) and @first_fit(@now, item.work) == @now
       if before.get(item.id) is some(was) { expect @now <= was }
       @free_at = @now + item.work
       @is_working = true
@@ -240,10 +333,12 @@ pub fn Shop.next(edit self) -> Item? {
     }
     :switch(kind, until) => {
       time = @listed.get((@kind, kind)) else panic("the switch is forbidden")
-      expect until == at(@now + time) and kind != @kind and not @waiting.is_empty()
+      expect kind != @kind and not @waiting.is_empty() and not @stopped.has(@now)
       expect @idle_end() is none
       @kind = kind
-      @free_at = @now + time
+      @free_at = @switch_end(@now, time)
+      expect until == at(@free_at)
+      @last_switch = (@now, time)
       @is_switching = true
       @run_ended = none
     }
@@ -254,13 +349,19 @@ pub fn Shop.next(edit self) -> Item? {
       expect not @waiting.is_empty() and @waiting.all(item => item.kind != @kind)
       expect @queue.order(at(@now)).all(slot => slot.lateness == 0s)
     }
-    :wait(_) => panic("no stop is booked")
+    :wait(until) => {
+      first = @order()[0]
+      work = if first.kind == @kind { first.work } else { 0 }
+      expect until > at(@now) and until == at(@first_fit(@now, work))
+      @is_waiting = true
+      @wait_end = minutes(until)
+    }
     :busy(_) => panic("no switch is under way")
     :empty => expect @waiting.is_empty()
   }
 
   // After an arrival during an overrun, only an idle moves an item from the start that was shown.
-  if replace(edit @has_overrun_arrival, false) and (@is_working or @is_switching) {
+  if replace(edit @has_overrun_arrival, false) and (@is_working or @is_switching or @is_waiting) {
     var followed = @projection()
     if started is some(item) { followed[item.id] = @now }
     expect followed == shown
@@ -290,7 +391,7 @@ fn Shop.can_all_be_on_time(self, items: [Item], from: Int, free_at: Int) -> Bool
       if rest.any(of_kind => of_kind.any(item => item.latest_start < time)) { continue }
       for kind, of_kind in rest {
         item = of_kind.first() else continue
-        start = time + (@quickest.get((last_kind, kind)) else continue)
+        start = @start_after(last_kind, time, kind, item.work) else continue
         if start > item.latest_start or rest.any(others => @has_to_wait(item, others)) { continue }
 
         var more = copy done
@@ -318,11 +419,15 @@ fn Shop.idle_end(self) -> Int? {
     end = min(end, ended + away + back)
   }
 
-  for i, start in @starts_from(@now, order) else panic("the order needs a forbidden switch") {
-    end = min(end, @now + order[i].latest_start - start - @last_work)
+  // Each minute of the idle is outside the stops, and leaves time for one more item like the last.
+  var until = @now
+  while until < end and not @stopped.has(until) {
+    starts = @timed_from(@first_fit(until + 1, @last_work) + @last_work, order)
+    if order.any(item => starts.get(item.id) is some(start) and start > item.latest_start) { break }
+    until += 1
   }
 
-  if end > @now { end } else { none }
+  if until > @now { until } else { none }
 }
 
 // Tries every order of `rest` after `order`. Returns the earliest end of any in which nobody's
@@ -376,9 +481,9 @@ fn Shop.can_meet_from(self, from: Int, free_at: Int, rest: [Item], limits: Map<I
   if rest.is_empty() { return true }
   for kind in 0..kind_count {
     first = rest.find_where(item => item.kind == kind) else continue
-    start = free_at + (@quickest.get((from, kind)) else return false)
     var others = copy rest
     item = others.remove(first)
+    start = @start_after(from, free_at, kind, item.work) else return false
     if limits.get(item.id) is some(limit) and start > limit { return false }
     if @has_to_wait(item, others) { continue }
     if @can_meet_from(kind, start + item.work, others, limits) { return true }

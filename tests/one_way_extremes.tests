@@ -9,7 +9,7 @@ const first_moment = Moment.epoch() - forever
 const last_moment = Moment.epoch() + forever
 
 type Kind = Int where 0 <= it < kind_count
-type Call = add(Kind, Duration, Moment, Moment) | next(Moment)
+type Call = add(Kind, Duration, Moment, Moment) | book(Moment, Moment, Moment) | next(Moment)
 
 type Machine {
   queue: Queue<Int, Int>,
@@ -17,7 +17,9 @@ type Machine {
   waiting: List<(Int, Int)> = [],  // Each is a kind and an id, in order of arrival.
   next_id: Int = 0,
   kind: Int = 0,
-  switch_end: Moment? = none,
+  switch: (Moment, Duration)? = none,  // This is when it began, and its listed time.
+  stops: List<(Moment, Moment)> = [],  // These are in order of their beginnings, and may overlap.
+  works: List<Duration> = [],          // by id
   refusals: List<Refusal> = [],
 }
 
@@ -69,30 +71,60 @@ fn Machine.add(edit self, kind: Int, work: Duration, latest_start: Moment, now: 
 
   expect has_place
   @waiting.push((kind, @next_id))
+  @works.push(work)
   @next_id += 1
   _ = @shown(now)
 }
 
+fn Machine.book(edit self, begin: Moment, end: Moment, now: Moment) {
+  @queue.book_stop(begin, end, now) catch _ {
+    expect end <= begin or end <= now
+    return
+  }
+
+  expect end > begin and end > now
+  @stops.push((max(begin, now), end))
+  @stops.sort_by(stop => stop.0)
+  _ = @shown(now)
+}
+
+fn Machine.has_room(self, start: Moment, work: Duration) -> Bool {
+  @stops.all(((begin, end)) => end <= start or begin - start >= max(work, 1us))
+}
+
+fn Machine.switch_end(self) -> Moment? {
+  (began, time) = try @switch
+  var end = began + time, counted = began
+  for stop in @stops {
+    pause = max(stop.0, counted)
+    if pause >= min(end, stop.1) { continue }
+    end += stop.1 - pause
+    counted = stop.1
+  }
+
+  end
+}
+
 fn Machine.next(edit self, now: Moment) {
   action = @queue.next(now)
-  if @switch_end is some(end) and now < end {
+  if @switch_end() is some(end) and now < end {
     expect action == :busy(end)
     return
   }
 
-  @switch_end = none
+  @switch = none
   match action {
     :start(id) => {
       first = @waiting.find_where(item => item.0 == @kind) else panic("it's of the wrong kind")
-      expect @waiting.remove(first).1 == id
+      expect @waiting.remove(first).1 == id and @has_room(now, @works[id])
     }
     :switch(kind, until) => {
-      expect until == now + (@listed.get((@kind, kind)) else panic("the switch is forbidden"))
+      @switch = (now, @listed.get((@kind, kind)) else panic("the switch is forbidden"))
+      expect @switch_end() == until and @has_room(now, 0s)
       @kind = kind
-      @switch_end = until
     }
     :idle(until) => expect now < until and @queue.order(now).all(slot => slot.lateness == 0s)
-    :wait(_) => panic("no stop is booked")
+    :wait(until) => expect now < until and @stops.any(stop => stop.1 == until)
     :busy(_) => panic("no switch is under way")
     :empty => expect @waiting.is_empty()
   }
@@ -120,6 +152,7 @@ test "no time causes a panic, a lost item or a wrong refusal, whichever switches
   for call in calls {
     match call {
       :add(kind, work, latest_start, now) => machine.add(kind, work.abs(), latest_start, now)
+      :book(begin, end, now) => machine.book(begin, end, now)
       :next(now) => machine.next(now)
     }
   }
@@ -139,7 +172,7 @@ fn draw_moment(edit rng: random.Rng) -> Moment {
 }
 
 // Generated calls are mostly refused as out of range, so these are drawn to fill the queue.
-fn run_drawn_calls(seed: Int) -> List<Refusal> {
+fn run_drawn_calls(seed: Int, has_stops: Bool) -> List<Refusal> {
   var rng = random.new(seed), listed = Map<(Int, Int), Duration>()
   for from in 0..kind_count {
     for to in 0..kind_count {
@@ -152,7 +185,10 @@ fn run_drawn_calls(seed: Int) -> List<Refusal> {
   var machine = Machine.new(listed, draw_duration(edit rng))
   for _ in 0..30 {
     now = draw_moment(edit rng)
-    if rng.below(4) == 0 {
+    if has_stops and rng.below(6) == 0 {
+      begin = draw_moment(edit rng)
+      machine.book(begin, begin + draw_duration(edit rng), now)
+    } else if rng.below(4) == 0 {
       machine.next(now)
     } else {
       machine.add(rng.below(kind_count), draw_duration(edit rng), draw_moment(edit rng), now)
@@ -165,6 +201,7 @@ fn run_drawn_calls(seed: Int) -> List<Refusal> {
 
 test "drawn extreme times meet each refusal that a table or a time can cause" {
   var refusals = List<Refusal>()
-  for seed in 0..200 { refusals.extend(run_drawn_calls(seed)) }
+  has_stops = each(false, true)
+  for seed in 0..200 { refusals.extend(run_drawn_calls(seed, has_stops)) }
   expect refusals.has(:unreachable) and refusals.has(:no_room) and refusals.has(:out_of_range)
 }

@@ -7,13 +7,14 @@ import ./model { Item, Shop, kind_count, random_shop }
 data Tally { due: Int = 0, impossible: Int = 0 }
 
 // Returns a shop whose work or switch is due to end now, with at most that many items waiting.
-fn shop_about_to_overrun(edit rng: random.Rng, most_waiting: Int) -> Shop {
+fn shop_about_to_overrun(edit rng: random.Rng, most_waiting: Int, has_stops: Bool) -> Shop {
   var shop = random_shop(edit rng)
+  if has_stops { shop.book_drawn(edit rng, 80) }
   while shop.waiting.is_empty() {
     _ = shop.add(rng.below(kind_count), rng.below(9), rng.below(30))
   }
 
-  _ = shop.next()
+  shop.get_busy()
   for _ in 0..most_waiting - 1 {
     _ = shop.add(rng.below(kind_count), rng.below(9), rng.below(70))
   }
@@ -33,13 +34,14 @@ fn at_time(take shop: Shop, time: Int) -> Shop {
 
 fn starts_if_free(shop: Shop) -> Map<Int, Int> { shop.timed_from(shop.now, shop.order_if_free()) }
 
-// The items that the overrun makes late take their turns in the last order. Each has to be rescued
-// if some order does that, harms nobody, and leaves the earlier rescues in place.
-fn expect_rescues(shop: Shop, end: Int, edit tally: Tally) {
+// The items that an overrun or a stop makes late take their turns in the last order. Each has to be
+// rescued if some order does that, harms nobody, and leaves the earlier rescues in place. `shop` is
+// from before it, and `ended` from after it, when the machine is free and goes on with `order`.
+fn expect_rescues(shop: Shop, ended: Shop, order: [Item], edit tally: Tally) {
+  end = ended.now
   expected = shop.projection()
-  ended = at_time(shop, end)
   delayed = ended.timed_from(end, shop.order())
-  starts = starts_if_free(ended)
+  starts = ended.timed_from(end, order)
 
   var limits = ended.limits(delayed)
   for item in shop.order() {
@@ -58,10 +60,31 @@ fn expect_rescues(shop: Shop, end: Int, edit tally: Tally) {
 
 test "an overrun leaves no item late that some order could rescue" {
   var rng = random.new(each(0..4)), tally = Tally {}
+  has_stops = each(false, true)
   for _ in 0..100 {
-    shop = shop_about_to_overrun(edit rng, 4 + rng.below(6))
+    shop = shop_about_to_overrun(edit rng, 4 + rng.below(6), has_stops)
     for _ in 0..3 {
-      expect_rescues(shop, shop.now + 1 + rng.below(15), edit tally)
+      ended = at_time(shop, shop.now + 1 + rng.below(15))
+      expect_rescues(shop, ended, ended.order_if_free(), edit tally)
+    }
+  }
+
+  expect tally.due >= 20 and tally.impossible >= 20
+}
+
+test "a new stop leaves no item late that some order could rescue, even during an overrun" {
+  var rng = random.new(each(0..4)), tally = Tally {}
+  overrun = each(0, 3)
+  for _ in 0..100 {
+    shop = shop_about_to_overrun(edit rng, 4 + rng.below(6), rng.below(2) == 0)
+    for _ in 0..3 {
+      var booked = at_time(shop, shop.now + overrun)
+      booked.book(rng.below(50), 1 + rng.below(15))
+      expect_rescues(shop, booked, booked.order(), edit tally)
+      if overrun == 0 { continue }
+
+      booked.pass(1 + rng.below(5))
+      expect_rescues(shop, booked, booked.order_if_free(), edit tally)
     }
   }
 
@@ -91,8 +114,9 @@ fn expect_turn_of_arrival(without: Shop, shop: Shop, end: Int, edit tally: Tally
 
 test "an arrival during an overrun costs nobody a rescue, and is then rescued if it can be" {
   var rng = random.new(each(0..4)), tally = Tally {}
-  for _ in 0..100 {
-    var shop = shop_about_to_overrun(edit rng, 1 + rng.below(5))
+  has_stops = each(false, true)
+  for _ in 0..150 {
+    var shop = shop_about_to_overrun(edit rng, 1 + rng.below(5), has_stops)
     shop.pass(1)
     end = shop.now + 4 + rng.below(10)
     for _ in 0..4 {

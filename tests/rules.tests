@@ -4,10 +4,12 @@ import ./model { Shop, kind_count, random_shop }
 type Kind = Int where 0 <= it < kind_count
 type Minutes = Int where 0 <= it <= 12
 type Slack = Int where -10 <= it <= 150
-type Event = add(Kind, Minutes, Slack) | pass(Minutes) | finish | next
+type Delay = Int where -15 <= it <= 60
+type Event = add(Kind, Minutes, Slack) | book(Delay, Minutes) | pass(Minutes) | finish | next
 
 fn drain(edit shop: Shop) {
-  for _ in 0..shop.waiting.size * (kind_count + 1) {
+  // A stop can cost two actions, which are an idle up to it and a wait.
+  for _ in 0..shop.waiting.size * (kind_count + 1) + 2 * shop.stop_count {
     shop.finish()
     _ = shop.next()
   }
@@ -29,6 +31,7 @@ test "every rule holds whatever the table and the calls" (
   for event in events {
     match event {
       :add(kind, work, slack) => _ = shop.add(kind, work, slack)
+      :book(delay, length) => shop.book(delay, length)
       :pass(time) => shop.pass(time)
       :finish => shop.finish()
       :next => _ = shop.next()
@@ -95,9 +98,10 @@ test "on a machine that keeps its times, an item that was ever on time starts on
   }
 }
 
-test "a short queue has nobody late if that's possible, and then switches the least" {
+test "a short queue has nobody late if that's possible, and then loses the least time" {
   var rng = random.new(each(0..100))
   var shop = random_shop(edit rng)
+  if each(false, true) { shop.book_drawn(edit rng, 100) }
   for _ in 0..9 {
     kind = rng.below(kind_count)
     work = rng.below(9)
@@ -150,12 +154,14 @@ fn on_time_after(take shop: Shop, end: Int) -> Set<Int> {
 test "whoever would be on time after an overrun still is if one more item arrives during it" {
   var rng = random.new(each(0..300))
   var shop = shop_with_no_dead_end(edit rng)
+  has_stops = each(false, true)
+  if has_stops { shop.book_drawn(edit rng, 60) }
   for _ in 0..1 + rng.below(4) {
     _ = shop.add(rng.below(kind_count), rng.below(9), rng.below(50))
   }
 
   // This starts either an item or a switch, and some items may arrive before it runs over.
-  _ = shop.next()
+  shop.get_busy()
   for _ in 0..rng.below(3) {
     _ = shop.add(rng.below(kind_count), rng.below(9), rng.below(50))
   }
@@ -163,6 +169,7 @@ test "whoever would be on time after an overrun still is if one more item arrive
   shop.finish()
   shop.pass(1)
 
+  if has_stops { shop.book(rng.below(40), rng.below(10)) }
   end = shop.now + rng.below(13)
   var saved = on_time_after(shop, end)
   for _ in 0..3 {
@@ -201,8 +208,10 @@ test "the order shown after an arrival is followed, whenever the overrun ends" {
   _ = shop.next()
   shop.finish()
   shop.pass(1)
+  has_stops = each(false, true)
   for _ in 0..12 {
     shop.pass(rng.below(3))
+    if has_stops and rng.below(3) == 0 { shop.book(rng.below(70) - 10, rng.below(20)) }
     _ = shop.add(rng.below(kind_count), rng.below(9), rng.below(100))
 
     // The overrun ends at once, or later, or by a clock that has been set back.
@@ -211,5 +220,52 @@ test "the order shown after an arrival is followed, whenever the overrun ends" {
       ended.pass(delay)
       _ = ended.next()
     }
+  }
+}
+
+// The clock is sometimes set back, and most actions end early or late.
+test "every rule holds with stops that are booked at any moment" {
+  var rng = random.new(each(0..200))
+  var shop = random_shop(edit rng)
+  for _ in 0..25 {
+    for _ in 0..rng.below(5) {
+      match rng.below(6) {
+        0 => shop.book(rng.below(70) - 10, rng.below(20))
+        1 => shop.pass(rng.below(8) - 2)
+        else => _ = shop.add(rng.below(kind_count), rng.below(13), rng.below(150))
+      }
+    }
+
+    _ = shop.next()
+    if rng.below(3) > 0 { shop.finish() }
+    shop.pass(rng.below(3))
+  }
+
+  drain(edit shop)
+}
+
+test "on a machine that keeps its times, only a new stop makes late an item that was on time" {
+  var rng = random.new(each(0..40))
+  var shop = random_shop(edit rng), promised = Set<Int>()
+  shop.book_drawn(edit rng, 400)
+  for round in 0..200 {
+    if round < 60 {
+      for _ in 0..rng.below(3) {
+        _ = shop.add(rng.below(kind_count), rng.below(9), rng.below(200))
+      }
+    }
+
+    if rng.below(30) == 0 {
+      shop.book(rng.below(40), 1 + rng.below(15))
+      promised = Set()
+    }
+
+    starts = shop.projection()
+    for item in shop.waiting {
+      if starts.get(item.id) is some(start) and start <= item.latest_start { promised.add(item.id) }
+    }
+
+    shop.finish()
+    if shop.next() is some(item) and promised.has(item.id) { expect shop.now <= item.latest_start }
   }
 }

@@ -44,6 +44,7 @@ test "no stream of arrivals keeps an item waiting for ever, whatever the table" 
     _ = shop.add(rng.below(kind_count), rng.below(9), rng.below(30))
   }
 
+  if each(false, true) { shop.book_drawn(edit rng, 100) }
   first_items = copy shop.waiting
   var actions = 0
   while shop.waiting.any(item => first_items.has(item)) {
