@@ -85,6 +85,8 @@
 - A switch that's done just as a stop begins ends then, and not after the stop.
 - An idle ends by the next stop's beginning, and the one more item that it leaves slack for has to
   fit around the stops too. `max_idle` is by the clock, so a stop or a wait uses it up.
+- The machine doesn't idle at all if the idle would end only because an item of 0s has to start
+  before a stop, since that would leave it the last microsecond.
 - A stop can't be called off. One that's over is kept, and counts again if the clock is set back.
 - The time that's passed in is believed, even if it goes backward.
 - An item is refused if the work wouldn't end before the last `Moment`. If `now` itself nears that

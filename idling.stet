@@ -30,7 +30,7 @@ pub fn idle_until(routes: Routes, plan: Plan, lull: Lull, max_idle: Span) -> Mom
   now = plan.free_at
   var until = min(lull.since + patience, now + try time_to_spare(routes, plan, lull.last_work))
   if plan.stops.left_at(now).first() is some(stop) { until = min(until, stop.begin) }
-  if until <= now { return none }
+  if until <= now or is_last_instant(routes, plan, until, lull.last_work) { return none }
 
   if not Plan { ..plan, free_at: until }.is_punctual(routes) { panic("an idle broke a promise") }
   until
@@ -50,4 +50,11 @@ fn time_to_spare(routes: Routes, plan: Plan, work: Span) -> Duration? {
   }
 
   (gaps.last_fit(latest_end - work.micros(), work.micros()) - now) * 1us
+}
+
+// Returns whether an idle until then, and that much work, would leave a job of 0s to start in the
+// last microsecond before a stop. A caller whose clock is any coarser could never keep that time.
+fn is_last_instant(routes: Routes, plan: Plan, until: Moment, work: Span) -> Bool {
+  put_off = Plan { ..plan, free_at: plan.stops.first_fit(until, work) + work }
+  put_off.starts(routes).any(start => plan.stops.first_fit(start + 1us, 0s) > start + 1us)
 }

@@ -75,7 +75,7 @@ fn Shop.switch_end(self, begin: Int, time: Int) -> Int {
 }
 
 // Work needs all its minutes to be outside the stops, and so does the start of work that has none.
-fn Shop.first_fit(self, ready: Int, work: Int) -> Int {
+pub fn Shop.first_fit(self, ready: Int, work: Int) -> Int {
   if @stopped.is_empty() { return ready }
   var start = ready, minute = ready
   while minute < start + max(work, 1) {
@@ -343,7 +343,7 @@ pub fn Shop.next(edit self) -> Item? {
       @run_ended = none
     }
     :idle(until) => {
-      expect @idle_end() == minutes(until)
+      expect @idle_end().map(end => at(end)) == until
       @free_at = minutes(until)
       expect @run_ended is some(ended) and @now < @free_at <= ended + @max_idle
       expect not @waiting.is_empty() and @waiting.all(item => item.kind != @kind)
@@ -423,11 +423,27 @@ fn Shop.idle_end(self) -> Int? {
   var until = @now
   while until < end and not @stopped.has(until) {
     starts = @timed_from(@first_fit(until + 1, @last_work) + @last_work, order)
-    if order.any(item => starts.get(item.id) is some(start) and start > item.latest_start) { break }
+    if order.any(item => starts.get(item.id) is some(start) and start > item.latest_start) {
+      if @is_only_just_late(until, order) { return none }
+      break
+    }
+
     until += 1
   }
 
   if until > @now { until } else { none }
+}
+
+// Returns whether an idle could last until any time short of the minute after that one. The model
+// counts in half minutes to see, by doubling every time.
+fn Shop.is_only_just_late(self, until: Int, order: [Item]) -> Bool {
+  var halves = Shop { ..self, stopped: Set() }
+  for minute in @stopped { halves.stopped.extend([2 * minute, 2 * minute + 1]) }
+  for _, edit time in halves.quickest { time *= 2 }
+  doubled = order.map(item => Item { ..item, work: 2 * item.work })
+  free_at = halves.first_fit(2 * until + 1, 2 * @last_work) + 2 * @last_work
+  starts = halves.timed_from(free_at, doubled)
+  order.all(item => starts.get(item.id) is some(start) and start <= 2 * item.latest_start)
 }
 
 // Tries every order of `rest` after `order`. Returns the earliest end of any in which nobody's

@@ -120,7 +120,8 @@ test "a short queue has nobody late if that's possible, and then loses the least
       end = max(end, start + waiting.work)
     }
 
-    expect end == best_end
+    // To end as a stop begins loses no less than to end as it ends, with an item of 0s.
+    expect shop.first_fit(end, 0) == shop.first_fit(best_end, 0)
   }
 }
 

@@ -158,6 +158,12 @@ test "an idle leaves time for one more item like the last, around the stop" {
   expect mixer.next(at(50)) == :idle(at(55))
 }
 
+test "there's no idle that would leave an item of 0s only the last instant before a stop" {
+  var tight = ending_a_run(40, 0, 70), loose = ending_a_run(20, 0, 70)
+  expect tight.next(at(40)) == :switch(:red, at(50))
+  expect loose.next(at(20)) == :idle(at(35))
+}
+
 test "a hundred items are all on time around ten stops, whenever those are booked" {
   var switches = List<Switch<Int>>()
   for from in 0..4 {
