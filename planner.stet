@@ -1,7 +1,10 @@
 // Chooses where to cut an order for the search. In a short order it cuts between all the jobs. In a
 // long one it spends its few cuts where a change is likeliest to help.
 import ./gaps { Gaps }
+import ./plan { Plan }
 import ./search { Problem, max_pieces }
+
+const long_order = 200
 
 // Finds a place for the job at that index of the order. Returns none if it finds no order that
 // keeps to the limits.
@@ -69,7 +72,7 @@ fn last_punctual_place(problem: Problem, order: [Size], mover: Size) -> Size? {
 // places.
 fn cuts_to_move(problem: Problem, order: [Size], mover: Size, target: Size) -> List<Size> {
   kinds = order.map(i => problem.pool.jobs[i].kind)
-  var cuts = Cuts { size: order.size }
+  var cuts = Cuts { size: order.size, most_pieces: pieces_for(problem.pool) }
   cuts.add(mover)
   cuts.add(mover + 1)
   cuts.add(target)
@@ -87,9 +90,16 @@ fn cuts_to_move(problem: Problem, order: [Size], mover: Size, target: Size) -> L
   cuts.all()
 }
 
-type Cuts { size: Size, inner: List<Size> = [] }
+// Stops make the search several times slower, since it has to time each job of a piece, and can't
+// tell early on that an arrangement is bad. So in a long order it gets fewer pieces.
+fn pieces_for(pool: Plan) -> Size {
+  has_stops = not pool.stops.left_at(pool.free_at).is_empty()
+  if has_stops and pool.jobs.size > long_order { max_pieces - 2 } else { max_pieces }
+}
 
-fn Cuts.is_full(self) -> Bool { @inner.size == max_pieces - 1 }
+type Cuts { size: Size, most_pieces: Size, inner: List<Size> = [] }
+
+fn Cuts.is_full(self) -> Bool { @inner.size == @most_pieces - 1 }
 
 fn Cuts.add(edit self, at: Size) {
   if 0 < at < @size and not @is_full() { @inner.push_unique(at) }

@@ -31,7 +31,6 @@ type Pieces = Int
 // A stretch of the order that moves as a whole. Its times are those at which it could begin, and
 // they suppose that no stop falls within it.
 type Piece {
-  stretch: [Size],
   first_kind: Size,
   last_kind: Size,
   duration: Int,
@@ -43,7 +42,11 @@ type Piece {
   first_cutoff: Moment,
   least_switch: Int = 0,  // No arrangement has a quicker switch to it.
   follows: Pieces,        // These stay ahead of it, as they share a kind or it yields to them.
+  steps: List<Step>,      // There's one for each job, or none if no stop lies ahead.
 }
+
+// A job's part in a piece. Its limit and deadline are times at which the piece could begin.
+type Step { offset: Int, work: Int, limit: Int, deadline: Int }
 
 // Where the machine stands after some of the pieces.
 type Progress { done: Pieces, kind: Size, free_at: Int, cost: Cost }
@@ -52,7 +55,7 @@ type Progress { done: Pieces, kind: Size, free_at: Int, cost: Cost }
 type Timing { end: Int, lateness: i128 }
 
 type Search {
-  problem: read Problem,
+  routes: read Routes,
   gaps: Gaps,
   path: List<Size> = [],
   best: Arrangement? = none,
@@ -66,9 +69,9 @@ type Arrangement { path: List<Size>, cost: Cost }
 pub fn Problem.rearrange(self, order: [Size], cuts: [Size]) -> List<Size>? {
   require cuts.size <= max_pieces + 1
 
-  var search = Search { problem: self, gaps: Gaps.of(@pool) }
+  var search = Search { routes: @routes, gaps: Gaps.of(@pool) }
   start = Progress { done: 0, kind: @pool.kind, free_at: @pool.free_at.micros(), cost: Cost {} }
-  pieces = @pieces(order, cuts)
+  pieces = @pieces(order, cuts, search.gaps.has_stops())
   search.explore(pieces, start, pieces.size)
   best = try search.best
 
@@ -77,20 +80,28 @@ pub fn Problem.rearrange(self, order: [Size], cuts: [Size]) -> List<Size>? {
   rearranged
 }
 
-fn Problem.pieces(self, order: [Size], cuts: [Size]) -> List<Piece> {
+fn Problem.pieces(self, order: [Size], cuts: [Size], has_stops: Bool) -> List<Piece> {
   var pieces = List<Piece>(), pieces_by_kind = List<Pieces>.filled(@routes.kind_count(), 0)
   for i in 0..cuts.size - 1 {
     stretch = order[cuts[i]..cuts[i + 1]]
     first_kind = @pool.jobs[stretch[0]].kind
     var kind = first_kind, offset = 0, limit = Int.max_value(), deadlines = List<Int>(), follows = 0
-    var first_cutoff = last_moment
+    var first_cutoff = last_moment, steps = List<Step>()
     deadlines.reserve(stretch.size)
     for index in stretch {
       job = @pool.jobs[index]
       offset += @routes.time(kind, job.kind).micros()
-      limit = min(limit, @limits[index].micros() - offset)
-      deadlines.push(job.latest_start.micros() - offset)
-      offset += job.work.micros()
+      step = Step {
+        offset,
+        work: job.work.micros(),
+        limit: @limits[index].micros() - offset,
+        deadline: job.latest_start.micros() - offset,
+      }
+
+      if has_stops { steps.push(step) }
+      limit = min(limit, step.limit)
+      deadlines.push(step.deadline)
+      offset += step.work
       kind = job.kind
       follows |= pieces_by_kind[kind]
       pieces_by_kind[kind] |= 1 << i
@@ -102,7 +113,6 @@ fn Problem.pieces(self, order: [Size], cuts: [Size]) -> List<Piece> {
     }
 
     pieces.push(Piece {
-      stretch,
       first_kind,
       last_kind: kind,
       duration: offset,
@@ -113,6 +123,7 @@ fn Problem.pieces(self, order: [Size], cuts: [Size]) -> List<Piece> {
       deadlines,
       first_cutoff,
       follows: follows & ~(1 << i),
+      steps,
     })
   }
 
@@ -175,9 +186,9 @@ fn Progress.beats(self, other: Progress, gaps: Gaps) -> Bool {
 fn Progress.has_done(self, i: Size) -> Bool { (@done & (1 << i)) != 0 }
 
 // Does piece number i next, unless there's no route to it or a job would start past its limit.
-fn Search.then(edit self, progress: Progress, piece: Piece, i: Size) -> Progress? {
-  route = try @problem.routes.between(progress.kind, piece.first_kind)
-  timing = try @timing(piece, progress.free_at + route.time.micros())
+fn Search.then(self, progress: Progress, piece: Piece, i: Size) -> Progress? {
+  route = try @routes.between(progress.kind, piece.first_kind)
+  timing = try piece.timing(@gaps, progress.free_at + route.time.micros())
   lost = timing.end - progress.free_at - piece.duration
 
   // Every arrangement pays the least switch, so leaving it out exposes a bad one sooner.
@@ -190,28 +201,27 @@ fn Search.then(edit self, progress: Progress, piece: Piece, i: Size) -> Progress
 }
 
 // Times a piece that the machine is ready for. Returns none if a job would start past its limit.
-fn Search.timing(edit self, piece: Piece, ready: Int) -> Timing? {
-  gap = @gaps.list[@gaps.index_at(ready)]
-  begin = ready + gap.stopped
-  if begin > piece.limit { return none }
-  if ready + piece.duration >= gap.end { return @timing_across_stops(piece.stretch, ready) }
-  Timing { end: ready + piece.duration, lateness: piece.lateness(begin) }
-}
-
-fn Search.timing_across_stops(edit self, stretch: [Size], ready: Int) -> Timing? {
-  jobs = @problem.pool.jobs
-  var time = ready, lateness: i128 = 0, kind = jobs[stretch[0]].kind
-  for index in stretch {
-    job = jobs[index]
-    time = @gaps.first_fit(time + @problem.routes.time(kind, job.kind).micros(), job.work.micros())
-    start = time + @gaps.list[@gaps.index_at(time)].stopped
-    if start > @problem.limits[index].micros() { return none }
-    lateness += max(start - job.latest_start.micros(), 0)
-    time += job.work.micros()
-    kind = job.kind
+fn Piece.timing(self, gaps: Gaps, ready: Int) -> Timing? {
+  var i = gaps.index_at(ready), gap = gaps.list[i]
+  if ready + gap.stopped > @limit { return none }
+  if ready + @duration < gap.end {
+    return Timing { end: ready + @duration, lateness: @lateness(ready + gap.stopped) }
   }
 
-  Timing { end: time, lateness }
+  // A job that has to wait holds up the rest, as if the piece had begun that much later.
+  var begin = ready, lateness: i128 = 0
+  for step in @steps {
+    while begin + step.offset + max(step.work, 1) > gap.end {
+      begin = max(begin, gap.end - step.offset)
+      i += 1
+      gap = gaps.list[i]
+    }
+
+    if begin + gap.stopped > step.limit { return none }
+    lateness += max(begin + gap.stopped - step.deadline, 0)
+  }
+
+  Timing { end: begin + @duration, lateness }
 }
 
 fn Piece.lateness(self, begin: Int) -> i128 {
