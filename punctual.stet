@@ -55,7 +55,8 @@ fn lanes_to_search(routes: Routes, pool: Plan, gaps: Gaps) -> List<Lane>? {
     return waiting
   }
 
-  if not gaps.has_stops() { lanes.join_neighbors(edit waiting) }
+  // With stops, joining may rule out every punctual order. In a long queue it still finds more.
+  if not gaps.has_stops() or pool.jobs.size > exact_jobs { lanes.join_neighbors(edit waiting) }
   most_blocks = effort_for(pool.jobs.size) / waiting.size
   if block_count(waiting) > most_blocks {
     lanes.join_all_but(edit waiting, try Size.of(most_blocks / narrow_width - waiting.size))

@@ -1,6 +1,7 @@
 // Times each call for queues of 100 items that can't all be on time, where the search for an order
 // in which they are has the most to try. A call should take no more than about a second.
 import changeovers { Queue, Switch }
+import random
 
 data Job { kind: Int, work: Duration, due_in: Duration }
 
@@ -20,7 +21,13 @@ fn late_at_the_very_end(kinds: Int) -> List<Job> {
   })
 }
 
-fn time_calls(name: Str, jobs: [Job], is_overrun: Bool) {
+// The work and its switches would fit, and only the waits for the stops make the last item late.
+fn badly_packed() -> List<Job> {
+  var rng = random.new(1)
+  List.filled_by(100, i => Job { kind: i % 4, work: 20m + rng.below(600) * 1s, due_in: 3250m })
+}
+
+fn time_calls(name: Str, jobs: [Job], stop_count: Int, is_overrun: Bool) {
   kinds = Set.of(jobs.map(job => job.kind))
   var switches = List<Switch<Int>>()
   for from in kinds {
@@ -30,6 +37,10 @@ fn time_calls(name: Str, jobs: [Job], is_overrun: Bool) {
   }
 
   var queue = Queue<Int, Job>.new(switches, 0, max_idle: 0s), now = Moment.epoch(), slowest = 0s
+  for i in 0..stop_count {
+    queue.book_stop(now + 100m + i * 120m, now + 120m + i * 120m, now)
+  }
+
   if is_overrun {
     queue.add(Job { kind: 0, work: 0s, due_in: 0s }, 0, 0s, now, now)
     _ = queue.next(now)
@@ -42,13 +53,20 @@ fn time_calls(name: Str, jobs: [Job], is_overrun: Bool) {
     slowest = max(slowest, Clock.monotonic() - began)
   }
 
+  if stop_count > 0 {
+    now += 1us
+    began = Clock.monotonic()
+    queue.book_stop(now + 1000h, now + 1001h, now)
+    slowest = max(slowest, Clock.monotonic() - began)
+  }
+
   if queue.order(now).all(slot => slot.lateness == 0s) { panic("nobody is late") }
   while queue.size() > 0 {
     began = Clock.monotonic()
     match queue.next(now) {
       :start(job) => now += job.work
-      :switch(_, until) => now = until
-      :idle(_) | :wait(_) | :busy(_) | :empty => panic("the machine has no reason to wait")
+      :switch(_, until) | :wait(until) => now = until
+      :idle(_) | :busy(_) | :empty => panic("the machine has no reason to wait")
     }
 
     slowest = max(slowest, Clock.monotonic() - began)
@@ -62,8 +80,9 @@ fn time_calls(name: Str, jobs: [Job], is_overrun: Bool) {
 
 fn main() {
   for is_overrun in [false, true] {
-    time_calls("just too full", just_too_full(), is_overrun)
-    time_calls("late at the very end", late_at_the_very_end(4), is_overrun)
-    time_calls("the same with six kinds", late_at_the_very_end(6), is_overrun)
+    time_calls("just too full", just_too_full(), 0, is_overrun)
+    time_calls("late at the very end", late_at_the_very_end(4), 0, is_overrun)
+    time_calls("the same with six kinds", late_at_the_very_end(6), 0, is_overrun)
+    time_calls("badly packed", badly_packed(), 60, is_overrun)
   }
 }
