@@ -83,7 +83,10 @@ pub type Queue<Kind: Key + Copy + Owned, Item: Owned> {
 pub fn Queue.new(switches: [Switch<Kind>], kind: Kind, max_idle: Duration) -> Queue<Kind, Item>
     fails SetupError {
   claim if succeeds {
-    result.size() == 0 and result.is_set_for(kind) and result.dispatcher.max_idle == max_idle
+    result.size() == 0
+      and result.is_set_for(kind)
+      and result.dispatcher.max_idle == max_idle
+      and result.dispatcher.plan.stops.list.is_empty()
   }
 
   // The queue's table has each of the user's switches with its time, and has no others.
@@ -185,6 +188,7 @@ pub fn Queue.add(
 ) fails Refusal {
   claim if fails { identical(self, old self) }
   claim if succeeds { @size() == (old self).size() + 1 }
+  claim @dispatcher.plan.stops == old @dispatcher.plan.stops
 
   // An arrival can't change the machine's kind, or end a switch early.
   claim @dispatcher.plan.kind == old @dispatcher.plan.kind
@@ -222,6 +226,26 @@ pub fn Queue.add(
 // Books a time in which the machine stands still, from `begin` up to but not including `end`. If it
 // has already begun, it counts from now. It's accepted even if it makes items late.
 pub fn Queue.book_stop(edit self, begin: Moment, end: Moment, now: Moment) fails StopRefusal {
+  claim fails == (end <= begin or end <= now)
+  claim if fails { identical(self, old self) }
+  claim if succeeds {
+    every moment: Moment {
+      @dispatcher.plan.stops.covers(moment)
+        == ((old @dispatcher.plan.stops).covers(moment)
+          or (begin <= moment < end and moment >= now))
+    }
+  }
+
+  // Each item is left as it was, and so is the machine's kind.
+  claim @size() == (old self).size() and @dispatcher.plan.kind == old @dispatcher.plan.kind
+  claim every job in old @dispatcher.plan.jobs { @still_has(old self, job) }
+
+  // A switch that's under way still gets its full time outside the stops.
+  claim @dispatcher.last_switch() == (old @dispatcher).last_switch()
+  claim if @dispatcher.last_switch() is some((began, time)) {
+    @dispatcher.plan.stops.is_switch_end(began, time, @dispatcher.plan.free_at)
+  }
+
   if end <= begin { fail :no_length }
   if end <= now { fail :already_over }
   @dispatcher.book(Stop { begin: max(begin, now), end }, now)
@@ -231,13 +255,16 @@ pub fn Queue.book_stop(edit self, begin: Moment, end: Moment, now: Moment) fails
 // isn't working on an item, since the call is how the queue learns that the work has ended.
 pub fn Queue.next(edit self, now: Moment) -> Action<Kind, Item> {
   spec before = old @dispatcher.plan
+  claim @dispatcher.plan.stops == before.stops
 
-  // The item that starts is the oldest of the machine's kind. It leaves, and no other does.
+  // The item that starts is the oldest of the machine's kind, and no stop is in its way. It leaves,
+  // and no other does.
   claim if result is :start(item) {
     any job in before.jobs {
       (old self).holds(job.ticket, item)
         and job.kind == before.kind
         and @dispatcher.plan.free_at == now + job.work
+        and before.stops.have_room(now, job.work)
         and not @items.has(job.ticket)
         and every other in before.jobs {
           other == job
@@ -252,10 +279,15 @@ pub fn Queue.next(edit self, now: Moment) -> Action<Kind, Item> {
   claim @size() == (old self).size() - if result is :start(_) { 1 } else { 0 }
   claim (result is :empty) == ((old self).size() == 0 and result is not :busy(_))
 
-  // A switch is in the user's table, and the answer is `:busy` until it has had its full time.
+  // A switch is in the user's table, and the answer is `:busy` until it has had its full time
+  // outside the stops.
   claim if result is :switch(kind, until) {
     @listed_time(@kinds[before.kind], kind) is some(time)
-      and until == now + time
+      and not before.stops.covers(now)
+      and before.stops.is_switch_end(now, time, until)
+      and @dispatcher.last_switch() is some((began, needed))
+      and began == now
+      and needed == time
       and @is_set_for(kind)
       and every later: Moment { @dispatcher.is_switching_at(later) == (later < until) }
   } else {
@@ -265,8 +297,12 @@ pub fn Queue.next(edit self, now: Moment) -> Action<Kind, Item> {
   claim (result is :busy(_)) == (old @dispatcher).is_switching_at(now)
   claim if result is :busy(until) { until == before.free_at and identical(self, old self) }
   claim if result is :idle(until) {
-    now < until <= now + @dispatcher.max_idle and @dispatcher.plan.free_at == until
+    now < until <= now + @dispatcher.max_idle
+      and @dispatcher.plan.free_at == until
+      and before.stops.have_room(now, until - now)
   }
+
+  claim if result is :wait(until) { now < until }
 
   // Whoever was shown on time either starts now or is still shown on time.
   claim if (old self).order(now) returns shown and @order(now) returns after {
@@ -295,6 +331,11 @@ pub fn Queue.order(self, now: Moment) -> List<Slot<Kind, Item>> {
     every i, job in shown.jobs {
       @is_slot_for(result[i], job, shown.start_of(@dispatcher.routes, i))
     }
+  }
+
+  // No item is shown to start during a stop, or to run into one.
+  claim if @dispatcher.plan_at(now) returns shown {
+    every i, job in shown.jobs { @dispatcher.plan.stops.have_room(result[i].start, job.work) }
   }
 
   // No start is in the past, and an item is shown on time just when its job is on time.

@@ -7,7 +7,7 @@ import ./plan {
 import ./promises
 import ./revisions
 import ./routes { Routes, Span }
-import ./stops { Stop }
+import ./stops { Stop, no_switch_takes_no_time, switches_add_up }
 
 pub type Step =
   | start(Job)
@@ -61,6 +61,10 @@ pub type Dispatcher {
   claim if @overrun is not none {
     @activity is :working(_) | :switching(_, _) and @plan.jobs.size > 0
   }
+  // A switch ends when it has had its time outside the stops, whenever those were booked.
+  claim if @activity is :switching(began, time) {
+    @plan.stops.is_switch_end(began, time, @plan.free_at)
+  }
   claim every pub method {
     identical(@routes, old @routes) and @max_idle == old @max_idle
   }
@@ -70,6 +74,7 @@ const first_moment = Moment.epoch() - Duration.from_seconds(Int.max_value())
 pub fn Dispatcher.new(take routes: Routes, kind: Size, max_idle: Span) -> Dispatcher {
   claim identical(result.routes, old routes) and result.max_idle == max_idle
   claim result.plan.kind == kind and result.plan.jobs.is_empty() and result.activity is :ready
+  claim result.plan.stops.list.is_empty()
 
   plan = Plan { kind, free_at: first_moment, jobs: [] }
   Dispatcher { routes, max_idle, plan, activity: :ready, next_ticket: 0 }
@@ -80,10 +85,16 @@ pub spec fn Dispatcher.is_switching_at(self, now: Moment) -> Bool {
   @activity is :switching(_, _) and now < @plan.free_at
 }
 
+// When that switch began, and its listed time.
+pub spec fn Dispatcher.last_switch(self) -> (Moment, Span)? {
+  if @activity is :switching(began, time) { (began, time) } else { none }
+}
+
 // Puts a new job in the plan, and returns its ticket.
 pub fn Dispatcher.add(edit self, kind: Size, work: Span, latest_start: Moment, now: Moment) -> Int
     fails Refusal {
   claim if fails { identical(self, old self) }
+  claim @plan.stops == old @plan.stops
   claim if succeeds { result == old @next_ticket and @next_ticket == result + 1 }
   claim if succeeds { @plan.jobs.size == old @plan.jobs.size + 1 }
   claim if succeeds {
@@ -167,7 +178,13 @@ pub fn Dispatcher.add(edit self, kind: Size, work: Span, latest_start: Moment, n
       fail if so_far.is_out_of_range(@routes, job, pool.free_at) { :out_of_range } else { :no_room }
     }
 
-    @plan.jobs = overrun.outcome(@routes, pool.with_job_at(place, job)).jobs
+    spec waiting = @plan.jobs
+    longer = pool.with_job_at(place, job)
+    prove every other in longer.jobs { other == job or waiting.has(other) }
+    prove longer.jobs.has(job) and every other in waiting { longer.jobs.has(other) }
+    @plan.jobs = overrun.outcome(@routes, longer).jobs
+    prove every other in @plan.jobs { other == job or waiting.has(other) }
+    prove @plan.jobs.has(job) and every other in waiting { @plan.jobs.has(other) }
     @overrun = overrun
     @next_ticket += 1
     if not promises.keeps(@routes, pool, @plan_at(now)) { panic("an arrival broke a promise") }
@@ -185,6 +202,23 @@ pub fn Dispatcher.add(edit self, kind: Size, work: Span, latest_start: Moment, n
 
 // Books a stop that begins no sooner than now, and rescues the jobs that it makes late.
 pub fn Dispatcher.book(edit self, stop: Stop, now: Moment) {
+  claim every moment: Moment {
+    @plan.stops.covers(moment)
+      == ((old @plan.stops).covers(moment) or stop.begin <= moment < stop.end)
+  }
+
+  // No job is added, lost or changed, and the machine goes on with what it's doing.
+  claim @plan.jobs.size == old @plan.jobs.size and @next_ticket == old @next_ticket
+  claim every job in @plan.jobs { (old @plan.jobs).has(job) }
+  claim every job in old @plan.jobs { @plan.jobs.has(job) }
+  claim @plan.kind == old @plan.kind and @activity == old @activity
+  claim if @activity is :working(_) { @plan.free_at == old @plan.free_at }
+
+  // Only the stop does any harm. The new order keeps the promises of the old one, timed again.
+  claim if (old self).plan_on_arrival(now) returns shown and @plan_at(now) returns after {
+    promises.are_kept(@routes, Plan { ..after, jobs: shown.jobs }, after)
+  }
+
   var pool = @plan_on_arrival(now)
   var expected_starts = pool.starts(@routes)
   if @overrun is none and @is_overrunning(now) and not @plan.jobs.is_empty() {
@@ -202,9 +236,15 @@ pub fn Dispatcher.book(edit self, stop: Stop, now: Moment) {
   // The caller asks again now, so an idle or a wait is over.
   if @activity is :idle(_) { @plan.free_at = min(@plan.free_at, now) }
 
-  revisions.review_on_time(@routes, edit pool, expected_starts)
-  @plan = Plan { ..pool, free_at: @plan.free_at }
-  if edit @overrun is some(ongoing) { ongoing.show(pool) }
+  var revised = copy pool
+  revisions.review_on_time(@routes, edit revised, expected_starts)
+  prove every job in pool.jobs { revised.jobs.has(job) }
+  prove every job in @plan.jobs { revised.jobs.has(job) }
+  @plan = Plan { ..revised, free_at: @plan.free_at }
+  if edit @overrun is some(ongoing) {
+    ongoing.show(revised)
+    if not promises.keeps(@routes, pool, @plan_at(now)) { panic("a stop broke a promise") }
+  }
 }
 
 // An idle or a wait can't run over in this sense, since an arrival ends it.
@@ -216,13 +256,14 @@ fn Dispatcher.is_overrunning(self, now: Moment) -> Bool {
 // estimate. A switch can't be cut short in that way.
 pub fn Dispatcher.next(edit self, now: Moment) -> Step {
   spec before = Plan { ..old @plan, free_at: now }
+  claim @plan.stops == before.stops
 
   // A switch is listed, and nothing else happens until it has had its full time.
   claim if result is :switch(kind, until) {
     @routes.listed_time(before.kind, kind) is some(time)
-      and until == now + time
+      and not @plan.stops.covers(now)
       and @plan.kind == kind
-      and @activity is :switching(_, _)
+      and @activity == :switching(now, time)
       and @plan.free_at == until
   } else {
     @plan.kind == before.kind
@@ -244,9 +285,11 @@ pub fn Dispatcher.next(edit self, now: Moment) -> Step {
       }
   }
 
-  // The machine is then taken up for just that job's work time.
+  // The machine is then taken up for just that job's work time, and no stop is in its way.
   claim if result is :start(job) {
-    @activity == :working(job.work) and @plan.free_at == now + job.work
+    @activity == :working(job.work)
+      and @plan.free_at == now + job.work
+      and @plan.stops.have_room(now, job.work)
   }
 
   claim @plan.jobs.size == before.jobs.size - if result is :start(_) { 1 } else { 0 }
@@ -281,7 +324,7 @@ pub fn Dispatcher.next(edit self, now: Moment) -> Step {
 
   // Unless it idles, each job then keeps the start that's shown.
   claim if old @overrun is not none
-      and result is :start(_) | :switch(_, _)
+      and result is :start(_) | :switch(_, _) | :wait(_)
       and (old self).plan_at(now) returns shown {
     if result is :start(_) {
       shown.start_of(@routes, 0) == now and @plan.keeps_starts(@routes, shown, 1)
@@ -294,7 +337,22 @@ pub fn Dispatcher.next(edit self, now: Moment) -> Step {
     now < until <= now + @max_idle
       and @activity is :idle(_)
       and @plan.free_at == until
+      and @plan.stops.have_room(now, until - now)
       and every job in before.jobs { @plan.starts_by(@routes, job, job.latest_start) }
+  }
+
+  // A wait is until the first job's start, or if a switch is due, until the stop's end.
+  claim if result is :wait(until) {
+    now < until
+      and @plan.free_at == now
+      and @activity is :idle(_)
+      and @plan.jobs.size > 0
+      and until
+        == if @plan.jobs[0].kind == @plan.kind {
+          @plan.start_of(@routes, 0)
+        } else {
+          @plan.stops.first_fit(now, 0s)
+        }
   }
 
   if @activity is :switching(_, _) and now < @plan.free_at { return :busy(@plan.free_at) }
@@ -310,23 +368,58 @@ pub fn Dispatcher.next(edit self, now: Moment) -> Step {
     revisions.review_on_time(@routes, edit @plan, expected_starts)
   }
 
+  prove every job in @plan.jobs { before.jobs.has(job) }
+  prove every job in before.jobs { @plan.jobs.has(job) }
+  prove if (old self).plan_if_free_at(now) returns shown {
+    promises.are_kept(@routes, shown, @plan)
+  }
+
+  prove if (old self).plan_at(now) returns shown {
+    every job in before.jobs {
+      if shown.has_on_time(@routes, job) { @plan.has_on_time(@routes, job) }
+    }
+  }
+
+  prove if old @overrun is not none and (old self).plan_at(now) returns shown { shown == @plan }
+
   // No job starts and no switch begins during a stop, and a job has to end by the next one.
   first = @plan.jobs[0]
   is_set_for_first = first.kind == @plan.kind
   start = @plan.stops.first_fit(now, if is_set_for_first { first.work } else { 0s })
+  proof no_switch_takes_no_time(@plan.stops, now, first.work)
   if start > now {
     if @activity is :ready { @activity = :idle(none) }
     return :wait(start)
   }
 
-  if is_set_for_first { return @start_first_job() }
+  spec reviewed = @plan
+  if is_set_for_first {
+    step = @start_first_job()
+    prove every job in before.jobs {
+      job == first or not reviewed.has_on_time(@routes, job) or @plan.has_on_time(@routes, job)
+    }
+
+    prove if @plan_at(now) returns after { after == @plan }
+    return step
+  }
+
   if @activity is :idle(some(lull))
       and idling.idle_until(@routes, @plan, lull, @max_idle) is some(until) {
     @plan.free_at = until
     return :idle(until)
   }
 
-  @switch_for_first_job()
+  step = @switch_for_first_job()
+  prove if (old self).plan_if_free_at(now) returns shown {
+    promises.are_kept(@routes, shown, @plan)
+  }
+
+  prove every job in before.jobs {
+    not reviewed.has_on_time(@routes, job) or @plan.has_on_time(@routes, job)
+  }
+
+  prove if @plan_at(now) returns after { after == @plan }
+  step
 }
 
 fn Activity.ended_at(self, now: Moment) -> Activity {
@@ -341,6 +434,7 @@ fn Activity.ended_at(self, now: Moment) -> Activity {
 fn Dispatcher.start_first_job(edit self) -> Step {
   require @plan.jobs.size > 0 and @plan.jobs[0].kind == @plan.kind
   proved require @overrun is none
+  proved require @plan.stops.start_time(@plan.free_at, 0s, @plan.jobs[0].work) == @plan.free_at
 
   spec before = @plan
   job = @plan.jobs.remove(0)
@@ -356,6 +450,11 @@ fn Dispatcher.start_first_job(edit self) -> Step {
 
 fn Dispatcher.switch_for_first_job(edit self) -> Step {
   require @plan.jobs.size > 0 and @plan.jobs[0].kind != @plan.kind
+  claim result is :switch(kind, until)
+    and @routes.listed_time(old @plan.kind, kind) is some(time)
+    and @activity == :switching(old @plan.free_at, time)
+    and @plan == Plan { ..old @plan, kind, free_at: until }
+  claim @plan.keeps_starts(@routes, old @plan, 0)
 
   spec before = @plan
   route =
@@ -367,6 +466,8 @@ fn Dispatcher.switch_for_first_job(edit self) -> Step {
   @plan.free_at = @plan.stops.switch_end(began, time)
 
   // What's left of the route takes just the rest of its time.
+  spec rest = @routes.between(route.first_stop, before.jobs[0].kind)?.time else 0s
+  proof switches_add_up(@plan.stops, began, time, rest, before.jobs[0].work)
   proof same_first_start_keeps_all(@routes, before, @plan, 0)
 
   @activity = :switching(began, time)

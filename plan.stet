@@ -1,6 +1,6 @@
 // An order for the waiting items, and the times at which they would start.
 import ./routes { Routes, Span }
-import ./stops { Stops, last_moment }
+import ./stops { Stops, last_moment, sooner_starts_no_later }
 
 // What the scheduling knows of an item. Tickets count up in order of arrival. The cutoff is how
 // far the job may be put back once it's late.
@@ -120,24 +120,24 @@ pub spec fn Plan.start_of(self, routes: Routes, i: Int) -> Moment {
   if i < 0 or i >= @jobs.size { return @free_at }
   job = @jobs[i]
   if i == 0 {
-    return @stops.start_after(@free_at, routes.between(@kind, job.kind)?.time else 0s, job.work)
+    return @stops.start_time(@free_at, routes.between(@kind, job.kind)?.time else 0s, job.work)
   }
 
   previous = @jobs[i - 1]
   switching = routes.between(previous.kind, job.kind)?.time else 0s
-  @stops.start_after(@start_of(routes, i - 1) + previous.work, switching, job.work)
+  @stops.start_time(@start_of(routes, i - 1) + previous.work, switching, job.work)
 }
 
 // When a new job of that kind would start right after the first `count` jobs, if a route allows it.
 pub spec fn Plan.start_after(self, routes: Routes, kind: Size, work: Span, count: Int) -> Moment? {
   if count <= 0 or count > @jobs.size {
     first = try routes.between(@kind, kind)
-    return @stops.start_after(@free_at, first.time, work)
+    return @stops.start_time(@free_at, first.time, work)
   }
 
   previous = @jobs[count - 1]
   route = try routes.between(previous.kind, kind)
-  @stops.start_after(@start_of(routes, count - 1) + previous.work, route.time, work)
+  @stops.start_time(@start_of(routes, count - 1) + previous.work, route.time, work)
 }
 
 // When it would start behind as many of the first `count` jobs as the table allows.
@@ -174,6 +174,7 @@ pub spec fn is_in_arrival_order(jobs: [Job]) -> Bool {
 pub spec fn is_reordering(before: Plan, after: Plan) -> Bool {
   after.kind == before.kind
     and after.free_at == before.free_at
+    and after.stops == before.stops
     and after.jobs.size == before.jobs.size
     and is_in_arrival_order(after.jobs)
     and (every job in after.jobs { before.jobs.has(job) })
@@ -182,6 +183,7 @@ pub spec fn is_reordering(before: Plan, after: Plan) -> Bool {
 
 // Each start is counted from the one before it, so only the first depends on the machine.
 pub proof fn same_first_start_keeps_all(routes: Routes, before: Plan, after: Plan, done: Int) {
+  require after.stops == before.stops
   require 0 <= done <= before.jobs.size and after.jobs == before.jobs[done..]
   require after.jobs.is_empty() or after.start_of(routes, 0) == before.start_of(routes, done)
   claim after.keeps_starts(routes, before, done)
@@ -193,5 +195,35 @@ pub proof fn earlier_is_never_later(routes: Routes, plan: Plan, expected: Moment
     every i in 0..plan.jobs.size {
       plan.start_of(routes, i) <= Plan { ..plan, free_at: expected }.start_of(routes, i)
     }
+  }
+
+  if plan.free_at <= expected {
+    prove every i in 0..plan.jobs.size {
+      plan.start_of(routes, i) <= Plan { ..plan, free_at: expected }.start_of(routes, i)
+    } by {
+      starts_no_later(routes, plan, Plan { ..plan, free_at: expected }, i)
+    }
+  }
+}
+
+proof fn starts_no_later(routes: Routes, early: Plan, late: Plan, i: Int) {
+  require late == Plan { ..early, free_at: late.free_at } and early.free_at <= late.free_at
+  require 0 <= i < early.jobs.size
+  claim early.start_of(routes, i) <= late.start_of(routes, i)
+
+  spec job = early.jobs[i]
+  if i == 0 {
+    spec switching = routes.between(early.kind, job.kind)?.time else 0s
+    sooner_starts_no_later(early.stops, early.free_at, late.free_at, switching, job.work)
+  } else {
+    starts_no_later(routes, early, late, i - 1)
+    spec previous = early.jobs[i - 1]
+    sooner_starts_no_later(
+      early.stops,
+      early.start_of(routes, i - 1) + previous.work,
+      late.start_of(routes, i - 1) + previous.work,
+      routes.between(previous.kind, job.kind)?.time else 0s,
+      job.work,
+    )
   }
 }

@@ -32,6 +32,7 @@ pub fn approve(routes: Routes, pool: Plan, limits: [Moment], order: [Size]) -> P
     plan.kind == pool.kind and plan.free_at == pool.free_at and plan.jobs.size == pool.jobs.size
   }
 
+  claim if result is some(plan) { plan.stops == pool.stops }
   claim if result is some(plan) { is_in_arrival_order(plan.jobs) and plan.has_routes(routes) }
   claim if result is some(plan) {
     every job in plan.jobs { pool.jobs.has(job) }

@@ -86,6 +86,7 @@ pub spec fn is_admission(
 ) -> Bool {
   longer.kind == plan.kind
     and longer.free_at == plan.free_at
+    and longer.stops == plan.stops
     and longer.jobs.size == plan.jobs.size + 1
     and is_in_arrival_order(longer.jobs)
     and longer.has_routes(routes)
@@ -98,6 +99,7 @@ pub spec fn is_admission(
 pub spec fn is_revision(routes: Routes, before: Plan, after: Plan) -> Bool {
   after.kind == before.kind
     and after.free_at == before.free_at
+    and after.stops == before.stops
     and after.jobs.size == before.jobs.size
     and (is_in_arrival_order(after.jobs) or not is_in_arrival_order(before.jobs))
     and (after.has_routes(routes) or not before.has_routes(routes))

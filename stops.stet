@@ -78,6 +78,8 @@ pub fn Stops.switch_end(self, begin: Moment, time: Span) -> Moment {
 
 // Returns when work starts on a machine that's free at that time, and has to switch first.
 pub fn Stops.start_after(self, free_at: Moment, switching: Span, work: Span) -> Moment {
+  claim result == @start_time(free_at, switching, work)
+
   @first_fit(@switch_end(free_at, switching), work)
 }
 
@@ -112,4 +114,13 @@ pub spec fn Stops.is_switch_end(self, begin: Moment, time: Span, end: Moment) ->
     and (@running_time(begin, end) == time.micros()
       or (end == last_moment and @running_time(begin, end) < time.micros()))
     and (end == begin or @running_time(begin, end - 1us) < time.micros())
+}
+
+// Work starts at the first time that it fits once the switch has ended.
+pub spec fn Stops.start_time(self, free_at: Moment, switching: Span, work: Span) -> Moment {
+  opaque
+
+  claim result >= free_at and @have_room(result, work)
+
+  @first_fit(@switch_end(free_at, switching), work)
 }

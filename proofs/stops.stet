@@ -47,3 +47,47 @@ proof fn ends_in_a_gap(stops: Stops, begin: Moment, from: Moment, to: Moment) {
   gap_counts_in_full(stops, from, to)
   running_time_adds_up(stops, begin, from, to)
 }
+
+pub proof fn no_switch_takes_no_time(stops: Stops, free_at: Moment, work: Span) {
+  claim stops.start_time(free_at, 0s, work) == stops.first_fit(free_at, work)
+}
+
+proof fn sooner_switch_ends_no_later(stops: Stops, early: Moment, late: Moment, time: Span) {
+  require early <= late
+  claim stops.switch_end(early, time) <= stops.switch_end(late, time)
+
+  spec first = stops.switch_end(early, time)
+  spec second = stops.switch_end(late, time)
+  if first > second {
+    running_time_adds_up(stops, early, late, second)
+    running_time_adds_up(stops, early, second, first - 1us)
+  }
+}
+
+pub proof fn sooner_starts_no_later(
+  stops: Stops,
+  early: Moment,
+  late: Moment,
+  switching: Span,
+  work: Span,
+) {
+  require early <= late
+  claim stops.start_time(early, switching, work) <= stops.start_time(late, switching, work)
+
+  sooner_switch_ends_no_later(stops, early, late, switching)
+}
+
+// Two switches in a row end when one would that took the time of both.
+pub proof fn switches_add_up(stops: Stops, begin: Moment, first: Span, rest: Span, work: Span) {
+  claim stops.start_time(stops.switch_end(begin, first), rest, work)
+    == stops.start_time(begin, first + rest, work)
+
+  spec via = stops.switch_end(begin, first)
+  spec apart = stops.switch_end(via, rest)
+  spec whole = stops.switch_end(begin, first + rest)
+  running_time_adds_up(stops, begin, via, apart)
+  if apart > via { running_time_adds_up(stops, begin, via, apart - 1us) }
+  if apart < whole { running_time_adds_up(stops, begin, apart, whole - 1us) }
+  if whole < apart { running_time_adds_up(stops, begin, whole, apart - 1us) }
+  prove apart == whole
+}
