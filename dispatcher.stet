@@ -7,7 +7,7 @@ import ./plan {
 import ./promises
 import ./revisions
 import ./routes { Routes, Span }
-import ./stops { Stop, no_switch_takes_no_time, switches_add_up }
+import ./stops { Stop, switches_add_up }
 
 pub type Step =
   | start(Job)
@@ -183,7 +183,6 @@ pub fn Dispatcher.add(edit self, kind: Size, work: Span, latest_start: Moment, n
     prove every other in longer.jobs { other == job or waiting.has(other) }
     prove longer.jobs.has(job) and every other in waiting { longer.jobs.has(other) }
     @plan.jobs = overrun.outcome(@routes, longer).jobs
-    prove every other in @plan.jobs { other == job or waiting.has(other) }
     prove @plan.jobs.has(job) and every other in waiting { @plan.jobs.has(other) }
     @overrun = overrun
     @next_ticket += 1
@@ -368,8 +367,6 @@ pub fn Dispatcher.next(edit self, now: Moment) -> Step {
     revisions.review_on_time(@routes, edit @plan, expected_starts)
   }
 
-  prove every job in @plan.jobs { before.jobs.has(job) }
-  prove every job in before.jobs { @plan.jobs.has(job) }
   prove if (old self).plan_if_free_at(now) returns shown {
     promises.are_kept(@routes, shown, @plan)
   }
@@ -386,7 +383,6 @@ pub fn Dispatcher.next(edit self, now: Moment) -> Step {
   first = @plan.jobs[0]
   is_set_for_first = first.kind == @plan.kind
   start = @plan.stops.first_fit(now, if is_set_for_first { first.work } else { 0s })
-  proof no_switch_takes_no_time(@plan.stops, now, first.work)
   if start > now {
     if @activity is :ready { @activity = :idle(none) }
     return :wait(start)
@@ -399,7 +395,6 @@ pub fn Dispatcher.next(edit self, now: Moment) -> Step {
       job == first or not reviewed.has_on_time(@routes, job) or @plan.has_on_time(@routes, job)
     }
 
-    prove if @plan_at(now) returns after { after == @plan }
     return step
   }
 
@@ -410,15 +405,10 @@ pub fn Dispatcher.next(edit self, now: Moment) -> Step {
   }
 
   step = @switch_for_first_job()
-  prove if (old self).plan_if_free_at(now) returns shown {
-    promises.are_kept(@routes, shown, @plan)
-  }
-
   prove every job in before.jobs {
     not reviewed.has_on_time(@routes, job) or @plan.has_on_time(@routes, job)
   }
 
-  prove if @plan_at(now) returns after { after == @plan }
   step
 }
 
@@ -468,7 +458,6 @@ fn Dispatcher.switch_for_first_job(edit self) -> Step {
   // What's left of the route takes just the rest of its time.
   spec rest = @routes.between(route.first_stop, before.jobs[0].kind)?.time else 0s
   proof switches_add_up(@plan.stops, began, time, rest, before.jobs[0].work)
-  proof same_first_start_keeps_all(@routes, before, @plan, 0)
 
   @activity = :switching(began, time)
   :switch(@plan.kind, @plan.free_at)

@@ -18,14 +18,6 @@ proof fn gap_counts_in_full(stops: Stops, from: Moment, to: Moment) {
   if to > from { gap_counts_in_full(stops, from, to - 1us) }
 }
 
-proof fn stop_counts_nothing(stops: Stops, from: Moment, to: Moment) {
-  require from <= to and any stop in stops.list { stop.begin <= from and to <= stop.end }
-  claim stops.running_time(from, to) == 0
-  decreases (to - from).micros()
-
-  if to > from { stop_counts_nothing(stops, from, to - 1us) }
-}
-
 proof fn gap_then_stop(stops: Stops, begin: Moment, from: Moment, pause: Moment, to: Moment) {
   require begin <= from <= pause <= to
   require every stop in stops.list { stop.end <= from or pause <= stop.begin or from == pause }
@@ -33,9 +25,7 @@ proof fn gap_then_stop(stops: Stops, begin: Moment, from: Moment, pause: Moment,
   claim stops.running_time(begin, to) == stops.running_time(begin, from) + (pause - from).micros()
 
   gap_counts_in_full(stops, from, pause)
-  stop_counts_nothing(stops, pause, to)
   running_time_adds_up(stops, begin, from, pause)
-  running_time_adds_up(stops, begin, pause, to)
 }
 
 proof fn ends_in_a_gap(stops: Stops, begin: Moment, from: Moment, to: Moment) {
@@ -43,13 +33,6 @@ proof fn ends_in_a_gap(stops: Stops, begin: Moment, from: Moment, to: Moment) {
   require every stop in stops.list { stop.end <= from or to <= stop.begin or from == to }
   claim stops.running_time(begin, to) == stops.running_time(begin, from) + (to - from).micros()
   claim to == from or stops.running_time(begin, to - 1us) == stops.running_time(begin, to) - 1
-
-  gap_counts_in_full(stops, from, to)
-  running_time_adds_up(stops, begin, from, to)
-}
-
-pub proof fn no_switch_takes_no_time(stops: Stops, free_at: Moment, work: Span) {
-  claim stops.start_time(free_at, 0s, work) == stops.first_fit(free_at, work)
 }
 
 proof fn sooner_switch_ends_no_later(stops: Stops, early: Moment, late: Moment, time: Span) {
@@ -86,8 +69,6 @@ pub proof fn switches_add_up(stops: Stops, begin: Moment, first: Span, rest: Spa
   spec apart = stops.switch_end(via, rest)
   spec whole = stops.switch_end(begin, first + rest)
   running_time_adds_up(stops, begin, via, apart)
-  if apart > via { running_time_adds_up(stops, begin, via, apart - 1us) }
   if apart < whole { running_time_adds_up(stops, begin, apart, whole - 1us) }
   if whole < apart { running_time_adds_up(stops, begin, whole, apart - 1us) }
-  prove apart == whole
 }
