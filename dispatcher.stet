@@ -211,7 +211,9 @@ pub fn Dispatcher.book(edit self, stop: Stop, now: Moment) {
   claim every job in @plan.jobs { (old @plan.jobs).has(job) }
   claim every job in old @plan.jobs { @plan.jobs.has(job) }
   claim @plan.kind == old @plan.kind and @activity == old @activity
-  claim if @activity is :working(_) { @plan.free_at == old @plan.free_at }
+  claim if @activity is :ready | :working(_) { @plan.free_at == old @plan.free_at }
+  claim if @activity is :idle(_) { @plan.free_at == min(old @plan.free_at, now) }
+  claim (@overrun is not none) == ((old self).is_overrunning(now) and @plan.jobs.size > 0)
 
   // Only the stop does any harm. The new order keeps the promises of the old one, timed again.
   claim if (old self).plan_on_arrival(now) returns shown and @plan_at(now) returns after {
