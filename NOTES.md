@@ -48,8 +48,8 @@
   the rescues. Each that was shown on time as it arrived is rescued in its turn, on the same terms.
 - Once an item has arrived during an overrun, `order` shows what would follow if the overrun ended
   at that moment, with its rescues and with each arrival in its place. If it's work that has run
-  over, that's so even when the clock is set back. Until an item or a stop is accepted, `order` shows
-  the last order timed again, with no rescues.
+  over, that's so even when the clock is set back. Until an item or a stop is accepted, `order`
+  shows the last order timed again, with no rescues.
 - During an overrun, items that can all be on time stay so, even if an arrival can't.
 - The item that was waiting wins over an arrival. An order shown during an overrun with arrivals is
   worked out afresh for each moment. It holds if the overrun ends then, and a longer overrun may
@@ -68,7 +68,8 @@
 - An item with a work time of 0s never goes ahead of one whose cutoff had passed as it arrived. If
   one-way switches leave it no other place, it's refused as `:no_room`.
 - An urgent item takes the earlier items of its kind forward with it.
-- Of two orders that cost the same, the one with fewer switches wins, and then the present one.
+- Of two orders that cost the same, the one with fewer switches wins, and then the present one. With
+  stops, the search of the whole queue may miss that, if a wait evens the two out.
 - The machine idles only after an item, when none of that kind is waiting and nobody's late. It
   stops at `max_idle` after the run's last item, or sooner at the time of a switch away and back,
   and leaves enough slack for one more item as long as the last. Each item that starts begins this
@@ -87,7 +88,7 @@
   fit around the stops too. `max_idle` is by the clock, so a stop or a wait uses it up.
 - The machine doesn't idle at all if the idle would end only because an item of 0s has to start
   before a stop, since that would leave it the last microsecond.
-- A stop can't be called off. One that's over is kept, and counts again if the clock is set back.
+- A stop that's over is kept, and counts again if the clock is set back.
 - The time that's passed in is believed, even if it goes backward.
 - An item is refused if the work wouldn't end before the last `Moment`. If `now` itself nears that
   `Moment`, projected times stop there, as all arithmetic on a `Moment` does.

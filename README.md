@@ -2,7 +2,8 @@
 A queue that serves items in runs of the same kind, to save the time of switching a printer's paper,
 a mixer's color or a worker's dataset. You give it a table of switching times, and items with work
 times and latest starts. It says whether to go on with the run, idle briefly or switch, and projects
-the order with any lateness. It reads no clock and never waits, so you pass in the time.
+the order with any lateness. It plans around the breaks, nights and other stops that you book. It
+reads no clock and never waits, so you pass in the time.
 
 Add it with `stet add DIR local/changeovers`, where DIR is this folder.
 
@@ -19,11 +20,12 @@ fn main() {
 
   var printer = Queue<Paper, Text>.new(switches, :plain, max_idle: 30s)
   var now = Clock.now()
+  printer.book_stop(now + 20m, now + 30m, now)
   printer.add("poster", :glossy, work: 3m, latest_start: now + 10m, now: now)
   printer.add("memo", :plain, work: 1m, latest_start: now + 1h, now: now)
   printer.add("thesis", :plain, work: 20m, latest_start: now + 1h, now: now)
 
-  // The memo fits in before the poster is due, and the thesis doesn't.
+  // The memo fits in before the poster is due, and the thesis has to wait for the stop.
   for slot in printer.order(now) {
     Console.print("{slot.item} starts in {slot.start - now}, {slot.lateness} late")
   }
@@ -36,7 +38,7 @@ fn main() {
         Console.print("load {paper} paper")
         now = until
       }
-      :idle(until) | :busy(until) => now = until
+      :idle(until) | :wait(until) | :busy(until) => now = until
       :empty => break
     }
   }
@@ -50,6 +52,7 @@ demo/main.stet is a longer example, with arrivals during the day and a forbidden
 |-|-|
 | `Queue<Kind, Item>.new(switches, kind, max_idle)` | Makes a queue for a machine that's set for `kind`. A switch that isn't listed is forbidden. |
 | `add(item, kind, work, latest_start, now)` | Queues an item, even one that will be late. It fails with a `Refusal` for an unknown kind, an impossible work time, or if forbidden switches leave the item no place. |
+| `book_stop(begin, end, now)` | Books a stop and reorders the queue, even if that makes items late. It fails with a `StopRefusal` unless the stop ends after it begins and after `now`. |
 | `next(now)` | Returns the next action, and takes it that you do it. |
 | `order(now)` | Lists the waiting items in their projected order, each with its `start` and `lateness`. |
 | `size()` | Counts the waiting items. |
@@ -58,26 +61,42 @@ demo/main.stet is a longer example, with arrivals during the day and a forbidden
 |-|-|-|
 | `:start(item)` | Work on the item. | When the work ends, early or late. Never before, as the call says that it has ended. |
 | `:switch(kind, until)` | Switch to that kind. | At `until`. |
-| `:busy(until)` | Let the last switch finish. | At `until`. |
-| `:idle(until)` | Wait for more of the same kind. | At `until`, or right after you add any item. |
+| `:busy(until)` | Let the last switch finish. A new stop can put `until` back. | At `until`. |
+| `:idle(until)` | Wait for more of the same kind. | At `until`, or right after you add any item or stop. |
+| `:wait(until)` | Wait, since a stop keeps the next item or switch from starting. | At `until`, or right after you add any item or stop. |
 | `:empty` | Nothing. | After you add an item. |
 
+## Stops
+A stop lasts from `begin` up to, but not including, `end`. One that has already begun counts from
+`now`, and those that overlap or touch count as one. A stop can't be called off.
+
+- **Nothing starts during a stop,** and an item only starts if its work time is up by the next one.
+- **An item that's too long for every gap is accepted, and goes after the last stop that's booked.**
+  The later items of its kind wait behind it. Each further stop can put them all off again, so look
+  at `order` if you keep booking nights ahead.
+- **A switch pauses for a stop,** even one that's booked while it's under way, and then takes the
+  rest of its time. Work that's under way goes on. The machine keeps its kind.
+- **Booking a stop rescues the items that it makes late,** on the same terms as after an overrun.
+  Lateness is by the clock, so it includes the stops.
+
 ## How it chooses
-An item that's projected on time stays on time, as long as the machine keeps its times. Within that
-rule, each `add` and `next` looks for an order in which nobody's late, with little switching. If
-somebody has to be late, it weighs a minute of switching as 15 minutes of lateness. So once one item
-is late by a minute, it and a new arrival may both be left an hour late to save a ten-minute switch.
-NOTES.md has the finer rules.
+An item that's projected on time stays on time, as long as the machine keeps its times and no new
+stop is in its way. Within that rule, each `add`, `book_stop` and `next` looks for an order in which
+nobody's late, with little switching. Time that's lost waiting because an item doesn't fit before a
+stop counts as switching, and the stop itself doesn't. If somebody has to be late, it weighs a
+minute of switching as 15 minutes of lateness. So once one item is late by a minute, it and a new
+arrival may both be left an hour late to save a ten-minute switch. NOTES.md has the finer rules.
 
 - **If some order has everyone on time, it takes one,** for up to 100 waiting items of up to four
   kinds, and for up to nine items of any kinds. That counts an arrival, and not the table's other
-  kinds. It holds during and after an overrun too. Up to nine items, it also switches the least.
+  kinds. It holds around stops, and during and after an overrun. Up to nine items, it also loses the
+  least time to switches and waits.
 - **With more items or kinds it still looks, but may give up.** Up to 100 items, a search makes
   about 200,000 tries at what to do next. For n items beyond that it makes about 1,000,000,000 / n²,
   and 2,000 from about 700 items on. If that's too few for the whole queue, it reorders only the
   most urgent items, and with over 15 kinds it may not look at all. Of 240 drawn batches of 100
   items in six kinds that could be on time, all were. With 500 items, 16 of 20 were projected on
-  time.
+  time. With over 200 items and a stop ahead, it moves fewer runs at a time, to stay quick.
 - **It uses all the slack that you give it.** If work can overrun, make the latest starts earlier.
 - **After an overrun, it rescues the items that were on time,** where that makes no other item late.
   Items that you add during the overrun are placed after those rescues, so they cost nobody one.
@@ -89,10 +108,10 @@ NOTES.md has the finer rules.
   the start that's shown, unless the machine idles. The order is worked out afresh for each moment,
   so if somebody has to be late, an arrival that was shown on time may have to give way to an item
   that was waiting. A microsecond more can do that, so pass the same `now` to `order` and `next` if
-  they have to agree.
-- **Only work or a switch can overrun.** A late call after `:idle` or `:empty`, or before the first
-  action, isn't an overrun. An item that you add then gets its place at once, and can cost another a
-  rescue.
+  they have to agree. All that goes for a stop that's booked during an overrun too.
+- **Only work or a switch can overrun.** A late call after `:idle`, `:wait` or `:empty`, or before
+  the first action, isn't an overrun. An item that you add then gets its place at once, and can cost
+  another a rescue.
 - **Keeping promises has a price.** On a machine that's close to full, breaking off runs for items
   that are on time can leave more items late than simply finishing each run would.
 - **A call takes time in proportion to the queue's length.** With ten kinds, filling and draining a
@@ -102,11 +121,14 @@ NOTES.md has the finer rules.
 - **A queue that only just fits, or just fails to, costs more.** With up to 100 items, the slowest
   call that was found took 0.4 s (test/hard.stet has some). Filling and draining such a queue of
   1,000 to 5,000 items took up to about a second longer.
+- **Stops cost some more.** With up to 100 items, the slowest call that was found took 0.6 s. With
+  ten kinds, 1,000 items and 60 stops filled and drained in under a second, or in 1 to 7 s if all of
+  them arrived during one overrun (test/stops.stet).
 
 ## What's proved
 The proofs cover each call that returns. Those of `Queue` are checked for kinds and items of Int,
-and for the types that the demo and test/large.stet use. The scheduler under it only sees numbers,
-so its proofs don't depend on your types.
+and for the types that the demo and the scripts in test/ use. The scheduler under it only sees
+numbers, so its proofs don't depend on your types.
 
 **Items**
 - `order` lists every item that's been accepted and hasn't started, once each and with its own kind.
@@ -114,35 +136,49 @@ so its proofs don't depend on your types.
 - The item that starts is of the machine's kind, and is the oldest waiting item of that kind.
 
 **Switches**
-- Every switch is in your table. Until its full listed time has passed, `next` only answers `:busy`.
+- Every switch is in your table. Until it has had its full listed time outside the stops, `next`
+  only answers `:busy`. That counts the stops that are booked while it's under way.
 - A route from one kind to another is a chain of listed switches, and its time is the sum of theirs.
   No chain is quicker, and none is missed. A route can't circle, unless it takes 36,000 years.
 
+**Stops**
+- A stop is refused just when it doesn't end after it begins and after now, and then nothing
+  changes. Otherwise just its time from now on is added to the stops, and no other call changes
+  them.
+- No item starts, or is shown to start, during a stop or when its work time would run into one. No
+  switch begins during a stop, and no idle runs into one.
+- A `:wait` is until a later time. That's the first item's start if the machine is set for it, and
+  otherwise the end of the stop that's under way.
+
 **Projected times**
-- Every order has a route to each item. Each start counts all the work and the routes ahead of it,
-  from when the machine is free.
+- Every order has a route to each item. Each start is the first time that the item fits, after all
+  the work and the routes ahead of it, from when the machine is free.
 - The machine counts as free when the started item's work time is up, or at the `until` of a switch
   or an idle. It counts as free now if that time has passed, or if an item has arrived during the
-  idle or while the work was running over.
+  idle or while the work was running over. A new stop can change when a switch or an idle ends, and
+  counts as an arrival does while work is running over.
 - An item's lateness is how far its start is past its latest start, or else 0s.
-- The order shown is the last one, timed again, unless an item has arrived during an overrun.
-- After such an arrival, `next` keeps the items in exactly the order that's shown at that moment.
+- The order shown is the last one, timed again, unless an item or a stop has come during an overrun.
+- After that, `next` keeps the items in exactly the order that's shown at that moment.
   Unless it idles, each also keeps exactly the start that's shown.
 
 **Promises**
 - If `order` shows an item on time, then after an `add` or a `next` at the same moment it still
   does, or the item has started. That covers longer runs, switches, idles, arrivals and rescues.
-- No call puts a late item back past its cutoff, or any further if it's already past. The cutoff is
-  its latest start (or its arrival, if that's later) plus twice the wait that it faced as far back
-  as the table allows, and it never changes.
+- No `add` or `next` puts a late item back past its cutoff, or any further if it's already past. The
+  cutoff is its latest start (or its arrival, if that's later) plus twice the wait that it faced as
+  far back as the table allows, and it never changes.
+- `book_stop` keeps both those promises for the old order, timed again around the new stop. So only
+  the stop itself makes an item late, and never the reordering.
 - Outside an overrun, a new item is on time if it would be at the back, and else within its cutoff.
 - Each `:idle` ends within `max_idle` of the call, and leaves every waiting item on time.
 
 ### Where the proofs stop
 The searches aren't proved. Each order that they propose is checked, on every call, by a proved
-check, and the call would panic if that failed. The same goes for the order after an arrival during
-an overrun. So which items an order has, their order within a kind, its routes and the promises are
-checked at run time wherever the order changes. What's proved is that no order gets past unchecked.
+check, and the call would panic if that failed. The same goes for the order after an arrival or a
+new stop during an overrun, and for an idle's leaving everyone on time. So which items an order has,
+their order within a kind, its routes and the promises are checked at run time wherever the order
+changes. What's proved is that no order gets past unchecked.
 
 The proofs are about one call. They don't say that an item or a table is ever accepted, that a
 rescue is made, that an order with everyone on time is found, or that an item is served in the end.
@@ -154,7 +190,7 @@ much more time than the overrun took.
 - That nobody is left late, and no arrival refused for want of room, if some order has everyone on
   time. After each call, the model works out whether one does, for up to 100 items of four kinds.
 - That with up to nine items waiting, every rescue is made that some order allows, and an arrival
-  during an overrun costs none. Drawn overruns are compared with trying every order.
+  during an overrun costs none. Drawn overruns and new stops are compared with trying every order.
 - That an item is only refused if the table has no place for it, no order has room for it, or its
   work is out of range. Room is checked against every order, for up to nine items.
 - Which tables are refused.
@@ -164,5 +200,5 @@ much more time than the overrun took.
 - How good the order is: against every order for short queues, and by simulated days of work.
 - That no call panics, even with extreme times on tables with one-way switches.
 
-A plain model in tests/model.tests checks the rules through the public calls, with generated tables
-and arrivals.
+A plain model in tests/model.tests checks the rules through the public calls, with generated tables,
+arrivals and stops.
