@@ -1,32 +1,35 @@
 # Notes
 
 ## Open questions about the spec
-- **If a stop is booked during an overrun, may an item that it makes late be rescued at the expense
-  of one that arrived earlier in that overrun?** Rule 7 says that the waiting item wins, and rule 3
-  that an item that's shown on time stays so. At the moment of the booking, rule 3 wins. If the
-  overrun goes on, the order is worked out afresh, and the waiting item wins.
-- **Should an item that's too long for every gap hold up its kind for as long as stops are booked?**
-  It does, since it goes after the last stop, and rule 1 keeps its kind behind it. So a user who
-  keeps booking nights ahead puts them off each time, and rule 5 only holds once the booking ends.
+- **Should a cancellation call off a switch that's under way for the cancelled item?** The machine
+  should waste no more time on that item, but rule 4 gives every switch its full time. Rule 4 wins,
+  and only the rest of a chain of switches is dropped.
+- **Should a cancellation bring the others' cutoffs forward?** It doesn't. An item that arrived
+  behind a mistyped one keeps the distant cutoff that its long wait gave it. If it's still late
+  after the cancellation, later arrivals can put it back that far.
+- **During an overrun, may an item that a cancellation puts on time cost another its rescue?** It
+  may, since the others move up first, and no rescue makes an item late.
 
 ## Rules that must always hold
 1. Items of one kind leave in the order they arrived.
 2. A forbidden switch is never made, and an item only starts on a machine that's set for its kind.
-3. An item that's projected on time is never made late by a longer run, an idle, an arrival or a
-   rescue. During an overrun with arrivals, that goes for the order shown at the moment of the call.
-   As long as the machine keeps its times, only a new stop can make it late.
+3. An item that's projected on time is never made late by a longer run, an idle, an arrival, a
+   cancellation or a rescue. During an overrun with arrivals, that goes for the order shown at the
+   moment of the call. As long as the machine keeps its times, only a new stop can make it late.
 4. Every switch gets its full listed time, outside the stops.
 5. A late item isn't put off for ever, except by one new stop after another.
-6. Every item that's accepted is in the projected order until it leaves, and it leaves once.
+6. Every item that's accepted is in the projected order until it leaves, and it leaves once, by
+   starting or by being cancelled. A cancelled item is never shown or started again.
 7. Adding an item during an overrun, of work or of a switch, never leaves late a waiting item that
    the queue would otherwise have saved. With more than nine waiting, the search may miss a rescue.
-   The one exception is an arrival that one-way switches force ahead of others, as below.
-8. After an arrival during an overrun, asking for the next action moves no item from the start
-   that's shown at that moment, unless the machine idles.
-9. Nobody is left late by an arrival, a new stop or an action if some allowed order has everyone on
-   time around the stops, and an arrival isn't refused for want of room if such an order has a place
-   for it. That holds for up to 100 waiting items of up to four kinds, counting the arrival, and for
-   up to nine of any kinds.
+   The exceptions are below: an arrival that one-way switches force ahead of others, and one that's
+   shown on time at the moment of a new stop or a cancellation.
+8. After an arrival or a cancellation during an overrun, asking for the next action moves no item
+   from the start that's shown at that moment, unless the machine idles.
+9. Nobody is left late by an arrival, a cancellation, a new stop or an action if some allowed order
+   has everyone on time around the stops, and an arrival isn't refused for want of room if such an
+   order has a place for it. That holds for up to 100 waiting items of up to four kinds, counting
+   the arrival, and for up to nine of any kinds.
 10. No item is started during a stop, or when its work time would run into a stop that's booked.
 
 ## Other rules that a user would notice
@@ -48,8 +51,8 @@
   the rescues. Each that was shown on time as it arrived is rescued in its turn, on the same terms.
 - Once an item has arrived during an overrun, `order` shows what would follow if the overrun ended
   at that moment, with its rescues and with each arrival in its place. If it's work that has run
-  over, that's so even when the clock is set back. Until an item or a stop is accepted, `order`
-  shows the last order timed again, with no rescues.
+  over, that's so even when the clock is set back. Until an item or a stop is accepted, or an item
+  is cancelled, `order` shows the last order timed again, with no rescues.
 - During an overrun, items that can all be on time stay so, even if an arrival can't.
 - The item that was waiting wins over an arrival. An order shown during an overrun with arrivals is
   worked out afresh for each moment. It holds if the overrun ends then, and a longer overrun may
@@ -80,6 +83,11 @@
   itself that takes time. A repeated row and a diagonal of zeros are accepted.
 - A stop that's booked during an overrun makes the overrun's rescues along with its own. From then
   on, `order` shows what would follow if the overrun ended at that moment, as after an arrival.
+- If a stop is booked or an item is cancelled during an overrun, an arrival that's shown on time
+  stays so at that moment, even if that costs a waiting item its rescue. If the overrun goes on, the
+  waiting item wins.
+- An item that's too long for every gap holds up its kind for as long as further stops are booked,
+  unless it's cancelled.
 - A stop may put a late item past its cutoff. The wait from which a cutoff is worked out is by the
   clock, so it includes the stops that were booked by then.
 - An item or a switch of 0s doesn't start during a stop either, nor at its very beginning.
@@ -89,6 +97,15 @@
 - The machine doesn't idle at all if the idle would end only because an item of 0s has to start
   before a stop, since that would leave it the last microsecond.
 - A stop that's over is kept, and counts again if the clock is set back.
+- After a cancellation, the others first move up in the order that's shown, and the queue then
+  reorders. An item that moving up puts on time stays so, unless it stands in the way of a rescue
+  during an overrun with arrivals. One that's still late is weighed as usual, and isn't owed a
+  rescue unless it was on time before the machine fell behind.
+- A cancellation ends an idle or a wait, but only if it takes an item out. The run's `max_idle` goes
+  on counting.
+- A cancellation makes the rescues that are due at that moment, whether from an overrun or a late
+  call. During an overrun, `order` then shows what would follow if it ended at that moment, as after
+  an arrival, and each item that the cancellation leaves on time is rescued in its turn.
 - The time that's passed in is believed, even if it goes backward.
 - An item is refused if the work wouldn't end before the last `Moment`. If `now` itself nears that
   `Moment`, projected times stop there, as all arithmetic on a `Moment` does.
