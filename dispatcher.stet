@@ -7,7 +7,7 @@ import ./plan {
 import ./promises
 import ./revisions
 import ./routes { Routes, Span }
-import ./stops { Stop, switches_add_up }
+import ./stops { Stop, first_moment, switches_add_up }
 
 pub type Step =
   | start(Job)
@@ -68,8 +68,6 @@ pub type Dispatcher {
   claim every pub method {
     identical(@routes, old @routes) and @max_idle == old @max_idle
   }
-
-const first_moment = Moment.epoch() - Duration.from_seconds(Int.max_value())
 
 pub fn Dispatcher.new(take routes: Routes, kind: Size, max_idle: Span) -> Dispatcher {
   claim identical(result.routes, old routes) and result.max_idle == max_idle

@@ -4,6 +4,7 @@ part proofs/stops
 
 import ./routes { Span }
 
+pub const first_moment = Moment.epoch() - Duration.from_seconds(Int.max_value())
 pub const last_moment = Moment.epoch() + Duration.from_seconds(Int.max_value())
 
 // It lasts from `begin` up to, but not including, `end`.
@@ -40,6 +41,11 @@ pub fn Stops.left_at(self, now: Moment) -> [Stop] {
   @list[@list.partition_point(stop => stop.end <= now)..]
 }
 
+// Returns the stops that begin before that time.
+fn Stops.begun_before(self, time: Moment) -> [Stop] {
+  @list[..@list.partition_point(stop => stop.begin < time)]
+}
+
 // Returns the first time from `ready` on at which that much work can be done in one go.
 pub fn Stops.first_fit(self, ready: Moment, work: Span) -> Moment {
   claim result >= ready and @have_room(result, work)
@@ -51,6 +57,24 @@ pub fn Stops.first_fit(self, ready: Moment, work: Span) -> Moment {
   for stop in @left_at(ready) {
     if start < stop.begin and start + work <= stop.begin { break }
     start = stop.end
+  }
+
+  start
+}
+
+// Returns the last such time that's no later than `limit`. Times stop at the first Moment.
+pub fn Stops.last_fit(self, limit: Moment, work: Span) -> Moment {
+  claim result <= limit and (@have_room(result, work) or result == first_moment)
+  claim every start: Moment {
+    start > limit or start <= result or not @have_room(start, work)
+  }
+
+  // Even work of 0s has to start before a stop does.
+  lead = max(work, 1us)
+  var start = limit
+  for stop in reverse @begun_before(limit + lead) {
+    if stop.end <= start { break }
+    start = stop.begin - lead
   }
 
   start
@@ -74,6 +98,27 @@ pub fn Stops.switch_end(self, begin: Moment, time: Span) -> Moment {
 
   proof ends_in_a_gap(self, begin, resumed, resumed + left)
   resumed + left
+}
+
+// Returns the last time at which a switch can be due, and have had its time by `end`.
+pub fn Stops.switch_begin(self, end: Moment, time: Span) -> Moment {
+  claim result <= end
+  claim @running_time(result, end) == time.micros()
+    or (result == first_moment and @running_time(result, end) < time.micros())
+
+  var paused = end, left = time
+  for stop in reverse @begun_before(end) {
+    invariant paused <= end and @running_time(paused, end) == (time - left).micros()
+
+    gap = max(paused - stop.end, 0s)
+    if left <= gap { break }
+    proof stop_then_gap(self, stop.begin, min(stop.end, paused), paused, end)
+    left -= gap
+    paused = stop.begin
+  }
+
+  proof begins_in_a_gap(self, paused - left, paused, end)
+  paused - left
 }
 
 // Returns when work starts on a machine that's free at that time, and has to switch first.

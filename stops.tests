@@ -49,3 +49,24 @@ test "a switch only counts the minutes outside the stops" (
 
   expect stops_of(booked).switch_end(at(begin), time * 1m) == at(end)
 }
+
+test "work starts by a limit just if it's ready by the last time that it fits" (
+  booked: List<(Minute, Length)>,
+  limit: Minute,
+) {
+  work = each(0m, 1m, 4m, 15m)
+  stops = stops_of(booked)
+  last = stops.last_fit(at(limit), work)
+  expect stops.first_fit(last, work) == last and last <= at(limit)
+  expect stops.first_fit(last + 1us, work) > at(limit)
+}
+
+test "a switch ends by a time just if it's due by its last beginning" (
+  booked: List<(Minute, Length)>,
+  end: Minute,
+) {
+  time = each(0m, 1m, 4m, 15m)
+  stops = stops_of(booked)
+  last = stops.switch_begin(at(end), time)
+  expect stops.switch_end(last, time) <= at(end) and stops.switch_end(last + 1us, time) > at(end)
+}

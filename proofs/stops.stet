@@ -35,6 +35,26 @@ proof fn ends_in_a_gap(stops: Stops, begin: Moment, from: Moment, to: Moment) {
   claim to == from or stops.running_time(begin, to - 1us) == stops.running_time(begin, to) - 1
 }
 
+proof fn stop_then_gap(stops: Stops, from: Moment, resume: Moment, to: Moment, end: Moment) {
+  require from <= resume <= to <= end
+  require every stop in stops.list { stop.end <= resume or to <= stop.begin or resume == to }
+  require any stop in stops.list { stop.begin <= from and resume <= stop.end }
+  claim stops.running_time(from, end) == (to - resume).micros() + stops.running_time(to, end)
+
+  gap_then_stop(stops, from, from, from, resume)
+  running_time_adds_up(stops, from, resume, end)
+  begins_in_a_gap(stops, resume, to, end)
+}
+
+proof fn begins_in_a_gap(stops: Stops, from: Moment, to: Moment, end: Moment) {
+  require from <= to <= end
+  require every stop in stops.list { stop.end <= from or to <= stop.begin or from == to }
+  claim stops.running_time(from, end) == (to - from).micros() + stops.running_time(to, end)
+
+  gap_counts_in_full(stops, from, to)
+  running_time_adds_up(stops, from, to, end)
+}
+
 proof fn sooner_switch_ends_no_later(stops: Stops, early: Moment, late: Moment, time: Span) {
   require early <= late
   claim stops.switch_end(early, time) <= stops.switch_end(late, time)
