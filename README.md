@@ -171,14 +171,16 @@ numbers, so its proofs don't depend on your types.
 - `book_stop` keeps both those promises for the old order, timed again around the new stop. So only
   the stop itself makes an item late, and never the reordering.
 - Outside an overrun, a new item is on time if it would be at the back, and else within its cutoff.
-- Each `:idle` ends within `max_idle` of the call, and leaves every waiting item on time.
+- Each `:idle` ends within `max_idle` of the call, and leaves every waiting item on time, even if one
+  more item like the last is done first. That rests on no check at run time, and working out the
+  idle can't panic.
 
 ### Where the proofs stop
 The searches aren't proved. Each order that they propose is checked, on every call, by a proved
 check, and the call would panic if that failed. The same goes for the order after an arrival or a
-new stop during an overrun, and for an idle's leaving everyone on time. So which items an order has,
-their order within a kind, its routes and the promises are checked at run time wherever the order
-changes. What's proved is that no order gets past unchecked.
+new stop during an overrun. So which items an order has, their order within a kind, its routes and
+the promises are checked at run time wherever the order changes. What's proved is that no order gets
+past unchecked.
 
 The proofs are about one call. They don't say that an item or a table is ever accepted, that a
 rescue is made, that an order with everyone on time is found, or that an item is served in the end.

@@ -80,6 +80,22 @@ pub proof fn sooner_starts_no_later(
   sooner_switch_ends_no_later(stops, early, late, switching)
 }
 
+// Work that fits at `start` begins by then, if the switch has had its time.
+pub proof fn timely_switch_starts_by(
+  stops: Stops,
+  free_at: Moment,
+  switching: Span,
+  work: Span,
+  start: Moment,
+) {
+  require free_at <= start and stops.running_time(free_at, start) == switching.micros()
+  require stops.have_room(start, work)
+  claim stops.start_time(free_at, switching, work) <= start
+
+  spec end = stops.switch_end(free_at, switching)
+  if end > start { running_time_adds_up(stops, free_at, start, end - 1us) }
+}
+
 // Two switches in a row end when one would that took the time of both.
 pub proof fn switches_add_up(stops: Stops, begin: Moment, first: Span, rest: Span, work: Span) {
   claim stops.start_time(stops.switch_end(begin, first), rest, work)
