@@ -50,8 +50,8 @@ StopRefusal is Shown {
 pub type Action<Kind, Item> =
   | start(Item)  // Work on this item, which has left the queue.
   | switch(Kind, Moment)  // Switch to this kind.
-  | idle(Moment)  // Wait for more of the same kind. If you add an item or a stop, ask again then.
-  | wait(Moment)  // A stop is in the way. If you add an item or a stop, ask again then.
+  | idle(Moment)  // Wait for more of the same kind. If you add, cancel or book, ask again then.
+  | wait(Moment)  // A stop is in the way. If you add, cancel or book, ask again then.
   | busy(Moment)  // The last switch hasn't had its full time yet.
   | empty  // Nothing is waiting.
 
@@ -221,6 +221,18 @@ pub fn Queue.add(
   span = Span.of(work) else fail :negative_work
   ticket = @dispatcher.add(number, span, latest_start, now)
   @items[ticket] = item
+}
+
+// Takes out each waiting item that passes the test, and returns them in the order that they
+// arrived. The others move up and are reordered. If no item passes, nothing changes.
+pub fn Queue.cancel(edit self, is_unwanted: fn(Item) -> Bool, now: Moment) -> List<Item> {
+  tickets = @items.keys().sorted().filter(ticket => {
+    is_unwanted(@items.get(ticket) else panic("every ticket has an item"))
+  })
+
+  if tickets.is_empty() { return [] }
+  @dispatcher.cancel(Set.of(tickets), now)
+  tickets.map(ticket => @items.swap_remove(ticket) else panic("every ticket has an item"))
 }
 
 // Books a time in which the machine stands still, from `begin` up to but not including `end`. If it

@@ -49,7 +49,7 @@ pub type Dispatcher {
   pub readonly max_idle: Span,
   pub readonly plan: Plan,
   activity: Activity,
-  overrun: Overrun? = none,  // It's kept from an overrun's first arrival or new stop to its end.
+  overrun: Overrun? = none,  // It's kept from the first change during an overrun to its end.
   pub readonly next_ticket: Int,
 }
   claim is_in_arrival_order(@plan.jobs)
@@ -244,6 +244,29 @@ pub fn Dispatcher.book(edit self, stop: Stop, now: Moment) {
     ongoing.show(revised)
     if not promises.keeps(@routes, pool, @plan_at(now)) { panic("a stop broke a promise") }
   }
+}
+
+// Takes the jobs that have those tickets out of the plan, and reorders the rest.
+pub fn Dispatcher.cancel(edit self, tickets: Set<Int>, now: Moment) {
+  shown = @plan_on_arrival(now)
+  var rest = shown.without(tickets)
+  if @is_overrunning(now) and not rest.jobs.is_empty() {
+    var overrun = @overrun else Overrun.new(@plan)
+    overrun.cancel(@routes, tickets, shown)
+    @plan.jobs = overrun.outcome(@routes, rest).jobs
+    @overrun = overrun
+    return
+  }
+
+  // If the caller is late in asking what to do, the rescues that `next` would make are made now.
+  expected = @plan.starts_by_ticket(@routes)
+  expected_starts = rest.jobs.map(job => expected.get(job.ticket) else panic("a job has a start"))
+  revisions.review_on_time(@routes, edit rest, expected_starts)
+
+  // An idle or a wait is over, but work or a switch goes on.
+  if @activity is :ready | :idle(_) { @plan.free_at = rest.free_at }
+  @plan.jobs = rest.jobs
+  @overrun = none
 }
 
 // An idle or a wait can't run over in this sense, since an arrival ends it.
@@ -479,7 +502,7 @@ pub fn Dispatcher.projection(self, now: Moment) -> List<(Job, Moment)> {
 
 // Returns the projected order for a machine that's free at that time.
 fn Dispatcher.plan_if_free_at(self, free_at: Moment) -> Plan {
-  // It's the last order, timed again, unless a job or a stop has come during an overrun.
+  // It's the last order, timed again, unless the jobs or the stops changed during an overrun.
   claim result.kind == @plan.kind and result.free_at == free_at
   claim if @overrun is none { result.jobs == @plan.jobs }
   claim is_reordering(Plan { ..@plan, free_at }, result) and result.has_routes(@routes)
@@ -489,7 +512,8 @@ fn Dispatcher.plan_if_free_at(self, free_at: Moment) -> Plan {
 }
 
 // If the machine should have been free by now, the best guess is that it's about to be. That goes
-// for work that a job or a stop has found running over, even if the clock has been set back since.
+// for work that an earlier change has found running over, even if the clock has been set back
+// since.
 pub fn Dispatcher.plan_at(self, now: Moment) -> Plan {
   claim result.free_at
     == if now >= @plan.free_at or (@overrun is not none and @activity is :working(_)) {
@@ -506,7 +530,7 @@ pub fn Dispatcher.plan_at(self, now: Moment) -> Plan {
   @plan_if_free_at(if is_work_overdue { now } else { max(@plan.free_at, now) })
 }
 
-// An arrival or a new stop ends an idle or a wait, since the caller then asks what to do next.
+// An arrival, a cancellation or a new stop ends an idle or a wait, as the caller then asks again.
 fn Dispatcher.plan_on_arrival(self, now: Moment) -> Plan {
   claim result == if @activity is :idle(_) { Plan { ..@plan, free_at: now } } else { @plan_at(now) }
   claim if @overrun is none { result.kind == @plan.kind and result.jobs == @plan.jobs }

@@ -19,7 +19,7 @@ data Arrival { job: Job, limit: Moment }
 pub type Overrun {
   waiting: Plan,  // It has the `free_at` and the stops that were expected before the overrun.
   arrivals: List<Arrival>,
-  latest: Plan,  // The order that was shown after the last arrival or new stop. It has every stop.
+  latest: Plan,  // The order that was shown after the last change. It has every stop.
 }
 
 pub fn Overrun.new(waiting: Plan) -> Overrun { Overrun { waiting, arrivals: [], latest: waiting } }
@@ -48,6 +48,14 @@ pub fn Overrun.with_arrival(
 
 // Takes the order that's shown after a stop has been booked.
 pub fn Overrun.show(edit self, take revised: Plan) { @latest = revised }
+
+// Takes out the jobs that have those tickets. `shown` is the projected order as they're cancelled.
+pub fn Overrun.cancel(edit self, routes: Routes, tickets: Set<Int>, shown: Plan) {
+  @waiting = @waiting.without(tickets)
+  @arrivals.retain(arrival => not tickets.has(arrival.job.ticket))
+  @latest = shown.without(tickets)
+  revisions.review_on_time(routes, edit @latest, @latest.starts(routes))
+}
 
 // Returns what `replay` gives for the time of the order that's shown. After an arrival, that's the
 // same order, so the whole queue needn't be searched again.

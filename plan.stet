@@ -42,6 +42,12 @@ pub fn Plan.starts(self, routes: Routes) -> List<Moment> {
   starts
 }
 
+pub fn Plan.starts_by_ticket(self, routes: Routes) -> Map<Int, Moment> {
+  var starts = Map<Int, Moment>()
+  for i, start in @starts(routes) { starts[@jobs[i].ticket] = start }
+  starts
+}
+
 // Returns how long every job could be put back and still be on time. It's negative if one is late.
 pub fn Plan.least_slack(self, routes: Routes) -> Duration {
   claim every i, job in @jobs { result <= job.latest_start - @start_of(routes, i) }
@@ -101,6 +107,11 @@ pub fn Plan.with_job_at(self, place: Size, job: Job) -> Plan {
   var longer = copy self
   longer.jobs.insert(place, job)
   longer
+}
+
+// Returns the plan without the jobs that have those tickets. The others move up.
+pub fn Plan.without(self, tickets: Set<Int>) -> Plan {
+  Plan { ..self, jobs: @jobs.filter(job => not tickets.has(job.ticket)) }
 }
 
 // The claims are written in terms of these definitions, which are never compiled.

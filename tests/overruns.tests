@@ -1,7 +1,7 @@
 // Items that arrive while work or a switch is running over. An item's name begins with its kind,
 // where a is white, b is red and c is black.
 import random
-import ./paint { Color, Mixer, add_all, at, book, even_table, order_text, table_of }
+import ./paint { Color, Mixer, add_all, at, book, cancel, even_table, order_text, table_of }
 
 // Returns a mixer that should finish a1 at minute 5.
 fn working_on_a1(a2_by: Int = 999, b_by: Int = 20) -> Mixer {
@@ -280,4 +280,23 @@ test "asking late after a wait isn't an overrun" {
   // In an overrun, b's rescue would be shown.
   add_all(edit mixer, 7, [("a3", :white, 5, 999)])
   expect order_text(mixer, 7) == "a2@7 a3@12 b@27+7 c@42+42"
+}
+
+test "an item that's cancelled during an overrun is gone, whenever that ends" {
+  var mixer = ending_a_run()
+  add_all(edit mixer, 6, [("b2", :red, 5, 30), ("c2", :black, 5, 999)])
+  expect cancel(edit mixer, 7, ["c2", "b1"]) == "b1 c2"
+  expect order_text(mixer, 7) == "b2@17 c1@32" and order_text(mixer, 9) == "b2@19 c1@34"
+  expect cancel(edit mixer, 9, ["b2", "c1"]) == "c1 b2"
+  expect order_text(mixer, 10) == "" and mixer.next(at(10)) == :empty
+}
+
+test "a cancellation during an overrun puts everyone on time at once if some order can" {
+  var mixer = Mixer.new(even_table(), :white, 0s)
+  add_all(edit mixer, 0, [("a1", :white, 5, 0), ("b1", :red, 5, 18), ("b2", :red, 5, 100)])
+  expect mixer.next(at(0)) == :start("a1")
+  add_all(edit mixer, each(0, 6), [("c1", :black, 5, 18)])
+  expect order_text(mixer, 7) == "b1@17 b2@22 c1@37+19"
+  expect cancel(edit mixer, 7, ["b1"]) == "b1"
+  expect order_text(mixer, 7) == "c1@17 b2@32" and order_text(mixer, 8) == "c1@18 b2@33"
 }

@@ -33,6 +33,11 @@ pub fn book(edit mixer: Mixer, now: Int, begin: Int, end: Int) {
   mixer.book_stop(at(begin), at(end), at(now))
 }
 
+// Cancels the items that have those names, and returns the names that come back.
+pub fn cancel(edit mixer: Mixer, now: Int, names: [Str]) -> Text {
+  mixer.cancel(item => names.has(item), at(now)).join(" ")
+}
+
 // Writes the projected order as in "a@0 b@15+3", where b starts at 15 and is 3 minutes late.
 pub fn order_text(mixer: Mixer, now: Int) -> Text {
   mixer.order(at(now))
