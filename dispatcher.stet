@@ -437,10 +437,10 @@ pub fn Dispatcher.next(edit self, now: Moment) -> Step {
 
 fn Activity.ended_at(self, now: Moment) -> Activity {
   match self {
-    :ready | :switching(_, _) => :ready
+    :ready | :switching(_, _) | :idle(none) => :ready
     :working(work) => :idle(Lull { since: now, last_work: work })
     // If the clock has been set back, the lull mustn't grow by that much.
-    :idle(lull) => :idle(lull.map(known => Lull { ..known, since: min(known.since, now) }))
+    :idle(some(lull)) => :idle(Lull { ..lull, since: min(lull.since, now) })
   }
 }
 

@@ -105,3 +105,27 @@ test "an arrival that has to go first is accepted if some order has everyone on 
     expect add(edit shop, item) and not shop.shows_anyone_late()
   }
 }
+
+test "a batch that can be on time is, once the items that were mixed in with it are cancelled" {
+  var rng = random.new(each(0..15))
+  var shop = random_shop(edit rng)
+  expect shop.add(0, 5, 0) and shop.next() is not none
+  if each(false, true) { shop.book_drawn(edit rng, 800) }
+
+  overrun = each(0, 1)
+  shop.finish()
+  var ended = copy shop
+  ended.pass(overrun)
+  batch = ended.draw_batch(edit rng, [12, 30, 100][rng.below(3)], 0, rng.below(20))
+  var extras = List<Int>()
+  for i, item in shuffled(edit rng, batch) {
+    if i == batch.size / 2 { shop.pass(overrun) }
+    _ = add(edit shop, item)
+    if rng.below(5) == 0 and shop.add(item.kind, rng.below(20), rng.below(100)) {
+      extras.push(shop.waiting[shop.waiting.size - 1].id)
+    }
+  }
+
+  shop.cancel(extras)
+  expect not shop.shows_anyone_late()
+}

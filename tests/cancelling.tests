@@ -108,6 +108,18 @@ test "a cancellation costs no rescue when the first action is asked for late" {
   expect order_text(mixer, 3) == "b1@13 c1@28+28 a1@43"
 }
 
+test "a queue that's emptied during a wait is like any other empty one if the clock is set back" {
+  var waited = Mixer.new(even_table(), :white, 0s)
+  book(edit waited, 0, 60, 90)
+  var unused = copy waited
+  add_all(edit waited, 0, [("a1", :white, 70, 200)])
+  expect waited.next(at(0)) == :wait(at(90)) and cancel(edit waited, 10, ["a1"]) == "a1"
+  expect waited.next(at(10)) == :empty and unused.next(at(10)) == :empty
+  add_all(edit waited, 8, [("a2", :white, 5, 200)])
+  add_all(edit unused, 8, [("a2", :white, 5, 200)])
+  expect order_text(waited, 8) == order_text(unused, 8)
+}
+
 unique type Voucher { number: Int }
 
 test "each waiting item is tested once, in order of arrival, and needn't be one that can be copied" {

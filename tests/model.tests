@@ -22,7 +22,7 @@ pub type Shop {
   is_switching: Bool = false,
   is_waiting: Bool = false,
   wait_end: Int = 0,
-  has_overrun_arrival: Bool = false,  // An item or a stop has come during the present overrun.
+  has_overrun_change: Bool = false,  // The items or the stops have changed during this overrun.
   pub readonly stop_count: Int = 0,
   stopped: Set<Int> = Set(),         // Each minute of each stop is here.
   last_switch: (Int, Int) = (0, 0),  // This is when it began, and its listed time.
@@ -95,7 +95,7 @@ fn Shop.start_after(self, from: Int, free_at: Int, kind: Int, work: Int) -> Int?
 fn Shop.starts(self, order: [Item]) -> List<Int>? { @starts_from(@shown_free_at(), order) }
 
 fn Shop.shown_free_at(self) -> Int {
-  is_overdue = @is_working and @has_overrun_arrival  // Even if the clock has been set back.
+  is_overdue = @is_working and @has_overrun_change  // Even if the clock has been set back.
   if is_overdue { @now } else { max(@now, @free_at) }
 }
 
@@ -208,7 +208,7 @@ pub fn Shop.add(edit self, kind: Int, work: Int, slack: Int) -> Bool {
   wait = (offered else panic("an item with no place was accepted")) - @now
   @cutoffs.push(max(item.latest_start, @now) + 2 * wait)
   if @is_working or @is_switching {
-    if @now > @free_at { @has_overrun_arrival = true }
+    if @now > @free_at { @has_overrun_change = true }
   } else if @waiting.is_empty() {
     @free_at = max(@free_at, @now)  // The machine has had nothing to do until now.
   }
@@ -248,7 +248,7 @@ pub fn Shop.book(edit self, delay: Int, length: Int) {
   if @is_resting() { @free_at = min(@free_at, @now) }
   @wait_end = @now
   if (@is_working or @is_switching) and @now > @free_at and not @waiting.is_empty() {
-    @has_overrun_arrival = true
+    @has_overrun_change = true
   }
 
   // The stop may harm anyone, but the new order may not add to that.
@@ -268,13 +268,49 @@ pub fn Shop.book_drawn(edit self, edit rng: random.Rng, period: Int) {
   }
 }
 
+// Cancels the items that have those ids, whether they're waiting or not.
+pub fn Shop.cancel(edit self, ids: [Int]) {
+  unchanged = copy @queue
+  order = @order()
+  before = @timed_from(if @is_resting() { @now } else { @shown_free_at() }, order)
+  cancelled = @queue.cancel(item => ids.has(item.id), at(@now))
+  expect cancelled == @waiting.filter(item => ids.has(item.id))
+  if cancelled.is_empty() {
+    expect @queue == unchanged
+    return
+  }
+
+  @waiting.retain(item => not ids.has(item.id))
+  @wait_end = @now
+  if @is_working or @is_switching {
+    @has_overrun_change = (@has_overrun_change or @now > @free_at) and not @waiting.is_empty()
+  } else {
+    @free_at = if @is_resting() { @now } else { max(@free_at, @now) }
+  }
+
+  // Nobody loses by it. Outside an overrun, whoever gets on time by moving up stays so.
+  @expect_no_harm_since(before)
+  if not @has_overrun_change {
+    @expect_no_harm_since(@timed_from(@shown_free_at(), order.filter(item => not ids.has(item.id))))
+  }
+
+  if @shows_anyone_late() {
+    expect not @can_all_be_on_time(@waiting, @kind, @shown_free_at())
+  }
+}
+
+// Cancels each waiting item with a chance of one in that many.
+pub fn Shop.cancel_drawn(edit self, edit rng: random.Rng, odds: Int) {
+  @cancel(@waiting.filter(_ => rng.below(odds) == 0).map(item => item.id))
+}
+
 // An item that the table has a place for is only refused if it has to go ahead of others, and no
 // order has time for that. In a long queue, the search may miss one in which somebody's late.
 fn Shop.expect_no_room_for(self, item: Item) {
   expect @starts(@order() + [item]) is none
 
   is_busy = @is_working or @is_switching
-  is_overdue = (is_busy and @now > @free_at) or (@is_working and @has_overrun_arrival)
+  is_overdue = (is_busy and @now > @free_at) or (@is_working and @has_overrun_change)
   free_at = if is_overdue or @is_resting() { @now } else { max(@now, @free_at) }
   expect not @can_all_be_on_time(@waiting + [item], @kind, free_at)
   if @waiting.size >= 9 { return }
@@ -360,8 +396,8 @@ pub fn Shop.next(edit self) -> Item? {
     :empty => expect @waiting.is_empty()
   }
 
-  // After an arrival during an overrun, only an idle moves an item from the start that was shown.
-  if replace(edit @has_overrun_arrival, false) and (@is_working or @is_switching or @is_waiting) {
+  // After a change during an overrun, only an idle moves an item from the start that was shown.
+  if replace(edit @has_overrun_change, false) and (@is_working or @is_switching or @is_waiting) {
     var followed = @projection()
     if started is some(item) { followed[item.id] = @now }
     expect followed == shown

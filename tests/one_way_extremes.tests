@@ -9,7 +9,12 @@ const first_moment = Moment.epoch() - forever
 const last_moment = Moment.epoch() + forever
 
 type Kind = Int where 0 <= it < kind_count
-type Call = add(Kind, Duration, Moment, Moment) | book(Moment, Moment, Moment) | next(Moment)
+
+type Call =
+  | add(Kind, Duration, Moment, Moment)
+  | book(Moment, Moment, Moment)
+  | cancel(Kind, Moment)
+  | next(Moment)
 
 type Machine {
   queue: Queue<Int, Int>,
@@ -88,6 +93,17 @@ fn Machine.book(edit self, begin: Moment, end: Moment, now: Moment) {
   _ = @shown(now)
 }
 
+// Cancels every fourth item, beginning with that id.
+fn Machine.cancel(edit self, first: Int, now: Moment) {
+  before = @queue.order(now)
+  late = Set.of(before.filter_map(slot => if slot.lateness > 0s { slot.item + 0 } else { none }))
+  cancelled = @queue.cancel(id => id % 4 == first, now)
+  expect cancelled == @waiting.map(item => item.1).filter(id => id % 4 == first)
+  @waiting.retain(item => item.1 % 4 != first)
+  _ = @shown(now)
+  expect @queue.order(now).all(slot => slot.lateness == 0s or late.has(slot.item))
+}
+
 fn Machine.has_room(self, start: Moment, work: Duration) -> Bool {
   @stops.all(((begin, end)) => end <= start or begin - start >= max(work, 1us))
 }
@@ -153,6 +169,7 @@ test "no time causes a panic, a lost item or a wrong refusal, whichever switches
     match call {
       :add(kind, work, latest_start, now) => machine.add(kind, work.abs(), latest_start, now)
       :book(begin, end, now) => machine.book(begin, end, now)
+      :cancel(first, now) => machine.cancel(first, now)
       :next(now) => machine.next(now)
     }
   }
@@ -172,7 +189,7 @@ fn draw_moment(edit rng: random.Rng) -> Moment {
 }
 
 // Generated calls are mostly refused as out of range, so these are drawn to fill the queue.
-fn run_drawn_calls(seed: Int, has_stops: Bool) -> List<Refusal> {
+fn run_drawn_calls(seed: Int, has_stops: Bool, has_cancellations: Bool) -> List<Refusal> {
   var rng = random.new(seed), listed = Map<(Int, Int), Duration>()
   for from in 0..kind_count {
     for to in 0..kind_count {
@@ -188,6 +205,8 @@ fn run_drawn_calls(seed: Int, has_stops: Bool) -> List<Refusal> {
     if has_stops and rng.below(6) == 0 {
       begin = draw_moment(edit rng)
       machine.book(begin, begin + draw_duration(edit rng), now)
+    } else if has_cancellations and rng.below(6) == 0 {
+      machine.cancel(rng.below(4), now)
     } else if rng.below(4) == 0 {
       machine.next(now)
     } else {
@@ -202,6 +221,10 @@ fn run_drawn_calls(seed: Int, has_stops: Bool) -> List<Refusal> {
 test "drawn extreme times meet each refusal that a table or a time can cause" {
   var refusals = List<Refusal>()
   has_stops = each(false, true)
-  for seed in 0..200 { refusals.extend(run_drawn_calls(seed, has_stops)) }
+  has_cancellations = each(false, true)
+  for seed in 0..200 {
+    refusals.extend(run_drawn_calls(seed, has_stops, has_cancellations))
+  }
+
   expect refusals.has(:unreachable) and refusals.has(:no_room) and refusals.has(:out_of_range)
 }

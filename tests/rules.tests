@@ -5,7 +5,15 @@ type Kind = Int where 0 <= it < kind_count
 type Minutes = Int where 0 <= it <= 12
 type Slack = Int where -10 <= it <= 150
 type Delay = Int where -15 <= it <= 60
-type Event = add(Kind, Minutes, Slack) | book(Delay, Minutes) | pass(Minutes) | finish | next
+type Id = Int where 0 <= it < 12
+
+type Event =
+  | add(Kind, Minutes, Slack)
+  | book(Delay, Minutes)
+  | cancel(List<Id>)
+  | pass(Minutes)
+  | finish
+  | next
 
 fn drain(edit shop: Shop) {
   // A stop can cost two actions, which are an idle up to it and a wait.
@@ -32,6 +40,7 @@ test "every rule holds whatever the table and the calls" (
     match event {
       :add(kind, work, slack) => _ = shop.add(kind, work, slack)
       :book(delay, length) => shop.book(delay, length)
+      :cancel(ids) => shop.cancel(ids.map(id => Int(id)))
       :pass(time) => shop.pass(time)
       :finish => shop.finish()
       :next => _ = shop.next()
@@ -268,5 +277,44 @@ test "on a machine that keeps its times, only a new stop makes late an item that
 
     shop.finish()
     if shop.next() is some(item) and promised.has(item.id) { expect shop.now <= item.latest_start }
+  }
+}
+
+// Actions are far apart, so most cancellations come during an overrun, among arrivals and stops.
+test "every rule holds with items that are cancelled at any moment" {
+  var rng = random.new(each(0..200))
+  var shop = random_shop(edit rng)
+  most_calls = each(5, 25)
+  for _ in 0..100 / most_calls {
+    for _ in 0..rng.below(most_calls) {
+      match rng.below(12) {
+        0 => shop.book(rng.below(70) - 10, rng.below(20))
+        1 | 2 => shop.pass(rng.below(8) - 2)
+        3 | 4 => shop.cancel_drawn(edit rng, 1 + rng.below(8))
+        else => _ = shop.add(rng.below(kind_count), rng.below(13), rng.below(150))
+      }
+    }
+
+    _ = shop.next()
+    if rng.below(3) > 0 { shop.finish() }
+    shop.pass(rng.below(3))
+  }
+
+  drain(edit shop)
+}
+
+test "a short queue loses the least time after a cancellation, if nobody has to be late" {
+  var rng = random.new(each(0..100))
+  var shop = random_shop(edit rng)
+  if each(false, true) { shop.book_drawn(edit rng, 100) }
+  for _ in 0..10 {
+    _ = shop.add(rng.below(kind_count), rng.below(9), rng.below(100))
+  }
+
+  while shop.waiting.size > 1 {
+    shop.cancel([shop.waiting[rng.below(shop.waiting.size)].id])
+    best_end = shop.best_punctual_end([], shop.waiting) else continue
+    end = shop.best_punctual_end(shop.order(), []) else panic("somebody is late")
+    expect shop.first_fit(end, 0) == shop.first_fit(best_end, 0)
   }
 }
