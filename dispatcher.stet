@@ -171,7 +171,7 @@ pub fn Dispatcher.add(edit self, kind: Size, work: Span, latest_start: Moment, n
 
   limit = promises.limit(job, offered)
   if @is_overrunning(now) {
-    so_far = @overrun else Overrun.new(@plan)
+    so_far = @overrun else Overrun.new(@routes, @plan)
     overrun = so_far.with_arrival(@routes, job, limit, pool) else {
       fail if so_far.is_out_of_range(@routes, job, pool.free_at) { :out_of_range } else { :no_room }
     }
@@ -223,7 +223,7 @@ pub fn Dispatcher.book(edit self, stop: Stop, now: Moment) {
   if @overrun is none and @is_overrunning(now) and not @plan.jobs.is_empty() {
     // The order that's shown has none of the overrun's rescues yet, so they're made as well.
     expected_starts = @plan.starts(@routes)
-    @overrun = Overrun.new(@plan)
+    @overrun = Overrun.new(@routes, @plan)
   }
 
   pool.stops = pool.stops.with_stop(stop)
@@ -251,7 +251,7 @@ pub fn Dispatcher.cancel(edit self, tickets: Set<Int>, now: Moment) {
   shown = @plan_on_arrival(now)
   var rest = shown.without(tickets)
   if @is_overrunning(now) and not rest.jobs.is_empty() {
-    var overrun = @overrun else Overrun.new(@plan)
+    var overrun = @overrun else Overrun.new(@routes, @plan)
     overrun.cancel(@routes, tickets, shown)
     @plan.jobs = overrun.outcome(@routes, rest).jobs
     @overrun = overrun

@@ -6,23 +6,33 @@
 // order that's shown is the one for an overrun that ends at that moment.
 //
 // A stop that's booked meanwhile revises the order that's shown. For any other end, it counts as
-// part of the overrun, and so comes before all the arrivals.
+// part of the overrun, and so comes before all the arrivals. So does a cancellation.
 import ./plan { Job, Plan, is_reordering }
 import ./promises
 import ./revisions
 import ./routes { Routes }
 import ./search { max_pieces }
+import ./stops { last_moment }
 
 // `limit` is the job's latest start if it was on time as it arrived, and otherwise its cutoff.
 data Arrival { job: Job, limit: Moment }
 
+// An arrival that's on time in that order is owed a rescue from then on.
+fn Arrival.shown_in(self, routes: Routes, plan: Plan) -> Arrival {
+  Arrival { job: @job, limit: min(@limit, promises.limit(@job, start_in(routes, plan, @job))) }
+}
+
 pub type Overrun {
   waiting: Plan,  // It has the `free_at` and the stops that were expected before the overrun.
+  expected_starts: Map<Int, Moment>,  // Each waiting job that's on time by this is owed a rescue.
   arrivals: List<Arrival>,
   latest: Plan,  // The order that was shown after the last change. It has every stop.
 }
 
-pub fn Overrun.new(waiting: Plan) -> Overrun { Overrun { waiting, arrivals: [], latest: waiting } }
+pub fn Overrun.new(routes: Routes, waiting: Plan) -> Overrun {
+  expected_starts = waiting.starts_by_ticket(routes)
+  Overrun { waiting, expected_starts, arrivals: [], latest: waiting }
+}
 
 // Returns the overrun with one more arrival, or none if there's no room for it after the rescues.
 // `shown` is the projected order as the job arrives.
@@ -36,14 +46,20 @@ pub fn Overrun.with_arrival(
   before = @resume(routes, shown)
   after = try before.then(routes, job, plan => fit(routes, plan, Arrival { job, limit }))
   latest = after.plan
-  arrival = Arrival { job, limit: min(limit, promises.limit(job, start_in(routes, latest, job))) }
+  arrival = Arrival { job, limit }.shown_in(routes, latest)
   if @arrivals.size < max_pieces {
-    return Overrun { waiting: @waiting, arrivals: @arrivals + [arrival], latest }
+    return Overrun { ..self, arrivals: @arrivals + [arrival], latest }
   }
 
   // To replay every arrival would make each call slower than the last. So once there are more than
   // the search can order exactly, the earlier ones count as having been there from the start.
-  Overrun { waiting: Plan { ..@waiting, jobs: before.plan.jobs }, arrivals: [arrival], latest }
+  waiting = Plan { ..@waiting, jobs: before.plan.jobs }
+  Overrun {
+    waiting,
+    expected_starts: waiting.starts_by_ticket(routes),
+    arrivals: [arrival],
+    latest,
+  }
 }
 
 // Takes the order that's shown after a stop has been booked.
@@ -53,8 +69,27 @@ pub fn Overrun.show(edit self, take revised: Plan) { @latest = revised }
 pub fn Overrun.cancel(edit self, routes: Routes, tickets: Set<Int>, shown: Plan) {
   @waiting = @waiting.without(tickets)
   @arrivals.retain(arrival => not tickets.has(arrival.job.ticket))
-  @latest = shown.without(tickets)
-  revisions.review_on_time(routes, edit @latest, @latest.starts(routes))
+
+  // Whoever gets on time by moving up is owed a rescue too.
+  var rest = shown.without(tickets)
+  for edit arrival in @arrivals { arrival = arrival.shown_in(routes, rest) }
+  for ticket, start in @waiting_from(shown.free_at).starts_by_ticket(routes) {
+    edit expected = @expected_starts.get_or_insert(ticket, start)
+    expected = min(expected, start)
+  }
+
+  // Working the order out afresh finds one with nobody late if it can, and doesn't let an arrival
+  // move up into the time that a rescue needs. But it mustn't take back what has been shown.
+  if not rest.is_punctual(routes) {
+    afresh = @replay_afresh(routes, shown.free_at).plan
+    if promises.keeps(routes, shown, afresh, cancelled: tickets) { rest = afresh }
+  }
+
+  // Any rescues that are still possible go to the jobs that were waiting, and then to the arrivals.
+  revisions.review(routes, edit rest, @expected_starts_of(rest))
+  limits = Map.of(@arrivals, arrival => (arrival.job.ticket, arrival.limit))
+  revisions.review(routes, edit rest, rest.jobs.map(job => limits.get(job.ticket) else last_moment))
+  @latest = rest
 }
 
 // Returns what `replay` gives for the time of the order that's shown. After an arrival, that's the
@@ -90,9 +125,12 @@ pub fn Overrun.outcome(self, routes: Routes, last: Plan) -> Plan {
     else panic("the replay broke a rule")
 }
 
-// Reviews the jobs that were waiting, and admits the arrivals, for an overrun that ends at `end`.
 fn Overrun.replay(self, routes: Routes, end: Moment) -> Replay {
-  if end == @latest.free_at { return Replay.of(routes, @latest) }
+  if end == @latest.free_at { Replay.of(routes, @latest) } else { @replay_afresh(routes, end) }
+}
+
+// Reviews the jobs that were waiting, and admits the arrivals, for an overrun that ends at `end`.
+fn Overrun.replay_afresh(self, routes: Routes, end: Moment) -> Replay {
   var replay = Replay.of(routes, @reviewed(routes, end))
   if not replay.is_punctual and revisions.all_on_time(routes, replay.plan) is some(punctual) {
     replay = Replay { plan: punctual, is_punctual: true, usual: replay.plan }
@@ -111,9 +149,18 @@ fn Overrun.replay(self, routes: Routes, end: Moment) -> Replay {
 }
 
 fn Overrun.reviewed(self, routes: Routes, end: Moment) -> Plan {
-  var plan = Plan { ..@waiting, free_at: end, stops: @latest.stops }
-  revisions.review(routes, edit plan, @waiting.starts(routes))
+  var plan = @waiting_from(end)
+  revisions.review(routes, edit plan, @expected_starts_of(plan))
   plan
+}
+
+fn Overrun.waiting_from(self, end: Moment) -> Plan {
+  Plan { ..@waiting, free_at: end, stops: @latest.stops }
+}
+
+// An arrival has no expected start, since its turn comes after the others' rescues.
+fn Overrun.expected_starts_of(self, plan: Plan) -> List<Moment> {
+  plan.jobs.map(job => @expected_starts.get(job.ticket) else last_moment)
 }
 
 // The order part of the way through a replay. Each step looks for one with nobody late, and not

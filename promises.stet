@@ -66,13 +66,15 @@ pub fn reorder(routes: Routes, pool: Plan, jobs: [Job]) -> Plan? {
   approve(routes, pool, List.filled(pool.jobs.size, last_moment), order)
 }
 
-// Returns whether each job of `before` is in `after`, and starts there by its limit.
-pub fn keeps(routes: Routes, before: Plan, after: Plan) -> Bool {
-  claim if result { are_kept(routes, before, after) }
+// Returns whether each job of `before` is in `after`, and starts there by its limit, apart from
+// those that have the `cancelled` tickets.
+pub fn keeps(routes: Routes, before: Plan, after: Plan, cancelled: Set<Int> = Set()) -> Bool {
+  claim if result { are_kept_except(routes, before, after, cancelled) }
 
   places = indexes_by_ticket(after.jobs)
   starts = after.starts(routes)
   for i, promised in limits(routes, before) {
+    if cancelled.has(before.jobs[i].ticket) { continue }
     place = places.get(before.jobs[i].ticket) else return false
     if after.jobs[place] != before.jobs[i] or starts[place] > promised { return false }
   }
@@ -145,5 +147,18 @@ pub spec fn promised_start(job: Job, start: Moment) -> Moment {
 pub spec fn are_kept(routes: Routes, before: Plan, after: Plan) -> Bool {
   every i, job in before.jobs {
     after.starts_by(routes, job, promised_start(job, before.start_of(routes, i)))
+  }
+}
+
+// That goes for each job that doesn't have one of the `cancelled` tickets.
+pub spec fn are_kept_except(
+  routes: Routes,
+  before: Plan,
+  after: Plan,
+  cancelled: Set<Int>,
+) -> Bool {
+  every i, job in before.jobs {
+    cancelled.has(job.ticket)
+      or after.starts_by(routes, job, promised_start(job, before.start_of(routes, i)))
   }
 }

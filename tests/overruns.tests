@@ -300,3 +300,53 @@ test "a cancellation during an overrun puts everyone on time at once if some ord
   expect cancel(edit mixer, 7, ["b1"]) == "b1"
   expect order_text(mixer, 7) == "c1@17 b2@32" and order_text(mixer, 8) == "c1@18 b2@33"
 }
+
+test "a cancellation during an overrun shows its rescues, and costs none" {
+  var mixer = working_on_a1()
+  add_all(edit mixer, each(0, 6), [("c2", :black, 5, 999)])
+  expect cancel(edit mixer, 7, ["c2"]) == "c2"
+  expect order_text(mixer, 7) == "b@17 c@32+32 a2@47"
+  expect mixer.next(at(8)) == :switch(:red, at(18))
+}
+
+test "cancelling nothing during an overrun shows no rescue" {
+  var mixer = working_on_a1()
+  expect cancel(edit mixer, 7, ["a1"]) == "" and order_text(mixer, 7) == "a2@7 b@22+2 c@37+37"
+}
+
+// Returns a mixer in which a rescue of b at minute 7 would make a3 late.
+fn with_a_blocked_rescue() -> Mixer {
+  var mixer = Mixer.new(even_table(), :white, 0s)
+  add_all(edit mixer, 0, [("a1", :white, 5, 0), ("a2", :white, 4, 999), ("a3", :white, 1, 11)])
+  add_all(edit mixer, 0, [("b", :red, 5, 20), ("c", :black, 5, 0)])
+  expect mixer.next(at(0)) == :start("a1")
+  mixer
+}
+
+test "a cancellation makes at once a rescue that the cancelled item had ruled out" {
+  var mixer = with_a_blocked_rescue()
+  add_all(edit mixer, 7, [("a4", :white, 5, 11)])
+  expect order_text(mixer, 7) == "a2@7 a3@11 a4@12+1 b@27+7 c@42+42"
+
+  // Moving up would put a4 on time, but b was waiting before it came.
+  expect cancel(edit mixer, 7, ["a3"]) == "a3"
+  expect order_text(mixer, 7) == "b@17 c@32+32 a2@47 a4@51+40"
+}
+
+test "a cancellation's rescue spares an arrival that's shown on time, unless the overrun goes on" {
+  var mixer = with_a_blocked_rescue()
+  add_all(edit mixer, 7, [("a4", :white, 5, 15)])
+  expect cancel(edit mixer, 7, ["a3"]) == "a3"
+  expect order_text(mixer, 7) == "a2@7 a4@11 b@26+6 c@41+41"
+  expect order_text(mixer, 8) == "b@18 c@33+33 a2@48 a4@52+37"
+}
+
+test "an item is rescued from the rest of an overrun just if moving up has put it on time" {
+  (b_by, expected) = each((22, "b@18 c@33+33 a3@53"), (21, "a3@8 b@23+2 c@38+38"))
+  var mixer = Mixer.new(even_table(), :white, 0s)
+  add_all(edit mixer, 0, [("a1", :white, 5, 0), ("a2", :white, 30, 9), ("a3", :white, 5, 999)])
+  expect mixer.next(at(0)) == :start("a1")
+  add_all(edit mixer, each(0, 6), [("c", :black, 10, 0), ("b", :red, 5, b_by)])
+  expect cancel(edit mixer, 7, ["a2"]) == "a2"
+  expect order_text(mixer, 8) == expected
+}

@@ -130,3 +130,59 @@ test "an arrival during an overrun costs nobody a rescue, and is then rescued if
 
   expect tally.due >= 5 and tally.impossible >= 5
 }
+
+// Each item that was on time before the overrun, or as it arrived, is on time unless no order does
+// that without harm to the others.
+fn expect_no_rescue_left(shop: Shop, owed: Set<Int>, edit tally: Tally) {
+  starts = starts_if_free(shop)
+  for item in shop.waiting {
+    if not owed.has(item.id) or is_on_time(item, starts) { continue }
+    var limits = shop.limits(starts)
+    limits[item.id] = item.latest_start
+    expect not shop.can_meet(shop.waiting, limits, shop.now)
+    tally.impossible += 1
+  }
+}
+
+test "a cancellation during an overrun leaves no item late that some order could rescue" {
+  var rng = random.new(each(0..4)), tally = Tally {}
+  has_stops = each(false, true)
+  for _ in 0..400 {
+    var shop = shop_about_to_overrun(edit rng, 3 + rng.below(4), has_stops)
+    var owed = on_time_ids(shop)
+    for _ in 0..rng.below(4) {
+      shop.pass(1 + rng.below(3))
+      if not shop.add(rng.below(kind_count), rng.below(9), rng.below(60)) { continue }
+      arrival = shop.waiting[shop.waiting.size - 1]
+      if is_on_time(arrival, shop.projection()) { owed.add(arrival.id) }
+    }
+
+    if shop.waiting.is_empty() { continue }
+    shop.pass(1 + rng.below(8))
+    was_on_time = on_time_ids(shop)
+    shop.cancel([shop.waiting[rng.below(shop.waiting.size)].id])
+    expect_no_rescue_left(shop, owed, edit tally)
+    tally.due += on_time_ids(shop).intersection(owed).difference(was_on_time).size
+  }
+
+  expect tally.due >= 20 and tally.impossible >= 20
+}
+
+fn on_time_ids(shop: Shop) -> Set<Int> {
+  starts = shop.projection()
+  Set.of(shop.waiting.filter(item => is_on_time(item, starts)).map(item => item.id))
+}
+
+test "items that come and go during an overrun leave no trace on the order that follows it" {
+  var rng = random.new(each(0..100))
+  var shop = shop_about_to_overrun(edit rng, 2 + rng.below(12), each(false, true))
+  undisturbed = copy shop
+  for _ in 0..3 {
+    shop.pass(1 + rng.below(3))
+    _ = shop.add(rng.below(kind_count), rng.below(9), rng.below(60))
+  }
+
+  shop.cancel(shop.waiting[undisturbed.waiting.size..].map(item => item.id))
+  end = shop.now + 1 + rng.below(5)
+  expect at_time(shop, end).order_if_free() == at_time(undisturbed, end).order_if_free()
+}
