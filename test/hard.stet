@@ -60,6 +60,13 @@ fn time_calls(name: Str, jobs: [Job], stop_count: Int, is_overrun: Bool) {
     slowest = max(slowest, Clock.monotonic() - began)
   }
 
+  // One more item is cancelled, which leaves the queue as hard as it was.
+  queue.add(Job { kind: 0, work: 1s, due_in: 9999h }, 0, 1s, now + 9999h, now)
+  now += 1us
+  asked = Clock.monotonic()
+  if queue.cancel(job => job.due_in == 9999h, now).size != 1 { panic("nothing was cancelled") }
+  slowest = max(slowest, Clock.monotonic() - asked)
+
   if queue.order(now).all(slot => slot.lateness == 0s) { panic("nobody is late") }
   while queue.size() > 0 {
     began = Clock.monotonic()
