@@ -5,7 +5,7 @@
 pub module
 
 import ./dispatcher { Dispatcher }
-import ./plan { Job }
+import ./plan { Job, one_job_for_each_ticket }
 import ./routes { Routes, Span }
 import ./stops { Stop }
 
@@ -226,13 +226,92 @@ pub fn Queue.add(
 // Takes out each waiting item that passes the test, and returns them in the order that they
 // arrived. The others move up and are reordered. If no item passes, nothing changes.
 pub fn Queue.cancel(edit self, is_unwanted: fn(Item) -> Bool, now: Moment) -> List<Item> {
+  spec before = old @dispatcher.plan
+
+  // Just the items that pass leave, and the others are left as they were.
+  claim every job in before.jobs {
+    (old @items).get(job.ticket) is some(item)
+      and if is_unwanted(item) { not @items.has(job.ticket) } else { @still_has(old self, job) }
+  }
+
+  claim @size() + result.size == (old self).size()
+  claim if result.is_empty() { identical(self, old self) }
+
+  // They come back in the order of their tickets, which is that of their arrival.
+  spec arrived = (old @items).keys().sorted()
+  spec gone = arrived.filter(ticket => (old @items).get(ticket) is some(item) and is_unwanted(item))
+  claim result.size == gone.size and every i, item in result { (old self).holds(gone[i], item) }
+
+  // A cancellation can't change the stops or the machine's kind, or end a switch early.
+  claim @dispatcher.plan.stops == before.stops and @dispatcher.plan.kind == before.kind
+  claim every later: Moment {
+    @dispatcher.is_switching_at(later) == (old @dispatcher).is_switching_at(later)
+  }
+
+  // Whoever was shown on time is either cancelled or still shown on time.
+  claim if (old self).order(now) returns shown and @order(now) returns after {
+    every slot in shown {
+      slot.lateness > 0s or is_unwanted(slot.item) or shows_on_time(after, slot.item)
+    }
+  }
+
   tickets = @items.keys().sorted().filter(ticket => {
     is_unwanted(@items.get(ticket) else panic("every ticket has an item"))
   })
 
+  prove tickets == gone
+  prove every ticket: Int {
+    tickets.has(ticket) == (@items.get(ticket) is some(item) and is_unwanted(item))
+  }
+
   if tickets.is_empty() { return [] }
   @dispatcher.cancel(Set.of(tickets), now)
-  tickets.map(ticket => @items.swap_remove(ticket) else panic("every ticket has an item"))
+  spec jobs = @dispatcher.plan.jobs
+  prove every job in before.jobs { tickets.has(job.ticket) or jobs.has(job) }
+  prove every job in jobs { before.jobs.has(job) and not tickets.has(job.ticket) }
+
+  cancelled = remove_all(edit @items, tickets)
+  prove every job in jobs { @items.has(job.ticket) }
+  prove every ticket, _ in @items { (old @items).has(ticket) and not tickets.has(ticket) }
+  prove every ticket, _ in @items { before.jobs.any(job => job.ticket == ticket) }
+  prove every ticket, _ in @items { jobs.any(job => job.ticket == ticket) }
+  proof one_job_for_each_ticket(jobs, @items.keys())
+  cancelled
+}
+
+fn remove_all<Item: Owned>(edit items: Map<Int, Item>, tickets: [Int]) -> List<Item> {
+  claim result.size == tickets.size and items.size + result.size == old items.size
+  claim every i, ticket in tickets {
+    (old items).get(ticket) is some(item) and identical(item, result[i])
+  }
+
+  claim every ticket: Int {
+    if tickets.has(ticket) {
+      not items.has(ticket)
+    } else {
+      identical(items.get(ticket), (old items).get(ticket))
+    }
+  }
+
+  var removed = List<Item>()
+  for done, ticket in tickets {
+    invariant removed.size == done and items.size + done == old items.size
+    invariant every i in 0..done {
+      (old items).get(tickets[i]) is some(item) and identical(item, removed[i])
+    }
+
+    invariant every other: Int {
+      if tickets[..done].has(other) {
+        not items.has(other)
+      } else {
+        identical(items.get(other), (old items).get(other))
+      }
+    }
+
+    removed.push(items.swap_remove(ticket) else panic("every ticket has an item"))
+  }
+
+  removed
 }
 
 // Books a time in which the machine stands still, from `begin` up to but not including `end`. If it

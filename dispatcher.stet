@@ -2,7 +2,8 @@
 import ./idling { Lull }
 import ./overrun { Overrun }
 import ./plan {
-  Job, Plan, earlier_is_never_later, is_in_arrival_order, is_reordering, same_first_start_keeps_all,
+  Job, Plan, earlier_is_never_later, have_own_tickets, is_in_arrival_order, is_reordering,
+  moving_up_is_never_later, same_first_start_keeps_all,
 }
 import ./promises
 import ./revisions
@@ -55,9 +56,7 @@ pub type Dispatcher {
   claim is_in_arrival_order(@plan.jobs)
   claim @plan.has_routes(@routes)
   claim every job in @plan.jobs { job.ticket < @next_ticket }
-  claim every job in @plan.jobs {
-    every other in @plan.jobs { job.ticket != other.ticket or job == other }
-  }
+  claim have_own_tickets(@plan.jobs)
   claim if @overrun is not none {
     @activity is :working(_) | :switching(_, _) and @plan.jobs.size > 0
   }
@@ -248,13 +247,48 @@ pub fn Dispatcher.book(edit self, stop: Stop, now: Moment) {
 
 // Takes the jobs that have those tickets out of the plan, and reorders the rest.
 pub fn Dispatcher.cancel(edit self, tickets: Set<Int>, now: Moment) {
+  // Just those jobs leave, and no other is added or changed.
+  claim every job in old @plan.jobs { tickets.has(job.ticket) or @plan.jobs.has(job) }
+  claim every job in @plan.jobs { (old @plan.jobs).has(job) and not tickets.has(job.ticket) }
+  claim @next_ticket == old @next_ticket and @plan.stops == old @plan.stops
+
+  // Work or a switch goes on, but an idle or a wait is over.
+  claim @plan.kind == old @plan.kind and @activity == old @activity
+  claim if @activity is :working(_) | :switching(_, _) { @plan.free_at == old @plan.free_at }
+  claim if @activity is :ready { @plan.free_at == max(old @plan.free_at, now) }
+  claim if @activity is :idle(_) { @plan.free_at == now }
+  claim (@overrun is not none) == ((old self).is_overrunning(now) and @plan.jobs.size > 0)
+
+  // The others keep their promises. Outside an overrun, so do those that they get by moving up.
+  claim if (old self).plan_on_arrival(now) returns shown and @plan_at(now) returns after {
+    promises.are_kept_except(@routes, shown, after, tickets)
+      and (@overrun is not none or promises.are_kept(@routes, shown.without(tickets), after))
+  }
+
+  // That holds of the order that's shown too, though it counts an idle that's now over.
+  claim if (old self).plan_at(now) returns shown and @plan_at(now) returns after {
+    every job in @plan.jobs {
+      if shown.has_on_time(@routes, job) { after.has_on_time(@routes, job) }
+    }
+  }
+
   shown = @plan_on_arrival(now)
+  proof earlier_is_never_later(@routes, shown, @plan.free_at)
   var rest = shown.without(tickets)
+  proof moving_up_is_never_later(@routes, shown, tickets, rest)
+  spec waiting = @plan.jobs
+  prove every job in rest.jobs { waiting.has(job) and not tickets.has(job.ticket) }
+  prove every job in waiting { tickets.has(job.ticket) or rest.jobs.has(job) }
   if @is_overrunning(now) and not rest.jobs.is_empty() {
     var overrun = @overrun else Overrun.new(@routes, @plan)
     overrun.cancel(@routes, tickets, shown)
-    @plan.jobs = overrun.outcome(@routes, rest).jobs
+    spec revised = overrun.latest
+    prove every job in revised.jobs { waiting.has(job) and not tickets.has(job.ticket) }
+    prove every job in waiting { tickets.has(job.ticket) or revised.jobs.has(job) }
+    prove have_own_tickets(revised.jobs)
+    @plan.jobs = overrun.latest.jobs
     @overrun = overrun
+    prove if @plan_at(now) returns after { after == revised }
     return
   }
 
@@ -262,6 +296,9 @@ pub fn Dispatcher.cancel(edit self, tickets: Set<Int>, now: Moment) {
   expected = @plan.starts_by_ticket(@routes)
   expected_starts = rest.jobs.map(job => expected.get(job.ticket) else panic("a job has a start"))
   revisions.review_on_time(@routes, edit rest, expected_starts)
+  prove every job in rest.jobs { waiting.has(job) and not tickets.has(job.ticket) }
+  prove every job in waiting { tickets.has(job.ticket) or rest.jobs.has(job) }
+  prove promises.are_kept_except(@routes, shown, rest, tickets)
 
   // An idle or a wait is over, but work or a switch goes on.
   if @activity is :ready | :idle(_) { @plan.free_at = rest.free_at }

@@ -7,7 +7,9 @@
 //
 // A stop that's booked meanwhile revises the order that's shown. For any other end, it counts as
 // part of the overrun, and so comes before all the arrivals. So does a cancellation.
-import ./plan { Job, Plan, is_reordering }
+import ./plan {
+  Job, Plan, have_own_tickets, is_in_arrival_order, is_reordering, moving_up_is_never_later,
+}
 import ./promises
 import ./revisions
 import ./routes { Routes }
@@ -26,7 +28,7 @@ pub type Overrun {
   waiting: Plan,  // It has the `free_at` and the stops that were expected before the overrun.
   expected_starts: Map<Int, Moment>,  // Each waiting job that's on time by this is owed a rescue.
   arrivals: List<Arrival>,
-  latest: Plan,  // The order that was shown after the last change. It has every stop.
+  pub readonly latest: Plan,  // The order that was shown after the last change. It has every stop.
 }
 
 pub fn Overrun.new(routes: Routes, waiting: Plan) -> Overrun {
@@ -67,11 +69,16 @@ pub fn Overrun.show(edit self, take revised: Plan) { @latest = revised }
 
 // Takes out the jobs that have those tickets. `shown` is the projected order as they're cancelled.
 pub fn Overrun.cancel(edit self, routes: Routes, tickets: Set<Int>, shown: Plan) {
+  proved require is_in_arrival_order(shown.jobs) and shown.has_routes(routes)
+  claim is_reordering(shown.without(tickets), @latest) and @latest.has_routes(routes)
+  claim promises.are_kept_except(routes, shown, @latest, tickets)
+
   @waiting = @waiting.without(tickets)
   @arrivals.retain(arrival => not tickets.has(arrival.job.ticket))
 
   // Whoever gets on time by moving up is owed a rescue too.
   var rest = shown.without(tickets)
+  proof moving_up_is_never_later(routes, shown, tickets, rest)
   for edit arrival in @arrivals { arrival = arrival.shown_in(routes, rest) }
   for ticket, start in @waiting_from(shown.free_at).starts_by_ticket(routes) {
     edit expected = @expected_starts.get_or_insert(ticket, start)
@@ -81,12 +88,17 @@ pub fn Overrun.cancel(edit self, routes: Routes, tickets: Set<Int>, shown: Plan)
   // Working the order out afresh finds one with nobody late if it can, and doesn't let an arrival
   // move up into the time that a rescue needs. But it mustn't take back what has been shown.
   if not rest.is_punctual(routes) {
-    afresh = @replay_afresh(routes, shown.free_at).plan
+    afresh = @replay_afresh(routes, shown.free_at).checked(routes, rest)
     if promises.keeps(routes, shown, afresh, cancelled: tickets) { rest = afresh }
   }
 
+  prove promises.are_kept_except(routes, shown, rest, tickets)
+  prove is_reordering(shown.without(tickets), rest) and rest.has_routes(routes)
+
   // Any rescues that are still possible go to the jobs that were waiting, and then to the arrivals.
   revisions.review(routes, edit rest, @expected_starts_of(rest))
+  prove promises.are_kept_except(routes, shown, rest, tickets)
+  prove is_reordering(shown.without(tickets), rest) and rest.has_routes(routes)
   limits = Map.of(@arrivals, arrival => (arrival.job.ticket, arrival.limit))
   revisions.review(routes, edit rest, rest.jobs.map(job => limits.get(job.ticket) else last_moment))
   @latest = rest
@@ -120,9 +132,9 @@ pub fn Overrun.is_out_of_range(self, routes: Routes, job: Job, now: Moment) -> B
 // which has all the same jobs.
 pub fn Overrun.outcome(self, routes: Routes, last: Plan) -> Plan {
   claim is_reordering(last, result) and result.has_routes(routes)
+  claim if last == @latest and have_own_tickets(last.jobs) { result == last }
 
-  promises.reorder(routes, last, @replay(routes, last.free_at).plan.jobs)
-    else panic("the replay broke a rule")
+  @replay(routes, last.free_at).checked(routes, last)
 }
 
 fn Overrun.replay(self, routes: Routes, end: Moment) -> Replay {
@@ -175,6 +187,11 @@ data Replay {
 
 fn Replay.of(routes: Routes, take plan: Plan) -> Replay {
   Replay { is_punctual: plan.is_punctual(routes), plan }
+}
+
+// Returns the pool's jobs in the order that the replay has come to.
+fn Replay.checked(self, routes: Routes, pool: Plan) -> Plan {
+  promises.reorder(routes, pool, @plan.jobs) else panic("the replay broke a rule")
 }
 
 // Adds the job, which `admit` puts into a plan. Returns none if there's no room for it.

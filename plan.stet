@@ -1,6 +1,9 @@
 // An order for the waiting items, and the times at which they would start.
+
+part proofs/plan
+
 import ./routes { Routes, Span }
-import ./stops { Stops, last_moment, sooner_starts_no_later }
+import ./stops { Stops, last_moment, shortcut_starts_no_later, sooner_starts_no_later }
 
 // What the scheduling knows of an item. Tickets count up in order of arrival. The cutoff is how
 // far the job may be put back once it's late.
@@ -111,6 +114,10 @@ pub fn Plan.with_job_at(self, place: Size, job: Job) -> Plan {
 
 // Returns the plan without the jobs that have those tickets. The others move up.
 pub fn Plan.without(self, tickets: Set<Int>) -> Plan {
+  claim every job in @jobs { tickets.has(job.ticket) or result.jobs.has(job) }
+  claim every job in result.jobs { @jobs.has(job) and not tickets.has(job.ticket) }
+  claim if is_in_arrival_order(@jobs) { is_in_arrival_order(result.jobs) }
+
   Plan { ..self, jobs: @jobs.filter(job => not tickets.has(job.ticket)) }
 }
 
@@ -178,6 +185,12 @@ pub spec fn is_in_arrival_order(jobs: [Job]) -> Bool {
     every i in 0..j {
       if jobs[i].kind == jobs[j].kind { jobs[i].ticket < jobs[j].ticket }
     }
+  }
+}
+
+pub spec fn have_own_tickets(jobs: [Job]) -> Bool {
+  every job in jobs {
+    every other in jobs { job.ticket != other.ticket or job == other }
   }
 }
 

@@ -1,6 +1,6 @@
 // What a change of order may do to the jobs that are waiting. The search only proposes orders, and
 // this module decides whether one is allowed.
-import ./plan { Job, Plan, is_in_arrival_order, is_reordering }
+import ./plan { Job, Plan, have_own_tickets, is_in_arrival_order, is_reordering }
 import ./routes { Routes }
 import ./stops { last_moment }
 
@@ -33,6 +33,11 @@ pub fn approve(routes: Routes, pool: Plan, limits: [Moment], order: [Size]) -> P
   }
 
   claim if result is some(plan) { plan.stops == pool.stops }
+  claim if result is some(plan) {
+    order.size == plan.jobs.size
+      and every place, i in order { pool.jobs.get(i) == plan.jobs[place] }
+  }
+
   claim if result is some(plan) { is_in_arrival_order(plan.jobs) and plan.has_routes(routes) }
   claim if result is some(plan) {
     every job in plan.jobs { pool.jobs.has(job) }
@@ -60,6 +65,9 @@ pub fn approve(routes: Routes, pool: Plan, limits: [Moment], order: [Size]) -> P
 // or none if it would break any other rule.
 pub fn reorder(routes: Routes, pool: Plan, jobs: [Job]) -> Plan? {
   claim if result is some(plan) { is_reordering(pool, plan) and plan.has_routes(routes) }
+  claim if result is some(plan) and have_own_tickets(pool.jobs) {
+    if every job in jobs { pool.jobs.has(job) } { plan.jobs == jobs }
+  }
 
   indexes = indexes_by_ticket(pool.jobs)
   order = jobs.filter_map(job => indexes.get(job.ticket))
@@ -83,6 +91,10 @@ pub fn keeps(routes: Routes, before: Plan, after: Plan, cancelled: Set<Int> = Se
 }
 
 fn indexes_by_ticket(jobs: [Job]) -> Map<Int, Size> {
+  claim every job in jobs {
+    result.get(job.ticket) is some(i) and i < jobs.size and jobs[i].ticket == job.ticket
+  }
+
   var indexes = Map<Int, Size>()
   for i, job in jobs { indexes[job.ticket] = i }
   indexes

@@ -39,6 +39,16 @@ pub type Routes { listed: List<List<Span?>>, quickest: Chart }
       }
     }
   }
+  // Two routes that meet can be joined, and that's never quicker than the route between their ends.
+  claim every from: Size {
+    every stop: Size {
+      every to: Size {
+        if @between(from, stop) is some(first) and @between(stop, to) is some(second) {
+          @between(from, to) is some(route) and route.time <= first.time + second.time
+        }
+      }
+    }
+  }
 
 // listed[from][to] is the time of that switch, or none if it's forbidden.
 pub fn Routes.new(take listed: List<List<Span?>>) -> Routes {

@@ -108,3 +108,26 @@ pub proof fn switches_add_up(stops: Stops, begin: Moment, first: Span, rest: Spa
   if apart < whole { running_time_adds_up(stops, begin, apart, whole - 1us) }
   if whole < apart { running_time_adds_up(stops, begin, whole, apart - 1us) }
 }
+
+// Work starts no later after one switch than after two that take as long, with work between them.
+pub proof fn shortcut_starts_no_later(
+  stops: Stops,
+  free_at: Moment,
+  direct: Span,
+  first: Span,
+  between: Span,
+  second: Span,
+  work: Span,
+) {
+  require direct <= first + second
+  claim stops.start_time(free_at, direct, work)
+    <= stops.start_time(stops.start_time(free_at, first, between) + between, second, work)
+
+  spec saved = first + second - direct
+  switches_add_up(stops, free_at, saved, direct, work)
+  sooner_starts_no_later(stops, free_at, stops.switch_end(free_at, saved), direct, work)
+
+  spec end = stops.start_time(free_at, first, between) + between
+  switches_add_up(stops, free_at, first, second, work)
+  sooner_starts_no_later(stops, stops.switch_end(free_at, first), end, second, work)
+}
