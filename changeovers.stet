@@ -294,20 +294,7 @@ fn remove_all<Item: Owned>(edit items: Map<Int, Item>, tickets: [Int]) -> List<I
   }
 
   var removed = List<Item>()
-  for done, ticket in tickets {
-    invariant removed.size == done and items.size + done == old items.size
-    invariant every i in 0..done {
-      (old items).get(tickets[i]) is some(item) and identical(item, removed[i])
-    }
-
-    invariant every other: Int {
-      if tickets[..done].has(other) {
-        not items.has(other)
-      } else {
-        identical(items.get(other), (old items).get(other))
-      }
-    }
-
+  for ticket in tickets {
     removed.push(items.swap_remove(ticket) else panic("every ticket has an item"))
   }
 

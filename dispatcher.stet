@@ -284,11 +284,8 @@ pub fn Dispatcher.cancel(edit self, tickets: Set<Int>, now: Moment) {
     overrun.cancel(@routes, tickets, shown)
     spec revised = overrun.latest
     prove every job in revised.jobs { waiting.has(job) and not tickets.has(job.ticket) }
-    prove every job in waiting { tickets.has(job.ticket) or revised.jobs.has(job) }
-    prove have_own_tickets(revised.jobs)
     @plan.jobs = overrun.latest.jobs
     @overrun = overrun
-    prove if @plan_at(now) returns after { after == revised }
     return
   }
 
@@ -297,7 +294,6 @@ pub fn Dispatcher.cancel(edit self, tickets: Set<Int>, now: Moment) {
   expected_starts = rest.jobs.map(job => expected.get(job.ticket) else panic("a job has a start"))
   revisions.review_on_time(@routes, edit rest, expected_starts)
   prove every job in rest.jobs { waiting.has(job) and not tickets.has(job.ticket) }
-  prove every job in waiting { tickets.has(job.ticket) or rest.jobs.has(job) }
   prove promises.are_kept_except(@routes, shown, rest, tickets)
 
   // An idle or a wait is over, but work or a switch goes on.

@@ -63,6 +63,7 @@ fn last_chance(routes: Routes, plan: Plan, work: Span) -> Moment? {
   var limit = last_moment
   spec var ready = last_moment
   for i, job in reverse plan.jobs {
+    // The jobs from i on are on time if the machine is free for them by `ready`.
     invariant is_on_time_from(routes, plan, i, ready)
     invariant limit + (if i == 0 { work } else { plan.jobs[i - 1].work }) <= ready
 
@@ -72,6 +73,7 @@ fn last_chance(routes: Routes, plan: Plan, work: Span) -> Moment? {
     limit = free_at - if i == 0 { work } else { plan.jobs[i - 1].work }
     if limit <= plan.free_at { return none }
 
+    // From `free_at`, this job starts by `start`, and so it ends in time for the later ones.
     proof timely_switch_starts_by(plan.stops, free_at, switching, job.work, start)
     spec end = plan.stops.start_time(free_at, switching, job.work) + job.work
     proof sooner_is_on_time(routes, plan, i + 1, end, ready)

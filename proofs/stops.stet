@@ -41,6 +41,7 @@ proof fn stop_then_gap(stops: Stops, from: Moment, resume: Moment, to: Moment, e
   require any stop in stops.list { stop.begin <= from and resume <= stop.end }
   claim stops.running_time(from, end) == (to - resume).micros() + stops.running_time(to, end)
 
+  // The stop counts for nothing, and the gap after it in full.
   gap_then_stop(stops, from, from, from, resume)
   running_time_adds_up(stops, from, resume, end)
   begins_in_a_gap(stops, resume, to, end)
@@ -123,10 +124,12 @@ pub proof fn shortcut_starts_no_later(
   claim stops.start_time(free_at, direct, work)
     <= stops.start_time(stops.start_time(free_at, first, between) + between, second, work)
 
+  // The direct switch is no slower than the two in a row.
   spec saved = first + second - direct
   switches_add_up(stops, free_at, saved, direct, work)
   sooner_starts_no_later(stops, free_at, stops.switch_end(free_at, saved), direct, work)
 
+  // And the work between them only holds up the second.
   spec end = stops.start_time(free_at, first, between) + between
   switches_add_up(stops, free_at, first, second, work)
   sooner_starts_no_later(stops, stops.switch_end(free_at, first), end, second, work)
