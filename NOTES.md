@@ -63,6 +63,7 @@
 - A late call after an idle, a wait or an empty queue, or before the first action, isn't an overrun.
   An arrival then gets its place at once, and can cost an item its rescue.
 - After every nine arrivals in one overrun, those nine count as having been waiting from its start.
+  One that's cancelled before then doesn't count.
 - If one-way switches leave no place for a new item, it's refused, and nothing changes. With more
   than nine items, the search may miss a place that exists, unless rule 9 covers it.
 - An item that starts exactly at its latest start is on time.
@@ -98,14 +99,14 @@
   before a stop, since that would leave it the last microsecond.
 - A stop that's over is kept, and counts again if the clock is set back.
 - After a cancellation, the others first move up in the order that's shown, and the queue then
-  reorders. An item that moving up puts on time stays so, unless it stands in the way of a rescue
-  during an overrun with arrivals. One that's still late is weighed as usual, and isn't owed a
-  rescue unless it was on time before the machine fell behind.
+  reorders. An item that moving up puts on time stays so, except during an overrun, where the order
+  is worked out afresh and it may have to give way. One that's still late is weighed as usual, and
+  isn't owed a rescue unless it was on time before the machine fell behind.
 - A cancellation ends an idle or a wait, but only if it takes an item out. The run's `max_idle` goes
   on counting.
 - A cancellation makes the rescues that are due at that moment, whether from an overrun or a late
   call. During an overrun, `order` then shows what would follow if it ended at that moment, as after
-  an arrival, and each item that the cancellation leaves on time is rescued in its turn.
+  an arrival, and an item that moving up has put on time is rescued in its turn.
 - The time that's passed in is believed, even if it goes backward.
 - An item is refused if the work wouldn't end before the last `Moment`. If `now` itself nears that
   `Moment`, projected times stop there, as all arithmetic on a `Moment` does.

@@ -25,6 +25,10 @@ fn main() {
   printer.add("memo", :plain, work: 1m, latest_start: now + 1h, now: now)
   printer.add("thesis", :plain, work: 20m, latest_start: now + 1h, now: now)
 
+  // The flyer is withdrawn, and comes back in a list.
+  printer.add("flyer", :glossy, work: 2m, latest_start: now + 1h, now: now)
+  for name in printer.cancel(item => item == "flyer", now) { Console.print("no {name} after all") }
+
   // The memo fits in before the poster is due, and the thesis has to wait for the stop.
   for slot in printer.order(now) {
     Console.print("{slot.item} starts in {slot.start - now}, {slot.lateness} late")
@@ -52,6 +56,7 @@ demo/main.stet is a longer example, with arrivals during the day and a forbidden
 |-|-|
 | `Queue<Kind, Item>.new(switches, kind, max_idle)` | Makes a queue for a machine that's set for `kind`. A switch that isn't listed is forbidden. |
 | `add(item, kind, work, latest_start, now)` | Queues an item, even one that will be late. It fails with a `Refusal` for an unknown kind, an impossible work time, or if forbidden switches leave the item no place. |
+| `cancel(test, now)` | Takes out each waiting item that passes the test, and returns them in the order that they arrived. |
 | `book_stop(begin, end, now)` | Books a stop and reorders the queue, even if that makes items late. It fails with a `StopRefusal` unless the stop ends after it begins and after `now`. |
 | `next(now)` | Returns the next action, and takes it that you do it. |
 | `order(now)` | Lists the waiting items in their projected order, each with its `start` and `lateness`. |
@@ -62,9 +67,21 @@ demo/main.stet is a longer example, with arrivals during the day and a forbidden
 | `:start(item)` | Work on the item. | When the work ends, early or late. Never before, as the call says that it has ended. |
 | `:switch(kind, until)` | Switch to that kind. | At `until`. |
 | `:busy(until)` | Let the last switch finish. A new stop can put `until` back. | At `until`. |
-| `:idle(until)` | Wait for more of the same kind. | At `until`, or right after you add any item or stop. |
-| `:wait(until)` | Wait, since a stop keeps the next item or switch from starting. | At `until`, or right after you add any item or stop. |
+| `:idle(until)` | Wait for more of the same kind. | At `until`, or right after you add or cancel any item, or book a stop. |
+| `:wait(until)` | Wait, since a stop keeps the next item or switch from starting. | At `until`, or right after you add or cancel any item, or book a stop. |
 | `:empty` | Nothing. | After you add an item. |
+
+## Cancelling
+Call `cancel` at any moment, with a test that picks out the items, as in
+`queue.cancel(order => order.number == 17, now)`. The test is called once for each waiting item, in
+order of arrival. An item that has started isn't waiting. If no waiting item passes, you get an
+empty list and nothing changes.
+
+- **The others move up, and the queue reorders at once,** during an overrun too. That makes nobody
+  late who was shown on time.
+- **If the machine is idling or waiting, call `next` again** right after you've cancelled an item.
+- **A switch that's under way is finished,** even if it was for a cancelled item. The rest of a
+  chain of switches is dropped.
 
 ## Stops
 A stop lasts from `begin` up to, but not including, `end`. One that has already begun counts from
@@ -73,7 +90,7 @@ A stop lasts from `begin` up to, but not including, `end`. One that has already 
 - **Nothing starts during a stop,** and an item only starts if its work time is up by the next one.
 - **An item that's too long for every gap is accepted, and goes after the last stop that's booked.**
   The later items of its kind wait behind it. Each further stop can put them all off again, so look
-  at `order` if you keep booking nights ahead.
+  at `order` if you keep booking nights ahead. If its work time is a mistake, cancel it.
 - **A switch pauses for a stop,** even one that's booked while it's under way, and then takes the
   rest of its time. Work that's under way goes on. The machine keeps its kind.
 - **Booking a stop rescues the items that it makes late,** on the same terms as after an overrun.
@@ -81,11 +98,12 @@ A stop lasts from `begin` up to, but not including, `end`. One that has already 
 
 ## How it chooses
 An item that's projected on time stays on time, as long as the machine keeps its times and no new
-stop is in its way. Within that rule, each `add`, `book_stop` and `next` looks for an order in which
-nobody's late, with little switching. Time that's lost waiting because an item doesn't fit before a
-stop counts as switching, and the stop itself doesn't. If somebody has to be late, it weighs a
-minute of switching as 15 minutes of lateness. So once one item is late by a minute, it and a new
-arrival may both be left an hour late to save a ten-minute switch. NOTES.md has the finer rules.
+stop is in its way. Within that rule, each `add`, `cancel`, `book_stop` and `next` looks for an
+order in which nobody's late, with little switching. Time that's lost waiting because an item
+doesn't fit before a stop counts as switching, and the stop itself doesn't. If somebody has to be
+late, it weighs a minute of switching as 15 minutes of lateness. So once one item is late by a
+minute, it and a new arrival may both be left an hour late to save a ten-minute switch. NOTES.md has
+the finer rules.
 
 - **If some order has everyone on time, it takes one,** for up to 100 waiting items of up to four
   kinds, and for up to nine items of any kinds. That counts an arrival, and not the table's other
@@ -108,7 +126,7 @@ arrival may both be left an hour late to save a ten-minute switch. NOTES.md has 
   the start that's shown, unless the machine idles. The order is worked out afresh for each moment,
   so if somebody has to be late, an arrival that was shown on time may have to give way to an item
   that was waiting. A microsecond more can do that, so pass the same `now` to `order` and `next` if
-  they have to agree. All that goes for a stop that's booked during an overrun too.
+  they have to agree. All that goes for a new stop or a cancellation during an overrun too.
 - **Only work or a switch can overrun.** A late call after `:idle`, `:wait` or `:empty`, or before
   the first action, isn't an overrun. An item that you add then gets its place at once, and can cost
   another a rescue.
@@ -124,15 +142,20 @@ arrival may both be left an hour late to save a ten-minute switch. NOTES.md has 
 - **Stops cost some more.** With up to 100 items, the slowest call that was found took 0.6 s. With
   ten kinds, 1,000 items and 60 stops filled and drained in under a second, or in 1 to 7 s if all of
   them arrived during one overrun (test/stops.stet).
+- **Cancelling many items in one call costs about as much as cancelling one.** Cancelling 500 of
+  1,000 took a few milliseconds, with stops and during an overrun too (test/cancel.stet).
 
 ## What's proved
 The proofs cover each call that returns. Those of `Queue` are checked for kinds and items of Int,
 and for the types that the demo and the scripts in test/ use. The scheduler under it only sees
-numbers, so its proofs don't depend on your types.
+numbers, so its proofs don't depend on your types. Likewise, `cancel` is proved for the tests that
+those scripts give it, and for any test of Ints that has no effects.
 
 **Items**
-- `order` lists every item that's been accepted and hasn't started, once each and with its own kind.
-  An item leaves only by starting, and a refused item changes nothing.
+- `order` lists every item that's been accepted and hasn't left, once each and with its own kind. An
+  item leaves only by starting or by being cancelled, and a refused item changes nothing.
+- `cancel` takes out just the waiting items that pass your test, and returns them in order of
+  arrival. If none passes, it changes nothing. It never ends a switch early.
 - The item that starts is of the machine's kind, and is the oldest waiting item of that kind.
 
 **Switches**
@@ -156,9 +179,10 @@ numbers, so its proofs don't depend on your types.
 - The machine counts as free when the started item's work time is up, or at the `until` of a switch
   or an idle. It counts as free now if that time has passed, or if an item has arrived during the
   idle or while the work was running over. A new stop can change when a switch or an idle ends, and
-  counts as an arrival does while work is running over.
+  counts as an arrival does while work is running over. Cancelling an item counts as an arrival too,
+  unless it empties the queue.
 - An item's lateness is how far its start is past its latest start, or else 0s.
-- The order shown is the last one, timed again, unless an item or a stop has come during an overrun.
+- The order shown is the last one, timed again, unless items or stops changed during an overrun.
 - After that, `next` keeps the items in exactly the order that's shown at that moment.
   Unless it idles, each also keeps exactly the start that's shown.
 
@@ -170,10 +194,11 @@ numbers, so its proofs don't depend on your types.
   far back as the table allows, and it never changes.
 - `book_stop` keeps both those promises for the old order, timed again around the new stop. So only
   the stop itself makes an item late, and never the reordering.
+- `cancel` keeps both for the items that are left. Outside an overrun, it also keeps them for the
+  old order without the cancelled items, so whoever gets on time by moving up stays so.
 - Outside an overrun, a new item is on time if it would be at the back, and else within its cutoff.
-- Each `:idle` ends within `max_idle` of the call, and leaves every waiting item on time, even if one
-  more item like the last is done first. That rests on no check at run time, and working out the
-  idle can't panic.
+- Each `:idle` ends within `max_idle` of the call, and leaves every waiting item on time. That rests
+  on no check at run time, and working out how long to idle can't panic.
 
 ### Where the proofs stop
 The searches aren't proved. Each order that they propose is checked, on every call, by a proved
@@ -192,7 +217,8 @@ much more time than the overrun took.
 - That nobody is left late, and no arrival refused for want of room, if some order has everyone on
   time. After each call, the model works out whether one does, for up to 100 items of four kinds.
 - That with up to nine items waiting, every rescue is made that some order allows, and an arrival
-  during an overrun costs none. Drawn overruns and new stops are compared with trying every order.
+  during an overrun costs none. Drawn overruns, new stops and cancellations are compared with trying
+  every order.
 - That an item is only refused if the table has no place for it, no order has room for it, or its
   work is out of range. Room is checked against every order, for up to nine items.
 - Which tables are refused.
@@ -203,4 +229,4 @@ much more time than the overrun took.
 - That no call panics, even with extreme times on tables with one-way switches.
 
 A plain model in tests/model.tests checks the rules through the public calls, with generated tables,
-arrivals and stops.
+arrivals, cancellations and stops.
