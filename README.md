@@ -146,10 +146,10 @@ the finer rules.
   1,000 took a few milliseconds, with stops and during an overrun too (test/cancel.stet).
 
 ## What's proved
-The proofs cover each call that returns. Those of `Queue` are checked for kinds and items of Int,
-and for the types that the demo and the scripts in test/ use. The scheduler under it only sees
-numbers, so its proofs don't depend on your types. Likewise, `cancel` is proved for the tests that
-those scripts give it, and for any test of Ints that has no effects.
+The proofs cover each call that returns. `Queue` is a thin layer over a scheduler that only sees
+numbers, so the scheduler's proofs hold whatever your types are. `Queue` itself is proved for kinds
+and items of Int, with any test for `cancel` that has no effects. It's also proved as the demo and
+the scripts in test/ use it.
 
 **Items**
 - `order` lists every item that's been accepted and hasn't left, once each and with its own kind. An
@@ -171,54 +171,58 @@ those scripts give it, and for any test of Ints that has no effects.
 - No item starts, or is shown to start, during a stop or when its work time would run into one. No
   switch begins during a stop, and no idle runs into one.
 - A `:wait` is until a later time. That's the first item's start if the machine is set for it, and
-  otherwise the end of the stop that's under way.
+  otherwise the end of the stop that's under way (proved only of the scheduler).
 
 **Projected times**
 - Every order has a route to each item. Each start is the first time that the item fits, after all
   the work and the routes ahead of it, from when the machine is free.
-- The machine counts as free when the started item's work time is up, or at the `until` of a switch
-  or an idle. It counts as free now if that time has passed, or if an item has arrived during the
-  idle or while the work was running over. A new stop can change when a switch or an idle ends, and
-  counts as an arrival does while work is running over. Cancelling an item counts as an arrival too,
-  unless it empties the queue.
+- The machine counts as free when its item's work time is up, or when its switch or idle ends. If
+  that time has passed, it counts as free now.
+- An arrival, a cancellation or a new stop ends an idle. A new stop can put back a switch's end.
 - An item's lateness is how far its start is past its latest start, or else 0s.
-- The order shown is the last one, timed again, unless items or stops changed during an overrun.
-- After that, `next` keeps the items in exactly the order that's shown at that moment.
-  Unless it idles, each also keeps exactly the start that's shown.
+- `order` shows the order that the last call chose, timed again for now, unless items or stops have
+  changed during an overrun.
+- If they have, `next` follows exactly the order that's shown at that moment. Unless it idles, each
+  item also keeps the start that's shown.
 
 **Promises**
-- If `order` shows an item on time, then after an `add` or a `next` at the same moment it still
-  does, or the item has started. That covers longer runs, switches, idles, arrivals and rescues.
-- No `add` or `next` puts a late item back past its cutoff, or any further if it's already past. The
-  cutoff is its latest start (or its arrival, if that's later) plus twice the wait that it faced as
-  far back as the table allows, and it never changes.
-- `book_stop` keeps both those promises for the old order, timed again around the new stop. So only
-  the stop itself makes an item late, and never the reordering.
-- `cancel` keeps both for the items that are left. Outside an overrun, it also keeps them for the
-  old order without the cancelled items, so whoever gets on time by moving up stays so.
-- Outside an overrun, a new item is on time if it would be at the back, and else within its cutoff.
+- If `order` shows an item on time, it still does after an `add`, a `cancel` or a `next` at the same
+  moment, unless the item has left. That covers longer runs, switches, idles, arrivals and rescues.
+- None of those calls puts a late item back past its cutoff, or any further if it's already past.
+- An item's cutoff is its latest start (or its arrival, if that's later) plus twice the wait that it
+  faced at the back of the queue, or as far back as the table allowed. It never changes. So an item
+  that arrives behind a mistyped work time keeps a distant cutoff, even after you cancel that one.
+- A new stop can make an item late, or hold it past its cutoff, but the reordering that `book_stop`
+  then does can't (proved only of the scheduler).
+- Outside an overrun, an item that gets on time by moving up isn't made late again by the reordering
+  that `cancel` then does.
+- Outside an overrun, a new item is shown on time if the back of the queue is soon enough for it.
+  Otherwise it's shown within its cutoff.
 - Each `:idle` ends within `max_idle` of the call, and leaves every waiting item on time. That rests
   on no check at run time, and working out how long to idle can't panic.
 
 ### Where the proofs stop
 The searches aren't proved. Each order that they propose is checked, on every call, by a proved
-check, and the call would panic if that failed. The same goes for the order after an arrival or a
-new stop during an overrun. So which items an order has, their order within a kind, its routes and
-the promises are checked at run time wherever the order changes. What's proved is that no order gets
-past unchecked.
+check, and the call would panic if that failed. The same goes for the order after an arrival, a
+cancellation or a new stop during an overrun. So which items an order has, their order within a
+kind, its routes and the promises are checked at run time wherever the order changes. What's proved
+is that no order gets past unchecked.
 
-The proofs are about one call. They don't say that an item or a table is ever accepted, that a
-rescue is made, that an order with everyone on time is found, or that an item is served in the end.
-The promises compare two orders for the same moment, so they don't cover an overrun between calls.
-That can make an item late, or hold it past its cutoff. If items arrive during it, an item can lose
-much more time than the overrun took.
+For the two rules that are proved only of the scheduler, it's only tested that `Queue` passes the
+right time to it or from it.
+
+The proofs are about one call. They don't say that an item or a table is ever accepted, that any
+call improves the order, that a rescue is made, that an order with everyone on time is found, or
+that an item is served in the end. The promises compare two orders for the same moment, so they
+don't cover an overrun between calls. That can make an item late, or hold it past its cutoff. If
+items arrive during it, an item can lose much more time than the overrun took.
 
 ## What's only tested
 - That nobody is left late, and no arrival refused for want of room, if some order has everyone on
   time. After each call, the model works out whether one does, for up to 100 items of four kinds.
 - That with up to nine items waiting, every rescue is made that some order allows, and an arrival
   during an overrun costs none. Drawn overruns, new stops and cancellations are compared with trying
-  every order.
+  every order. REVIEWS.md has two cases that those tests miss, in which a rescue isn't made.
 - That an item is only refused if the table has no place for it, no order has room for it, or its
   work is out of range. Room is checked against every order, for up to nine items.
 - Which tables are refused.
