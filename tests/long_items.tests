@@ -1,0 +1,107 @@
+// A long item on a machine that works in shifts, and whose other items keep running over. An item's
+// name begins with its kind, where a is white, b is red and c is black.
+import ./paint { Color, Mixer, add_all, at, book, even_table, order_text }
+
+const day = 1440
+const week = 7 * day
+
+type Call = add(Text, Color, Int, Int) | book(Int, Int)
+
+// Follows a mixer's actions, and makes each planned call at its own time.
+type Site {
+  mixer: Mixer = Mixer.new(even_table(), :white, 0s),
+  calls: List<(Int, Call)> = [],
+  overrun: Int = 10,  // Each item takes this much longer than its work time.
+  works: Map<Text, Int> = Map(),
+  now: Int = 0,
+}
+
+// Books each day's stops that many days ahead, or at 0 for the first days.
+fn Site.plan_stops(edit self, days: Int, days_ahead: Int, stops: [(Int, Int)]) {
+  for i in 0..days {
+    for (begin, end) in stops {
+      @calls.push((max(i + 1 - days_ahead, 0) * day, :book(i * day + begin, i * day + end)))
+    }
+  }
+}
+
+fn Site.plan_item(edit self, arrival: Int, name: Str, color: Color, work: Int, latest_start: Int) {
+  @works[name] = work
+  @calls.push((arrival, :add(name, color, work, latest_start)))
+}
+
+// White items arrive at that interval in the first 480 minutes of each day.
+fn Site.plan_stream(edit self, days: Int, interval: Int, work: Int, slack: Int) {
+  for i in 0..days {
+    for arrival in i * day..i * day + 480 by interval {
+      @plan_item(arrival, "a{arrival}", :white, work, arrival + slack)
+    }
+  }
+}
+
+// Runs until that item starts, and returns whether it did before `end`.
+fn Site.starts_before(edit self, name: Str, end: Int) -> Bool {
+  @calls.sort_by(call => call.0)
+  while @now < end {
+    @make_calls()
+    next_call = @calls.first()?.0 else end
+    match @mixer.next(at(@now)) {
+      :start(item) => {
+        @now += (@works.get(item) else panic("it wasn't planned")) + @overrun
+        if item == name { return true }
+      }
+      :switch(_, until) | :busy(until) => @now = (until - at(0)) / 1m
+      :wait(until) | :idle(until) => @now = min((until - at(0)) / 1m, next_call)
+      :empty => @now = next_call
+    }
+  }
+
+  false
+}
+
+fn Site.make_calls(edit self) {
+  while @calls.first() is some(first) and first.0 <= @now {
+    (time, call) = @calls.remove(0)
+    match call {
+      :add(name, color, work, due) => @mixer.add(name, color, work * 1m, at(due), at(time))
+      :book(begin, end) => book(edit @mixer, time, begin, end)
+    }
+  }
+}
+
+test "a long item starts in the first week, however many nights are booked" {
+  (nights, days_ahead) = each((365, 365), (40, 40), (365, 7))
+  var site = Site {}
+  site.plan_stops(nights, days_ahead, [(480, day)])
+  site.plan_stream(7, 96, 90, day)
+  site.plan_item(30, "b1", :red, 400, 600)
+  expect site.starts_before("b1", week)
+}
+
+fn with_nights(count: Int) -> Mixer {
+  var mixer = Mixer.new(even_table(), :white, 0s)
+  for i in 0..count { book(edit mixer, 0, i * day + 480, (i + 1) * day) }
+  mixer
+}
+
+test "an item that fits no shift holds up no other kind, however long it has waited" {
+  var mixer = with_nights(7)
+  add_all(edit mixer, 0, [("b1", :red, 500, 0)])
+  expect mixer.next(at(0)) == :switch(:red, at(10)) and mixer.next(at(10)) == :wait(at(week))
+  for i in 1..=20 {
+    book(edit mixer, i * day, (i + 6) * day + 480, (i + 7) * day)
+    expect mixer.next(at(i * day)) == :wait(at(i * day + week))
+  }
+
+  add_all(edit mixer, 28_800, [("a1", :white, 30, 28_830)])
+  expect order_text(mixer, 28_800) == "a1@28810 b1@38880+38880"
+}
+
+test "an item that only new stops have put off holds up no other kind" {
+  var mixer = with_nights(30)
+  add_all(edit mixer, 0, [("b1", :red, 400, 10)])
+  for i in 0..10 { book(edit mixer, 0, i * day + 240, i * day + 270) }
+  expect mixer.next(at(0)) == :switch(:red, at(10)) and mixer.next(at(10)) == :wait(at(14_400))
+  add_all(edit mixer, 2880, [("a1", :white, 30, 2910)])
+  expect order_text(mixer, 2880) == "a1@2890 b1@14400+14390"
+}
