@@ -1,6 +1,7 @@
 // A long item on a machine that works in shifts, and whose other items keep running over. An item's
 // name begins with its kind, where a is white, b is red and c is black.
-import ./paint { Color, Mixer, add_all, at, book, even_table, order_text }
+import random
+import ./paint { Color, Mixer, add_all, at, book, even_table, order_text, table_of }
 
 const day = 1440
 const week = 7 * day
@@ -14,6 +15,7 @@ type Site {
   overrun: Int = 10,  // Each item takes this much longer than its work time.
   works: Map<Text, Int> = Map(),
   now: Int = 0,
+  refusals: Int = 0,
 }
 
 // Books each day's stops that many days ahead, or at 0 for the first days.
@@ -63,7 +65,9 @@ fn Site.make_calls(edit self) {
   while @calls.first() is some(first) and first.0 <= @now {
     (time, call) = @calls.remove(0)
     match call {
-      :add(name, color, work, due) => @mixer.add(name, color, work * 1m, at(due), at(time))
+      :add(name, color, work, due) => {
+        @mixer.add(name, color, work * 1m, at(due), at(time)) catch _ { @refusals += 1 }
+      }
       :book(begin, end) => book(edit @mixer, time, begin, end)
     }
   }
@@ -76,6 +80,38 @@ test "a long item starts in the first week, however many nights are booked" {
   site.plan_stream(7, 96, 90, day)
   site.plan_item(30, "b1", :red, 400, 600)
   expect site.starts_before("b1", week)
+}
+
+// Each has a day's stops, and leaves a gap of at least 420 minutes.
+const shift_patterns: List<List<(Int, Int)>> = [
+  [(480, day)],
+  [(420, 450), (570, day)],
+  [(120, 150), (570, day)],
+]
+
+// The other items arrive day by day, or all come before the long one, or all right after it. With
+// no way back from red, each has to go ahead of it or be refused, so they can't all come before.
+test "no overload keeps putting off an item that fits the shifts" {
+  var rng = random.new(each(0..40))
+  days_ahead = each(1, 2, 7, 30)
+  has_way_back = rng.below(4) > 0
+  switches = if has_way_back { even_table() } else { table_of([(:white, :red, 10)]) }
+  var site = Site { mixer: Mixer.new(switches, :white, rng.below(2) * 15m) }
+  site.plan_stops(30, days_ahead, shift_patterns[rng.below(3)])
+
+  work = 30 + rng.below(70)
+  site.overrun = 1 + rng.below(work / 2)
+  slack = [0, day, 100 * day][rng.below(3)]
+  if rng.below(2) == 0 {
+    site.plan_stream(30, work - rng.below(20), work, slack)
+  } else {
+    arrival = if has_way_back and rng.below(2) == 0 { 0 } else { 31 }
+    for i in 0..100 { site.plan_item(arrival, "a{i}", :white, work, 100 * day) }
+  }
+
+  site.plan_item(30, "b1", :red, 300 + rng.below(121), day + 200)
+  expect site.starts_before("b1", 8 * day)
+  expect site.refusals == 0 or not has_way_back
 }
 
 fn with_nights(count: Int) -> Mixer {
