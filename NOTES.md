@@ -17,7 +17,8 @@
    cancellation or a rescue. During an overrun with arrivals, that goes for the order shown at the
    moment of the call. As long as the machine keeps its times, only a new stop can make it late.
 4. Every switch gets its full listed time, outside the stops.
-5. A late item isn't put off for ever, except by one new stop after another.
+5. A late item isn't put off for ever, except by one new stop after another. Later arrivals can't
+   keep putting off an item that fits the shifts, even if every item runs over.
 6. Every item that's accepted is in the projected order until it leaves, and it leaves once, by
    starting or by being cancelled. A cancelled item is never shown or started again.
 7. Adding an item during an overrun, of work or of a switch, never leaves late a waiting item that
@@ -89,6 +90,11 @@
   waiting item wins.
 - An item that's too long for every gap holds up its kind for as long as further stops are booked,
   unless it's cancelled.
+- An item holds its place (README.md) from the `next` that ends the overrun, after that overrun's
+  rescues. It holds it against earlier arrivals too, but only while it's shown past its cutoff.
+- In deciding whether a held item is too long for every gap, those that are over count too, from a
+  day before the last stop or from the item's cutoff, whichever is later. So an item holds its place
+  even if stops are only booked a day at a time.
 - A stop may put a late item past its cutoff. The wait from which a cutoff is worked out is by the
   clock, so it includes the stops that were booked by then.
 - An item or a switch of 0s doesn't start during a stop either, nor at its very beginning.

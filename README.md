@@ -96,6 +96,26 @@ A stop lasts from `begin` up to, but not including, `end`. One that has already 
 - **Booking a stop rescues the items that it makes late,** on the same terms as after an overrun.
   Lateness is by the clock, so it includes the stops.
 
+### An item that an overrun puts off holds its place
+If an overrun puts an item off past its cutoff (see Promises), and a stop comes before its new
+start, **nothing more goes ahead of it.** It starts in the first gap that it fits once the items
+already ahead of it are done. Otherwise, others could fill the time before each shift, run over, and
+cost it that shift too.
+
+**The price is that the machine stands still until that gap,** which is usually the rest of a shift.
+Items that could have used that time may be late, even urgent ones, and a further overrun can't
+rescue one by moving it ahead. Once the cutoff has passed, an arrival that one-way switches would
+force ahead is refused.
+
+An item holds nobody up in these cases:
+- Only new stops have put it off.
+- It's too long for every gap, or waits behind an item that is.
+- It has been put off by over a week at a stroke, and by longer than it had waited for that start.
+- Since the overrun, a new stop has cut its gap into parts that are all too short, or has done that
+  to an item ahead of it.
+- Since the overrun, the machine has waited for a gap, and you asked too late for the first item to
+  fit.
+
 ## How it chooses
 An item that's projected on time stays on time, as long as the machine keeps its times and no new
 stop is in its way. Within that rule, each `add`, `cancel`, `book_stop` and `next` looks for an

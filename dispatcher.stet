@@ -1,4 +1,5 @@
 // Keeps the plan, and decides what the machine does next. It knows kinds and items by number.
+import ./holds
 import ./idling { Lull }
 import ./overrun { Overrun }
 import ./plan {
@@ -51,6 +52,7 @@ pub type Dispatcher {
   pub readonly plan: Plan,
   activity: Activity,
   overrun: Overrun? = none,  // It's kept from the first change during an overrun to its end.
+  awaited: Moment? = none,   // If the machine waits for the first job to fit, that's until then.
   pub readonly next_ticket: Int,
 }
   claim is_in_arrival_order(@plan.jobs)
@@ -225,7 +227,9 @@ pub fn Dispatcher.book(edit self, stop: Stop, now: Moment) {
     @overrun = Overrun.new(@routes, @plan)
   }
 
-  pool.stops = pool.stops.with_stop(stop)
+  booked = pool.stops.with_stop(stop)
+  pool.holds = Frozen.of(holds.after_stop(@routes, pool, booked))
+  pool.stops = booked
   if @activity is :switching(began, time) {
     @plan.free_at = pool.stops.switch_end(began, time)
     pool.free_at = max(@plan.free_at, now)
@@ -412,6 +416,8 @@ pub fn Dispatcher.next(edit self, now: Moment) -> Step {
 
   if @activity is :switching(_, _) and now < @plan.free_at { return :busy(@plan.free_at) }
   expected_starts = @plan.starts(@routes)
+  before_overrun = @plan_before_overrun(now)
+  awaited = @awaited.take()
   @activity = @activity.ended_at(now)
   proof earlier_is_never_later(@routes, Plan { ..@plan, free_at: now }, @plan.free_at)
   @plan.free_at = now
@@ -420,6 +426,7 @@ pub fn Dispatcher.next(edit self, now: Moment) -> Step {
   if @overrun.take() is some(ended) {
     @plan = ended.outcome(@routes, @plan)
   } else {
+    if has_missed_gap(@plan, awaited) { @plan.set_holds(@routes, Map()) }
     revisions.review_on_time(@routes, edit @plan, expected_starts)
   }
 
@@ -435,12 +442,18 @@ pub fn Dispatcher.next(edit self, now: Moment) -> Step {
 
   prove if old @overrun is not none and (old self).plan_at(now) returns shown { shown == @plan }
 
+  // This comes after the rescues, so that it costs none of them.
+  if before_overrun is some(expected) {
+    @plan.set_holds(@routes, holds.after_overrun(@routes, expected, @plan))
+  }
+
   // No job starts and no switch begins during a stop, and a job has to end by the next one.
   first = @plan.jobs[0]
   is_set_for_first = first.kind == @plan.kind
   start = @plan.stops.first_fit(now, if is_set_for_first { first.work } else { 0s })
   if start > now {
     if @activity is :ready { @activity = :idle(none) }
+    if is_set_for_first { @awaited = start }
     return :wait(start)
   }
 
@@ -466,6 +479,19 @@ pub fn Dispatcher.next(edit self, now: Moment) -> Step {
   }
 
   step
+}
+
+// Returns the order that was expected, if work or a switch has run over.
+fn Dispatcher.plan_before_overrun(self, now: Moment) -> Plan? {
+  if not @is_overrunning(now) { return none }
+  if @overrun is some(ongoing) { ongoing.expected() } else { @plan }
+}
+
+// Returns whether the machine stood ready for the first job, but was asked too late for it to fit.
+// That may happen at every gap, and no hold would help, so the others mustn't be kept waiting.
+fn has_missed_gap(plan: Plan, awaited: Moment?) -> Bool {
+  now = plan.free_at
+  awaited is some(start) and start < now and plan.stops.first_fit(now, plan.jobs[0].work) > now
 }
 
 fn Activity.ended_at(self, now: Moment) -> Activity {

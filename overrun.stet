@@ -64,6 +64,9 @@ pub fn Overrun.with_arrival(
   }
 }
 
+// Returns the order as it would be if the machine had kept its time, and nothing had arrived.
+pub fn Overrun.expected(self) -> Plan { @waiting_from(@waiting.free_at) }
+
 // Takes the order that's shown after a stop has been booked.
 pub fn Overrun.show(edit self, take revised: Plan) { @latest = revised }
 
@@ -167,7 +170,7 @@ fn Overrun.reviewed(self, routes: Routes, end: Moment) -> Plan {
 }
 
 fn Overrun.waiting_from(self, end: Moment) -> Plan {
-  Plan { ..@waiting, free_at: end, stops: @latest.stops }
+  Plan { ..@waiting, free_at: end, stops: @latest.stops, holds: @latest.holds }
 }
 
 // An arrival has no expected start, since its turn comes after the others' rescues.

@@ -22,7 +22,14 @@ pub fn Job.yields_to(self, cutoff: Moment) -> Bool { @work == 0s and cutoff < @a
 
 // The machine is set for `kind` from `free_at` on, and then does the jobs in order, around the
 // stops.
-pub data Plan { kind: Size, free_at: Moment, stops: Stops = Stops.new(), jobs: List<Job> }
+pub data Plan {
+  kind: Size,
+  free_at: Moment,
+  stops: Stops = Stops.new(),
+  jobs: List<Job>,
+  // By ticket, the start that an overrun left each job that it put off (holds.stet).
+  holds: Frozen<Map<Int, Moment>> = Frozen.of(Map()),
+}
 
 // Returns when each job would start.
 pub fn Plan.starts(self, routes: Routes) -> List<Moment> {
@@ -110,6 +117,13 @@ pub fn Plan.with_job_at(self, place: Size, job: Job) -> Plan {
   var longer = copy self
   longer.jobs.insert(place, job)
   longer
+}
+
+pub fn Plan.set_holds(edit self, routes: Routes, take holds: Map<Int, Moment>) {
+  claim self == Plan { ..old self, holds: @holds } and @keeps_starts(routes, old self, 0)
+
+  @holds = Frozen.of(holds)
+  proof same_first_start_keeps_all(routes, old self, self, 0)
 }
 
 // Returns the plan without the jobs that have those tickets. The others move up.

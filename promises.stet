@@ -32,7 +32,7 @@ pub fn approve(routes: Routes, pool: Plan, limits: [Moment], order: [Size]) -> P
     plan.kind == pool.kind and plan.free_at == pool.free_at and plan.jobs.size == pool.jobs.size
   }
 
-  claim if result is some(plan) { plan.stops == pool.stops }
+  claim if result is some(plan) { plan.stops == pool.stops and plan.holds == pool.holds }
   claim if result is some(plan) {
     order.size == plan.jobs.size
       and every place, i in order { pool.jobs.get(i) == plan.jobs[place] }

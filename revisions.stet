@@ -1,6 +1,7 @@
 // The two ways in which a plan is revised: a job arrives, or the machine is free at another time
 // than expected. In each, the search proposes an order, and it's checked before it's used. That
 // search only moves a few pieces, so if it leaves somebody late, the whole queue is searched.
+import ./holds
 import ./plan { Job, Plan, is_in_arrival_order, is_reordering }
 import ./planner
 import ./promises
@@ -13,14 +14,21 @@ pub fn admit(routes: Routes, plan: Plan, job: Job, limit: Moment) -> Plan? {
   claim if result is some(longer) { is_admission(routes, plan, job, limit, longer) }
 
   place = try plan.last_place_for(routes, job.kind)
-  if plan.jobs[place..].any(other => job.yields_to(other.cutoff)) { return none }
+  held = holds.in_force(routes, plan)
+
+  // One-way switches force it ahead of these. A hold only has it refused once the cutoff has
+  // passed.
+  for other in plan.jobs[place..] {
+    if job.yields_to(other.cutoff) { return none }
+    if held.has(other.ticket) and other.cutoff < job.arrival { return none }
+  }
 
   var order = List<Size>.filled_by(plan.jobs.size, i => i)
   order.insert(place, plan.jobs.size)
   pool = Plan { ..plan, jobs: plan.jobs + [job] }
   limits = promises.limits(routes, plan) + [limit]
 
-  proposal = try planner.place(Problem { routes, pool, limits }, order, place)
+  proposal = try planner.place(Problem { routes, pool, limits, held }, order, place)
   promises.approve(routes, pool, limits, proposal) else panic("the search broke a rule")
 }
 
@@ -37,7 +45,8 @@ pub fn review(routes: Routes, edit plan: Plan, expected_starts: [Moment]) {
   }
 
   limits = promises.limits(routes, plan)
-  proposal = planner.review(Problem { routes, pool: plan, limits }, slipped)
+  held = holds.in_force(routes, plan)
+  proposal = planner.review(Problem { routes, pool: plan, limits, held }, slipped)
   if proposal.is_sorted() { return }
   plan = promises.approve(routes, plan, limits, proposal) else panic("the search broke a rule")
 }

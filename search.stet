@@ -11,8 +11,15 @@ import ./stops { last_moment }
 // The search can take more than twice as long for each extra piece.
 pub const max_pieces = 9
 
+const no_tickets = Set<Int>()
+
 // Each of the pool's jobs must start by the limit with its index. An order lists those indexes.
-pub data Problem { routes: read Routes, pool: read Plan, limits: [Moment] }
+pub data Problem {
+  routes: read Routes,
+  pool: read Plan,
+  limits: [Moment],
+  held: read Set<Int> = no_tickets,  // Nothing may pass a job that has one of these tickets.
+}
 
 // A minute of switching counts as this many of lateness, since it also holds up the items that are
 // still to come. If lateness came first, a busy queue would spend so long switching for each urgent
@@ -41,7 +48,7 @@ type Piece {
   deadline_sum: i128,
   first_cutoff: Moment,
   least_switch: Int = 0,  // No arrangement has a quicker switch to it.
-  follows: Pieces,        // These stay ahead of it, as they share a kind or it yields to them.
+  follows: Pieces,        // These stay ahead: they share a kind, are held, or it yields to them.
   steps: List<Step>,      // There's one for each job, or none if no stop lies ahead.
 }
 
@@ -82,11 +89,12 @@ pub fn Problem.rearrange(self, order: [Size], cuts: [Size]) -> List<Size>? {
 
 fn Problem.pieces(self, order: [Size], cuts: [Size], has_stops: Bool) -> List<Piece> {
   var pieces = List<Piece>(), pieces_by_kind = List<Pieces>.filled(@routes.kind_count(), 0)
+  var held: Pieces = 0
   for i in 0..cuts.size - 1 {
     stretch = order[cuts[i]..cuts[i + 1]]
     first_kind = @pool.jobs[stretch[0]].kind
-    var kind = first_kind, offset = 0, limit = Int.max_value(), deadlines = List<Int>(), follows = 0
-    var first_cutoff = last_moment, steps = List<Step>()
+    var kind = first_kind, offset = 0, limit = Int.max_value(), deadlines = List<Int>()
+    var follows = held, first_cutoff = last_moment, steps = List<Step>()
     deadlines.reserve(stretch.size)
     for index in stretch {
       job = @pool.jobs[index]
@@ -105,6 +113,7 @@ fn Problem.pieces(self, order: [Size], cuts: [Size], has_stops: Bool) -> List<Pi
       kind = job.kind
       follows |= pieces_by_kind[kind]
       pieces_by_kind[kind] |= 1 << i
+      if @held.has(job.ticket) { held |= 1 << i }
 
       first_cutoff = min(first_cutoff, job.cutoff)
       for earlier, piece in pieces {

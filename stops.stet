@@ -42,7 +42,7 @@ pub fn Stops.left_at(self, now: Moment) -> [Stop] {
 }
 
 // Returns the stops that begin before that time.
-fn Stops.begun_before(self, time: Moment) -> [Stop] {
+pub fn Stops.begun_before(self, time: Moment) -> [Stop] {
   @list[..@list.partition_point(stop => stop.begin < time)]
 }
 

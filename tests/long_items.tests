@@ -141,3 +141,85 @@ test "an item that only new stops have put off holds up no other kind" {
   add_all(edit mixer, 2880, [("a1", :white, 30, 2910)])
   expect order_text(mixer, 2880) == "a1@2890 b1@14400+14390"
 }
+
+// b1 is due to follow a0, but that runs 70 minutes over. Its cutoff is 120.
+fn put_off_by_an_overrun() -> Mixer {
+  var mixer = with_nights(30)
+  add_all(edit mixer, 0, [("a0", :white, 30, 0), ("b1", :red, 400, 40)])
+  expect mixer.next(at(0)) == :start("a0") and mixer.next(at(100)) == :switch(:red, at(110))
+  expect mixer.next(at(110)) == :wait(at(day))
+  mixer
+}
+
+test "an item that an overrun puts off past its cutoff holds its place, though time goes unused" {
+  var mixer = put_off_by_an_overrun()
+  add_all(edit mixer, 110, [("a1", :white, 30, 999)])
+  expect order_text(mixer, 110) == "b1@1440+1400 a1@1850+851"
+  expect mixer.next(at(110)) == :wait(at(day)) and mixer.next(at(day + 1)) == :start("b1")
+}
+
+test "the overrun that puts an item off still rescues those behind it" {
+  var mixer = with_nights(30)
+  add_all(edit mixer, 0, [("a0", :white, 30, 0), ("b1", :red, 400, 40), ("c1", :black, 5, 450)])
+  expect mixer.next(at(0)) == :start("a0") and mixer.next(at(100)) == :switch(:black, at(110))
+}
+
+test "an item holds no place if it took a new stop to put it off, even during an overrun" {
+  var mixer = with_nights(30)
+  add_all(edit mixer, 0, [("a0", :white, 30, 0), ("b1", :red, 400, 40)])
+  expect mixer.next(at(0)) == :start("a0")
+  book(edit mixer, each(10, 50), 240, 270)
+  expect mixer.next(at(100)) == :switch(:red, at(110))
+  add_all(edit mixer, 110, [("a1", :white, 30, 999)])
+  expect order_text(mixer, 110) == "a1@120 b1@1440+1400"
+}
+
+test "an item holds no place once it's too long for every gap, and nor do those behind it" {
+  var mixer = Mixer.new(even_table(), :white, 0s)
+  for i in 0..5 {
+    book(edit mixer, 0, i * day + if i == 0 { 560 } else { 480 }, (i + 1) * day)
+  }
+
+  add_all(edit mixer, 0, [("a0", :white, 30, 0), ("b1", :red, 500, 40), ("b2", :red, 5, 540)])
+  expect mixer.next(at(0)) == :start("a0") and mixer.next(at(100)) == :switch(:red, at(110))
+  add_all(edit mixer, 110, [("a1", :white, 30, 999)])
+  expect order_text(mixer, 110) == "a1@120 b1@7200+7160 b2@7700+7160"
+}
+
+test "the machine waits for a gap that's over a week away only if the item has waited as long" {
+  (waited, is_held) = each((0, false), (8, false), (12, true))
+  var mixer = with_nights(30), today = waited * day
+  add_all(edit mixer, 0, [("a0", :white, 30, 0), ("b1", :red, 400, 40)])
+  expect mixer.next(at(today)) == :start("a0")
+  for i in 1..=10 {
+    book(edit mixer, today + 100, today + i * day + 240, today + i * day + 270)
+  }
+
+  _ = mixer.next(at(today + 100))
+
+  add_all(edit mixer, today + 110, [("a1", :white, 30, today + 999)])
+  expect order_text(mixer, today + 110).starts_with("b1") == is_held
+}
+
+test "a new stop ends a hold just if it leaves no part of the item's gap long enough" {
+  (begin, expected) = each((240, "a1@120 b1@2880+2840"), (30, "b1@1500+1460 a1@2880+1881"))
+  var mixer = put_off_by_an_overrun()
+  add_all(edit mixer, 110, [("a1", :white, 30, 999)])
+  book(edit mixer, 110, day + begin, day + begin + 30)
+  expect order_text(mixer, 110) == expected
+}
+
+test "an item that misses its gap since it's asked for late holds its place no longer" {
+  var mixer = put_off_by_an_overrun()
+  add_all(edit mixer, each(110, day + 81), [("a1", :white, 30, 999)])
+  expect mixer.next(at(day + 81)) == :switch(:white, at(day + 91))
+}
+
+test "with no way back, an arrival is refused once a held item's cutoff has passed" {
+  var mixer = Mixer.new(table_of([(:white, :red, 10)]), :white, 0s)
+  for i in 0..30 { book(edit mixer, 0, i * day + 480, (i + 1) * day) }
+  add_all(edit mixer, 0, [("a0", :white, 30, 0), ("a1", :white, 30, 30), ("b1", :red, 400, 70)])
+  expect mixer.next(at(0)) == :start("a0") and mixer.next(at(190)) == :start("a1")
+  add_all(edit mixer, 210, [("a2", :white, 30, 999)])
+  expect mixer.add("a3", :white, 30m, at(999), at(211)) fails :no_room
+}

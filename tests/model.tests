@@ -28,6 +28,7 @@ pub type Shop {
   last_switch: (Int, Int) = (0, 0),  // This is when it began, and its listed time.
   run_ended: Int? = none,
   last_work: Int = 0,
+  may_hold: Set<Int> = Set(),  // An overrun left the items with these ids past their cutoffs.
 }
 
 fn minutes(moment: Moment) -> Int { (moment - at(0)) / 1m }
@@ -313,10 +314,18 @@ fn Shop.expect_no_room_for(self, item: Item) {
   is_overdue = (is_busy and @now > @free_at) or (@is_working and @has_overrun_change)
   free_at = if is_overdue or @is_resting() { @now } else { max(@now, @free_at) }
   expect not @can_all_be_on_time(@waiting + [item], @kind, free_at)
-  if @waiting.size >= 9 { return }
+  if @waiting.size >= 9 or @waiting.any(other => @may_keep_out(other, item)) { return }
 
   order = if is_overdue { @order_if_free() } else { @order() }
   expect not @can_meet(@waiting + [item], @limits(@timed_from(free_at, order)), free_at)
+}
+
+// With a stop ahead, an item that holds its place keeps out one that can't go behind it.
+fn Shop.may_keep_out(self, other: Item, item: Item) -> Bool {
+  @may_hold.has(other.id)
+    and @cutoffs[other.id] < @now
+    and not @quickest.has((other.kind, item.kind))
+    and @stopped.any(minute => minute >= @now)
 }
 
 // Returns the start that a new item would get as far back as the table allows.
@@ -344,6 +353,7 @@ pub fn Shop.next(edit self) -> Item? {
 
   // The machine is free now, even if the projection expected it to be busy for longer.
   before = @timed_from(@now, @order())
+  has_run_over = (@is_working or @is_switching) and (@now > @free_at or @has_overrun_change)
   @free_at = @now
 
   if @is_working { @run_ended = @now }
@@ -406,6 +416,12 @@ pub fn Shop.next(edit self) -> Item? {
   @expect_no_harm_since(before)
   if @shows_anyone_late() or (started is some(item) and @now > item.latest_start) {
     expect not @can_all_be_on_time(waiting_before, kind_before, @now)
+  }
+
+  if has_run_over and not @stopped.is_empty() {
+    for id, start in @projection() {
+      if start > @cutoffs[id] { @may_hold.add(id) }
+    }
   }
 
   started
