@@ -192,3 +192,58 @@ test "a hundred items of four kinds are on time even if only a search of every o
   add_by_kind(edit line, 0, kinds.map(((first, gap)) => List.filled_by(25, i => first + i * gap)))
   expect_lateness(line, [])
 }
+
+// Adds 40 items of a, b and c in turn, which each take 30 and can all be on time.
+fn add_forty(edit line: Line) {
+  for i in 0..40 {
+    item = Item { name: "{Char(letters[i % 3])}{i}", latest_start: at(100 + 40 * i) }
+    line.add(item, i % 3, 30m, item.latest_start, at(0))
+  }
+}
+
+// A minute of switching weighs 15, and a minute of lateness 1.
+fn weight(line: Line, now: Int) -> Int {
+  slots = line.order(at(now))
+  switches = ([0] + slots.map(slot => slot.kind)).chunks_by(kind => kind).size - 1
+  15 * 10 * switches + slots.sum(slot => slot.lateness / 1m)
+}
+
+fn late_names(line: Line, now: Int) -> List<Text> {
+  line.order(at(now)).filter(slot => slot.lateness > 0s).map(slot => slot.item.name)
+}
+
+test "a rush item that has to be a minute late isn't hours late" {
+  var line = line_with(4), now = at(0)
+  add_forty(edit line)
+  add_one(edit line, 0, "d1", 9)
+  expect late_names(line, 0) == ["d1"] and weight(line, 0) <= 1651
+  loop {
+    match line.next(now) {
+      :start(item) => if item.name == "d1" { break } else { now += 30m }
+      :switch(_, until) => now = until
+      :idle(_) | :wait(_) | :busy(_) | :empty => panic("the machine has no reason to do that")
+    }
+  }
+
+  expect now <= at(300)
+}
+
+test "nor is one that arrives during an overrun" {
+  var line = line_with(4)
+  add_one(edit line, 0, "a0", 0)
+  expect line.next(at(0)) is :start(_)
+  add_forty(edit line)
+  add_one(edit line, 6, "d1", 9)
+  expect late_names(line, 6) == ["d1"] and weight(line, 6) <= 1657
+  expect late_names(line, 7) == ["d1"] and weight(line, 7) <= 1658
+
+  shown = order_text(line, 6)
+  started = if line.next(at(6)) is :start(item) { "{item.name}@6 " } else { "" }
+  expect started + order_text(line, 6) == shown
+}
+
+test "a rush item is still left late where that saves a switch" {
+  var line = line_with(2)
+  add_by_kind(edit line, 0, [[0, 100], [5]])
+  expect order_text(line, 0) == "a1@0 a2@5 b1@20+15"
+}
