@@ -129,3 +129,25 @@ test "a batch that can be on time is, once the items that were mixed in with it 
   shop.cancel(extras)
   expect not shop.shows_anyone_late()
 }
+
+// The model weighs the order against those that start the rush item as early as can be.
+test "a rush item is no later than is worth it, behind a batch that can be on time" {
+  var rng = random.new(each(0..40))
+  var shop = random_shop(edit rng)
+  expect shop.add(0, 5, 0) and shop.next() is not none
+  if each(false, true) { shop.book_drawn(edit rng, 800) }
+
+  rush_kind = rng.below(kind_count)
+  batch = shop.draw_batch(edit rng, [12, 30, 40, 99][rng.below(4)], rng.below(20), rng.below(30))
+  others_of_its_kind = batch.filter(item => item.kind == rush_kind).first_items(rng.below(4))
+  for item in shuffled(edit rng, batch) {
+    if item.kind != rush_kind or others_of_its_kind.has(item) { expect add(edit shop, item) }
+  }
+
+  for time in [5, 6, 7 + rng.below(20)] {
+    var rushed = copy shop
+    rushed.pass(time)
+    _ = rushed.add(rush_kind, rng.below(9), rng.below(10) - 5)
+    _ = rushed.next()
+  }
+}

@@ -219,9 +219,43 @@ pub fn Shop.add(edit self, kind: Int, work: Int, slack: Int) -> Bool {
   @expect_no_harm_since(before)
   if @shows_anyone_late() {
     expect not @can_all_be_on_time(@waiting, @kind, @shown_free_at())
+    @expect_earliest_start_weighed(item)
   }
 
   true
+}
+
+// If the new item is late, the order weighs no more than any that starts it as early as it can with
+// the others on time, unless that's past its cutoff.
+fn Shop.expect_earliest_start_weighed(self, item: Item) {
+  slots = @queue.order(at(@now))
+  if slots.any(slot => slot.item == item and slot.lateness == 0s) { return }
+
+  var too_soon = item.latest_start, start = @cutoffs[item.id]
+  var end = @soonest_end_if_due(item, start) else return
+  while too_soon + 1 < start {
+    middle = (too_soon + start) / 2
+    if @soonest_end_if_due(item, middle) is some(later_end) {
+      start = middle
+      end = later_end
+    } else {
+      too_soon = middle
+    }
+  }
+
+  last = slots[slots.size - 1]
+  shown = @weight(minutes(last.start) + last.item.work, slots.sum(slot => slot.lateness / 1m))
+  expect shown <= @weight(end, start - item.latest_start)
+}
+
+fn Shop.soonest_end_if_due(self, item: Item, latest_start: Int) -> Int? {
+  items = @waiting.map(other => if other == item { Item { ..item, latest_start } } else { other })
+  @soonest_end(items, @kind, @shown_free_at())
+}
+
+// Every order has the same work, so one that ends later has lost that much more, outside the stops.
+fn Shop.weight(self, end: Int, lateness: Int) -> Int {
+  15 * (end - @stopped.count(minute => minute < end)) + lateness
 }
 
 fn Shop.is_resting(self) -> Bool { @run_ended is not none or @is_waiting }
@@ -431,9 +465,14 @@ pub fn Shop.shows_anyone_late(self) -> Bool {
   @queue.order(at(@now)).any(slot => slot.lateness > 0s)
 }
 
-// Returns whether any order starts all the items on time. They're listed as they arrived. Of the
-// orders that have done the same items and end in the same kind, only the soonest has to go on.
 fn Shop.can_all_be_on_time(self, items: [Item], from: Int, free_at: Int) -> Bool {
+  @soonest_end(items, from, free_at) is not none
+}
+
+// Returns the soonest end of any order that starts all the items on time. They're listed as they
+// arrived. Of the orders that have done the same items and end in the same kind, only the soonest
+// has to go on.
+fn Shop.soonest_end(self, items: [Item], from: Int, free_at: Int) -> Int? {
   by_kind = List.filled_by(kind_count, kind => items.filter(item => item.kind == kind))
   var soonest = Map.of_pairs([((List.filled(kind_count, 0), from), free_at)])
   for _ in items {
@@ -456,7 +495,7 @@ fn Shop.can_all_be_on_time(self, items: [Item], from: Int, free_at: Int) -> Bool
     soonest = longer
   }
 
-  not soonest.is_empty()
+  soonest.values().min()
 }
 
 // Returns how long the notes have the machine idle, now that the order begins with another kind.
