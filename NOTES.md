@@ -39,7 +39,9 @@
   switches, even where a slower direct one is listed. Each switch of the chain is its own action,
   with its own full time.
 - The whole queue is only searched if moving a few runs leaves somebody late, or finds no room for
-  an arrival. If that search finds no order with everyone on time, the first answer stands.
+  an arrival. If that search finds no order with everyone on time, the first answer stands, unless
+  an order in which only the arrival is late weighs less. Such an order never turns a refusal into
+  an acceptance, or starts the arrival past its cutoff where the first answer doesn't.
 - With over 100 items, that search is skipped if the clock has been set back to before a cutoff that
   had passed as an item of 0s arrived.
 - When somebody has to be late, an arrival may be left late to save a switch, during an overrun or

@@ -129,6 +129,9 @@ the finer rules.
   kinds, and for up to nine items of any kinds. That counts an arrival, and not the table's other
   kinds. It holds around stops, and during and after an overrun. Up to nine items, it also loses the
   least time to switches and waits.
+- **If an arrival has to be late but nobody else does, it weighs starting it as early as it can**
+  with the others on time, and takes no order that weighs more. That holds for the same sizes, and
+  during an overrun too. The arrival may still be left later, where that saves enough switching.
 - **With more items or kinds it still looks, but may give up.** Up to 100 items, a search makes
   about 200,000 tries at what to do next. For n items beyond that it makes about 1,000,000,000 / n²,
   and 2,000 from about 700 items on. If that's too few for the whole queue, it reorders only the
@@ -240,6 +243,8 @@ items arrive during it, an item can lose much more time than the overrun took.
 ## What's only tested
 - That nobody is left late, and no arrival refused for want of room, if some order has everyone on
   time. After each call, the model works out whether one does, for up to 100 items of four kinds.
+- That a late arrival's order weighs no more than any that starts it as early as it can with the
+  others on time. The model works that out after each arrival too.
 - That with up to nine items waiting, every rescue is made that some order allows, and an arrival
   during an overrun costs none. Drawn overruns, new stops and cancellations are compared with trying
   every order. REVIEWS.md has two cases that those tests miss, in which a rescue isn't made.

@@ -30,6 +30,9 @@ pub fn Gaps.has_stop_after(self, time: Int) -> Bool { time < @list[@list.size - 
 
 pub fn Gaps.index_at(self, time: Int) -> Size { @list.partition_point(gap => gap.end <= time) }
 
+// Returns what the real clock says when work starts at that running time.
+pub fn Gaps.clock(self, time: Int) -> Int { time + @list[@index_at(time)].stopped }
+
 // Returns the last running time at which the real clock isn't yet past that one.
 pub fn Gaps.deadline(self, clock: Int) -> Int {
   gap = @list[@list.partition_point(gap => gap.end <= clock - gap.stopped)]

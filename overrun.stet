@@ -21,7 +21,7 @@ data Arrival { job: Job, limit: Moment }
 
 // An arrival that's on time in that order is owed a rescue from then on.
 fn Arrival.shown_in(self, routes: Routes, plan: Plan) -> Arrival {
-  Arrival { job: @job, limit: min(@limit, promises.limit(@job, start_in(routes, plan, @job))) }
+  Arrival { job: @job, limit: min(@limit, promises.limit(@job, plan.start_for(routes, @job))) }
 }
 
 pub type Overrun {
@@ -213,10 +213,14 @@ fn Replay.then(self, routes: Routes, job: Job, admit: fn(Plan) -> Plan?) -> Repl
     return Replay { plan, is_punctual: true, usual }
   }
 
-  match revisions.all_on_time(routes, @plan.with_job_at(@plan.jobs.size, job)) {
-    some(plan) => Replay { plan, is_punctual: true, usual: usual else admitted }
-    none => Replay { plan: try admitted, is_punctual: false }
+  pool = @plan.with_job_at(@plan.jobs.size, job)
+  if revisions.all_on_time(routes, pool) is some(plan) {
+    return Replay { plan, is_punctual: true, usual: usual else admitted }
   }
+
+  late = try admitted
+  limit = promises.limit(job, late.start_for(routes, job))
+  Replay { plan: revisions.rush(routes, pool, limit, late) else late, is_punctual: false }
 }
 
 // Admits the job by the limit that it had as it arrived, or failing that, as if it had only just
@@ -237,8 +241,4 @@ fn force(routes: Routes, plan: Plan, job: Job) -> Plan {
   expected_starts.insert(place, plan.free_at)
   revisions.review(routes, edit forced, expected_starts)
   forced
-}
-
-fn start_in(routes: Routes, plan: Plan, job: Job) -> Moment {
-  plan.starts(routes)[plan.jobs.find(job) else panic("an admitted job is in the plan")]
 }

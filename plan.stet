@@ -58,6 +58,19 @@ pub fn Plan.starts_by_ticket(self, routes: Routes) -> Map<Int, Moment> {
   starts
 }
 
+pub fn Plan.start_for(self, routes: Routes, job: Job) -> Moment {
+  @starts(routes)[@jobs.find(job) else panic("the job is in the plan")]
+}
+
+pub fn Plan.late_count(self, routes: Routes) -> Int {
+  var count = 0
+  for i, start in @starts(routes) {
+    if start > @jobs[i].latest_start { count += 1 }
+  }
+
+  count
+}
+
 // Returns how long every job could be put back and still be on time. It's negative if one is late.
 pub fn Plan.least_slack(self, routes: Routes) -> Duration {
   claim every i, job in @jobs { result <= job.latest_start - @start_of(routes, i) }

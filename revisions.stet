@@ -52,14 +52,40 @@ pub fn review(routes: Routes, edit plan: Plan, expected_starts: [Moment]) {
 }
 
 // Admits the job as `admit` does. If that refuses it or leaves somebody late, it takes an order
-// that has everyone on time instead, if it finds one.
+// that has everyone on time instead, if it finds one. Failing that, it tries to rush the job.
 pub fn admit_on_time(routes: Routes, plan: Plan, job: Job, limit: Moment) -> Plan? {
   proved require limit >= job.latest_start
   claim if result is some(longer) { is_admission(routes, plan, job, limit, longer) }
 
   usual = admit(routes, plan, job, limit)
   if usual is some(longer) and longer.is_punctual(routes) { return usual }
-  all_on_time(routes, Plan { ..plan, jobs: plan.jobs + [job] }) else usual
+  pool = Plan { ..plan, jobs: plan.jobs + [job] }
+  all_on_time(routes, pool) else rush(routes, pool, limit, try usual) else usual
+}
+
+// The pool's last job has just arrived, and has to be late if the others aren't. Returns an order
+// that has them on time, starts it by `limit` and weighs less than `usual`, if it finds one.
+pub fn rush(routes: Routes, pool: Plan, limit: Moment, usual: Plan) -> Plan? {
+  require pool.jobs.size > 0
+  claim if result is some(plan) { is_reordering(pool, plan) and plan.has_routes(routes) }
+  claim if result is some(plan) {
+    every i, job in pool.jobs {
+      plan.starts_by(routes, job, if i == pool.jobs.size - 1 { limit } else { job.latest_start })
+    }
+  }
+
+  last = pool.jobs.size - 1
+  start = usual.start_for(routes, pool.jobs[last])
+  if start <= pool.jobs[last].latest_start { return none }
+
+  // If `usual` has the others on time, the earliest start that they allow is no later than its own.
+  bound = if usual.late_count(routes) == 1 { start } else { limit }
+  proposal = try punctual.find_rush_order(routes, pool, bound)
+
+  var limits = pool.jobs.map(job => job.latest_start)
+  limits[last] = limit
+  plan = promises.approve(routes, pool, limits, proposal) else panic("the search broke a rule")
+  if search.weight(routes, plan) < search.weight(routes, usual) { plan } else { none }
 }
 
 // Reviews the plan as `review` does. If that leaves somebody late, it takes an order that has

@@ -25,7 +25,19 @@ pub data Problem {
 // still to come. If lateness came first, a busy queue would spend so long switching for each urgent
 // item that most items would end up late. In simulations, weights from 15 to 200 did about as well.
 // Time that's lost waiting for a job to fit counts the same.
-const switching_weight = 15
+pub const switching_weight = 15
+
+// Returns a number by which orders of the same jobs can be compared, if somebody's late in each.
+pub fn weight(routes: Routes, plan: Plan) -> i128 {
+  starts = plan.starts(routes)
+  var lateness: i128 = 0
+  for i, job in plan.jobs { lateness += max(starts[i] - job.latest_start, 0s).micros() }
+
+  // They all have the same work, so the later one ends in running time, the more it has lost.
+  last = plan.jobs.size - 1
+  end = Gaps.of(plan).deadline(starts[last].micros()) + plan.jobs[last].work.micros()
+  i128(end) * switching_weight + lateness
+}
 
 // Lower is better, and an earlier field outweighs all those after it.
 type Cost { is_anyone_late: Bool = false, delay: i128 = 0, switches: Int = 0 }

@@ -85,7 +85,7 @@ test "ten items get the one order that has them all on time" {
 test "if no order has everyone on time, lateness is weighed against switching" {
   var line = line_with(3)
   add_by_kind(edit line, 0, [[30, 35, 75, 80], [50, 55, 60, 95], [10, 14]])
-  expect order_text(line, 0) == "c1@10 a1@25 a2@30 a3@35 b1@50 b2@55 b3@60 b4@65 a4@80 c2@95+81"
+  expect order_text(line, 0) == "c1@10 c2@15+1 a1@30 a2@35 b1@50 b2@55 b3@60 a3@75 a4@80 b4@95"
 }
 
 test "ten items that arrive during an overrun are all on time" {
