@@ -350,3 +350,41 @@ test "an item is rescued from the rest of an overrun just if moving up has put i
   expect cancel(edit mixer, 7, ["a2"]) == "a2"
   expect order_text(mixer, 8) == expected
 }
+
+// Returns a mixer that should finish a1 at minute 5, with those items waiting.
+fn working_ahead_of(items: [(Str, Color, Int, Int)]) -> Mixer {
+  var mixer = Mixer.new(even_table(), :white, 0s)
+  add_all(edit mixer, 0, [("a1", :white, 5, 0)])
+  add_all(edit mixer, 0, items)
+  expect mixer.next(at(0)) == :start("a1")
+  mixer
+}
+
+test "a stop makes its rescues although an item arrived earlier in the overrun" {
+  var mixer = working_ahead_of([("c1", :black, 10, 45), ("b1", :red, 20, 30)])
+  add_all(edit mixer, 15, [("a2", :white, 5, 1000)])
+  book(edit mixer, 15, 35, 65)
+  expect order_text(mixer, 15) == "c1@25 b1@75+45 a2@105"
+  expect mixer.next(at(15)) == :switch(:black, at(25))
+}
+
+test "two stops in one overrun make the same rescue in either order" {
+  var mixer = working_ahead_of([("b1", :red, 30, 25), ("c1", :black, 10, 55)])
+  for (begin, end) in each([(20, 30), (10_000, 10_480)], [(10_000, 10_480), (20, 30)]) {
+    book(edit mixer, 10, begin, end)
+  }
+
+  expect order_text(mixer, 10) == "c1@30 b1@50+25"
+  expect mixer.next(at(10)) == :switch(:black, at(20))
+}
+
+test "a stop and a cancellation in one overrun make the same rescue in either order" {
+  var mixer =
+    working_ahead_of([("a2", :white, 10, 35), ("a3", :white, 20, 40), ("b1", :red, 5, 35)])
+  for is_booking in each([true, false], [false, true]) {
+    if is_booking { book(edit mixer, 20, 30, 40) } else { _ = cancel(edit mixer, 20, ["a2"]) }
+  }
+
+  expect order_text(mixer, 20) == "a3@40 b1@70+35"
+  expect mixer.next(at(20)) == :wait(at(40))
+}
