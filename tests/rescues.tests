@@ -168,6 +168,31 @@ test "a cancellation during an overrun leaves no item late that some order could
   expect tally.due >= 20 and tally.impossible >= 20
 }
 
+test "no mix of changes during an overrun leaves an item late that some order could rescue" {
+  var rng = random.new(each(0..8)), tally = Tally {}
+  for _ in 0..300 {
+    var shop = shop_about_to_overrun(edit rng, 3 + rng.below(4), rng.below(2) == 0)
+    owed = on_time_ids(shop)
+    shop.pass(1 + rng.below(15))
+    for _ in 0..6 {
+      was_on_time = on_time_ids(shop)
+      if shop.waiting.is_empty() { break }
+      match rng.below(4) {
+        0 if shop.waiting.size < 9 =>
+          _ = shop.add(rng.below(kind_count), rng.below(9), rng.below(99))
+        1 => shop.cancel([shop.waiting[rng.below(shop.waiting.size)].id])
+        else => shop.book(rng.below(40), 1 + rng.below(15))
+      }
+
+      expect_no_rescue_left(shop, owed, edit tally)
+      tally.due += on_time_ids(shop).intersection(owed).difference(was_on_time).size
+      shop.pass(rng.below(2))
+    }
+  }
+
+  expect tally.due >= 20 and tally.impossible >= 20
+}
+
 fn on_time_ids(shop: Shop) -> Set<Int> {
   starts = shop.projection()
   Set.of(shop.waiting.filter(item => is_on_time(item, starts)).map(item => item.id))
