@@ -85,8 +85,9 @@
 - An empty queue leaves the machine set for its last kind, and a switch is never called off.
 - A table is refused for a negative time, two times for one switch, or a switch from a kind to
   itself that takes time. A repeated row and a diagonal of zeros are accepted.
-- A stop that's booked during an overrun makes the overrun's rescues along with its own. From then
-  on, `order` shows what would follow if the overrun ended at that moment, as after an arrival.
+- A stop that's booked during an overrun makes the overrun's rescues, whatever was added, booked or
+  cancelled before it, and then its own. From then on, `order` shows what would follow if the
+  overrun ended at that moment, as after an arrival.
 - If a stop is booked or an item is cancelled during an overrun, an arrival that's shown on time
   stays so at that moment, even if that costs a waiting item its rescue. If the overrun goes on, the
   waiting item wins.

@@ -240,12 +240,12 @@ pub fn Dispatcher.book(edit self, stop: Stop, now: Moment) {
 
   var revised = copy pool
   revisions.review_on_time(@routes, edit revised, expected_starts)
+  if edit @overrun is some(ongoing) { ongoing.book(@routes, pool, expected_starts, edit revised) }
   prove every job in pool.jobs { revised.jobs.has(job) }
   prove every job in @plan.jobs { revised.jobs.has(job) }
   @plan = Plan { ..revised, free_at: @plan.free_at }
-  if edit @overrun is some(ongoing) {
-    ongoing.show(revised)
-    if not promises.keeps(@routes, pool, @plan_at(now)) { panic("a stop broke a promise") }
+  if @overrun is not none and not promises.keeps(@routes, pool, @plan_at(now)) {
+    panic("a stop broke a promise")
   }
 }
 

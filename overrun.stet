@@ -67,8 +67,47 @@ pub fn Overrun.with_arrival(
 // Returns the order as it would be if the machine had kept its time, and nothing had arrived.
 pub fn Overrun.expected(self) -> Plan { @waiting_from(@waiting.free_at) }
 
-// Takes the order that's shown after a stop has been booked.
-pub fn Overrun.show(edit self, take revised: Plan) { @latest = revised }
+// Makes the overrun's rescues after a new stop. `pool` is the order that was shown, with that stop,
+// and `revised` only has the rescues of the jobs that were on time at their `shown_starts`.
+pub fn Overrun.book(
+  edit self,
+  routes: Routes,
+  pool: Plan,
+  shown_starts: [Moment],
+  edit revised: Plan,
+) {
+  proved require revisions.is_revision(routes, pool, revised)
+  claim revisions.is_revision(routes, pool, revised) and @latest == revised
+
+  @latest = revised
+  if revised.is_punctual(routes) { return }
+
+  // The stop may have made a rescue possible for a job that was shown late. Those that would be on
+  // time if it had been the overrun's first change have the first turns.
+  afresh = @replay_afresh(routes, pool.free_at).checked(routes, pool)
+  saved = afresh.on_time(routes)
+  safe = pool.on_time(routes)
+  owed = @owed().filter(ticket => not safe.has(ticket)).sorted_by(ticket => not saved.has(ticket))
+  revised = pool
+  revisions.review(routes, edit revised, shown_starts, foremost: owed)
+
+  // Among many arrivals, the search may miss a rescue that it finds without them.
+  rescued = revised.on_time(routes)
+  if owed.any(ticket => saved.has(ticket) and not rescued.has(ticket))
+      and promises.keeps(routes, pool, afresh) {
+    revised = afresh
+  }
+
+  @rescue_arrivals(routes, edit revised)
+  @latest = revised
+}
+
+// Returns the tickets of the waiting jobs that are owed a rescue, in their order.
+fn Overrun.owed(self) -> List<Int> {
+  @waiting.jobs.filter_map(job => {
+    if (try @expected_starts.get(job.ticket)) <= job.latest_start { job.ticket } else { none }
+  })
+}
 
 // Takes out the jobs that have those tickets. `shown` is the projected order as they're cancelled.
 pub fn Overrun.cancel(edit self, routes: Routes, tickets: Set<Int>, shown: Plan) {
@@ -102,9 +141,15 @@ pub fn Overrun.cancel(edit self, routes: Routes, tickets: Set<Int>, shown: Plan)
   revisions.review(routes, edit rest, @expected_starts_of(rest))
   prove promises.are_kept_except(routes, shown, rest, tickets)
   prove is_reordering(shown.without(tickets), rest) and rest.has_routes(routes)
-  limits = Map.of(@arrivals, arrival => (arrival.job.ticket, arrival.limit))
-  revisions.review(routes, edit rest, rest.jobs.map(job => limits.get(job.ticket) else last_moment))
+  @rescue_arrivals(routes, edit rest)
   @latest = rest
+}
+
+fn Overrun.rescue_arrivals(self, routes: Routes, edit plan: Plan) {
+  claim revisions.is_revision(routes, old plan, plan)
+
+  limits = Map.of(@arrivals, arrival => (arrival.job.ticket, arrival.limit))
+  revisions.review(routes, edit plan, plan.jobs.map(job => limits.get(job.ticket) else last_moment))
 }
 
 // Returns what `replay` gives for the time of the order that's shown. After an arrival, that's the

@@ -62,6 +62,16 @@ pub fn Plan.start_for(self, routes: Routes, job: Job) -> Moment {
   @starts(routes)[@jobs.find(job) else panic("the job is in the plan")]
 }
 
+// Returns the tickets of the jobs that are on time.
+pub fn Plan.on_time(self, routes: Routes) -> Set<Int> {
+  var tickets = Set<Int>()
+  for i, start in @starts(routes) {
+    if start <= @jobs[i].latest_start { tickets.add(@jobs[i].ticket) }
+  }
+
+  tickets
+}
+
 pub fn Plan.late_count(self, routes: Routes) -> Int {
   var count = 0
   for i, start in @starts(routes) {

@@ -14,11 +14,11 @@ pub fn place(problem: Problem, order: [Size], mover: Size) -> List<Size>? {
 }
 
 // Returns the order to go on with, which may be the pool's own. An overrun has made the `slipped`
-// jobs late, and it puts the first few back on time if it can, whatever the cost in switches.
+// jobs late, and it puts each in turn back on time if it can, whatever the cost in switches.
 pub fn review(problem: Problem, slipped: [Size]) -> List<Size> {
   pool = problem.pool
   var order = List<Size>.filled_by(pool.jobs.size, i => i), limits = copy problem.limits
-  for i in slipped.first_items(max_pieces) {
+  for i in slipped {
     limits[i] = pool.jobs[i].latest_start
     mover = order.find(i) else panic("an order has every job")
     if place(Problem { ..problem, limits }, order, mover) is some(rescue) {

@@ -7,7 +7,7 @@ import ./planner
 import ./promises
 import ./punctual
 import ./routes { Routes }
-import ./search { Problem }
+import ./search { Problem, max_pieces }
 
 // Returns the plan with one more job, which starts by `limit`, or none if it finds no room for it.
 pub fn admit(routes: Routes, plan: Plan, job: Job, limit: Moment) -> Plan? {
@@ -33,8 +33,9 @@ pub fn admit(routes: Routes, plan: Plan, job: Job, limit: Moment) -> Plan? {
 }
 
 // The machine may be ahead of the plan or behind it, so another order may now be better. A job is
-// rescued, if it can be, when it's late but would have been on time at its expected start.
-pub fn review(routes: Routes, edit plan: Plan, expected_starts: [Moment]) {
+// rescued, if it can be, when it's late but would have been on time at its expected start. The jobs
+// with the `foremost` tickets take their turns first. Only the first few of either sort are tried.
+pub fn review(routes: Routes, edit plan: Plan, expected_starts: [Moment], foremost: [Int] = []) {
   claim is_revision(routes, old plan, plan)
 
   if plan.jobs.is_empty() { return }
@@ -44,9 +45,14 @@ pub fn review(routes: Routes, edit plan: Plan, expected_starts: [Moment]) {
     if expected_starts[i] <= job.latest_start < starts[i] { slipped.push(i) }
   }
 
+  var turns: List<Size> = foremost.first_items(max_pieces).map(ticket => {
+    plan.jobs.find_where(job => job.ticket == ticket) else panic("the job is in the plan")
+  })
+
+  for i in slipped.first_items(max_pieces) { turns.push_unique(i) }
   limits = promises.limits(routes, plan)
   held = holds.in_force(routes, plan)
-  proposal = planner.review(Problem { routes, pool: plan, limits, held }, slipped)
+  proposal = planner.review(Problem { routes, pool: plan, limits, held }, turns)
   if proposal.is_sorted() { return }
   plan = promises.approve(routes, plan, limits, proposal) else panic("the search broke a rule")
 }
