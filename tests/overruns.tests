@@ -388,3 +388,19 @@ test "a stop and a cancellation in one overrun make the same rescue in either or
   expect order_text(mixer, 20) == "a3@40 b1@70+35"
   expect mixer.next(at(20)) == :wait(at(40))
 }
+
+test "a cancellation makes its rescues however many items have arrived in the overrun" {
+  var mixer = working_ahead_of([
+    ("a2", :white, 5, 5),
+    ("b1", :red, 30, 20),
+    ("a3", :white, 30, 75),
+    ("b2", :red, 5, 30),
+  ])
+
+  for _ in 0..each(9, 10, 30, 150) { add_all(edit mixer, 10, [("b", :red, 5, 1000)]) }
+  var crowded = copy mixer
+  _ = cancel(edit mixer, 10, ["a2", "b"])
+  expect order_text(mixer, 10) == "b1@20 b2@50+20 a3@65"
+  expect mixer.next(at(10)) == :switch(:red, at(20))
+  expect cancel(edit crowded, 10, ["a2"]) == "a2" and order_text(crowded, 10).starts_with("b1@20 ")
+}
