@@ -191,6 +191,37 @@ test "whoever would be on time after an overrun still is if one more item arrive
   }
 }
 
+// `quiet` has the same stops and cancellations, but nothing arrives there.
+test "whoever would be on time after an overrun still is, however many items come and go in it" {
+  var rng = random.new(each(0..300))
+  var shop = shop_with_no_dead_end(edit rng)
+  expect shop.add(0, 5, 0) and shop.next() is not none
+  for _ in 0..3 + rng.below(7) {
+    _ = shop.add(rng.below(kind_count), rng.below(9), rng.below(70))
+  }
+
+  shop.pass(6 + rng.below(8))
+  var quiet = copy shop
+  for _ in 0..30 {
+    match rng.below(12) {
+      0 => {
+        (delay, length) = (rng.below(40), 1 + rng.below(15))
+        shop.book(delay, length)
+        quiet.book(delay, length)
+      }
+      1 => {
+        ids = shop.waiting.filter(_ => rng.below(4) == 0).map(item => item.id)
+        shop.cancel(ids)
+        quiet.cancel(ids)
+      }
+      else => expect shop.add(rng.below(kind_count), rng.below(9), rng.below(200))
+    }
+
+    end = shop.now + 1 + rng.below(6)
+    expect on_time_after(shop, end).has_all(on_time_after(quiet, end))
+  }
+}
+
 test "every rule holds when many items arrive during one overrun, whatever the table" {
   var rng = random.new(each(0..40))
   var shop = random_shop(edit rng)
