@@ -65,8 +65,9 @@
   it's still served first, and can cost a rescue.
 - A late call after an idle, a wait or an empty queue, or before the first action, isn't an overrun.
   An arrival then gets its place at once, and can cost an item its rescue.
-- After every nine arrivals in one overrun, those nine count as having been waiting from its start.
-  One that's cancelled before then doesn't count.
+- An item that was on time before an overrun is owed its rescue however many items arrive in it.
+  But with over 100 waiting, all but the last few arrivals count as having been there from its
+  start, so one that's on time isn't made late for that rescue.
 - If one-way switches leave no place for a new item, it's refused, and nothing changes. With more
   than nine items, the search may miss a place that exists, unless rule 9 covers it.
 - An item that starts exactly at its latest start is on time.

@@ -246,8 +246,9 @@ items arrive during it, an item can lose much more time than the overrun took.
 - That a late arrival's order weighs no more than any that starts it as early as it can with the
   others on time. The model works that out after each arrival too.
 - That with up to nine items waiting, every rescue is made that some order allows, and an arrival
-  during an overrun costs none. Drawn overruns, new stops and cancellations are compared with trying
-  every order. REVIEWS.md has two cases that those tests miss, in which a rescue isn't made.
+  during an overrun costs none. Drawn overruns with any mix of arrivals, new stops and cancellations
+  are compared with trying every order. Those with dozens of arrivals are compared with the same
+  overrun without them.
 - That an item is only refused if the table has no place for it, no order has room for it, or its
   work is out of range. Room is checked against every order, for up to nine items.
 - Which tables are refused.

@@ -11,6 +11,7 @@ import ./plan {
   Job, Plan, have_own_tickets, is_in_arrival_order, is_reordering, moving_up_is_never_later,
 }
 import ./promises
+import ./punctual { exact_jobs }
 import ./revisions
 import ./routes { Routes }
 import ./search { max_pieces }
@@ -19,22 +20,65 @@ import ./stops { last_moment }
 // `limit` is the job's latest start if it was on time as it arrived, and otherwise its cutoff.
 data Arrival { job: Job, limit: Moment }
 
-// An arrival that's on time in that order is owed a rescue from then on.
-fn Arrival.shown_in(self, routes: Routes, plan: Plan) -> Arrival {
-  Arrival { job: @job, limit: min(@limit, promises.limit(@job, plan.start_for(routes, @job))) }
+// An arrival that's on time at that start is owed a rescue from then on.
+fn Arrival.shown_at(self, start: Moment) -> Arrival {
+  Arrival { job: @job, limit: min(@limit, promises.limit(@job, start)) }
+}
+
+// An order from which a replay can begin.
+data Baseline {
+  plan: Plan,  // It has the `free_at` and the stops that were expected before the overrun.
+  expected_starts: Map<Int, Moment>,  // Each of its jobs that's on time by this is owed a rescue.
+}
+
+fn Baseline.new(routes: Routes, take plan: Plan) -> Baseline {
+  Baseline { expected_starts: plan.starts_by_ticket(routes), plan }
+}
+
+// Returns its order for an overrun that ends then, around the stops of the `latest` order.
+fn Baseline.at(self, end: Moment, latest: Plan) -> Plan {
+  Plan { ..@plan, free_at: end, stops: latest.stops, holds: latest.holds }
+}
+
+fn Baseline.reviewed(self, routes: Routes, end: Moment, latest: Plan) -> Plan {
+  var plan = @at(end, latest)
+  revisions.review(routes, edit plan, @expected_starts_of(plan))
+  plan
+}
+
+// A later arrival has no expected start, since its turn comes after the others' rescues.
+fn Baseline.expected_starts_of(self, plan: Plan) -> List<Moment> {
+  plan.jobs.map(job => @expected_starts.get(job.ticket) else last_moment)
+}
+
+// Whoever gets on time by moving up is owed a rescue too.
+fn Baseline.cancel(edit self, routes: Routes, tickets: Set<Int>, shown: Plan) {
+  @plan = @plan.without(tickets)
+  for ticket, start in @at(shown.free_at, shown).starts_by_ticket(routes) {
+    edit expected = @expected_starts.get_or_insert(ticket, start)
+    expected = min(expected, start)
+  }
 }
 
 pub type Overrun {
-  waiting: Plan,  // It has the `free_at` and the stops that were expected before the overrun.
-  expected_starts: Map<Int, Moment>,  // Each waiting job that's on time by this is owed a rescue.
-  arrivals: List<Arrival>,
+  waiting: Baseline,  // These are the jobs that were waiting before the overrun.
+  arrivals: List<Arrival> = [],
+  // To replay every arrival would make each call slower than the last. So once there are more than
+  // the search can order exactly, a replay begins from this, which has the earlier ones in place.
+  checkpoint: Baseline? = none,
   pub readonly latest: Plan,  // The order that was shown after the last change. It has every stop.
 }
 
 pub fn Overrun.new(routes: Routes, waiting: Plan) -> Overrun {
-  expected_starts = waiting.starts_by_ticket(routes)
-  Overrun { waiting, expected_starts, arrivals: [], latest: waiting }
+  Overrun { waiting: Baseline.new(routes, waiting), latest: waiting }
 }
+
+fn Overrun.baseline(self) -> read Baseline { @checkpoint else @waiting }
+
+// Returns how many of the arrivals are in the checkpoint.
+fn Overrun.placed_count(self) -> Int { @baseline().plan.jobs.size - @waiting.plan.jobs.size }
+
+fn Overrun.recent_arrivals(self) -> [Arrival] { @arrivals[@placed_count()..] }
 
 // Returns the overrun with one more arrival, or none if there's no room for it after the rescues.
 // `shown` is the projected order as the job arrives.
@@ -48,24 +92,15 @@ pub fn Overrun.with_arrival(
   before = @resume(routes, shown)
   after = try before.then(routes, job, plan => fit(routes, plan, Arrival { job, limit }))
   latest = after.plan
-  arrival = Arrival { job, limit }.shown_in(routes, latest)
-  if @arrivals.size < max_pieces {
-    return Overrun { ..self, arrivals: @arrivals + [arrival], latest }
-  }
+  arrivals = @arrivals + [Arrival { job, limit }.shown_at(latest.start_for(routes, job))]
+  if @recent_arrivals().size < max_pieces { return Overrun { ..self, arrivals, latest } }
 
-  // To replay every arrival would make each call slower than the last. So once there are more than
-  // the search can order exactly, the earlier ones count as having been there from the start.
-  waiting = Plan { ..@waiting, jobs: before.plan.jobs }
-  Overrun {
-    waiting,
-    expected_starts: waiting.starts_by_ticket(routes),
-    arrivals: [arrival],
-    latest,
-  }
+  checkpoint = Baseline.new(routes, Plan { ..@waiting.plan, jobs: before.plan.jobs })
+  Overrun { ..self, arrivals, checkpoint, latest }
 }
 
 // Returns the order as it would be if the machine had kept its time, and nothing had arrived.
-pub fn Overrun.expected(self) -> Plan { @waiting_from(@waiting.free_at) }
+pub fn Overrun.expected(self) -> Plan { @waiting.at(@waiting.plan.free_at, @latest) }
 
 // Makes the overrun's rescues after a new stop. `pool` is the order that was shown, with that stop,
 // and `revised` only has the rescues of the jobs that were on time at their `shown_starts`.
@@ -85,15 +120,14 @@ pub fn Overrun.book(
   // The stop may have made a rescue possible for a job that was shown late. Those that would be on
   // time if it had been the overrun's first change have the first turns.
   afresh = @replay_afresh(routes, pool.free_at).checked(routes, pool)
-  saved = afresh.on_time(routes)
-  safe = pool.on_time(routes)
-  owed = @owed().filter(ticket => not safe.has(ticket)).sorted_by(ticket => not saved.has(ticket))
+  lost = afresh.late_tickets(routes)
+  owed = @owed_in(routes, pool).sorted_by(ticket => lost.has(ticket))
   revised = pool
   revisions.review(routes, edit revised, shown_starts, foremost: owed)
 
   // Among many arrivals, the search may miss a rescue that it finds without them.
-  rescued = revised.on_time(routes)
-  if owed.any(ticket => saved.has(ticket) and not rescued.has(ticket))
+  missed = revised.late_tickets(routes)
+  if owed.any(ticket => missed.has(ticket) and not lost.has(ticket))
       and promises.keeps(routes, pool, afresh) {
     revised = afresh
   }
@@ -102,11 +136,16 @@ pub fn Overrun.book(
   @latest = revised
 }
 
-// Returns the tickets of the waiting jobs that are owed a rescue, in their order.
-fn Overrun.owed(self) -> List<Int> {
-  @waiting.jobs.filter_map(job => {
-    if (try @expected_starts.get(job.ticket)) <= job.latest_start { job.ticket } else { none }
+// Returns the tickets of the jobs from before the overrun that the plan has late, and that are owed
+// a rescue for which there may still be time.
+fn Overrun.owed_in(self, routes: Routes, plan: Plan) -> List<Int> {
+  owed = @waiting.plan.jobs.filter_map(job => {
+    expected = try @waiting.expected_starts.get(job.ticket)
+    if max(expected, plan.free_at) <= job.latest_start { job.ticket } else { none }
   })
+
+  late = plan.late_tickets(routes)
+  owed.filter(ticket => late.has(ticket))
 }
 
 // Takes out the jobs that have those tickets. `shown` is the projected order as they're cancelled.
@@ -115,16 +154,15 @@ pub fn Overrun.cancel(edit self, routes: Routes, tickets: Set<Int>, shown: Plan)
   claim is_reordering(shown.without(tickets), @latest) and @latest.has_routes(routes)
   claim promises.are_kept_except(routes, shown, @latest, tickets)
 
-  @waiting = @waiting.without(tickets)
+  @waiting.cancel(routes, tickets, shown)
+  if edit @checkpoint is some(checkpoint) { checkpoint.cancel(routes, tickets, shown) }
   @arrivals.retain(arrival => not tickets.has(arrival.job.ticket))
 
-  // Whoever gets on time by moving up is owed a rescue too.
   var rest = shown.without(tickets)
   proof moving_up_is_never_later(routes, shown, tickets, rest)
-  for edit arrival in @arrivals { arrival = arrival.shown_in(routes, rest) }
-  for ticket, start in @waiting_from(shown.free_at).starts_by_ticket(routes) {
-    edit expected = @expected_starts.get_or_insert(ticket, start)
-    expected = min(expected, start)
+  starts = rest.starts_by_ticket(routes)
+  for edit arrival in @arrivals {
+    arrival = arrival.shown_at(starts.get(arrival.job.ticket) else panic("a job has a start"))
   }
 
   // Working the order out afresh finds one with nobody late if it can, and doesn't let an arrival
@@ -138,7 +176,7 @@ pub fn Overrun.cancel(edit self, routes: Routes, tickets: Set<Int>, shown: Plan)
   prove is_reordering(shown.without(tickets), rest) and rest.has_routes(routes)
 
   // Any rescues that are still possible go to the jobs that were waiting, and then to the arrivals.
-  revisions.review(routes, edit rest, @expected_starts_of(rest))
+  revisions.review(routes, edit rest, @waiting.expected_starts_of(rest))
   prove promises.are_kept_except(routes, shown, rest, tickets)
   prove is_reordering(shown.without(tickets), rest) and rest.has_routes(routes)
   @rescue_arrivals(routes, edit rest)
@@ -155,11 +193,11 @@ fn Overrun.rescue_arrivals(self, routes: Routes, edit plan: Plan) {
 // Returns what `replay` gives for the time of the order that's shown. After an arrival, that's the
 // same order, so the whole queue needn't be searched again.
 fn Overrun.resume(self, routes: Routes, shown: Plan) -> Replay {
-  if @arrivals.is_empty() { return @replay(routes, shown.free_at) }
+  if @recent_arrivals().is_empty() { return @replay(routes, shown.free_at) }
   var replay = Replay.of(routes, shown)
   if replay.is_punctual and shown.free_at != @latest.free_at {
-    var usual = @reviewed(routes, shown.free_at)
-    for arrival in @arrivals {
+    var usual = @baseline().reviewed(routes, shown.free_at, @latest)
+    for arrival in @recent_arrivals() {
       usual = fit(routes, usual, arrival) else force(routes, usual, arrival.job)
     }
 
@@ -191,12 +229,12 @@ fn Overrun.replay(self, routes: Routes, end: Moment) -> Replay {
 
 // Reviews the jobs that were waiting, and admits the arrivals, for an overrun that ends at `end`.
 fn Overrun.replay_afresh(self, routes: Routes, end: Moment) -> Replay {
-  var replay = Replay.of(routes, @reviewed(routes, end))
-  if not replay.is_punctual and revisions.all_on_time(routes, replay.plan) is some(punctual) {
-    replay = Replay { plan: punctual, is_punctual: true, usual: replay.plan }
+  var replay = Replay.begin(routes, @baseline().reviewed(routes, end, @latest))
+  if @checkpoint is not none and not replay.is_punctual {
+    replay = Replay.of(routes, @with_rescues_due(routes, replay.plan))
   }
 
-  for arrival in @arrivals {
+  for arrival in @recent_arrivals() {
     job = arrival.job
     replay = replay.then(
       routes,
@@ -208,19 +246,26 @@ fn Overrun.replay_afresh(self, routes: Routes, end: Moment) -> Replay {
   replay
 }
 
-fn Overrun.reviewed(self, routes: Routes, end: Moment) -> Plan {
-  var plan = @waiting_from(end)
-  revisions.review(routes, edit plan, @expected_starts_of(plan))
-  plan
-}
+// The checkpoint was made for another moment, so it may have a job late that can be rescued now, or
+// an arrival in the way of a rescue. Returns its jobs in an order that has those rescues.
+fn Overrun.with_rescues_due(self, routes: Routes, take plan: Plan) -> Plan {
+  owed = @owed_in(routes, plan)
+  if not owed.is_empty() {
+    revisions.review(routes, edit plan, plan.starts(routes), foremost: owed)
+  }
 
-fn Overrun.waiting_from(self, end: Moment) -> Plan {
-  Plan { ..@waiting, free_at: end, stops: @latest.stops, holds: @latest.holds }
-}
+  if plan.jobs.size > exact_jobs { return plan }
 
-// An arrival has no expected start, since its turn comes after the others' rescues.
-fn Overrun.expected_starts_of(self, plan: Plan) -> List<Moment> {
-  plan.jobs.map(job => @expected_starts.get(job.ticket) else last_moment)
+  // If that's worse than with no arrivals, they're all replayed after all.
+  late = plan.late_tickets(routes).filter(ticket => @waiting.expected_starts.has(ticket))
+  if late.is_empty() { return plan }
+  var replayed = Replay.begin(routes, @waiting.reviewed(routes, plan.free_at, @latest)).plan
+  if replayed.late_tickets(routes).has_all(late) { return plan }
+  for arrival in @arrivals[..@placed_count()] {
+    replayed = fit(routes, replayed, arrival) else force(routes, replayed, arrival.job)
+  }
+
+  replayed
 }
 
 // The order part of the way through a replay. Each step looks for one with nobody late, and not
@@ -235,6 +280,14 @@ data Replay {
 
 fn Replay.of(routes: Routes, take plan: Plan) -> Replay {
   Replay { is_punctual: plan.is_punctual(routes), plan }
+}
+
+fn Replay.begin(routes: Routes, take plan: Plan) -> Replay {
+  if not plan.is_punctual(routes) and revisions.all_on_time(routes, plan) is some(on_time) {
+    return Replay { plan: on_time, is_punctual: true, usual: plan }
+  }
+
+  Replay.of(routes, plan)
 }
 
 // Returns the pool's jobs in the order that the replay has come to.

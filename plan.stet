@@ -62,11 +62,10 @@ pub fn Plan.start_for(self, routes: Routes, job: Job) -> Moment {
   @starts(routes)[@jobs.find(job) else panic("the job is in the plan")]
 }
 
-// Returns the tickets of the jobs that are on time.
-pub fn Plan.on_time(self, routes: Routes) -> Set<Int> {
+pub fn Plan.late_tickets(self, routes: Routes) -> Set<Int> {
   var tickets = Set<Int>()
   for i, start in @starts(routes) {
-    if start <= @jobs[i].latest_start { tickets.add(@jobs[i].ticket) }
+    if start > @jobs[i].latest_start { tickets.add(@jobs[i].ticket) }
   }
 
   tickets

@@ -14,7 +14,7 @@ import ./routes { Routes }
 import ./search { max_pieces, switching_weight, weight }
 
 // With no more jobs and kinds than these, the search never gives up.
-const exact_jobs = 100
+pub const exact_jobs = 100
 const exact_kinds = 4
 
 // A sweep's width is how many sets of counts it keeps after each block.
