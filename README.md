@@ -104,8 +104,8 @@ cost it that shift too.
 
 **The price is that the machine stands still until that gap,** which is usually the rest of a shift.
 Items that could have used that time may be late, even urgent ones, and a further overrun can't
-rescue one by moving it ahead. Once the cutoff has passed, an arrival that one-way switches would
-force ahead is refused.
+rescue one by moving it ahead. An arrival that one-way switches keep from the back of the queue may
+still go ahead until the cutoff has passed. After that, it's refused if it has no other place.
 
 An item holds nobody up in these cases:
 - Only new stops have put it off.

@@ -6,7 +6,7 @@
 // place, and starts when those that are already ahead of it have gone.
 import ./plan { Job, Plan }
 import ./routes { Routes, Span }
-import ./stops { Stops }
+import ./stops { Stops, last_moment }
 
 const day = 24h
 const week = 7 * day
@@ -49,8 +49,9 @@ pub fn after_stop(routes: Routes, plan: Plan, booked: Stops) -> Map<Int, Moment>
   holds
 }
 
-// Returns the tickets of the jobs that nothing may go ahead of.
-pub fn in_force(routes: Routes, plan: Plan) -> Set<Int> {
+// Returns the tickets of the jobs that nothing may go ahead of, among those with a cutoff before
+// that time.
+pub fn in_force(routes: Routes, plan: Plan, cutoff_before: Moment = last_moment) -> Set<Int> {
   var tickets = Set<Int>(), longest: Span = 0s
   if plan.holds.is_empty() { return tickets }
   for i, start in plan.starts(routes) {
@@ -59,9 +60,8 @@ pub fn in_force(routes: Routes, plan: Plan) -> Set<Int> {
     // A job that waits behind one that's too long would hold up the others for just as long.
     longest = max(longest, job.work)
     held_for = plan.holds.get(job.ticket) else continue
-    if job.cutoff < start <= horizon(job, held_for) and fits_shifts(plan, longest, job.cutoff) {
-      tickets.add(job.ticket)
-    }
+    if job.cutoff >= min(start, cutoff_before) or start > horizon(job, held_for) { continue }
+    if fits_shifts(plan, longest, job.cutoff) { tickets.add(job.ticket) }
   }
 
   tickets

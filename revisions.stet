@@ -8,19 +8,19 @@ import ./promises
 import ./punctual
 import ./routes { Routes }
 import ./search { Problem, max_pieces }
+import ./stops { last_moment }
 
 // Returns the plan with one more job, which starts by `limit`, or none if it finds no room for it.
 pub fn admit(routes: Routes, plan: Plan, job: Job, limit: Moment) -> Plan? {
   claim if result is some(longer) { is_admission(routes, plan, job, limit, longer) }
 
   place = try plan.last_place_for(routes, job.kind)
-  held = holds.in_force(routes, plan)
 
-  // One-way switches force it ahead of these. A hold only has it refused once the cutoff has
-  // passed.
+  // A job that can't go at the back may be refused, and no hold is worth that before its cutoff.
+  held =
+    holds.in_force(routes, plan, if place < plan.jobs.size { job.arrival } else { last_moment })
   for other in plan.jobs[place..] {
-    if job.yields_to(other.cutoff) { return none }
-    if held.has(other.ticket) and other.cutoff < job.arrival { return none }
+    if job.yields_to(other.cutoff) or held.has(other.ticket) { return none }
   }
 
   var order = List<Size>.filled_by(plan.jobs.size, i => i)

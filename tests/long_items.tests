@@ -223,3 +223,13 @@ test "with no way back, an arrival is refused once a held item's cutoff has pass
   add_all(edit mixer, 210, [("a2", :white, 30, 999)])
   expect mixer.add("a3", :white, 30m, at(999), at(211)) fails :no_room
 }
+
+test "before that cutoff, an arrival goes ahead of a held item sooner than be refused" {
+  rows = table_of([(:white, :red, 10), (:red, :white, 10), (:red, :black, 10)])
+  var mixer = Mixer.new(rows, :white, 0s)
+  for i in 0..30 { book(edit mixer, 0, i * day + 480, (i + 1) * day) }
+  add_all(edit mixer, 0, [("a0", :white, 30, 0), ("b1", :red, 400, 40), ("c1", :black, 5, 1850)])
+  expect mixer.next(at(0)) == :start("a0") and mixer.next(at(100)) == :switch(:red, at(110))
+  add_all(edit mixer, 110, [("a1", :white, 30, 999)])
+  expect order_text(mixer, 110) == "a1@120 b1@1440+1400 c1@1850"
+}

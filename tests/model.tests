@@ -348,18 +348,15 @@ fn Shop.expect_no_room_for(self, item: Item) {
   is_overdue = (is_busy and @now > @free_at) or (@is_working and @has_overrun_change)
   free_at = if is_overdue or @is_resting() { @now } else { max(@now, @free_at) }
   expect not @can_all_be_on_time(@waiting + [item], @kind, free_at)
-  if @waiting.size >= 9 or @waiting.any(other => @may_keep_out(other, item)) { return }
+  if @waiting.size >= 9 or @waiting.any(other => @may_keep_out(other)) { return }
 
   order = if is_overdue { @order_if_free() } else { @order() }
   expect not @can_meet(@waiting + [item], @limits(@timed_from(free_at, order)), free_at)
 }
 
-// With a stop ahead, an item that holds its place keeps out one that can't go behind it.
-fn Shop.may_keep_out(self, other: Item, item: Item) -> Bool {
-  @may_hold.has(other.id)
-    and @cutoffs[other.id] < @now
-    and not @quickest.has((other.kind, item.kind))
-    and @stopped.any(minute => minute >= @now)
+// With a stop ahead, an item that holds its place keeps out an arrival once its cutoff has passed.
+fn Shop.may_keep_out(self, item: Item) -> Bool {
+  @may_hold.has(item.id) and @cutoffs[item.id] < @now and @stopped.any(minute => minute >= @now)
 }
 
 // Returns the start that a new item would get as far back as the table allows.
