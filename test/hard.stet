@@ -27,6 +27,13 @@ fn badly_packed() -> List<Job> {
   List.filled_by(100, i => Job { kind: i % 4, work: 20m + rng.below(600) * 1s, due_in: 3250m })
 }
 
+// The others can all be on time, but the last item is due at once, and is too long to go ahead of
+// many. So the search for its earliest start has to try nearly every order.
+fn with_a_long_rush_item() -> List<Job> {
+  others = badly_packed().first_items(99).map(job => Job { ..job, due_in: 3400m })
+  others + [Job { kind: 3, work: 95m, due_in: 0s }]
+}
+
 fn time_calls(name: Str, jobs: [Job], stop_count: Int, is_overrun: Bool) {
   kinds = Set.of(jobs.map(job => job.kind))
   var switches = List<Switch<Int>>()
@@ -91,5 +98,6 @@ fn main() {
     time_calls("late at the very end", late_at_the_very_end(4), 0, is_overrun)
     time_calls("the same with six kinds", late_at_the_very_end(6), 0, is_overrun)
     time_calls("badly packed", badly_packed(), 60, is_overrun)
+    time_calls("a long rush item", with_a_long_rush_item(), 60, is_overrun)
   }
 }
