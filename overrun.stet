@@ -234,15 +234,7 @@ fn Overrun.replay_afresh(self, routes: Routes, end: Moment) -> Replay {
     replay = Replay.of(routes, @with_rescues_due(routes, replay.plan))
   }
 
-  for arrival in @recent_arrivals() {
-    job = arrival.job
-    replay = replay.then(
-      routes,
-      job,
-      plan => fit(routes, plan, arrival) else force(routes, plan, job),
-    ) else panic("an accepted job has a place")
-  }
-
+  for arrival in @recent_arrivals() { replay = replay.then_accepted(routes, arrival) }
   replay
 }
 
@@ -259,13 +251,20 @@ fn Overrun.with_rescues_due(self, routes: Routes, take plan: Plan) -> Plan {
   // If that's worse than with no arrivals, they're all replayed after all.
   late = plan.late_tickets(routes).filter(ticket => @waiting.expected_starts.has(ticket))
   if late.is_empty() { return plan }
-  var replayed = Replay.begin(routes, @waiting.reviewed(routes, plan.free_at, @latest)).plan
-  if replayed.late_tickets(routes).has_all(late) { return plan }
+  var replay = Replay.begin(routes, @waiting.reviewed(routes, plan.free_at, @latest))
+  if replay.plan.late_tickets(routes).has_all(late) { return plan }
+  var searches = 0
   for arrival in @arrivals[..@placed_count()] {
-    replayed = fit(routes, replayed, arrival) else force(routes, replayed, arrival.job)
+    // There's only time to search the whole queue as often as any other replay may.
+    if replay.is_punctual and fit(routes, replay.plan, arrival)?.is_punctual(routes) != true {
+      searches += 1
+      if searches > max_pieces { replay.is_punctual = false }
+    }
+
+    replay = replay.then_accepted(routes, arrival)
   }
 
-  replayed
+  replay.plan
 }
 
 // The order part of the way through a replay. Each step looks for one with nobody late, and not
@@ -319,6 +318,12 @@ fn Replay.then(self, routes: Routes, job: Job, admit: fn(Plan) -> Plan?) -> Repl
   late = try admitted
   limit = promises.limit(job, late.start_for(routes, job))
   Replay { plan: revisions.rush(routes, pool, limit, late) else late, is_punctual: false }
+}
+
+fn Replay.then_accepted(self, routes: Routes, arrival: Arrival) -> Replay {
+  job = arrival.job
+  @then(routes, job, plan => fit(routes, plan, arrival) else force(routes, plan, job))
+    else panic("an accepted job has a place")
 }
 
 // Admits the job by the limit that it had as it arrived, or failing that, as if it had only just

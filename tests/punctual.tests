@@ -247,3 +247,17 @@ test "a rush item is still left late where that saves a switch" {
   add_by_kind(edit line, 0, [[0, 100], [5]])
   expect order_text(line, 0) == "a1@0 a2@5 b1@20+15"
 }
+
+test "a rush item keeps its early start as the overrun goes on, however many items come with it" {
+  var line = line_with(4)
+  add_one(edit line, 0, "a0", 0)
+  expect line.next(at(0)) is :start(_)
+  add_forty(edit line)
+  for _ in 0..each(0, 12) { add_one(edit line, 6, "b", 9999) }
+  add_one(edit line, 6, "d1", 9)
+  for _ in 0..each(0, 12) { add_one(edit line, 6, "a", 9999) }
+  for end in 6..=40 {
+    slot = line.order(at(end)).first_where(slot => slot.kind == 3) else panic("d1 is missing")
+    expect late_names(line, end) == ["d1"] and slot.start <= at(400)
+  }
+}
