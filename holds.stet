@@ -17,6 +17,7 @@ pub fn after_overrun(routes: Routes, expected: Plan, plan: Plan) -> Map<Int, Mom
   var holds = Map<Int, Moment>()
   stop = expected.stops.left_at(expected.free_at).first() else return holds
   expected_starts = expected.starts_by_ticket(routes)
+  holds.reserve(plan.holds.size)
   for i, start in plan.starts(routes) {
     job = plan.jobs[i]
     if start <= job.cutoff { continue }
@@ -54,6 +55,7 @@ pub fn after_stop(routes: Routes, plan: Plan, booked: Stops) -> Map<Int, Moment>
 pub fn in_force(routes: Routes, plan: Plan, cutoff_before: Moment = last_moment) -> Set<Int> {
   var tickets = Set<Int>(), longest: Span = 0s
   if plan.holds.is_empty() { return tickets }
+  tickets.reserve(plan.holds.size)
   for i, start in plan.starts(routes) {
     job = plan.jobs[i]
 

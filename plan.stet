@@ -54,6 +54,7 @@ pub fn Plan.starts(self, routes: Routes) -> List<Moment> {
 
 pub fn Plan.starts_by_ticket(self, routes: Routes) -> Map<Int, Moment> {
   var starts = Map<Int, Moment>()
+  starts.reserve(@jobs.size)
   for i, start in @starts(routes) { starts[@jobs[i].ticket] = start }
   starts
 }

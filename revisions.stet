@@ -80,12 +80,16 @@ pub fn rush(routes: Routes, pool: Plan, limit: Moment, usual: Plan) -> Plan? {
     }
   }
 
+  // If others are late as well, a search is nearly always in vain, which a long queue can't afford.
+  is_only_one_late = usual.late_count(routes) == 1
+  if not is_only_one_late and pool.jobs.size > punctual.exact_jobs { return none }
+
   last = pool.jobs.size - 1
   start = usual.start_for(routes, pool.jobs[last])
   if start <= pool.jobs[last].latest_start { return none }
 
   // If `usual` has the others on time, the earliest start that they allow is no later than its own.
-  bound = if usual.late_count(routes) == 1 { start } else { limit }
+  bound = if is_only_one_late { start } else { limit }
   proposal = try punctual.find_rush_order(routes, pool, bound)
 
   var limits = pool.jobs.map(job => job.latest_start)
