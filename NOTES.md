@@ -1,14 +1,14 @@
 # Notes
 
 ## Open questions about the spec
-- **Should a cancellation call off a switch that's under way for the cancelled item?** The machine
-  should waste no more time on that item, but rule 4 gives every switch its full time. Rule 4 wins,
-  and only the rest of a chain of switches is dropped.
-- **Should a cancellation bring the others' cutoffs forward?** It doesn't. An item that arrived
-  behind a mistyped one keeps the distant cutoff that its long wait gave it. If it's still late
-  after the cancellation, later arrivals can put it back that far.
-- **During an overrun, may an item that a cancellation puts on time cost another its rescue?** It
-  may, since the others move up first, and no rescue makes an item late.
+- **If two changes come at the same moment of an overrun, may the second take back what the first
+  showed?** A rescue is owed in whatever order the calls come. But the first change can put another
+  item on time, or bring one within its cutoff, and the rescue may need just that time. Rule 3 and
+  the cutoff win, so there the order of the calls still matters. If the overrun goes on at all, the
+  order is worked out afresh, and the rescue is made if there's still time for it.
+- **May a rescue go ahead of an item that holds its place?** It may not, since one rescue after
+  another could put that item off for ever, against rule 5. The overrun that first puts it off still
+  makes all its rescues.
 
 ## Rules that must always hold
 1. Items of one kind leave in the order they arrived.
@@ -24,7 +24,7 @@
 7. Adding an item during an overrun, of work or of a switch, never leaves late a waiting item that
    the queue would otherwise have saved. With more than nine waiting, the search may miss a rescue.
    The exceptions are below: an arrival that one-way switches force ahead of others, and one that's
-   shown on time at the moment of a new stop or a cancellation.
+   shown on time at the moment of a new stop or a cancellation. See the first open question too.
 8. After an arrival or a cancellation during an overrun, asking for the next action moves no item
    from the start that's shown at that moment, unless the machine idles.
 9. Nobody is left late by an arrival, a cancellation, a new stop or an action if some allowed order
@@ -41,7 +41,8 @@
 - The whole queue is only searched if moving a few runs leaves somebody late, or finds no room for
   an arrival. If that search finds no order with everyone on time, the first answer stands, unless
   an order in which only the arrival is late weighs less. Such an order never turns a refusal into
-  an acceptance, or starts the arrival past its cutoff where the first answer doesn't.
+  an acceptance, or starts the arrival past its cutoff where the first answer doesn't. With over 100
+  items, it's only looked for if the first answer has the others on time.
 - With over 100 items, that search is skipped if the clock has been set back to before a cutoff that
   had passed as an item of 0s arrived.
 - When somebody has to be late, an arrival may be left late to save a switch, during an overrun or
@@ -64,7 +65,7 @@
   would cost an item its time or its rescue, were the overrun to end then. If the overrun goes on,
   it's still served first, and can cost a rescue.
 - A late call after an idle, a wait or an empty queue, or before the first action, isn't an overrun.
-  An arrival then gets its place at once, and can cost an item its rescue.
+  An arrival then gets its place at once. That or a new stop can cost an item its rescue.
 - An item that was on time before an overrun is owed its rescue however many items arrive in it.
   But with over 100 waiting, all but the last few arrivals count as having been there from its
   start, so one that's on time isn't made late for that rescue.
@@ -116,7 +117,8 @@
   on counting.
 - A cancellation makes the rescues that are due at that moment, whether from an overrun or a late
   call. During an overrun, `order` then shows what would follow if it ended at that moment, as after
-  an arrival, and an item that moving up has put on time is rescued in its turn.
+  an arrival, and an item that moving up has put on time is rescued in its turn. The others move up
+  first, so such an item may cost another its rescue.
 - The time that's passed in is believed, even if it goes backward.
 - An item is refused if the work wouldn't end before the last `Moment`. If `now` itself nears that
   `Moment`, projected times stop there, as all arithmetic on a `Moment` does.

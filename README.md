@@ -140,9 +140,10 @@ the finer rules.
   time. With over 200 items and a stop ahead, it moves fewer runs at a time, to stay quick.
 - **It uses all the slack that you give it.** If work can overrun, make the latest starts earlier.
 - **After an overrun, it rescues the items that were on time,** where that makes no other item late.
-  Items that you add during the overrun are placed after those rescues, so they cost nobody one.
-  When not everyone can be on time, only the first nine items that the overrun has made late are
-  tried, and with more than nine waiting, the search may miss a rescue. An item that one-way
+  That's owed whatever you add, book or cancel during the overrun, apart from the last of the
+  Limits. Items that you add during the overrun are placed after those rescues, so they cost nobody
+  one. When not everyone can be on time, only the first nine items that the overrun has made late
+  are tried, and with more than nine waiting, the search may miss a rescue. An item that one-way
   switches force ahead of others can also cost one, if the overrun goes on after it's accepted.
 - **Once an item has arrived during an overrun, `order` shows what follows if it ends now,** with
   its rescues and with each arrival in its place. If you call `next` at that time, every item keeps
@@ -162,11 +163,25 @@ the finer rules.
 - **A queue that only just fits, or just fails to, costs more.** With up to 100 items, the slowest
   call that was found took 0.4 s (test/hard.stet has some). Filling and draining such a queue of
   1,000 to 5,000 items took up to about a second longer.
-- **Stops cost some more.** With up to 100 items, the slowest call that was found took 0.6 s. With
+- **Stops cost some more.** With up to 100 items, the slowest call that was found took 0.9 s. With
   ten kinds, 1,000 items and 60 stops filled and drained in under a second, or in 1 to 7 s if all of
   them arrived during one overrun (test/stops.stet).
 - **Cancelling many items in one call costs about as much as cancelling one.** Cancelling 500 of
   1,000 took a few milliseconds, with stops and during an overrun too (test/cancel.stet).
+
+## Limits
+- **An item that exactly fills a gap misses it if you ask late,** even by a millisecond. On a real
+  clock, it may miss every gap until the last stop.
+- **A stop that's booked at a late call, outside an overrun, can cost a rescue,** as an arrival can.
+  That's so however far off the stop is, so call `next` first.
+- **A cutoff counts the stops by the clock, so a weekend counts twice.** An item that arrives late
+  on Friday can be put back to Wednesday.
+- **Each item that starts begins the limit on idling anew.** So a run's idles can add up to much
+  more than `max_idle`.
+- **A cancellation doesn't bring the others' cutoffs forward,** or call off a switch that's under
+  way.
+- **During an overrun, an item that a cancellation puts on time can cost another its rescue.** So
+  can one that any change has just shown on time, if you then book or cancel with the same `now`.
 
 ## What's proved
 The proofs cover each call that returns. `Queue` is a thin layer over a scheduler that only sees
@@ -250,10 +265,14 @@ items arrive during it, an item can lose much more time than the overrun took.
   are compared with trying every order. Those with dozens of arrivals are compared with the same
   overrun without them.
 - That an item is only refused if the table has no place for it, no order has room for it, or its
-  work is out of range. Room is checked against every order, for up to nine items.
+  work is out of range. Room is checked against every order, for up to nine items, unless one of
+  them may be holding its place.
 - Which tables are refused.
-- When the machine idles and for how long, and that a run's idles add up to at most `max_idle`.
+- When the machine idles and for how long, and that it stops within `max_idle` of the last item's
+  end.
 - That a late item isn't put off for ever, however many others arrive, even with work times of 0s.
+- When an item holds its place, and that a long one then starts within days on an overloaded
+  machine.
 - That a queue is drained, in a bounded number of actions for each item.
 - How good the order is: against every order for short queues, and by simulated days of work.
 - That no call panics, even with extreme times on tables with one-way switches.
