@@ -146,6 +146,8 @@ pub fn Plan.set_holds(edit self, routes: Routes, take holds: Map<Int, Moment>) {
   claim self == Plan { ..old self, holds: @holds } and @keeps_starts(routes, old self, 0)
 
   @holds = Frozen.of(holds)
+
+  // No start depends on the holds, since they only limit how the order may change.
   proof same_first_start_keeps_all(routes, old self, self, 0)
 }
 
