@@ -183,6 +183,10 @@ pub fn Dispatcher.add(edit self, kind: Size, work: Span, latest_start: Moment, n
     prove longer.jobs.has(job) and every other in waiting { longer.jobs.has(other) }
     @plan.jobs = overrun.outcome(@routes, longer).jobs
     prove @plan.jobs.has(job) and every other in waiting { @plan.jobs.has(other) }
+
+    // No other job has come in, so each still has its own ticket.
+    prove every other in @plan.jobs { other == job or waiting.has(other) }
+    prove have_own_tickets(@plan.jobs)
     @overrun = overrun
     @next_ticket += 1
     if not promises.keeps(@routes, pool, @plan_at(now)) { panic("an arrival broke a promise") }
