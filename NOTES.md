@@ -1,15 +1,5 @@
 # Notes
 
-## Open questions about the spec
-- **If two changes come at the same moment of an overrun, may the second take back what the first
-  showed?** A rescue is owed in whatever order the calls come. But the first change can put another
-  item on time, or bring one within its cutoff, and the rescue may need just that time. Rule 3 and
-  the cutoff win, so there the order of the calls still matters. If the overrun goes on at all, the
-  order is worked out afresh, and the rescue is made if there's still time for it.
-- **May a rescue go ahead of an item that holds its place?** It may not, since one rescue after
-  another could put that item off for ever, against rule 5. The overrun that first puts it off still
-  makes all its rescues.
-
 ## Rules that must always hold
 1. Items of one kind leave in the order they arrived.
 2. A forbidden switch is never made, and an item only starts on a machine that's set for its kind.
@@ -24,7 +14,7 @@
 7. Adding an item during an overrun, of work or of a switch, never leaves late a waiting item that
    the queue would otherwise have saved. With more than nine waiting, the search may miss a rescue.
    The exceptions are below: an arrival that one-way switches force ahead of others, and one that's
-   shown on time at the moment of a new stop or a cancellation. See the first open question too.
+   shown on time at the moment of a new stop or a cancellation. See Limits in README.md too.
 8. After an arrival or a cancellation during an overrun, asking for the next action moves no item
    from the start that's shown at that moment, unless the machine idles.
 9. Nobody is left late by an arrival, a cancellation, a new stop or an action if some allowed order

@@ -103,9 +103,9 @@ already ahead of it are done. Otherwise, others could fill the time before each 
 cost it that shift too.
 
 **The price is that the machine stands still until that gap,** which is usually the rest of a shift.
-Items that could have used that time may be late, even urgent ones, and a further overrun can't
-rescue one by moving it ahead. An arrival that one-way switches keep from the back of the queue may
-still go ahead until the cutoff has passed. After that, it's refused if it has no other place.
+Items that could have used that time may be late, even urgent ones. An arrival that one-way switches
+keep from the back of the queue may still go ahead until the cutoff has passed. After that, it's
+refused if it has no other place.
 
 An item holds nobody up in these cases:
 - Only new stops have put it off.
@@ -140,7 +140,7 @@ the finer rules.
   time. With over 200 items and a stop ahead, it moves fewer runs at a time, to stay quick.
 - **It uses all the slack that you give it.** If work can overrun, make the latest starts earlier.
 - **After an overrun, it rescues the items that were on time,** where that makes no other item late.
-  That's owed whatever you add, book or cancel during the overrun, apart from the last of the
+  That's owed whatever you add, book or cancel during the overrun, apart from the last two
   Limits. Items that you add during the overrun are placed after those rescues, so they cost nobody
   one. When not everyone can be on time, only the first nine items that the overrun has made late
   are tried, and with more than nine waiting, the search may miss a rescue. An item that one-way
@@ -180,8 +180,12 @@ the finer rules.
   more than `max_idle`.
 - **A cancellation doesn't bring the others' cutoffs forward,** or call off a switch that's under
   way.
-- **During an overrun, an item that a cancellation puts on time can cost another its rescue.** So
-  can one that any change has just shown on time, if you then book or cancel with the same `now`.
+- **A rescue can't pass an item that holds its place,** since one rescue after another could put
+  that item off for ever. The overrun that first puts it off still makes all its rescues.
+- **During an overrun, an item that a cancellation puts on time can cost another its rescue.**
+- **If two changes come at the same moment of an overrun, their order can matter.** The first may
+  show an item on time, or within its cutoff, and the second won't take that back for a rescue. If
+  the overrun goes on, the order is worked out afresh, and the rescue is made if there's still time.
 
 ## What's proved
 The proofs cover each call that returns. `Queue` is a thin layer over a scheduler that only sees
