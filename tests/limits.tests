@@ -1,6 +1,6 @@
 // The limits that README.md gives. An item's name begins with its kind, where a is white and b is
 // red.
-import ./paint { Mixer, add_all, at, book, even_table, order_text }
+import ./paint { Mixer, add_all, at, book, cancel, even_table, order_text }
 
 test "an item that exactly fills a gap misses it if the call is late" {
   var mixer = Mixer.new(even_table(), :white, 0s)
@@ -42,4 +42,43 @@ test "each item that starts begins the limit on idling anew" {
     add_all(edit mixer, now, [("a", :white, 1, 999)])
     expect mixer.next(at(now)) == :start("a") and mixer.next(at(now + 1)) == :idle(at(now + 16))
   }
+}
+
+test "the order of two changes at one moment of an overrun matters, until the overrun goes on" {
+  var booked_first = Mixer.new(even_table(), :white, 0s)
+  add_all(edit booked_first, 0, [("a1", :white, 5, 0), ("b1", :red, 5, 55), ("a2", :white, 30, 50)])
+  expect booked_first.next(at(0)) == :start("a1")
+  var added_first = copy booked_first
+
+  book(edit booked_first, 10, 35, 45)
+  add_all(edit booked_first, 10, [("b2", :red, 10, 25)])
+  expect order_text(booked_first, 10) == "b1@20 a2@45 b2@85+60"
+
+  add_all(edit added_first, 10, [("b2", :red, 10, 25)])
+  book(edit added_first, 10, 35, 45)
+  expect order_text(added_first, 10) == "b1@20 b2@25 a2@55+5"
+
+  for mixer in [booked_first, added_first] {
+    expect order_text(mixer, 11) == "b1@21 a2@46 b2@86+61"
+  }
+}
+
+// Adds a white item that's due at once every five minutes, and returns when b1 starts.
+fn start_of_b1_in_a_stream(take mixer: Mixer) -> Int {
+  for now in 0..1000 by 5 {
+    add_all(edit mixer, now, [("a", :white, 5, now)])
+    if mixer.next(at(now)) == :start("b1") { return now }
+  }
+
+  panic("b1 never starts")
+}
+
+test "a cancellation doesn't bring another item's cutoff forward" {
+  var mixer = Mixer.new(even_table(), :white, 0s), alone = copy mixer
+  add_all(edit mixer, 0, [("a1", :white, 60, 900), ("b1", :red, 5, 5)])
+  expect cancel(edit mixer, 0, ["a1"]) == "a1" and order_text(mixer, 0) == "b1@10+5"
+  expect start_of_b1_in_a_stream(mixer) == 145
+
+  add_all(edit alone, 0, [("b1", :red, 5, 5)])
+  expect start_of_b1_in_a_stream(alone) == 25
 }

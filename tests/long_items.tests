@@ -1,7 +1,8 @@
 // A long item on a machine that works in shifts, and whose other items keep running over. An item's
 // name begins with its kind, where a is white, b is red and c is black.
+import changeovers { Switch }
 import random
-import ./paint { Color, Mixer, add_all, at, book, even_table, order_text, table_of }
+import ./paint { Color, Mixer, add_all, at, book, cancel, even_table, order_text, table_of }
 
 const day = 1440
 const week = 7 * day
@@ -114,8 +115,8 @@ test "no overload keeps putting off an item that fits the shifts" {
   expect site.refusals == 0 or not has_way_back
 }
 
-fn with_nights(count: Int) -> Mixer {
-  var mixer = Mixer.new(even_table(), :white, 0s)
+fn with_nights(count: Int, rows: [Switch<Color>] = even_table()) -> Mixer {
+  var mixer = Mixer.new(rows, :white, 0s)
   for i in 0..count { book(edit mixer, 0, i * day + 480, (i + 1) * day) }
   mixer
 }
@@ -156,6 +157,23 @@ test "an item that an overrun puts off past its cutoff holds its place, though t
   add_all(edit mixer, 110, [("a1", :white, 30, 999)])
   expect order_text(mixer, 110) == "b1@1440+1400 a1@1850+851"
   expect mixer.next(at(110)) == :wait(at(day)) and mixer.next(at(day + 1)) == :start("b1")
+}
+
+test "cancelling an item that holds its place frees the time before its gap" {
+  var mixer = put_off_by_an_overrun()
+  add_all(edit mixer, 110, [("a2", :white, 30, 999)])
+  expect order_text(mixer, 110) == "b1@1440+1400 a2@1850+851"
+  expect cancel(edit mixer, 120, ["b1"]) == "b1" and order_text(mixer, 120) == "a2@130"
+  expect mixer.next(at(120)) == :switch(:white, at(130))
+}
+
+test "a rescue can't pass an item that holds its place" {
+  var mixer = put_off_by_an_overrun()
+  add_all(edit mixer, 110, [("c1", :black, 5, 1850)])
+  expect order_text(mixer, 110) == "b1@1440+1400 c1@1850"
+  book(edit mixer, 120, 1440, 1460)
+  expect order_text(mixer, 120) == "b1@1460+1420 c1@1870+20"
+  expect mixer.next(at(120)) == :wait(at(1460))
 }
 
 test "the overrun that puts an item off still rescues those behind it" {
@@ -216,20 +234,30 @@ test "an item that misses its gap since it's asked for late holds its place no l
 }
 
 test "with no way back, an arrival is refused once a held item's cutoff has passed" {
-  var mixer = Mixer.new(table_of([(:white, :red, 10)]), :white, 0s)
-  for i in 0..30 { book(edit mixer, 0, i * day + 480, (i + 1) * day) }
+  var mixer = with_nights(30, table_of([(:white, :red, 10)]))
   add_all(edit mixer, 0, [("a0", :white, 30, 0), ("a1", :white, 30, 30), ("b1", :red, 400, 70)])
   expect mixer.next(at(0)) == :start("a0") and mixer.next(at(190)) == :start("a1")
   add_all(edit mixer, 210, [("a2", :white, 30, 999)])
   expect mixer.add("a3", :white, 30m, at(999), at(211)) fails :no_room
 }
 
-test "before that cutoff, an arrival goes ahead of a held item sooner than be refused" {
-  rows = table_of([(:white, :red, 10), (:red, :white, 10), (:red, :black, 10)])
-  var mixer = Mixer.new(rows, :white, 0s)
-  for i in 0..30 { book(edit mixer, 0, i * day + 480, (i + 1) * day) }
+fn black_is_a_dead_end() -> List<Switch<Color>> {
+  table_of([(:white, :red, 10), (:red, :white, 10), (:red, :black, 10)])
+}
+
+test "before its cutoff, an arrival goes ahead of a held item sooner than be refused" {
+  var mixer = with_nights(30, black_is_a_dead_end())
   add_all(edit mixer, 0, [("a0", :white, 30, 0), ("b1", :red, 400, 40), ("c1", :black, 5, 1850)])
   expect mixer.next(at(0)) == :start("a0") and mixer.next(at(100)) == :switch(:red, at(110))
   add_all(edit mixer, 110, [("a1", :white, 30, 999)])
   expect order_text(mixer, 110) == "a1@120 b1@1440+1400 c1@1850"
+}
+
+test "an arrival that can't go at the back is accepted if it has a place behind a held item" {
+  var mixer = with_nights(30, black_is_a_dead_end())
+  add_all(edit mixer, 0, [("a1", :white, 30, 0), ("b1", :red, 400, 40), ("c1", :black, 5, 5000)])
+  expect mixer.next(at(0)) == :start("a1") and mixer.next(at(100)) == :switch(:red, at(110))
+  expect mixer.next(at(110)) == :wait(at(day))
+  add_all(edit mixer, 130, [("a2", :white, 30, 999)])
+  expect order_text(mixer, 130) == "b1@1440+1400 a2@1850+851 c1@1900"
 }
