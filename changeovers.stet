@@ -199,7 +199,7 @@ pub fn Queue.add(
   // The item is kept under the next ticket, with a job that says just what the user did.
   spec next_ticket = old @dispatcher.next_ticket
   claim if succeeds {
-    @holds(next_ticket, old item) and any job in @dispatcher.plan.jobs {
+    @has_item(next_ticket, old item) and any job in @dispatcher.plan.jobs {
       job.ticket == next_ticket
         and @kind_numbers.get(kind) == job.kind
         and job.work == work
@@ -240,7 +240,7 @@ pub fn Queue.cancel(edit self, is_unwanted: fn(Item) -> Bool, now: Moment) -> Li
   // They come back in the order of their tickets, which is that of their arrival.
   spec arrived = (old @items).keys().sorted()
   spec gone = arrived.filter(ticket => (old @items).get(ticket) is some(item) and is_unwanted(item))
-  claim result.size == gone.size and every i, item in result { (old self).holds(gone[i], item) }
+  claim result.size == gone.size and every i, item in result { (old self).has_item(gone[i], item) }
 
   // A cancellation can't change the stops or the machine's kind, or end a switch early.
   claim @dispatcher.plan.stops == before.stops and @dispatcher.plan.kind == before.kind
@@ -339,7 +339,7 @@ pub fn Queue.next(edit self, now: Moment) -> Action<Kind, Item> {
   // and no other does.
   claim if result is :start(item) {
     any job in before.jobs {
-      (old self).holds(job.ticket, item)
+      (old self).has_item(job.ticket, item)
         and job.kind == before.kind
         and @dispatcher.plan.free_at == now + job.work
         and before.stops.have_room(now, job.work)
@@ -429,7 +429,7 @@ pub fn Queue.order(self, now: Moment) -> List<Slot<Kind, Item>> {
   claim if @dispatcher.plan_at(now) returns shown {
     every slot in result {
       slot.lateness > 0s or any job in @dispatcher.plan.jobs {
-        @holds(job.ticket, slot.item) and shown.has_on_time(@dispatcher.routes, job)
+        @has_item(job.ticket, slot.item) and shown.has_on_time(@dispatcher.routes, job)
       }
     }
   }
@@ -461,8 +461,8 @@ spec fn Queue.listed_time(self, from: Kind, to: Kind) -> Duration? {
   try @dispatcher.routes.listed_time(row, column)
 }
 
-spec fn Queue.holds(self, ticket: Int, item: Item) -> Bool {
-  @items.get(ticket) is some(held) and identical(held, item)
+spec fn Queue.has_item(self, ticket: Int, item: Item) -> Bool {
+  @items.get(ticket) is some(stored) and identical(stored, item)
 }
 
 // The job is still waiting, for the same item as before.
@@ -472,7 +472,7 @@ spec fn Queue.still_has(self, before: Queue<Kind, Item>, job: Job) -> Bool {
 
 // The slot has the job's item and kind, and says by how much that start is past its latest start.
 spec fn Queue.is_slot_for(self, slot: Slot<Kind, Item>, job: Job, start: Moment) -> Bool {
-  @holds(job.ticket, slot.item)
+  @has_item(job.ticket, slot.item)
     and @kind_numbers.get(slot.kind) == job.kind
     and slot.start == start
     and slot.lateness == if start <= job.latest_start { 0s } else { start - job.latest_start }

@@ -536,13 +536,13 @@ fn Dispatcher.switch_for_first_job(edit self) -> Step {
   route =
     @routes.between(@plan.kind, @plan.jobs[0].kind) else panic("a plan has a route to each job")
   time =
-    @routes.listed_time(@plan.kind, route.first_stop) else panic("a route's switches are listed")
-  @plan.kind = route.first_stop
+    @routes.listed_time(@plan.kind, route.next_kind) else panic("a route's switches are listed")
+  @plan.kind = route.next_kind
   began = @plan.free_at
   @plan.free_at = @plan.stops.switch_end(began, time)
 
   // What's left of the route takes just the rest of its time.
-  spec rest = @routes.between(route.first_stop, before.jobs[0].kind)?.time else 0s
+  spec rest = @routes.between(route.next_kind, before.jobs[0].kind)?.time else 0s
   proof switches_add_up(@plan.stops, began, time, rest, before.jobs[0].work)
 
   @activity = :switching(began, time)

@@ -96,7 +96,7 @@ pub fn may_yield(pool: Plan) -> Bool {
 }
 
 // Has each job follow the earlier jobs that it yields to. No jobs may have been joined.
-pub fn hold_back(edit lanes: List<Lane>, pool: Plan) {
+pub fn mark_yields(edit lanes: List<Lane>, pool: Plan) {
   before = copy lanes
   for edit lane in lanes {
     for place, i in lane.jobs {

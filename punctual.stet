@@ -78,7 +78,7 @@ fn lanes_to_search(routes: Routes, pool: Plan, gaps: Gaps) -> List<Lane>? {
   var waiting = lanes.unjoined(routes, pool, gaps)
   if lanes.may_yield(pool) {
     if pool.jobs.size > exact_jobs { return none }
-    lanes.hold_back(edit waiting, pool)
+    lanes.mark_yields(edit waiting, pool)
     return waiting
   }
 
@@ -223,7 +223,7 @@ fn Search.next_layer(self, take layer: Layer, edit moves: List<Move>) -> Layer {
     if @rush is not none { entry.1.sort_by(way => way.lateness) }
     for i, lane in @lanes {
       block = lane.blocks.get(done[i]) else continue
-      if is_held_back(block, done) { continue }
+      if has_to_yield(block, done) { continue }
       @find_ways_through(entry.1, lane, block, edit onward)
 
       done[i] += 1
@@ -245,7 +245,7 @@ fn Search.next_layer(self, take layer: Layer, edit moves: List<Move>) -> Layer {
   longer.into_list()
 }
 
-fn is_held_back(block: Block, done: Counts) -> Bool {
+fn has_to_yield(block: Block, done: Counts) -> Bool {
   for i, count in block.follows {
     if done[i] < count { return true }
   }

@@ -7,8 +7,9 @@ pub type Span = Duration where it >= 0s
 
 pub const forever = Duration.from_seconds(Int.max_value())
 
-// A chain of listed switches. It has none if it ends at the kind where it began.
-pub data Route { time: Span, switches: Size, first_stop: Size }
+// A chain of listed switches, whose first leads to `next_kind`. It has none if it ends at the kind
+// where it began.
+pub data Route { time: Span, switches: Size, next_kind: Size }
 
 // Holds the best route that's known from each kind to each other one.
 type Chart = List<List<Route?>>
@@ -22,8 +23,8 @@ pub type Routes { listed: List<List<Span?>>, quickest: Chart }
   claim every from: Size {
     every to: Size {
       if from != to and @between(from, to) is some(route) {
-        @listed_time(from, route.first_stop) is some(time)
-          and @between(route.first_stop, to) is some(rest)
+        @listed_time(from, route.next_kind) is some(time)
+          and @between(route.next_kind, to) is some(rest)
           and route.time == time + rest.time
           and (rest.switches < route.switches or route.time == forever)
       }
@@ -31,9 +32,9 @@ pub type Routes { listed: List<List<Span?>>, quickest: Chart }
   }
   // No other switch begins a quicker route, or one that was missed.
   claim every from: Size {
-    every stop: Size {
+    every via: Size {
       every to: Size {
-        if @listed_time(from, stop) is some(time) and @between(stop, to) is some(rest) {
+        if @listed_time(from, via) is some(time) and @between(via, to) is some(rest) {
           @between(from, to) is some(route) and route.time <= time + rest.time
         }
       }
@@ -41,9 +42,9 @@ pub type Routes { listed: List<List<Span?>>, quickest: Chart }
   }
   // Two routes that meet can be joined, and that's never quicker than the route between their ends.
   claim every from: Size {
-    every stop: Size {
+    every via: Size {
       every to: Size {
-        if @between(from, stop) is some(first) and @between(stop, to) is some(second) {
+        if @between(from, via) is some(first) and @between(via, to) is some(second) {
           @between(from, to) is some(route) and route.time <= first.time + second.time
         }
       }
@@ -106,7 +107,7 @@ fn add_routes_onward(edit row: List<Route?>, first: Route, onward: [Route?]) {
     joined = Route {
       time: first.time + second.time,
       switches: first.switches + second.switches,
-      first_stop: first.first_stop,
+      next_kind: first.next_kind,
     }
 
     if row[to] is some(known) and not joined.is_better_than(known) { continue }
@@ -115,8 +116,8 @@ fn add_routes_onward(edit row: List<Route?>, first: Route, onward: [Route?]) {
 }
 
 fn direct(listed: [List<Span?>], from: Size, to: Size) -> Route? {
-  if from == to { return Route { time: 0s, switches: 0, first_stop: to } }
-  Route { time: try listed[from][to], switches: 1, first_stop: to }
+  if from == to { return Route { time: 0s, switches: 0, next_kind: to } }
+  Route { time: try listed[from][to], switches: 1, next_kind: to }
 }
 
 // Counting the switches keeps a route from circling among kinds whose switches take no time.

@@ -10,13 +10,13 @@ fn routes_of(switches: [(Kind, Kind, Seconds)]) -> Routes {
 test "a forbidden switch is replaced by a chain of listed ones" {
   routes = routes_of([(0, 1, 2), (1, 2, 3)])
   expect routes.listed_time(0, 2) is none
-  expect routes.between(0, 2) == Route { time: 5s, switches: 2, first_stop: 1 }
+  expect routes.between(0, 2) == Route { time: 5s, switches: 2, next_kind: 1 }
   expect routes.between(2, 0) is none
 }
 
 test "a chain replaces a listed switch only if it's quicker" {
-  expect routes_of([(0, 1, 2), (1, 2, 3), (0, 2, 6)]).between(0, 2)?.first_stop == 1
-  expect routes_of([(0, 1, 2), (1, 2, 3), (0, 2, 5)]).between(0, 2)?.first_stop == 2
+  expect routes_of([(0, 1, 2), (1, 2, 3), (0, 2, 6)]).between(0, 2)?.next_kind == 1
+  expect routes_of([(0, 1, 2), (1, 2, 3), (0, 2, 5)]).between(0, 2)?.next_kind == 2
 }
 
 // Tries every chain of at most `most` switches.
@@ -42,9 +42,9 @@ test "following a route takes the least time there is" (switches: List<(Kind, Ki
       route = routes.between(from, to) else continue
       var at: Size = from, spent = 0s
       for _ in 0..route.switches {
-        stop = routes.between(at, to)?.first_stop else panic("the route breaks off")
-        spent += routes.listed_time(at, stop) else panic("the switch is forbidden")
-        at = stop
+        next_kind = routes.between(at, to)?.next_kind else panic("the route breaks off")
+        spent += routes.listed_time(at, next_kind) else panic("the switch is forbidden")
+        at = next_kind
       }
 
       expect at == to and spent == route.time and spent == least

@@ -19,7 +19,7 @@ spec fn is_best_of(best: Route?, known: Route?, first: Route?, second: Route?) -
     return best == known
   }
 
-  best is some(r) and r.time == time and r.switches == switches and r.first_stop == a.first_stop
+  best is some(r) and r.time == time and r.switches == switches and r.next_kind == a.next_kind
 }
 
 spec fn is_best_row(best: [Route?], known: [Route?], first: Route?, onward: [Route?]) -> Bool {
@@ -39,8 +39,8 @@ spec fn is_round(before: Chart, after: Chart, via: Int) -> Bool {
 
 // The route begins with a listed switch, and the chart's route from there is quick enough for it.
 spec fn can_follow(listed: [List<Span?>], chart: Chart, from: Int, to: Int, route: Route) -> Bool {
-  time = cell(listed, from, route.first_stop) else return false
-  rest = cell(chart, route.first_stop, to) else return false
+  time = cell(listed, from, route.next_kind) else return false
+  rest = cell(chart, route.next_kind, to) else return false
   time + rest.time < route.time
     or (time + rest.time == route.time
       and (rest.switches < route.switches or route.time == forever))
@@ -77,10 +77,10 @@ spec fn is_as_quick(route: Route?, first: Route?, second: Route?) -> Bool {
 
 // It's never quicker to go by way of one of the first `count` kinds.
 spec fn has_no_shortcut(chart: Chart, count: Int) -> Bool {
-  is_square(chart, chart.size) and count <= chart.size and every stop in 0..count {
+  is_square(chart, chart.size) and count <= chart.size and every via in 0..count {
     every from in 0..chart.size {
       every to in 0..chart.size {
-        is_as_quick(chart[from][to], chart[from][stop], chart[stop][to])
+        is_as_quick(chart[from][to], chart[from][via], chart[via][to])
       }
     }
   }
