@@ -14,8 +14,13 @@ import ./promises
 import ./punctual { exact_jobs }
 import ./revisions
 import ./routes { Routes }
-import ./search { max_pieces }
 import ./stops { last_moment }
+
+// A replay from the checkpoint admits at most this many arrivals.
+const max_recent_arrivals = 9
+
+// A replay of all the arrivals may search the whole queue as often as one from the checkpoint.
+const max_searches = max_recent_arrivals
 
 // `limit` is the job's latest start if it was on time as it arrived, and otherwise its cutoff.
 data Arrival { job: Job, limit: Moment }
@@ -63,8 +68,8 @@ fn Baseline.cancel(edit self, routes: Routes, tickets: Set<Int>, shown: Plan) {
 pub type Overrun {
   waiting: Baseline,  // These are the jobs that were waiting before the overrun.
   arrivals: List<Arrival> = [],
-  // To replay every arrival would make each call slower than the last. So once there are more than
-  // the search can order exactly, a replay begins from this, which has the earlier ones in place.
+  // To replay every arrival would make each call slower than the last. So once there are too many,
+  // a replay begins from this, which has the earlier ones in place.
   checkpoint: Baseline? = none,
   pub readonly latest: Plan,  // The order that was shown after the last change. It has every stop.
 }
@@ -93,7 +98,7 @@ pub fn Overrun.with_arrival(
   after = try before.then(routes, job, plan => fit(routes, plan, Arrival { job, limit }))
   latest = after.plan
   arrivals = @arrivals + [Arrival { job, limit }.shown_at(latest.start_for(routes, job))]
-  if @recent_arrivals().size < max_pieces { return Overrun { ..self, arrivals, latest } }
+  if @recent_arrivals().size < max_recent_arrivals { return Overrun { ..self, arrivals, latest } }
 
   checkpoint = Baseline.new(routes, Plan { ..@waiting.plan, jobs: before.plan.jobs })
   Overrun { ..self, arrivals, checkpoint, latest }
@@ -255,10 +260,9 @@ fn Overrun.with_rescues_due(self, routes: Routes, take plan: Plan) -> Plan {
   if replay.plan.late_tickets(routes).has_all(late) { return plan }
   var searches = 0
   for arrival in @arrivals[..@placed_count()] {
-    // There's only time to search the whole queue as often as any other replay may.
     if replay.is_punctual and fit(routes, replay.plan, arrival)?.is_punctual(routes) != true {
       searches += 1
-      if searches > max_pieces { replay.is_punctual = false }
+      if searches > max_searches { replay.is_punctual = false }
     }
 
     replay = replay.then_accepted(routes, arrival)

@@ -11,11 +11,14 @@ import ./gaps { Gaps }
 import ./lanes { Block, Lane }
 import ./plan { Job, Plan }
 import ./routes { Routes }
-import ./search { max_pieces, switching_weight, weight }
+import ./search { switching_weight, weight }
 
 // With no more jobs and kinds than these, the search never gives up.
 pub const exact_jobs = 100
 const exact_kinds = 4
+
+// With no more jobs than this, it tries every order at once, however many kinds they have.
+const few_jobs = 9
 
 // A sweep's width is how many sets of counts it keeps after each block.
 const narrow_width = 8
@@ -157,7 +160,7 @@ fn block_count(waiting: [Lane]) -> Size { waiting.sum(lane => lane.blocks.size) 
 // Returns the widths to try in turn. A narrow sweep is quick, and usually finds an order if there
 // is one, though maybe not the one with the least switching.
 fn widths_for(job_count: Size, waiting: [Lane]) -> List<Size> {
-  if job_count <= max_pieces { return [any_width] }
+  if job_count <= few_jobs { return [any_width] }
 
   widest = effort_for(job_count) / (block_count(waiting) * waiting.size)
   var widths: List<Size> = if widest > narrow_width { [narrow_width, widest] } else { [widest] }

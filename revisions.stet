@@ -7,8 +7,11 @@ import ./planner
 import ./promises
 import ./punctual
 import ./routes { Routes }
-import ./search { Problem, max_pieces }
+import ./search { Problem }
 import ./stops { last_moment }
+
+// Each rescue takes a search, so only this many are tried.
+const max_rescues = 9
 
 // Returns the plan with one more job, which starts by `limit`, or none if it finds no room for it.
 pub fn admit(routes: Routes, plan: Plan, job: Job, limit: Moment) -> Plan? {
@@ -45,11 +48,11 @@ pub fn review(routes: Routes, edit plan: Plan, expected_starts: [Moment], foremo
     if expected_starts[i] <= job.latest_start < starts[i] { slipped.push(i) }
   }
 
-  var turns: List<Size> = foremost.first_items(max_pieces).map(ticket => {
+  var turns: List<Size> = foremost.first_items(max_rescues).map(ticket => {
     plan.jobs.find_where(job => job.ticket == ticket) else panic("the job is in the plan")
   })
 
-  for i in slipped.first_items(max_pieces) { turns.push_unique(i) }
+  for i in slipped.first_items(max_rescues) { turns.push_unique(i) }
   limits = promises.limits(routes, plan)
   held = holds.in_force(routes, plan)
   proposal = planner.review(Problem { routes, pool: plan, limits, held }, turns)
