@@ -7,6 +7,7 @@ import ./plan {
   moving_up_is_never_later, same_first_start_keeps_all,
 }
 import ./promises
+import ./rescues
 import ./revisions
 import ./routes { Routes, Span }
 import ./stops { Stop, first_moment, switches_add_up }
@@ -170,10 +171,9 @@ pub fn Dispatcher.add(edit self, kind: Size, work: Span, latest_start: Moment, n
   offered = pool.offer(@routes, place, job) else fail :out_of_range
   job.cutoff = promises.cutoff(latest_start, now, offered)
 
-  limit = promises.limit(job, offered)
   if @is_overrunning(now) {
     so_far = @overrun else Overrun.new(@routes, @plan)
-    overrun = so_far.with_arrival(@routes, job, limit, pool) else {
+    overrun = so_far.with_arrival(@routes, job, offered, pool) else {
       fail if so_far.is_out_of_range(@routes, job, pool.free_at) { :out_of_range } else { :no_room }
     }
 
@@ -191,6 +191,7 @@ pub fn Dispatcher.add(edit self, kind: Size, work: Span, latest_start: Moment, n
     @next_ticket += 1
     if not promises.keeps(@routes, pool, @plan_at(now)) { panic("an arrival broke a promise") }
   } else {
+    limit = promises.limit(job, offered)
     approved = revisions.admit_on_time(@routes, pool, job, limit) else fail :no_room
 
     // If jobs were waiting, the old `free_at` lets `next` tell which ones an overrun has made late.
@@ -224,10 +225,10 @@ pub fn Dispatcher.book(edit self, stop: Stop, now: Moment) {
   }
 
   var pool = @plan_on_arrival(now)
-  var expected_starts = pool.starts(@routes)
+  var expected = copy pool
   if @overrun is none and @is_overrunning(now) and not @plan.jobs.is_empty() {
     // The order that's shown has none of the overrun's rescues yet, so they're made as well.
-    expected_starts = @plan.starts(@routes)
+    expected = @plan
     @overrun = Overrun.new(@routes, @plan)
   }
 
@@ -243,8 +244,9 @@ pub fn Dispatcher.book(edit self, stop: Stop, now: Moment) {
   if @activity is :idle(_) { @plan.free_at = min(@plan.free_at, now) }
 
   var revised = copy pool
-  revisions.review_on_time(@routes, edit revised, expected_starts)
-  if edit @overrun is some(ongoing) { ongoing.book(@routes, pool, expected_starts, edit revised) }
+  turns = rescues.turns_since(@routes, expected, pool)
+  revisions.review_on_time(@routes, edit revised, turns)
+  if edit @overrun is some(ongoing) { ongoing.book(@routes, pool, turns, edit revised) }
   prove every job in pool.jobs { revised.jobs.has(job) }
   prove every job in @plan.jobs { revised.jobs.has(job) }
   @plan = Plan { ..revised, free_at: @plan.free_at }
@@ -298,9 +300,8 @@ pub fn Dispatcher.cancel(edit self, tickets: Set<Int>, now: Moment) {
   }
 
   // If the caller is late in asking what to do, the rescues that `next` would make are made now.
-  expected = @plan.starts_by_ticket(@routes)
-  expected_starts = rest.jobs.map(job => expected.get(job.ticket) else panic("a job has a start"))
-  revisions.review_on_time(@routes, edit rest, expected_starts)
+  turns = rescues.turns(@routes, rest, @plan.on_time_tickets(@routes))
+  revisions.review_on_time(@routes, edit rest, turns)
   prove every job in rest.jobs { waiting.has(job) and not tickets.has(job.ticket) }
   prove promises.are_kept_except(@routes, shown, rest, tickets)
 
@@ -419,7 +420,7 @@ pub fn Dispatcher.next(edit self, now: Moment) -> Step {
   }
 
   if @activity is :switching(_, _) and now < @plan.free_at { return :busy(@plan.free_at) }
-  expected_starts = @plan.starts(@routes)
+  turns = rescues.turns_since(@routes, @plan, Plan { ..@plan, free_at: now })
   before_overrun = @plan_before_overrun(now)
   awaited = @awaited.take()
   @activity = @activity.ended_at(now)
@@ -431,7 +432,7 @@ pub fn Dispatcher.next(edit self, now: Moment) -> Step {
     @plan = ended.outcome(@routes, @plan)
   } else {
     if has_missed_gap(@plan, awaited) { @plan.set_holds(@routes, Map()) }
-    revisions.review_on_time(@routes, edit @plan, expected_starts)
+    revisions.review_on_time(@routes, edit @plan, turns)
   }
 
   prove if (old self).plan_if_free_at(now) returns shown {

@@ -12,9 +12,9 @@ import ./plan {
 }
 import ./promises
 import ./punctual { exact_jobs }
+import ./rescues
 import ./revisions
 import ./routes { Routes }
-import ./stops { last_moment }
 
 // A replay from the checkpoint admits at most this many arrivals.
 const max_recent_arrivals = 9
@@ -22,22 +22,14 @@ const max_recent_arrivals = 9
 // A replay of all the arrivals may search the whole queue as often as one from the checkpoint.
 const max_searches = max_recent_arrivals
 
-// `limit` is the job's latest start if it was on time as it arrived, and otherwise its cutoff.
-data Arrival { job: Job, limit: Moment }
-
-// An arrival that's on time at that start is owed a rescue from then on.
-fn Arrival.shown_at(self, start: Moment) -> Arrival {
-  Arrival { job: @job, limit: min(@limit, promises.limit(@job, start)) }
-}
-
 // An order from which a replay can begin.
 data Baseline {
-  plan: Plan,  // It has the `free_at` and the stops that were expected before the overrun.
-  expected_starts: Map<Int, Moment>,  // Each of its jobs that's on time by this is owed a rescue.
+  plan: Plan,      // It has the `free_at` and the stops that were expected before the overrun.
+  owed: Set<Int>,  // The jobs with these tickets are owed a rescue.
 }
 
 fn Baseline.new(routes: Routes, take plan: Plan) -> Baseline {
-  Baseline { expected_starts: plan.starts_by_ticket(routes), plan }
+  Baseline { owed: plan.on_time_tickets(routes), plan }
 }
 
 // Returns its order for an overrun that ends then, around the stops of the `latest` order.
@@ -47,27 +39,20 @@ fn Baseline.at(self, end: Moment, latest: Plan) -> Plan {
 
 fn Baseline.reviewed(self, routes: Routes, end: Moment, latest: Plan) -> Plan {
   var plan = @at(end, latest)
-  revisions.review(routes, edit plan, @expected_starts_of(plan))
+  rescue(routes, edit plan, @owed)
   plan
-}
-
-// A later arrival has no expected start, since its turn comes after the others' rescues.
-fn Baseline.expected_starts_of(self, plan: Plan) -> List<Moment> {
-  plan.jobs.map(job => @expected_starts.get(job.ticket) else last_moment)
 }
 
 // Whoever gets on time by moving up is owed a rescue too.
 fn Baseline.cancel(edit self, routes: Routes, tickets: Set<Int>, shown: Plan) {
   @plan = @plan.without(tickets)
-  for ticket, start in @at(shown.free_at, shown).starts_by_ticket(routes) {
-    edit expected = @expected_starts.get_or_insert(ticket, start)
-    expected = min(expected, start)
-  }
+  @owed.add_all(@at(shown.free_at, shown).on_time_tickets(routes))
 }
 
 pub type Overrun {
   waiting: Baseline,  // These are the jobs that were waiting before the overrun.
-  arrivals: List<Arrival> = [],
+  arrivals: List<Job> = [],
+  owed_arrivals: Set<Int> = Set(),  // These were on time as they arrived, or when they moved up.
   // To replay every arrival would make each call slower than the last. So once there are too many,
   // a replay begins from this, which has the earlier ones in place.
   checkpoint: Baseline? = none,
@@ -83,39 +68,39 @@ fn Overrun.baseline(self) -> read Baseline { @checkpoint else @waiting }
 // Returns how many of the arrivals are in the checkpoint.
 fn Overrun.placed_count(self) -> Int { @baseline().plan.jobs.size - @waiting.plan.jobs.size }
 
-fn Overrun.recent_arrivals(self) -> [Arrival] { @arrivals[@placed_count()..] }
+fn Overrun.recent_arrivals(self) -> [Job] { @arrivals[@placed_count()..] }
 
 // Returns the overrun with one more arrival, or none if there's no room for it after the rescues.
-// `shown` is the projected order as the job arrives.
+// `shown` is the projected order as the job arrives, and `offered` is its start at the back of
+// that.
 pub fn Overrun.with_arrival(
   self,
   routes: Routes,
   job: Job,
-  limit: Moment,
+  offered: Moment,
   shown: Plan,
 ) -> Overrun? {
   before = @resume(routes, shown)
-  after = try before.then(routes, job, plan => fit(routes, plan, Arrival { job, limit }))
-  latest = after.plan
-  arrivals = @arrivals + [Arrival { job, limit }.shown_at(latest.start_for(routes, job))]
-  if @recent_arrivals().size < max_recent_arrivals { return Overrun { ..self, arrivals, latest } }
+  after = try before.then(routes, job, plan => fit(routes, plan, job, offered <= job.latest_start))
 
-  checkpoint = Baseline.new(routes, Plan { ..@waiting.plan, jobs: before.plan.jobs })
-  Overrun { ..self, arrivals, checkpoint, latest }
+  var longer = Overrun { ..self, arrivals: @arrivals + [job], latest: after.plan }
+  if min(offered, longer.latest.start_for(routes, job)) <= job.latest_start {
+    longer.owed_arrivals.add(job.ticket)
+  }
+
+  if @recent_arrivals().size >= max_recent_arrivals {
+    longer.checkpoint = Baseline.new(routes, Plan { ..@waiting.plan, jobs: before.plan.jobs })
+  }
+
+  longer
 }
 
 // Returns the order as it would be if the machine had kept its time, and nothing had arrived.
 pub fn Overrun.expected(self) -> Plan { @waiting.at(@waiting.plan.free_at, @latest) }
 
 // Makes the overrun's rescues after a new stop. `pool` is the order that was shown, with that stop,
-// and `revised` only has the rescues of the jobs that were on time at their `shown_starts`.
-pub fn Overrun.book(
-  edit self,
-  routes: Routes,
-  pool: Plan,
-  shown_starts: [Moment],
-  edit revised: Plan,
-) {
+// and `revised` only has the rescues of the jobs that the stop has made late, which have `turns`.
+pub fn Overrun.book(edit self, routes: Routes, pool: Plan, turns: [Int], edit revised: Plan) {
   proved require revisions.is_revision(routes, pool, revised)
   claim revisions.is_revision(routes, pool, revised) and @latest == revised
 
@@ -128,7 +113,7 @@ pub fn Overrun.book(
   lost = afresh.late_tickets(routes)
   owed = @owed_in(routes, pool).sorted_by(ticket => lost.has(ticket))
   revised = pool
-  revisions.review(routes, edit revised, shown_starts, foremost: owed)
+  revisions.review(routes, edit revised, owed.first_items(rescues.max_turns) + turns)
 
   // Among many arrivals, the search may miss a rescue that it finds without them.
   missed = revised.late_tickets(routes)
@@ -137,20 +122,18 @@ pub fn Overrun.book(
     revised = afresh
   }
 
-  @rescue_arrivals(routes, edit revised)
+  rescue(routes, edit revised, @owed_arrivals)
   @latest = revised
 }
 
 // Returns the tickets of the jobs from before the overrun that the plan has late, and that are owed
 // a rescue for which there may still be time.
 fn Overrun.owed_in(self, routes: Routes, plan: Plan) -> List<Int> {
-  owed = @waiting.plan.jobs.filter_map(job => {
-    expected = try @waiting.expected_starts.get(job.ticket)
-    if max(expected, plan.free_at) <= job.latest_start { job.ticket } else { none }
-  })
-
   late = plan.late_tickets(routes)
-  owed.filter(ticket => late.has(ticket))
+  @waiting.plan.jobs.filter_map(job => {
+    is_due = late.has(job.ticket) and @waiting.owed.has(job.ticket)
+    if is_due and plan.free_at <= job.latest_start { job.ticket } else { none }
+  })
 }
 
 // Takes out the jobs that have those tickets. `shown` is the projected order as they're cancelled.
@@ -161,13 +144,14 @@ pub fn Overrun.cancel(edit self, routes: Routes, tickets: Set<Int>, shown: Plan)
 
   @waiting.cancel(routes, tickets, shown)
   if edit @checkpoint is some(checkpoint) { checkpoint.cancel(routes, tickets, shown) }
-  @arrivals.retain(arrival => not tickets.has(arrival.job.ticket))
+  @arrivals.retain(job => not tickets.has(job.ticket))
+  @owed_arrivals.remove_all(tickets)
 
   var rest = shown.without(tickets)
   proof moving_up_is_never_later(routes, shown, tickets, rest)
-  starts = rest.starts_by_ticket(routes)
-  for edit arrival in @arrivals {
-    arrival = arrival.shown_at(starts.get(arrival.job.ticket) else panic("a job has a start"))
+  on_time = rest.on_time_tickets(routes)
+  for job in @arrivals {
+    if on_time.has(job.ticket) { @owed_arrivals.add(job.ticket) }
   }
 
   // Working the order out afresh finds one with nobody late if it can, and doesn't let an arrival
@@ -181,18 +165,17 @@ pub fn Overrun.cancel(edit self, routes: Routes, tickets: Set<Int>, shown: Plan)
   prove is_reordering(shown.without(tickets), rest) and rest.has_routes(routes)
 
   // Any rescues that are still possible go to the jobs that were waiting, and then to the arrivals.
-  revisions.review(routes, edit rest, @waiting.expected_starts_of(rest))
+  rescue(routes, edit rest, @waiting.owed)
   prove promises.are_kept_except(routes, shown, rest, tickets)
   prove is_reordering(shown.without(tickets), rest) and rest.has_routes(routes)
-  @rescue_arrivals(routes, edit rest)
+  rescue(routes, edit rest, @owed_arrivals)
   @latest = rest
 }
 
-fn Overrun.rescue_arrivals(self, routes: Routes, edit plan: Plan) {
+fn rescue(routes: Routes, edit plan: Plan, owed: Set<Int>) {
   claim revisions.is_revision(routes, old plan, plan)
 
-  limits = Map.of(@arrivals, arrival => (arrival.job.ticket, arrival.limit))
-  revisions.review(routes, edit plan, plan.jobs.map(job => limits.get(job.ticket) else last_moment))
+  revisions.review(routes, edit plan, rescues.turns(routes, plan, owed))
 }
 
 // Returns what `replay` gives for the time of the order that's shown. After an arrival, that's the
@@ -202,8 +185,8 @@ fn Overrun.resume(self, routes: Routes, shown: Plan) -> Replay {
   var replay = Replay.of(routes, shown)
   if replay.is_punctual and shown.free_at != @latest.free_at {
     var usual = @baseline().reviewed(routes, shown.free_at, @latest)
-    for arrival in @recent_arrivals() {
-      usual = fit(routes, usual, arrival) else force(routes, usual, arrival.job)
+    for job in @recent_arrivals() {
+      usual = fit(routes, usual, job, @owed_arrivals.has(job.ticket)) else force(routes, usual, job)
     }
 
     if usual != shown { replay.usual = usual }
@@ -239,7 +222,7 @@ fn Overrun.replay_afresh(self, routes: Routes, end: Moment) -> Replay {
     replay = Replay.of(routes, @with_rescues_due(routes, replay.plan))
   }
 
-  for arrival in @recent_arrivals() { replay = replay.then_accepted(routes, arrival) }
+  for job in @recent_arrivals() { replay = replay.then_accepted(routes, job, @owed_arrivals) }
   replay
 }
 
@@ -248,24 +231,26 @@ fn Overrun.replay_afresh(self, routes: Routes, end: Moment) -> Replay {
 fn Overrun.with_rescues_due(self, routes: Routes, take plan: Plan) -> Plan {
   owed = @owed_in(routes, plan)
   if not owed.is_empty() {
-    revisions.review(routes, edit plan, plan.starts(routes), foremost: owed)
+    revisions.review(routes, edit plan, owed.first_items(rescues.max_turns))
   }
 
   if plan.jobs.size > exact_jobs { return plan }
 
   // If that's worse than with no arrivals, they're all replayed after all.
-  late = plan.late_tickets(routes).filter(ticket => @waiting.expected_starts.has(ticket))
+  var late = plan.late_tickets(routes)
+  late.retain_all(Set.of(@waiting.plan.jobs.map(job => job.ticket)))
   if late.is_empty() { return plan }
   var replay = Replay.begin(routes, @waiting.reviewed(routes, plan.free_at, @latest))
   if replay.plan.late_tickets(routes).has_all(late) { return plan }
   var searches = 0
-  for arrival in @arrivals[..@placed_count()] {
-    if replay.is_punctual and fit(routes, replay.plan, arrival)?.is_punctual(routes) != true {
+  for job in @arrivals[..@placed_count()] {
+    is_owed = @owed_arrivals.has(job.ticket)
+    if replay.is_punctual and fit(routes, replay.plan, job, is_owed)?.is_punctual(routes) != true {
       searches += 1
       if searches > max_searches { replay.is_punctual = false }
     }
 
-    replay = replay.then_accepted(routes, arrival)
+    replay = replay.then_accepted(routes, job, @owed_arrivals)
   }
 
   replay.plan
@@ -324,17 +309,19 @@ fn Replay.then(self, routes: Routes, job: Job, admit: fn(Plan) -> Plan?) -> Repl
   Replay { plan: revisions.rush(routes, pool, limit, late) else late, is_punctual: false }
 }
 
-fn Replay.then_accepted(self, routes: Routes, arrival: Arrival) -> Replay {
-  job = arrival.job
-  @then(routes, job, plan => fit(routes, plan, arrival) else force(routes, plan, job))
-    else panic("an accepted job has a place")
+fn Replay.then_accepted(self, routes: Routes, job: Job, owed: Set<Int>) -> Replay {
+  @then(
+    routes,
+    job,
+    plan => fit(routes, plan, job, owed.has(job.ticket)) else force(routes, plan, job),
+  ) else panic("an accepted job has a place")
 }
 
-// Admits the job by the limit that it had as it arrived, or failing that, as if it had only just
-// come.
-fn fit(routes: Routes, plan: Plan, arrival: Arrival) -> Plan? {
-  job = arrival.job
-  if revisions.admit(routes, plan, job, arrival.limit) is some(fitted) { return fitted }
+// Admits the job on time if it's owed that, and otherwise by its cutoff. Failing that, it's
+// admitted as if it had only just come.
+fn fit(routes: Routes, plan: Plan, job: Job, is_owed: Bool) -> Plan? {
+  limit = if is_owed { job.latest_start } else { job.cutoff }
+  if revisions.admit(routes, plan, job, limit) is some(fitted) { return fitted }
   place = try plan.last_place_for(routes, job.kind)
   offered = plan.with_job_at(place, job).starts(routes)[place]
   revisions.admit(routes, plan, job, promises.limit(job, offered))
@@ -344,8 +331,8 @@ fn fit(routes: Routes, plan: Plan, arrival: Arrival) -> Plan? {
 // longer do. It has to be served, so it holds them up as a longer overrun would.
 fn force(routes: Routes, plan: Plan, job: Job) -> Plan {
   place = plan.last_place_for(routes, job.kind) else panic("an accepted job has a place")
-  var forced = plan.with_job_at(place, job), expected_starts = plan.starts(routes)
-  expected_starts.insert(place, plan.free_at)
-  revisions.review(routes, edit forced, expected_starts)
+  var forced = plan.with_job_at(place, job), owed = plan.on_time_tickets(routes)
+  if plan.free_at <= job.latest_start { owed.add(job.ticket) }
+  rescue(routes, edit forced, owed)
   forced
 }

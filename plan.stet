@@ -63,6 +63,16 @@ pub fn Plan.start_for(self, routes: Routes, job: Job) -> Moment {
   @starts(routes)[@jobs.find(job) else panic("the job is in the plan")]
 }
 
+pub fn Plan.on_time_tickets(self, routes: Routes) -> Set<Int> {
+  var tickets = Set<Int>()
+  tickets.reserve(@jobs.size)
+  for i, start in @starts(routes) {
+    if start <= @jobs[i].latest_start { tickets.add(@jobs[i].ticket) }
+  }
+
+  tickets
+}
+
 pub fn Plan.late_tickets(self, routes: Routes) -> Set<Int> {
   var tickets = Set<Int>()
   for i, start in @starts(routes) {

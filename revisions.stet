@@ -10,9 +10,6 @@ import ./routes { Routes }
 import ./search { Problem }
 import ./stops { last_moment }
 
-// Each rescue takes a search, so only this many are tried.
-const max_rescues = 9
-
 // Returns the plan with one more job, which starts by `limit`, or none if it finds no room for it.
 pub fn admit(routes: Routes, plan: Plan, job: Job, limit: Moment) -> Plan? {
   claim if result is some(longer) { is_admission(routes, plan, job, limit, longer) }
@@ -35,27 +32,21 @@ pub fn admit(routes: Routes, plan: Plan, job: Job, limit: Moment) -> Plan? {
   promises.approve(routes, pool, limits, proposal) else panic("the search broke a rule")
 }
 
-// The machine may be ahead of the plan or behind it, so another order may now be better. A job is
-// rescued, if it can be, when it's late but would have been on time at its expected start. The jobs
-// with the `foremost` tickets take their turns first. Only the first few of either sort are tried.
-pub fn review(routes: Routes, edit plan: Plan, expected_starts: [Moment], foremost: [Int] = []) {
+// The machine may be ahead of the plan or behind it, so another order may now be better. First it
+// rescues each job that it can, among those whose tickets are in `turns` (rescues.stet).
+pub fn review(routes: Routes, edit plan: Plan, turns: [Int]) {
   claim is_revision(routes, old plan, plan)
 
   if plan.jobs.is_empty() { return }
-  starts = plan.starts(routes)
   var slipped = List<Size>()
-  for i, job in plan.jobs {
-    if expected_starts[i] <= job.latest_start < starts[i] { slipped.push(i) }
+  for ticket in turns {
+    place = plan.jobs.find_where(job => job.ticket == ticket) else panic("the job is in the plan")
+    slipped.push_unique(place)
   }
 
-  var turns: List<Size> = foremost.first_items(max_rescues).map(ticket => {
-    plan.jobs.find_where(job => job.ticket == ticket) else panic("the job is in the plan")
-  })
-
-  for i in slipped.first_items(max_rescues) { turns.push_unique(i) }
   limits = promises.limits(routes, plan)
   held = holds.in_force(routes, plan)
-  proposal = planner.review(Problem { routes, pool: plan, limits, held }, turns)
+  proposal = planner.review(Problem { routes, pool: plan, limits, held }, slipped)
   if proposal.is_sorted() { return }
   plan = promises.approve(routes, plan, limits, proposal) else panic("the search broke a rule")
 }
@@ -103,10 +94,10 @@ pub fn rush(routes: Routes, pool: Plan, limit: Moment, usual: Plan) -> Plan? {
 
 // Reviews the plan as `review` does. If that leaves somebody late, it takes an order that has
 // everyone on time instead, if it finds one.
-pub fn review_on_time(routes: Routes, edit plan: Plan, expected_starts: [Moment]) {
+pub fn review_on_time(routes: Routes, edit plan: Plan, turns: [Int]) {
   claim is_revision(routes, old plan, plan)
 
-  review(routes, edit plan, expected_starts)
+  review(routes, edit plan, turns)
   if not plan.is_punctual(routes) and all_on_time(routes, plan) is some(better) { plan = better }
 }
 
