@@ -12,6 +12,7 @@ import ./plan {
 }
 import ./promises
 import ./punctual { exact_jobs }
+import ./replay { Replay, fit_each }
 import ./rescues
 import ./revisions
 import ./routes { Routes }
@@ -39,7 +40,7 @@ fn Baseline.at(self, end: Moment, latest: Plan) -> Plan {
 
 fn Baseline.reviewed(self, routes: Routes, end: Moment, latest: Plan) -> Plan {
   var plan = @at(end, latest)
-  rescue(routes, edit plan, @owed)
+  revisions.rescue(routes, edit plan, @owed)
   plan
 }
 
@@ -81,7 +82,7 @@ pub fn Overrun.with_arrival(
   shown: Plan,
 ) -> Overrun? {
   before = @resume(routes, shown)
-  after = try before.then(routes, job, plan => fit(routes, plan, job, offered <= job.latest_start))
+  after = try before.then_new(routes, job, is_owed: offered <= job.latest_start)
 
   var longer = Overrun { ..self, arrivals: @arrivals + [job], latest: after.plan }
   if min(offered, longer.latest.start_for(routes, job)) <= job.latest_start {
@@ -122,7 +123,7 @@ pub fn Overrun.book(edit self, routes: Routes, pool: Plan, turns: [Int], edit re
     revised = afresh
   }
 
-  rescue(routes, edit revised, @owed_arrivals)
+  revisions.rescue(routes, edit revised, @owed_arrivals)
   @latest = revised
 }
 
@@ -165,17 +166,11 @@ pub fn Overrun.cancel(edit self, routes: Routes, tickets: Set<Int>, shown: Plan)
   prove is_reordering(shown.without(tickets), rest) and rest.has_routes(routes)
 
   // Any rescues that are still possible go to the jobs that were waiting, and then to the arrivals.
-  rescue(routes, edit rest, @waiting.owed)
+  revisions.rescue(routes, edit rest, @waiting.owed)
   prove promises.are_kept_except(routes, shown, rest, tickets)
   prove is_reordering(shown.without(tickets), rest) and rest.has_routes(routes)
-  rescue(routes, edit rest, @owed_arrivals)
+  revisions.rescue(routes, edit rest, @owed_arrivals)
   @latest = rest
-}
-
-fn rescue(routes: Routes, edit plan: Plan, owed: Set<Int>) {
-  claim revisions.is_revision(routes, old plan, plan)
-
-  revisions.review(routes, edit plan, rescues.turns(routes, plan, owed))
 }
 
 // Returns what `replay` gives for the time of the order that's shown. After an arrival, that's the
@@ -184,11 +179,8 @@ fn Overrun.resume(self, routes: Routes, shown: Plan) -> Replay {
   if @recent_arrivals().is_empty() { return @replay(routes, shown.free_at) }
   var replay = Replay.of(routes, shown)
   if replay.is_punctual and shown.free_at != @latest.free_at {
-    var usual = @baseline().reviewed(routes, shown.free_at, @latest)
-    for job in @recent_arrivals() {
-      usual = fit(routes, usual, job, @owed_arrivals.has(job.ticket)) else force(routes, usual, job)
-    }
-
+    reviewed = @baseline().reviewed(routes, shown.free_at, @latest)
+    usual = fit_each(routes, reviewed, @recent_arrivals(), @owed_arrivals)
     if usual != shown { replay.usual = usual }
   }
 
@@ -240,99 +232,7 @@ fn Overrun.with_rescues_due(self, routes: Routes, take plan: Plan) -> Plan {
   var late = plan.late_tickets(routes)
   late.retain_all(Set.of(@waiting.plan.jobs.map(job => job.ticket)))
   if late.is_empty() { return plan }
-  var replay = Replay.begin(routes, @waiting.reviewed(routes, plan.free_at, @latest))
+  replay = Replay.begin(routes, @waiting.reviewed(routes, plan.free_at, @latest))
   if replay.plan.late_tickets(routes).has_all(late) { return plan }
-  var searches = 0
-  for job in @arrivals[..@placed_count()] {
-    is_owed = @owed_arrivals.has(job.ticket)
-    if replay.is_punctual and fit(routes, replay.plan, job, is_owed)?.is_punctual(routes) != true {
-      searches += 1
-      if searches > max_searches { replay.is_punctual = false }
-    }
-
-    replay = replay.then_accepted(routes, job, @owed_arrivals)
-  }
-
-  replay.plan
-}
-
-// The order part of the way through a replay. Each step looks for one with nobody late, and not
-// just the last, so that an arrival that can't be on time costs the others nothing.
-data Replay {
-  plan: Plan,
-  is_punctual: Bool,
-  // If that search has changed the order, this is what it would have been. A later arrival may put
-  // everyone on time there too, and then it's preferred, as it is outside an overrun.
-  usual: Plan? = none,
-}
-
-fn Replay.of(routes: Routes, take plan: Plan) -> Replay {
-  Replay { is_punctual: plan.is_punctual(routes), plan }
-}
-
-fn Replay.begin(routes: Routes, take plan: Plan) -> Replay {
-  if not plan.is_punctual(routes) and revisions.all_on_time(routes, plan) is some(on_time) {
-    return Replay { plan: on_time, is_punctual: true, usual: plan }
-  }
-
-  Replay.of(routes, plan)
-}
-
-// Returns the pool's jobs in the order that the replay has come to.
-fn Replay.checked(self, routes: Routes, pool: Plan) -> Plan {
-  promises.reorder(routes, pool, @plan.jobs) else panic("the replay broke a rule")
-}
-
-// Adds the job, which `admit` puts into a plan. Returns none if there's no room for it.
-fn Replay.then(self, routes: Routes, job: Job, admit: fn(Plan) -> Plan?) -> Replay? {
-  // If the others can't all be on time, one more job won't help.
-  if not @is_punctual { return Replay { plan: try admit(@plan), is_punctual: false } }
-
-  var usual: Plan? = none
-  if @usual is some(shorter) and admit(shorter) is some(longer) {
-    if longer.is_punctual(routes) { return Replay { plan: longer, is_punctual: true } }
-    usual = longer
-  }
-
-  admitted = admit(@plan)
-  if admitted is some(plan) and plan.is_punctual(routes) {
-    return Replay { plan, is_punctual: true, usual }
-  }
-
-  pool = @plan.with_job_at(@plan.jobs.size, job)
-  if revisions.all_on_time(routes, pool) is some(plan) {
-    return Replay { plan, is_punctual: true, usual: usual else admitted }
-  }
-
-  late = try admitted
-  limit = promises.limit(job, late.start_for(routes, job))
-  Replay { plan: revisions.rush(routes, pool, limit, late) else late, is_punctual: false }
-}
-
-fn Replay.then_accepted(self, routes: Routes, job: Job, owed: Set<Int>) -> Replay {
-  @then(
-    routes,
-    job,
-    plan => fit(routes, plan, job, owed.has(job.ticket)) else force(routes, plan, job),
-  ) else panic("an accepted job has a place")
-}
-
-// Admits the job on time if it's owed that, and otherwise by its cutoff. Failing that, it's
-// admitted as if it had only just come.
-fn fit(routes: Routes, plan: Plan, job: Job, is_owed: Bool) -> Plan? {
-  limit = if is_owed { job.latest_start } else { job.cutoff }
-  if revisions.admit(routes, plan, job, limit) is some(fitted) { return fitted }
-  place = try plan.last_place_for(routes, job.kind)
-  offered = plan.with_job_at(place, job).starts(routes)[place]
-  revisions.admit(routes, plan, job, promises.limit(job, offered))
-}
-
-// One-way switches can put a job ahead of others that had time for it when it was accepted, but no
-// longer do. It has to be served, so it holds them up as a longer overrun would.
-fn force(routes: Routes, plan: Plan, job: Job) -> Plan {
-  place = plan.last_place_for(routes, job.kind) else panic("an accepted job has a place")
-  var forced = plan.with_job_at(place, job), owed = plan.on_time_tickets(routes)
-  if plan.free_at <= job.latest_start { owed.add(job.ticket) }
-  rescue(routes, edit forced, owed)
-  forced
+  replay.then_all(routes, @arrivals[..@placed_count()], @owed_arrivals, max_searches)
 }

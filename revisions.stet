@@ -6,6 +6,7 @@ import ./plan { Job, Plan, is_in_arrival_order, is_reordering }
 import ./planner
 import ./promises
 import ./punctual
+import ./rescues
 import ./routes { Routes }
 import ./search { Problem }
 import ./stops { last_moment }
@@ -49,6 +50,13 @@ pub fn review(routes: Routes, edit plan: Plan, turns: [Int]) {
   proposal = planner.review(Problem { routes, pool: plan, limits, held }, slipped)
   if proposal.is_sorted() { return }
   plan = promises.approve(routes, plan, limits, proposal) else panic("the search broke a rule")
+}
+
+// Reviews the plan, with a turn for each of the first few late jobs that are `owed` a rescue.
+pub fn rescue(routes: Routes, edit plan: Plan, owed: Set<Int>) {
+  claim is_revision(routes, old plan, plan)
+
+  review(routes, edit plan, rescues.turns(routes, plan, owed))
 }
 
 // Admits the job as `admit` does. If that refuses it or leaves somebody late, it takes an order
