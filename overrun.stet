@@ -1,12 +1,16 @@
-// What becomes of the jobs that arrive while work or a switch is running over.
+// What becomes of arrivals, new stops and cancellations while work or a switch is running over.
 //
 // Which jobs need a rescue depends on when the overrun ends, so an arrival can't be given its place
-// for good until then. For any end, the jobs that were waiting are reviewed as if nothing had
-// arrived, and then the arrivals are admitted one by one, which makes nobody late. Meanwhile, the
+// for good until then. For any end, the jobs that were waiting get their rescues as if nothing had
+// arrived, and then the arrivals are replayed one by one, which makes nobody late. Meanwhile, the
 // order that's shown is the one for an overrun that ends at that moment.
 //
 // A stop that's booked meanwhile revises the order that's shown. For any other end, it counts as
 // part of the overrun, and so comes before all the arrivals. So does a cancellation.
+//
+// To replay every arrival would make each call slower than the last. So after every few, the order
+// is kept as a checkpoint, and a replay begins from that. The checkpoint was made for another end,
+// so a short queue is still replayed from the start if the checkpoint has cost a job its rescue.
 import ./plan {
   Job, Plan, have_own_tickets, is_in_arrival_order, is_reordering, moving_up_is_never_later,
 }
@@ -44,19 +48,21 @@ fn Baseline.reviewed(self, routes: Routes, end: Moment, latest: Plan) -> Plan {
   plan
 }
 
-// Whoever gets on time by moving up is owed a rescue too.
-fn Baseline.cancel(edit self, routes: Routes, tickets: Set<Int>, shown: Plan) {
+// Takes out those tickets. Whoever is then on time, when the `latest` order begins, is owed a
+// rescue.
+fn Baseline.forget(edit self, routes: Routes, tickets: Set<Int>, latest: Plan) {
   @plan = @plan.without(tickets)
-  @owed.add_all(@at(shown.free_at, shown).on_time_tickets(routes))
+  @owed.add_all(@at(latest.free_at, latest).on_time_tickets(routes))
 }
+
+// The baseline has the jobs that were waiting, with these arrivals in their places among them.
+data Checkpoint { baseline: Baseline, arrivals: List<Job> }
 
 pub type Overrun {
   waiting: Baseline,  // These are the jobs that were waiting before the overrun.
-  arrivals: List<Job> = [],
+  checkpoint: Checkpoint? = none,
+  recent_arrivals: List<Job> = [],  // These aren't in the checkpoint.
   owed_arrivals: Set<Int> = Set(),  // These were on time as they arrived, or when they moved up.
-  // To replay every arrival would make each call slower than the last. So once there are too many,
-  // a replay begins from this, which has the earlier ones in place.
-  checkpoint: Baseline? = none,
   pub readonly latest: Plan,  // The order that was shown after the last change. It has every stop.
 }
 
@@ -64,16 +70,18 @@ pub fn Overrun.new(routes: Routes, waiting: Plan) -> Overrun {
   Overrun { waiting: Baseline.new(routes, waiting), latest: waiting }
 }
 
-fn Overrun.baseline(self) -> read Baseline { @checkpoint else @waiting }
+fn Overrun.baseline(self) -> read Baseline { @checkpoint?.baseline else @waiting }
 
-// Returns how many of the arrivals are in the checkpoint.
-fn Overrun.placed_count(self) -> Int { @baseline().plan.jobs.size - @waiting.plan.jobs.size }
-
-fn Overrun.recent_arrivals(self) -> [Job] { @arrivals[@placed_count()..] }
+fn Overrun.all_arrivals(self) -> List<Job> {
+  if @checkpoint is some(checkpoint) {
+    checkpoint.arrivals + @recent_arrivals
+  } else {
+    @recent_arrivals
+  }
+}
 
 // Returns the overrun with one more arrival, or none if there's no room for it after the rescues.
-// `shown` is the projected order as the job arrives, and `offered` is its start at the back of
-// that.
+// `shown` is the projected order as the job arrives, and `offered` is its start at the back.
 pub fn Overrun.with_arrival(
   self,
   routes: Routes,
@@ -84,13 +92,16 @@ pub fn Overrun.with_arrival(
   before = @resume(routes, shown)
   after = try before.then_new(routes, job, is_owed: offered <= job.latest_start)
 
-  var longer = Overrun { ..self, arrivals: @arrivals + [job], latest: after.plan }
-  if min(offered, longer.latest.start_for(routes, job)) <= job.latest_start {
-    longer.owed_arrivals.add(job.ticket)
+  var longer = Overrun { ..self, latest: after.plan }
+  if @recent_arrivals.size == max_recent_arrivals {
+    baseline = Baseline.new(routes, Plan { ..@waiting.plan, jobs: before.plan.jobs })
+    longer.checkpoint = Checkpoint { baseline, arrivals: @all_arrivals() }
+    longer.recent_arrivals.clear()
   }
 
-  if @recent_arrivals().size >= max_recent_arrivals {
-    longer.checkpoint = Baseline.new(routes, Plan { ..@waiting.plan, jobs: before.plan.jobs })
+  longer.recent_arrivals.push(job)
+  if min(offered, longer.latest.start_for(routes, job)) <= job.latest_start {
+    longer.owed_arrivals.add(job.ticket)
   }
 
   longer
@@ -112,7 +123,7 @@ pub fn Overrun.book(edit self, routes: Routes, pool: Plan, turns: [Int], edit re
   // time if it had been the overrun's first change have the first turns.
   afresh = @replay_afresh(routes, pool.free_at).checked(routes, pool)
   lost = afresh.late_tickets(routes)
-  owed = @owed_in(routes, pool).sorted_by(ticket => lost.has(ticket))
+  owed = @rescues_due(routes, pool).sorted_by(ticket => lost.has(ticket))
   revised = pool
   revisions.review(routes, edit revised, owed.first_items(rescues.max_turns) + turns)
 
@@ -129,7 +140,7 @@ pub fn Overrun.book(edit self, routes: Routes, pool: Plan, turns: [Int], edit re
 
 // Returns the tickets of the jobs from before the overrun that the plan has late, and that are owed
 // a rescue for which there may still be time.
-fn Overrun.owed_in(self, routes: Routes, plan: Plan) -> List<Int> {
+fn Overrun.rescues_due(self, routes: Routes, plan: Plan) -> List<Int> {
   late = plan.late_tickets(routes)
   @waiting.plan.jobs.filter_map(job => {
     is_due = late.has(job.ticket) and @waiting.owed.has(job.ticket)
@@ -143,17 +154,9 @@ pub fn Overrun.cancel(edit self, routes: Routes, tickets: Set<Int>, shown: Plan)
   claim is_reordering(shown.without(tickets), @latest) and @latest.has_routes(routes)
   claim promises.are_kept_except(routes, shown, @latest, tickets)
 
-  @waiting.cancel(routes, tickets, shown)
-  if edit @checkpoint is some(checkpoint) { checkpoint.cancel(routes, tickets, shown) }
-  @arrivals.retain(job => not tickets.has(job.ticket))
-  @owed_arrivals.remove_all(tickets)
-
   var rest = shown.without(tickets)
   proof moving_up_is_never_later(routes, shown, tickets, rest)
-  on_time = rest.on_time_tickets(routes)
-  for job in @arrivals {
-    if on_time.has(job.ticket) { @owed_arrivals.add(job.ticket) }
-  }
+  @forget(routes, tickets, rest)
 
   // Working the order out afresh finds one with nobody late if it can, and doesn't let an arrival
   // move up into the time that a rescue needs. But it mustn't take back what has been shown.
@@ -173,14 +176,31 @@ pub fn Overrun.cancel(edit self, routes: Routes, tickets: Set<Int>, shown: Plan)
   @latest = rest
 }
 
+// Leaves those tickets out of every later replay. `rest` is the order that's shown without them,
+// and whoever gets on time by moving up is owed a rescue from now on.
+fn Overrun.forget(edit self, routes: Routes, tickets: Set<Int>, rest: Plan) {
+  @waiting.forget(routes, tickets, rest)
+  if edit @checkpoint is some(checkpoint) {
+    checkpoint.baseline.forget(routes, tickets, rest)
+    checkpoint.arrivals.retain(job => not tickets.has(job.ticket))
+  }
+
+  @recent_arrivals.retain(job => not tickets.has(job.ticket))
+  @owed_arrivals.remove_all(tickets)
+  on_time = rest.on_time_tickets(routes)
+  for job in @all_arrivals() {
+    if on_time.has(job.ticket) { @owed_arrivals.add(job.ticket) }
+  }
+}
+
 // Returns what `replay` gives for the time of the order that's shown. After an arrival, that's the
 // same order, so the whole queue needn't be searched again.
 fn Overrun.resume(self, routes: Routes, shown: Plan) -> Replay {
-  if @recent_arrivals().is_empty() { return @replay(routes, shown.free_at) }
+  if @recent_arrivals.is_empty() { return @replay(routes, shown.free_at) }
   var replay = Replay.of(routes, shown)
   if replay.is_punctual and shown.free_at != @latest.free_at {
     reviewed = @baseline().reviewed(routes, shown.free_at, @latest)
-    usual = fit_each(routes, reviewed, @recent_arrivals(), @owed_arrivals)
+    usual = fit_each(routes, reviewed, @recent_arrivals, @owed_arrivals)
     if usual != shown { replay.usual = usual }
   }
 
@@ -210,29 +230,35 @@ fn Overrun.replay(self, routes: Routes, end: Moment) -> Replay {
 // Reviews the jobs that were waiting, and admits the arrivals, for an overrun that ends at `end`.
 fn Overrun.replay_afresh(self, routes: Routes, end: Moment) -> Replay {
   var replay = Replay.begin(routes, @baseline().reviewed(routes, end, @latest))
-  if @checkpoint is not none and not replay.is_punctual {
-    replay = Replay.of(routes, @with_rescues_due(routes, replay.plan))
+  if @checkpoint is some(checkpoint) and not replay.is_punctual {
+    rescued = @with_rescues_due(routes, replay.plan)
+    replay = Replay.of(routes, @replay_from_start(routes, checkpoint, rescued) else rescued)
   }
 
-  for job in @recent_arrivals() { replay = replay.then_accepted(routes, job, @owed_arrivals) }
+  for job in @recent_arrivals { replay = replay.then_accepted(routes, job, @owed_arrivals) }
   replay
 }
 
-// The checkpoint was made for another moment, so it may have a job late that can be rescued now, or
-// an arrival in the way of a rescue. Returns its jobs in an order that has those rescues.
+// The checkpoint's order may have a job late that was owed a rescue before the overrun.
 fn Overrun.with_rescues_due(self, routes: Routes, take plan: Plan) -> Plan {
-  owed = @owed_in(routes, plan)
-  if not owed.is_empty() {
-    revisions.review(routes, edit plan, owed.first_items(rescues.max_turns))
+  due = @rescues_due(routes, plan)
+  if not due.is_empty() {
+    revisions.review(routes, edit plan, due.first_items(rescues.max_turns))
   }
 
-  if plan.jobs.size > exact_jobs { return plan }
+  plan
+}
 
-  // If that's worse than with no arrivals, they're all replayed after all.
-  var late = plan.late_tickets(routes)
-  late.retain_all(Set.of(@waiting.plan.jobs.map(job => job.ticket)))
-  if late.is_empty() { return plan }
+// An arrival in the checkpoint may be in the way of a rescue. So if the plan has a job late that
+// would be on time with no arrivals, this returns the order that comes of replaying them after all.
+fn Overrun.replay_from_start(self, routes: Routes, checkpoint: Checkpoint, plan: Plan) -> Plan? {
+  if plan.jobs.size > exact_jobs { return none }
+  late = plan.late_tickets(routes)
+  late_waiting = @waiting.plan.jobs.filter(job => late.has(job.ticket))
+  if late_waiting.is_empty() { return none }
+
   replay = Replay.begin(routes, @waiting.reviewed(routes, plan.free_at, @latest))
-  if replay.plan.late_tickets(routes).has_all(late) { return plan }
-  replay.then_all(routes, @arrivals[..@placed_count()], @owed_arrivals, max_searches)
+  late_anyway = replay.plan.late_tickets(routes)
+  if late_waiting.all(job => late_anyway.has(job.ticket)) { return none }
+  replay.then_all(routes, checkpoint.arrivals, @owed_arrivals, max_searches)
 }
