@@ -243,10 +243,16 @@ pub fn Dispatcher.book(edit self, stop: Stop, now: Moment) {
   // The caller asks again now, so an idle or a wait is over.
   if @activity is :idle(_) { @plan.free_at = min(@plan.free_at, now) }
 
-  var revised = copy pool
   turns = rescues.turns_since(@routes, expected, pool)
-  revisions.review_on_time(@routes, edit revised, turns)
-  if edit @overrun is some(ongoing) { ongoing.book(@routes, pool, turns, edit revised) }
+  revised = if edit @overrun is some(ongoing) {
+    ongoing.book(@routes, pool, turns)
+    copy ongoing.latest
+  } else {
+    var reviewed = copy pool
+    revisions.review_on_time(@routes, edit reviewed, turns)
+    reviewed
+  }
+
   prove every job in pool.jobs { revised.jobs.has(job) }
   prove every job in @plan.jobs { revised.jobs.has(job) }
   @plan = Plan { ..revised, free_at: @plan.free_at }

@@ -110,32 +110,45 @@ pub fn Overrun.with_arrival(
 // Returns the order as it would be if the machine had kept its time, and nothing had arrived.
 pub fn Overrun.expected(self) -> Plan { @waiting.at(@waiting.plan.free_at, @latest) }
 
-// Makes the overrun's rescues after a new stop. `pool` is the order that was shown, with that stop,
-// and `revised` only has the rescues of the jobs that the stop has made late, which have `turns`.
-pub fn Overrun.book(edit self, routes: Routes, pool: Plan, turns: [Int], edit revised: Plan) {
-  proved require revisions.is_revision(routes, pool, revised)
-  claim revisions.is_revision(routes, pool, revised) and @latest == revised
+// Revises the order for a new stop. `pool` is the order that was shown, with that stop, and `turns`
+// are those of the jobs that it has made late.
+pub fn Overrun.book(edit self, routes: Routes, pool: Plan, turns: [Int]) {
+  claim revisions.is_revision(routes, pool, @latest)
 
-  @latest = revised
-  if revised.is_punctual(routes) { return }
+  // Every replay gets its stops from here.
+  @latest = pool
+  @latest = on_time_order(routes, pool, turns) else @rescued_order(routes, pool, turns)
+}
 
-  // The stop may have made a rescue possible for a job that was shown late. Those that would be on
-  // time if it had been the overrun's first change have the first turns.
+// If the order that a stop would get outside an overrun has nobody late, no rescue is left to make.
+fn on_time_order(routes: Routes, pool: Plan, turns: [Int]) -> Plan? {
+  claim if result is some(plan) { revisions.is_revision(routes, pool, plan) }
+
+  var plan = copy pool
+  revisions.review_on_time(routes, edit plan, turns)
+  if plan.is_punctual(routes) { plan } else { none }
+}
+
+// Returns the order after a stop that leaves somebody late. The stop may have made a rescue
+// possible for a job that was shown late, so the overrun's rescues come first, then the stop's own,
+// and then those of the arrivals.
+fn Overrun.rescued_order(self, routes: Routes, pool: Plan, turns: [Int]) -> Plan {
+  claim revisions.is_revision(routes, pool, result)
+
+  // Those that would be on time if the stop had been the overrun's first change go first of all.
   afresh = @replay_afresh(routes, pool.free_at).checked(routes, pool)
   lost = afresh.late_tickets(routes)
-  owed = @rescues_due(routes, pool).sorted_by(ticket => lost.has(ticket))
-  revised = pool
-  revisions.review(routes, edit revised, owed.first_items(rescues.max_turns) + turns)
+  due = @rescues_due(routes, pool).sorted_by(ticket => lost.has(ticket))
+  var plan = copy pool
+  revisions.review(routes, edit plan, due.first_items(rescues.max_turns) + turns)
 
-  // Among many arrivals, the search may miss a rescue that it finds without them.
-  missed = revised.late_tickets(routes)
-  if owed.any(ticket => missed.has(ticket) and not lost.has(ticket))
-      and promises.keeps(routes, pool, afresh) {
-    revised = afresh
-  }
+  // Among many arrivals, the search may miss a rescue that the replay makes without them.
+  late = plan.late_tickets(routes)
+  has_missed_one = due.any(ticket => late.has(ticket) and not lost.has(ticket))
+  if has_missed_one and promises.keeps(routes, pool, afresh) { plan = afresh }
 
-  revisions.rescue(routes, edit revised, @owed_arrivals)
-  @latest = revised
+  revisions.rescue(routes, edit plan, @owed_arrivals)
+  plan
 }
 
 // Returns the tickets of the jobs from before the overrun that the plan has late, and that are owed
