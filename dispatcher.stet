@@ -1,4 +1,6 @@
 // Keeps the plan, and decides what the machine does next. It knows kinds and items by number.
+//
+// A change is an arrival, a cancellation or a new stop.
 import ./holds
 import ./idling { Lull }
 import ./overrun { Overrun }
@@ -40,12 +42,37 @@ Refusal is Shown {
   }
 }
 
-// What the machine was last told to do. It lasts until the plan's `free_at`.
+// What the machine was last told to do. It lasts until the plan's `free_at`, apart from a wait.
 type Activity =
   | ready                    // It hasn't begun a run of its present kind.
   | switching(Moment, Span)  // It began then, and needs that long outside the stops.
   | working(Span)
-  | idle(Lull?)  // It idles, or waits because of a stop. There's no lull unless a run has begun.
+  | idle(Lull)     // It's between the jobs of a run, or after the last.
+  | waiting(Wait)  // A stop is in its way.
+
+data Wait {
+  lull: Lull?,   // There's none unless a run has begun.
+  gap: Moment?,  // This is when the first job fits, unless it's a switch that has to wait.
+}
+
+// Only work or a switch can run over.
+fn Activity.is_busy(self) -> Bool { self is :working(_) | :switching(_, _) }
+
+// Any change ends an idle or a wait, as the caller then asks again.
+fn Activity.is_resting(self) -> Bool { self is :idle(_) | :waiting(_) }
+
+// Returns the lull that the machine is in, once it has ended the activity at that time.
+fn Activity.lull_at(self, now: Moment) -> Lull? {
+  lull = match self {
+    :ready | :switching(_, _) => return none
+    :working(work) => Lull { since: now, last_work: work }
+    :idle(ongoing) => ongoing
+    :waiting(wait) => try wait.lull
+  }
+
+  // If the clock has been set back, the lull mustn't grow by that much.
+  Lull { ..lull, since: min(lull.since, now) }
+}
 
 pub type Dispatcher {
   pub readonly routes: Routes,
@@ -53,7 +80,6 @@ pub type Dispatcher {
   pub readonly plan: Plan,
   activity: Activity,
   overrun: Overrun? = none,  // It's kept from the first change during an overrun to its end.
-  awaited: Moment? = none,   // If the machine waits for the first job to fit, that's until then.
   pub readonly next_ticket: Int,
 }
   claim is_in_arrival_order(@plan.jobs)
@@ -107,7 +133,7 @@ pub fn Dispatcher.add(edit self, kind: Size, work: Span, latest_start: Moment, n
   }
 
   claim if succeeds {
-    promises.are_kept(@routes, (old self).plan_on_arrival(now), @plan_at(now))
+    promises.are_kept(@routes, (old self).plan_before_change(now), @plan_at(now))
   }
 
   // That holds of the order that's shown too, though it counts an idle that the arrival ends.
@@ -123,7 +149,7 @@ pub fn Dispatcher.add(edit self, kind: Size, work: Span, latest_start: Moment, n
 
   // The new job's cutoff allows for twice the wait that it faces at the back. Unless it has to wait
   // for the rescues after an overrun, it's on time if it would be there, or else within the cutoff.
-  claim if succeeds and (old self).plan_on_arrival(now) returns shown {
+  claim if succeeds and (old self).plan_before_change(now) returns shown {
     shown.last_offer(@routes, kind, work, shown.jobs.size) is some(offered)
       and every job in @plan.jobs {
         if job.ticket == result {
@@ -149,12 +175,12 @@ pub fn Dispatcher.add(edit self, kind: Size, work: Span, latest_start: Moment, n
 
   // From here on, starts are counted from the same time as those that the job was placed among.
   claim if succeeds
-      and (old self).plan_on_arrival(now) returns shown
+      and (old self).plan_before_change(now) returns shown
       and @plan_at(now) returns after {
     after.free_at == shown.free_at
   }
 
-  pool = @plan_on_arrival(now)
+  pool = @plan_before_change(now)
   proof earlier_is_never_later(@routes, pool, @plan.free_at)
   place = pool.last_place_for(@routes, kind) else fail :unreachable
 
@@ -195,7 +221,7 @@ pub fn Dispatcher.add(edit self, kind: Size, work: Span, latest_start: Moment, n
     approved = revisions.admit_on_time(@routes, pool, job, limit) else fail :no_room
 
     // If jobs were waiting, the old `free_at` lets `next` tell which ones an overrun has made late.
-    if @plan.jobs.is_empty() or @activity is :idle(_) { @plan.free_at = approved.free_at }
+    if @plan.jobs.is_empty() or @activity.is_resting() { @plan.free_at = approved.free_at }
     @plan.jobs = approved.jobs
     @next_ticket += 1
   }
@@ -216,15 +242,15 @@ pub fn Dispatcher.book(edit self, stop: Stop, now: Moment) {
   claim every job in old @plan.jobs { @plan.jobs.has(job) }
   claim @plan.kind == old @plan.kind and @activity == old @activity
   claim if @activity is :ready | :working(_) { @plan.free_at == old @plan.free_at }
-  claim if @activity is :idle(_) { @plan.free_at == min(old @plan.free_at, now) }
+  claim if @activity is :idle(_) | :waiting(_) { @plan.free_at == min(old @plan.free_at, now) }
   claim (@overrun is not none) == ((old self).is_overrunning(now) and @plan.jobs.size > 0)
 
   // Only the stop does any harm. The new order keeps the promises of the old one, timed again.
-  claim if (old self).plan_on_arrival(now) returns shown and @plan_at(now) returns after {
+  claim if (old self).plan_before_change(now) returns shown and @plan_at(now) returns after {
     promises.are_kept(@routes, Plan { ..after, jobs: shown.jobs }, after)
   }
 
-  var pool = @plan_on_arrival(now)
+  var pool = @plan_before_change(now)
   var expected = copy pool
   if @overrun is none and @is_overrunning(now) and not @plan.jobs.is_empty() {
     // The order that's shown has none of the overrun's rescues yet, so they're made as well.
@@ -241,7 +267,7 @@ pub fn Dispatcher.book(edit self, stop: Stop, now: Moment) {
   }
 
   // The caller asks again now, so an idle or a wait is over.
-  if @activity is :idle(_) { @plan.free_at = min(@plan.free_at, now) }
+  if @activity.is_resting() { @plan.free_at = min(@plan.free_at, now) }
 
   turns = rescues.turns_since(@routes, expected, pool)
   revised = if edit @overrun is some(ongoing) {
@@ -272,11 +298,11 @@ pub fn Dispatcher.cancel(edit self, tickets: Set<Int>, now: Moment) {
   claim @plan.kind == old @plan.kind and @activity == old @activity
   claim if @activity is :working(_) | :switching(_, _) { @plan.free_at == old @plan.free_at }
   claim if @activity is :ready { @plan.free_at == max(old @plan.free_at, now) }
-  claim if @activity is :idle(_) { @plan.free_at == now }
+  claim if @activity is :idle(_) | :waiting(_) { @plan.free_at == now }
   claim (@overrun is not none) == ((old self).is_overrunning(now) and @plan.jobs.size > 0)
 
   // The others keep their promises. Outside an overrun, so do those that they get by moving up.
-  claim if (old self).plan_on_arrival(now) returns shown and @plan_at(now) returns after {
+  claim if (old self).plan_before_change(now) returns shown and @plan_at(now) returns after {
     promises.are_kept_except(@routes, shown, after, tickets)
       and (@overrun is not none or promises.are_kept(@routes, shown.without(tickets), after))
   }
@@ -288,7 +314,7 @@ pub fn Dispatcher.cancel(edit self, tickets: Set<Int>, now: Moment) {
     }
   }
 
-  shown = @plan_on_arrival(now)
+  shown = @plan_before_change(now)
   proof earlier_is_never_later(@routes, shown, @plan.free_at)
   var rest = shown.without(tickets)
   proof moving_up_is_never_later(@routes, shown, tickets, rest)
@@ -312,14 +338,13 @@ pub fn Dispatcher.cancel(edit self, tickets: Set<Int>, now: Moment) {
   prove promises.are_kept_except(@routes, shown, rest, tickets)
 
   // An idle or a wait is over, but work or a switch goes on.
-  if @activity is :ready | :idle(_) { @plan.free_at = rest.free_at }
+  if not @activity.is_busy() { @plan.free_at = rest.free_at }
   @plan.jobs = rest.jobs
   @overrun = none
 }
 
-// An idle or a wait can't run over in this sense, since an arrival ends it.
 fn Dispatcher.is_overrunning(self, now: Moment) -> Bool {
-  @overrun is not none or (@activity is :working(_) | :switching(_, _) and now > @plan.free_at)
+  @overrun is not none or (@activity.is_busy() and now > @plan.free_at)
 }
 
 // The call itself says that the machine has finished its last job, since a work time is only an
@@ -383,7 +408,7 @@ pub fn Dispatcher.next(edit self, now: Moment) -> Step {
     }
   }
 
-  // After an arrival during an overrun, the machine goes on with the very order that's shown.
+  // After a change during an overrun, the machine goes on with the very order that's shown.
   claim if old @overrun is not none
       and result is not :busy(_)
       and (old self).plan_at(now) returns shown {
@@ -415,7 +440,7 @@ pub fn Dispatcher.next(edit self, now: Moment) -> Step {
   claim if result is :wait(until) {
     now < until
       and @plan.free_at == now
-      and @activity is :idle(_)
+      and @activity is :waiting(_)
       and @plan.jobs.size > 0
       and until
         == if @plan.jobs[0].kind == @plan.kind {
@@ -428,8 +453,9 @@ pub fn Dispatcher.next(edit self, now: Moment) -> Step {
   if @activity is :switching(_, _) and now < @plan.free_at { return :busy(@plan.free_at) }
   turns = rescues.turns_since(@routes, @plan, Plan { ..@plan, free_at: now })
   before_overrun = @plan_before_overrun(now)
-  awaited = @awaited.take()
-  @activity = @activity.ended_at(now)
+  awaited = if @activity is :waiting(wait) { wait.gap } else { none }
+  lull = @activity.lull_at(now)
+  @activity = if lull is some(ongoing) { :idle(ongoing) } else { :ready }
   proof earlier_is_never_later(@routes, Plan { ..@plan, free_at: now }, @plan.free_at)
   @plan.free_at = now
 
@@ -463,8 +489,7 @@ pub fn Dispatcher.next(edit self, now: Moment) -> Step {
   is_set_for_first = first.kind == @plan.kind
   start = @plan.stops.first_fit(now, if is_set_for_first { first.work } else { 0s })
   if start > now {
-    if @activity is :ready { @activity = :idle(none) }
-    if is_set_for_first { @awaited = start }
+    @activity = :waiting(Wait { lull, gap: if is_set_for_first { start } else { none } })
     return :wait(start)
   }
 
@@ -478,8 +503,8 @@ pub fn Dispatcher.next(edit self, now: Moment) -> Step {
     return step
   }
 
-  if @activity is :idle(some(lull))
-      and idling.idle_until(@routes, @plan, lull, @max_idle) is some(until) {
+  if lull is some(ongoing)
+      and idling.idle_until(@routes, @plan, ongoing, @max_idle) is some(until) {
     @plan.free_at = until
     return :idle(until)
   }
@@ -503,15 +528,6 @@ fn Dispatcher.plan_before_overrun(self, now: Moment) -> Plan? {
 fn has_missed_gap(plan: Plan, awaited: Moment?) -> Bool {
   now = plan.free_at
   awaited is some(start) and start < now and plan.stops.first_fit(now, plan.jobs[0].work) > now
-}
-
-fn Activity.ended_at(self, now: Moment) -> Activity {
-  match self {
-    :ready | :switching(_, _) | :idle(none) => :ready
-    :working(work) => :idle(Lull { since: now, last_work: work })
-    // If the clock has been set back, the lull mustn't grow by that much.
-    :idle(some(lull)) => :idle(Lull { ..lull, since: min(lull.since, now) })
-  }
 }
 
 fn Dispatcher.start_first_job(edit self) -> Step {
@@ -600,10 +616,17 @@ pub fn Dispatcher.plan_at(self, now: Moment) -> Plan {
   @plan_if_free_at(if is_work_overdue { now } else { max(@plan.free_at, now) })
 }
 
-// An arrival, a cancellation or a new stop ends an idle or a wait, as the caller then asks again.
-fn Dispatcher.plan_on_arrival(self, now: Moment) -> Plan {
-  claim result == if @activity is :idle(_) { Plan { ..@plan, free_at: now } } else { @plan_at(now) }
+// Returns the order that a change starts from, which is the one shown, but with no idle ahead of
+// it.
+fn Dispatcher.plan_before_change(self, now: Moment) -> Plan {
+  claim result
+    == if @activity is :idle(_) | :waiting(_) {
+      Plan { ..@plan, free_at: now }
+    } else {
+      @plan_at(now)
+    }
+
   claim if @overrun is none { result.kind == @plan.kind and result.jobs == @plan.jobs }
 
-  if @activity is :idle(_) { Plan { ..@plan, free_at: now } } else { @plan_at(now) }
+  if @activity.is_resting() { Plan { ..@plan, free_at: now } } else { @plan_at(now) }
 }
