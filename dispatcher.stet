@@ -259,7 +259,7 @@ pub fn Dispatcher.book(edit self, stop: Stop, now: Moment) {
   }
 
   booked = pool.stops.with_stop(stop)
-  pool.holds = Frozen.of(holds.after_stop(@routes, pool, booked))
+  holds.end_for_stops(@routes, edit pool, booked)
   pool.stops = booked
   if @activity is :switching(began, time) {
     @plan.free_at = pool.stops.switch_end(began, time)
@@ -463,7 +463,7 @@ pub fn Dispatcher.next(edit self, now: Moment) -> Step {
   if @overrun.take() is some(ended) {
     @plan = ended.outcome(@routes, @plan)
   } else {
-    if has_missed_gap(@plan, awaited) { @plan.set_holds(@routes, Map()) }
+    if awaited is some(gap) { holds.end_if_gap_is_missed(@routes, edit @plan, gap) }
     revisions.review_on_time(@routes, edit @plan, turns)
   }
 
@@ -480,9 +480,7 @@ pub fn Dispatcher.next(edit self, now: Moment) -> Step {
   prove if old @overrun is not none and (old self).plan_at(now) returns shown { shown == @plan }
 
   // This comes after the rescues, so that it costs none of them.
-  if before_overrun is some(expected) {
-    @plan.set_holds(@routes, holds.after_overrun(@routes, expected, @plan))
-  }
+  if before_overrun is some(expected) { holds.begin_after_overrun(@routes, expected, edit @plan) }
 
   // No job starts and no switch begins during a stop, and a job has to end by the next one.
   first = @plan.jobs[0]
@@ -521,13 +519,6 @@ pub fn Dispatcher.next(edit self, now: Moment) -> Step {
 fn Dispatcher.plan_before_overrun(self, now: Moment) -> Plan? {
   if not @is_overrunning(now) { return none }
   if @overrun is some(ongoing) { ongoing.expected() } else { @plan }
-}
-
-// Returns whether the machine stood ready for the first job, but was asked too late for it to fit.
-// That may happen at every gap, and no hold would help, so the others mustn't be kept waiting.
-fn has_missed_gap(plan: Plan, awaited: Moment?) -> Bool {
-  now = plan.free_at
-  awaited is some(start) and start < now and plan.stops.first_fit(now, plan.jobs[0].work) > now
 }
 
 fn Dispatcher.start_first_job(edit self) -> Step {

@@ -1,4 +1,4 @@
-// Which jobs hold their places, so that nothing may go ahead of them.
+// When a job begins and ceases to hold its place, and whom it keeps from going ahead of it.
 //
 // A cutoff only keeps out the jobs that would delay a late one by their work times. If that one is
 // waiting for a gap that it fits, others can fill the time until then, run over, and cost it that
@@ -11,9 +11,13 @@ import ./stops { Stops, last_moment }
 const day = 24h
 const week = 7 * day
 
-// Returns the plan's `holds` after an overrun. `expected` is the order from before it, with the
-// same stops, since a job that only a new stop has put off holds nothing up.
-pub fn after_overrun(routes: Routes, expected: Plan, plan: Plan) -> Map<Int, Moment> {
+// Has each job that an overrun has put off hold its place. `expected` is the order from before it,
+// with the same stops, since a job that only a new stop has put off holds nothing up.
+pub fn begin_after_overrun(routes: Routes, expected: Plan, edit plan: Plan) {
+  plan.set_holds(routes, after_overrun(routes, expected, plan))
+}
+
+fn after_overrun(routes: Routes, expected: Plan, plan: Plan) -> Map<Int, Moment> {
   var holds = Map<Int, Moment>()
   stop = expected.stops.left_at(expected.free_at).first() else return holds
   expected_starts = expected.starts_by_ticket(routes)
@@ -32,9 +36,9 @@ pub fn after_overrun(routes: Routes, expected: Plan, plan: Plan) -> Map<Int, Mom
   holds
 }
 
-// Returns the plan's `holds` once it has those stops. If they cut up a job's gap so that no part is
-// long enough, they may do so every day, so neither it nor those behind it hold their places.
-pub fn after_stop(routes: Routes, plan: Plan, booked: Stops) -> Map<Int, Moment> {
+// The plan is about to get those stops. If they cut up a job's gap so that no part is long enough,
+// they may do so every day, so neither it nor those behind it hold their places.
+pub fn end_for_stops(routes: Routes, edit plan: Plan, booked: Stops) {
   var holds = Map<Int, Moment>()
   for i, start in plan.starts(routes) {
     job = plan.jobs[i]
@@ -47,12 +51,30 @@ pub fn after_stop(routes: Routes, plan: Plan, booked: Stops) -> Map<Int, Moment>
     if plan.holds.get(job.ticket) is some(held_for) { holds[job.ticket] = held_for }
   }
 
-  holds
+  plan.set_holds(routes, holds)
 }
 
-// Returns the tickets of the jobs that nothing may go ahead of, among those with a cutoff before
-// that time.
-pub fn in_force(routes: Routes, plan: Plan, cutoff_before: Moment = last_moment) -> Set<Int> {
+// The machine has waited until `gap` for the first job. If it's then asked too late for that job to
+// fit, that may happen at every gap, and no hold would help, so the others mustn't be kept waiting.
+pub fn end_if_gap_is_missed(routes: Routes, edit plan: Plan, gap: Moment) {
+  now = plan.free_at
+  if gap < now and plan.stops.first_fit(now, plan.jobs[0].work) > now {
+    plan.set_holds(routes, Map())
+  }
+}
+
+// Returns the tickets of the jobs that nothing may go ahead of.
+pub fn in_force(routes: Routes, plan: Plan) -> Set<Int> {
+  with_cutoff_before(routes, plan, last_moment)
+}
+
+// Does the same as a job arrives, whose last place is that one. If it can't go at the back it may
+// be refused, and no hold is worth that before its cutoff.
+pub fn against_arrival(routes: Routes, plan: Plan, job: Job, place: Size) -> Set<Int> {
+  with_cutoff_before(routes, plan, if place < plan.jobs.size { job.arrival } else { last_moment })
+}
+
+fn with_cutoff_before(routes: Routes, plan: Plan, time: Moment) -> Set<Int> {
   var tickets = Set<Int>(), longest: Span = 0s
   if plan.holds.is_empty() { return tickets }
   tickets.reserve(plan.holds.size)
@@ -62,7 +84,7 @@ pub fn in_force(routes: Routes, plan: Plan, cutoff_before: Moment = last_moment)
     // A job that waits behind one that's too long would hold up the others for just as long.
     longest = max(longest, job.work)
     held_for = plan.holds.get(job.ticket) else continue
-    if job.cutoff >= min(start, cutoff_before) or start > horizon(job, held_for) { continue }
+    if job.cutoff >= min(start, time) or start > horizon(job, held_for) { continue }
     if fits_shifts(plan, longest, job.cutoff) { tickets.add(job.ticket) }
   }
 

@@ -1,6 +1,7 @@
-// The two ways in which a plan is revised: a job arrives, or the machine is free at another time
-// than expected. In each, the search proposes an order, and it's checked before it's used. That
-// search only moves a few pieces, so if it leaves somebody late, the whole queue is searched.
+// The two ways in which a plan is revised: a job is admitted, or the same jobs are reviewed since
+// their times have changed. In each, the search proposes an order, and it's checked before it's
+// used. That search only moves a few pieces, so if it leaves somebody late, the whole queue is
+// searched.
 import ./holds
 import ./plan { Job, Plan, is_in_arrival_order, is_reordering }
 import ./planner
@@ -9,17 +10,13 @@ import ./punctual
 import ./rescues
 import ./routes { Routes }
 import ./search { Problem }
-import ./stops { last_moment }
 
 // Returns the plan with one more job, which starts by `limit`, or none if it finds no room for it.
 pub fn admit(routes: Routes, plan: Plan, job: Job, limit: Moment) -> Plan? {
   claim if result is some(longer) { is_admission(routes, plan, job, limit, longer) }
 
   place = try plan.last_place_for(routes, job.kind)
-
-  // A job that can't go at the back may be refused, and no hold is worth that before its cutoff.
-  held =
-    holds.in_force(routes, plan, if place < plan.jobs.size { job.arrival } else { last_moment })
+  held = holds.against_arrival(routes, plan, job, place)
   for other in plan.jobs[place..] {
     if job.yields_to(other.cutoff) or held.has(other.ticket) { return none }
   }
@@ -33,8 +30,8 @@ pub fn admit(routes: Routes, plan: Plan, job: Job, limit: Moment) -> Plan? {
   promises.approve(routes, pool, limits, proposal) else panic("the search broke a rule")
 }
 
-// The machine may be ahead of the plan or behind it, so another order may now be better. First it
-// rescues each job that it can, among those whose tickets are in `turns` (rescues.stet).
+// The jobs' times have changed, so another order may now be better. First it rescues each job that
+// it can, among those whose tickets are in `turns` (rescues.stet).
 pub fn review(routes: Routes, edit plan: Plan, turns: [Int]) {
   claim is_revision(routes, old plan, plan)
 
