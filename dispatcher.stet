@@ -451,21 +451,8 @@ pub fn Dispatcher.next(edit self, now: Moment) -> Step {
   }
 
   if @activity is :switching(_, _) and now < @plan.free_at { return :busy(@plan.free_at) }
-  turns = rescues.turns_since(@routes, @plan, Plan { ..@plan, free_at: now })
-  before_overrun = @plan_before_overrun(now)
-  awaited = if @activity is :waiting(wait) { wait.gap } else { none }
-  lull = @activity.lull_at(now)
-  @activity = if lull is some(ongoing) { :idle(ongoing) } else { :ready }
-  proof earlier_is_never_later(@routes, Plan { ..@plan, free_at: now }, @plan.free_at)
-  @plan.free_at = now
-
+  @catch_up(now)
   if @plan.jobs.is_empty() { return :empty }
-  if @overrun.take() is some(ended) {
-    @plan = ended.outcome(@routes, @plan)
-  } else {
-    if awaited is some(gap) { holds.end_if_gap_is_missed(@routes, edit @plan, gap) }
-    revisions.review_on_time(@routes, edit @plan, turns)
-  }
 
   prove if (old self).plan_if_free_at(now) returns shown {
     promises.are_kept(@routes, shown, @plan)
@@ -479,8 +466,47 @@ pub fn Dispatcher.next(edit self, now: Moment) -> Step {
 
   prove if old @overrun is not none and (old self).plan_at(now) returns shown { shown == @plan }
 
-  // This comes after the rescues, so that it costs none of them.
-  if before_overrun is some(expected) { holds.begin_after_overrun(@routes, expected, edit @plan) }
+  @choose_step()
+}
+
+// Ends what the machine was doing, with any overrun, and settles the order to go on with.
+fn Dispatcher.catch_up(edit self, now: Moment) {
+  proof earlier_is_never_later(@routes, Plan { ..@plan, free_at: now }, @plan.free_at)
+  @plan = if @is_overrunning(now) { @plan_after_overrun(now) } else { @reviewed_plan(now) }
+  @overrun = none
+  @activity = if @activity.lull_at(now) is some(lull) { :idle(lull) } else { :ready }
+}
+
+// The holds begin after the overrun's rescues, so that they cost none of them.
+fn Dispatcher.plan_after_overrun(self, now: Moment) -> Plan {
+  if @overrun is some(ended) {
+    var plan = @plan_if_free_at(now)
+    holds.begin_after_overrun(@routes, ended.expected(), edit plan)
+    return plan
+  }
+
+  var plan = @reviewed_plan(now)
+  holds.begin_after_overrun(@routes, @plan, edit plan)
+  plan
+}
+
+// Returns the last order for a machine that's free now, with any rescues and improvements.
+fn Dispatcher.reviewed_plan(self, now: Moment) -> Plan {
+  var plan = Plan { ..@plan, free_at: now }
+  if @activity is :waiting(wait) and wait.gap is some(gap) {
+    holds.end_if_gap_is_missed(@routes, edit plan, gap)
+  }
+
+  // If the machine is free in good time, no job has been made late.
+  turns = if now > @plan.free_at { rescues.turns_since(@routes, @plan, plan) } else { [] }
+  revisions.review_on_time(@routes, edit plan, turns)
+  plan
+}
+
+// Chooses what the machine does about the first job. The time now is the plan's `free_at`.
+fn Dispatcher.choose_step(edit self) -> Step {
+  now = @plan.free_at
+  lull = @activity.lull_at(now)
 
   // No job starts and no switch begins during a stop, and a job has to end by the next one.
   first = @plan.jobs[0]
@@ -491,34 +517,14 @@ pub fn Dispatcher.next(edit self, now: Moment) -> Step {
     return :wait(start)
   }
 
-  spec reviewed = @plan
-  if is_set_for_first {
-    step = @start_first_job()
-    prove every job in before.jobs {
-      job == first or not reviewed.has_on_time(@routes, job) or @plan.has_on_time(@routes, job)
-    }
-
-    return step
-  }
-
+  if is_set_for_first { return @start_first_job() }
   if lull is some(ongoing)
       and idling.idle_until(@routes, @plan, ongoing, @max_idle) is some(until) {
     @plan.free_at = until
     return :idle(until)
   }
 
-  step = @switch_for_first_job()
-  prove every job in before.jobs {
-    not reviewed.has_on_time(@routes, job) or @plan.has_on_time(@routes, job)
-  }
-
-  step
-}
-
-// Returns the order that was expected, if work or a switch has run over.
-fn Dispatcher.plan_before_overrun(self, now: Moment) -> Plan? {
-  if not @is_overrunning(now) { return none }
-  if @overrun is some(ongoing) { ongoing.expected() } else { @plan }
+  @switch_for_first_job()
 }
 
 fn Dispatcher.start_first_job(edit self) -> Step {

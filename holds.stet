@@ -58,9 +58,8 @@ pub fn end_for_stops(routes: Routes, edit plan: Plan, booked: Stops) {
 // fit, that may happen at every gap, and no hold would help, so the others mustn't be kept waiting.
 pub fn end_if_gap_is_missed(routes: Routes, edit plan: Plan, gap: Moment) {
   now = plan.free_at
-  if gap < now and plan.stops.first_fit(now, plan.jobs[0].work) > now {
-    plan.set_holds(routes, Map())
-  }
+  first = plan.jobs.first() else return
+  if gap < now and plan.stops.first_fit(now, first.work) > now { plan.set_holds(routes, Map()) }
 }
 
 // Returns the tickets of the jobs that nothing may go ahead of.
