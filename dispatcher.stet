@@ -464,7 +464,9 @@ pub fn Dispatcher.next(edit self, now: Moment) -> Step {
     }
   }
 
-  prove if old @overrun is not none and (old self).plan_at(now) returns shown { shown == @plan }
+  prove if old @overrun is not none and (old self).plan_at(now) returns shown {
+    @plan == Plan { ..shown, holds: @plan.holds } and @plan.keeps_starts(@routes, shown, 0)
+  }
 
   @choose_step()
 }
@@ -505,6 +507,8 @@ fn Dispatcher.reviewed_plan(self, now: Moment) -> Plan {
 
 // Chooses what the machine does about the first job. The time now is the plan's `free_at`.
 fn Dispatcher.choose_step(edit self) -> Step {
+  proved require @overrun is none and @plan.jobs.size > 0
+
   now = @plan.free_at
   lull = @activity.lull_at(now)
 

@@ -23,7 +23,7 @@ pub fn admit(routes: Routes, plan: Plan, job: Job, limit: Moment) -> Plan? {
 
   var order = List<Size>.filled_by(plan.jobs.size, i => i)
   order.insert(place, plan.jobs.size)
-  pool = Plan { ..plan, jobs: plan.jobs + [job] }
+  pool = Plan { ..plan, jobs: copy plan.jobs + [job] }
   limits = promises.limits(routes, plan) + [limit]
 
   proposal = try planner.place(Problem { routes, pool, limits, held }, order, place)
