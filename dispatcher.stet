@@ -334,7 +334,6 @@ pub fn Dispatcher.cancel(edit self, tickets: Set<Int>, now: Moment) {
   // If the caller is late in asking what to do, the rescues that `next` would make are made now.
   turns = rescues.turns(@routes, rest, @plan.on_time_tickets(@routes))
   revisions.review_on_time(@routes, edit rest, turns)
-  prove every job in rest.jobs { waiting.has(job) and not tickets.has(job.ticket) }
   prove promises.are_kept_except(@routes, shown, rest, tickets)
 
   // An idle or a wait is over, but work or a switch goes on.

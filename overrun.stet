@@ -185,7 +185,11 @@ pub fn Overrun.cancel(edit self, routes: Routes, tickets: Set<Int>, shown: Plan)
   revisions.rescue(routes, edit rest, @waiting.owed)
   prove promises.are_kept_except(routes, shown, rest, tickets)
   prove is_reordering(shown.without(tickets), rest) and rest.has_routes(routes)
+  spec rescued = rest
   revisions.rescue(routes, edit rest, @owed_arrivals)
+
+  // A rescue only reorders, so each job is still there.
+  prove is_reordering(rescued, rest)
   @latest = rest
 }
 
