@@ -8,27 +8,73 @@ pub const kind_count = 4
 
 pub data Item { id: Int, kind: Int, work: Int, arrival: Int, latest_start: Int }
 
+// What the machine was last told to do.
+type Doing =
+  | nothing(Run?)        // It idles, or has no orders. There's no run unless an item was last.
+  | working(Int)         // This is the item's work time.
+  | switching(Int, Int)  // This is when it began, and its listed time.
+  | waiting(Wait)
+
+data Run { ended: Int, last_work: Int }
+data Wait { until: Int, run: Run? }
+
 pub type Shop {
   queue: Queue<Int, Item>,
   listed: Map<(Int, Int), Int>,
   quickest: Map<(Int, Int), Int>,
-  pub readonly waiting: List<Item> = [],  // in order of arrival
-  cutoffs: List<Int> = [],                // by id
-  kind: Int = 0,
-  pub readonly now: Int = 0,
-  free_at: Int = Int.min_value(),
   max_idle: Int,
-  is_working: Bool = false,
-  is_switching: Bool = false,
-  is_waiting: Bool = false,
-  wait_end: Int = 0,
-  has_overrun_change: Bool = false,  // The items or the stops have changed during this overrun.
-  pub readonly stop_count: Int = 0,
-  stopped: Set<Int> = Set(),         // Each minute of each stop is here.
-  last_switch: (Int, Int) = (0, 0),  // This is when it began, and its listed time.
-  run_ended: Int? = none,
-  last_work: Int = 0,
+  pub readonly now: Int = 0,
+
+  // The items.
+  pub readonly waiting: List<Item> = [],  // in order of arrival
+  cutoffs: List<Int> = [],  // by id
   may_hold: Set<Int> = Set(),  // An overrun left the items with these ids past their cutoffs.
+
+  // The stops.
+  pub readonly stop_count: Int = 0,
+  stopped: Set<Int> = Set(),  // Each minute of each stop is here.
+
+  // The machine.
+  kind: Int = 0,
+  doing: Doing = :nothing(none),
+  free_at: Int = Int.min_value(),
+  has_overrun_change: Bool = false,  // The items or the stops have changed during this overrun.
+}
+
+fn Shop.is_busy(self) -> Bool { @doing is :working(_) | :switching(_, _) }
+
+// An arrival, a cancellation or a new stop ends an idle or a wait.
+fn Shop.is_resting(self) -> Bool { @doing is :nothing(some(_)) | :waiting(_) }
+
+// An overrun that a change has seen goes on, even if the clock is set back.
+fn Shop.has_run_over(self) -> Bool { @is_busy() and (@now > @free_at or @has_overrun_change) }
+
+// Returns the time from which the order is shown. A switch can't end early, but work can.
+fn Shop.shown_free_at(self) -> Int {
+  if @doing is :working(_) and @has_run_over() { @now } else { max(@now, @free_at) }
+}
+
+// Returns the time from which it would be shown after a change.
+fn Shop.free_at_if_changed(self) -> Int {
+  if @is_resting() { @now } else { @shown_free_at() }
+}
+
+// Notes an arrival, a cancellation or a new stop that has just been accepted.
+fn Shop.note_change(edit self) {
+  @has_overrun_change = @has_run_over() and not @waiting.is_empty()
+  if edit @doing is :waiting(wait) { wait.until = @now }
+}
+
+// Returns the run that the machine is in, if it's free now.
+fn Shop.run_if_free(self) -> Run? {
+  run = match @doing {
+    :nothing(last) => try last
+    :working(work) => Run { ended: @now, last_work: work }
+    :switching(_, _) => return none
+    :waiting(wait) => try wait.run
+  }
+
+  Run { ..run, ended: min(run.ended, @now) }  // The clock may have been set back.
 }
 
 fn minutes(moment: Moment) -> Int { (moment - at(0)) / 1m }
@@ -94,11 +140,6 @@ fn Shop.start_after(self, from: Int, free_at: Int, kind: Int, work: Int) -> Int?
 
 // Returns when each item would start in that order, or none if it needs a forbidden switch.
 fn Shop.starts(self, order: [Item]) -> List<Int>? { @starts_from(@shown_free_at(), order) }
-
-fn Shop.shown_free_at(self) -> Int {
-  is_overdue = @is_working and @has_overrun_change  // Even if the clock has been set back.
-  if is_overdue { @now } else { max(@now, @free_at) }
-}
 
 fn Shop.starts_from(self, free_at: Int, order: [Item]) -> List<Int>? {
   var starts = List<Int>(), kind = @kind, time = free_at
@@ -179,13 +220,13 @@ pub fn Shop.draw_batch(
 
 // Waits until the machine has done what it was last told to.
 pub fn Shop.finish(edit self) {
-  @now = max(@now, if @is_waiting { @wait_end } else { @free_at })
+  @now = max(@now, if @doing is :waiting(wait) { wait.until } else { @free_at })
 }
 
 // Asks for actions until one starts an item or a switch, since only those can run over.
 pub fn Shop.get_busy(edit self) {
   _ = @next()
-  while @is_waiting {
+  while @doing is :waiting(_) {
     @finish()
     _ = @next()
   }
@@ -195,11 +236,8 @@ pub fn Shop.get_busy(edit self) {
 pub fn Shop.add(edit self, kind: Int, work: Int, slack: Int) -> Bool {
   item = Item { id: @cutoffs.size, kind, work, arrival: @now, latest_start: @now + slack }
   before = @projection()
-  free_at = @free_at
-  if @is_resting() { @free_at = @now }  // An arrival ends an idle or a wait, unless it's refused.
   offered = @last_offer(item)
   @queue.add(item, kind, work * 1m, at(item.latest_start), at(@now)) catch refusal {
-    @free_at = free_at
     expect refusal == if offered is none { :unreachable } else { :no_room }
     expect @projection() == before
     if refusal == :no_room { @expect_no_room_for(item) }
@@ -208,14 +246,11 @@ pub fn Shop.add(edit self, kind: Int, work: Int, slack: Int) -> Bool {
 
   wait = (offered else panic("an item with no place was accepted")) - @now
   @cutoffs.push(max(item.latest_start, @now) + 2 * wait)
-  if @is_working or @is_switching {
-    if @now > @free_at { @has_overrun_change = true }
-  } else if @waiting.is_empty() {
-    @free_at = max(@free_at, @now)  // The machine has had nothing to do until now.
-  }
 
-  @wait_end = @now
+  // An idle or a wait is over, and an empty machine has had nothing to do until now.
+  if @is_resting() or (@waiting.is_empty() and not @is_busy()) { @free_at = @free_at_if_changed() }
   @waiting.push(item)
+  @note_change()
   @expect_no_harm_since(before)
   if @shows_anyone_late() {
     expect not @can_all_be_on_time(@waiting, @kind, @shown_free_at())
@@ -258,8 +293,6 @@ fn Shop.weight(self, end: Int, lateness: Int) -> Int {
   15 * (end - @stopped.count(minute => minute < end)) + lateness
 }
 
-fn Shop.is_resting(self) -> Bool { @run_ended is not none or @is_waiting }
-
 // Books a stop that begins after that many minutes, which may be negative.
 pub fn Shop.book(edit self, delay: Int, length: Int) {
   (begin, end) = (@now + delay, @now + delay + length)
@@ -279,12 +312,9 @@ pub fn Shop.book(edit self, delay: Int, length: Int) {
   expect end > begin and end > @now
   @stop_count += 1
   for minute in max(begin, @now)..end { @stopped.add(minute) }
-  if @is_switching { @free_at = @switch_end(@last_switch.0, @last_switch.1) }
+  if @doing is :switching(began, time) { @free_at = @switch_end(began, time) }
   if @is_resting() { @free_at = min(@free_at, @now) }
-  @wait_end = @now
-  if (@is_working or @is_switching) and @now > @free_at and not @waiting.is_empty() {
-    @has_overrun_change = true
-  }
+  @note_change()
 
   // The stop may harm anyone, but the new order may not add to that.
   @expect_no_harm_since(@timed_from(@shown_free_at(), order))
@@ -307,7 +337,7 @@ pub fn Shop.book_drawn(edit self, edit rng: random.Rng, period: Int) {
 pub fn Shop.cancel(edit self, ids: [Int]) {
   unchanged = copy @queue
   order = @order()
-  before = @timed_from(if @is_resting() { @now } else { @shown_free_at() }, order)
+  before = @timed_from(@free_at_if_changed(), order)
   cancelled = @queue.cancel(item => ids.has(item.id), at(@now))
   expect cancelled == @waiting.filter(item => ids.has(item.id))
   if cancelled.is_empty() {
@@ -316,12 +346,8 @@ pub fn Shop.cancel(edit self, ids: [Int]) {
   }
 
   @waiting.retain(item => not ids.has(item.id))
-  @wait_end = @now
-  if @is_working or @is_switching {
-    @has_overrun_change = (@has_overrun_change or @now > @free_at) and not @waiting.is_empty()
-  } else {
-    @free_at = if @is_resting() { @now } else { max(@free_at, @now) }
-  }
+  if not @is_busy() { @free_at = @free_at_if_changed() }
+  @note_change()
 
   // Nobody loses by it. Outside an overrun, whoever gets on time by moving up stays so.
   @expect_no_harm_since(before)
@@ -344,13 +370,11 @@ pub fn Shop.cancel_drawn(edit self, edit rng: random.Rng, odds: Int) {
 fn Shop.expect_no_room_for(self, item: Item) {
   expect @starts(@order() + [item]) is none
 
-  is_busy = @is_working or @is_switching
-  is_overdue = (is_busy and @now > @free_at) or (@is_working and @has_overrun_change)
-  free_at = if is_overdue or @is_resting() { @now } else { max(@now, @free_at) }
+  free_at = @free_at_if_changed()
   expect not @can_all_be_on_time(@waiting + [item], @kind, free_at)
   if @waiting.size >= 9 or @waiting.any(other => @may_keep_out(other)) { return }
 
-  order = if is_overdue { @order_if_free() } else { @order() }
+  order = if @has_run_over() { @order_if_free() } else { @order() }
   expect not @can_meet(@waiting + [item], @limits(@timed_from(free_at, order)), free_at)
 }
 
@@ -365,7 +389,7 @@ fn Shop.last_offer(self, item: Item) -> Int? {
   for place in reverse 0..=order.size {
     var longer = copy order
     longer.insert(place, item)
-    if @starts(longer) is some(starts) { return starts[place] }
+    if @starts_from(@free_at_if_changed(), longer) is some(starts) { return starts[place] }
   }
 
   none
@@ -373,7 +397,7 @@ fn Shop.last_offer(self, item: Item) -> Int? {
 
 // Asks for the next action, and takes it. Returns the item, if it starts one.
 pub fn Shop.next(edit self) -> Item? {
-  if @is_switching and @now < @free_at {
+  if @doing is :switching(_, _) and @now < @free_at {
     before = @projection()
     expect @queue.next(at(@now)) == :busy(at(@free_at))
     expect @projection() == before
@@ -384,14 +408,11 @@ pub fn Shop.next(edit self) -> Item? {
 
   // The machine is free now, even if the projection expected it to be busy for longer.
   before = @timed_from(@now, @order())
-  has_run_over = (@is_working or @is_switching) and (@now > @free_at or @has_overrun_change)
+  has_run_over = @has_run_over()
+  had_overrun_change = replace(edit @has_overrun_change, false)
+  run = @run_if_free()
+  @doing = :nothing(run)
   @free_at = @now
-
-  if @is_working { @run_ended = @now }
-  @run_ended = @run_ended.map(ended => min(ended, @now))  // The clock may have been set back.
-  @is_working = false
-  @is_switching = false
-  @is_waiting = false
 
   waiting_before = copy @waiting
   kind_before = @kind
@@ -403,9 +424,7 @@ pub fn Shop.next(edit self) -> Item? {
       expect not @has_to_wait(item, @waiting) and @first_fit(@now, item.work) == @now
       if before.get(item.id) is some(was) { expect @now <= was }
       @free_at = @now + item.work
-      @is_working = true
-      @last_work = item.work
-      @run_ended = none
+      @doing = :working(item.work)
       started = item
     }
     :switch(kind, until) => {
@@ -415,14 +434,12 @@ pub fn Shop.next(edit self) -> Item? {
       @kind = kind
       @free_at = @switch_end(@now, time)
       expect until == at(@free_at)
-      @last_switch = (@now, time)
-      @is_switching = true
-      @run_ended = none
+      @doing = :switching(@now, time)
     }
     :idle(until) => {
       expect @idle_end().map(end => at(end)) == until
       @free_at = minutes(until)
-      expect @run_ended is some(ended) and @now < @free_at <= ended + @max_idle
+      expect run is some(last) and @now < @free_at <= last.ended + @max_idle
       expect not @waiting.is_empty() and @waiting.all(item => item.kind != @kind)
       expect @queue.order(at(@now)).all(slot => slot.lateness == 0s)
     }
@@ -430,15 +447,14 @@ pub fn Shop.next(edit self) -> Item? {
       first = @order()[0]
       work = if first.kind == @kind { first.work } else { 0 }
       expect until > at(@now) and until == at(@first_fit(@now, work))
-      @is_waiting = true
-      @wait_end = minutes(until)
+      @doing = :waiting(Wait { until: minutes(until), run })
     }
     :busy(_) => panic("no switch is under way")
     :empty => expect @waiting.is_empty()
   }
 
   // After a change during an overrun, only an idle moves an item from the start that was shown.
-  if replace(edit @has_overrun_change, false) and (@is_working or @is_switching or @is_waiting) {
+  if had_overrun_change and @doing is not :nothing(_) {
     var followed = @projection()
     if started is some(item) { followed[item.id] = @now }
     expect followed == shown
@@ -495,9 +511,9 @@ fn Shop.soonest_end(self, items: [Item], from: Int, free_at: Int) -> Int? {
   soonest.values().min()
 }
 
-// Returns how long the notes have the machine idle, now that the order begins with another kind.
+// Returns how long the machine should idle, now that the order begins with another kind.
 fn Shop.idle_end(self) -> Int? {
-  ended = try @run_ended
+  Run { ended, last_work } = try @run_if_free()
   if @waiting.any(item => item.kind == @kind) { return none }
 
   order = @order()
@@ -510,9 +526,9 @@ fn Shop.idle_end(self) -> Int? {
   // Each minute of the idle is outside the stops, and leaves time for one more item like the last.
   var until = @now
   while until < end and not @stopped.has(until) {
-    starts = @timed_from(@first_fit(until + 1, @last_work) + @last_work, order)
+    starts = @timed_from(@first_fit(until + 1, last_work) + last_work, order)
     if order.any(item => starts.get(item.id) is some(start) and start > item.latest_start) {
-      if @is_only_just_late(until, order) { return none }
+      if @is_only_just_late(until, last_work, order) { return none }
       break
     }
 
@@ -524,12 +540,12 @@ fn Shop.idle_end(self) -> Int? {
 
 // Returns whether an idle could last until any time short of the minute after that one. The model
 // counts in half minutes to see, by doubling every time.
-fn Shop.is_only_just_late(self, until: Int, order: [Item]) -> Bool {
+fn Shop.is_only_just_late(self, until: Int, last_work: Int, order: [Item]) -> Bool {
   var halves = Shop { ..self, stopped: Set() }
   for minute in @stopped { halves.stopped.extend([2 * minute, 2 * minute + 1]) }
   for _, edit time in halves.quickest { time *= 2 }
   doubled = order.map(item => Item { ..item, work: 2 * item.work })
-  free_at = halves.first_fit(2 * until + 1, 2 * @last_work) + 2 * @last_work
+  free_at = halves.first_fit(2 * until + 1, 2 * last_work) + 2 * last_work
   starts = halves.timed_from(free_at, doubled)
   order.all(item => starts.get(item.id) is some(start) and start <= 2 * item.latest_start)
 }
