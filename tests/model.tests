@@ -16,7 +16,12 @@ type Doing =
   | waiting(Wait)
 
 data Run { ended: Int, last_work: Int }
-data Wait { until: Int, run: Run? }
+
+// If it's an item and not a switch that has to wait, `gap` is when that fits.
+data Wait { until: Int, gap: Int?, run: Run? }
+
+// The order that the machine was to go on with, and when.
+data Expected { order: List<Item>, free_at: Int }
 
 pub type Shop {
   queue: Queue<Int, Item>,
@@ -27,8 +32,8 @@ pub type Shop {
 
   // The items.
   pub readonly waiting: List<Item> = [],  // in order of arrival
-  cutoffs: List<Int> = [],  // by id
-  may_hold: Set<Int> = Set(),  // An overrun left the items with these ids past their cutoffs.
+  cutoffs: List<Int> = [],                // by id
+  put_off: Set<Int> = Set(),              // The items with these ids may hold their places.
 
   // The stops.
   pub readonly stop_count: Int = 0,
@@ -38,7 +43,7 @@ pub type Shop {
   kind: Int = 0,
   doing: Doing = :nothing(none),
   free_at: Int = Int.min_value(),
-  has_overrun_change: Bool = false,  // The items or the stops have changed during this overrun.
+  before_overrun: Expected? = none,  // It's kept from the first change during an overrun.
 }
 
 fn Shop.is_busy(self) -> Bool { @doing is :working(_) | :switching(_, _) }
@@ -46,8 +51,10 @@ fn Shop.is_busy(self) -> Bool { @doing is :working(_) | :switching(_, _) }
 // An arrival, a cancellation or a new stop ends an idle or a wait.
 fn Shop.is_resting(self) -> Bool { @doing is :nothing(some(_)) | :waiting(_) }
 
+fn Shop.has_overrun_change(self) -> Bool { @before_overrun is not none }
+
 // An overrun that a change has seen goes on, even if the clock is set back.
-fn Shop.has_run_over(self) -> Bool { @is_busy() and (@now > @free_at or @has_overrun_change) }
+fn Shop.has_run_over(self) -> Bool { @is_busy() and (@now > @free_at or @has_overrun_change()) }
 
 // Returns the time from which the order is shown. A switch can't end early, but work can.
 fn Shop.shown_free_at(self) -> Int {
@@ -59,9 +66,15 @@ fn Shop.free_at_if_changed(self) -> Int {
   if @is_resting() { @now } else { @shown_free_at() }
 }
 
-// Notes an arrival, a cancellation or a new stop that has just been accepted.
-fn Shop.note_change(edit self) {
-  @has_overrun_change = @has_run_over() and not @waiting.is_empty()
+// Returns what was expected, if work or a switch has run over. `order` is the one that's shown.
+fn Shop.expected_if_overrun(self, order: [Item]) -> Expected? {
+  if @has_run_over() { @before_overrun else Expected { order, free_at: @free_at } } else { none }
+}
+
+// Notes an arrival, a cancellation or a new stop that has just been accepted. `order` is the one
+// that was shown before it.
+fn Shop.note_change(edit self, order: [Item]) {
+  @before_overrun = if @waiting.is_empty() { none } else { @expected_if_overrun(order) }
   if edit @doing is :waiting(wait) { wait.until = @now }
 }
 
@@ -236,6 +249,7 @@ pub fn Shop.get_busy(edit self) {
 pub fn Shop.add(edit self, kind: Int, work: Int, slack: Int) -> Bool {
   item = Item { id: @cutoffs.size, kind, work, arrival: @now, latest_start: @now + slack }
   before = @projection()
+  order = @order()
   offered = @last_offer(item)
   @queue.add(item, kind, work * 1m, at(item.latest_start), at(@now)) catch refusal {
     expect refusal == if offered is none { :unreachable } else { :no_room }
@@ -250,7 +264,7 @@ pub fn Shop.add(edit self, kind: Int, work: Int, slack: Int) -> Bool {
   // An idle or a wait is over, and an empty machine has had nothing to do until now.
   if @is_resting() or (@waiting.is_empty() and not @is_busy()) { @free_at = @free_at_if_changed() }
   @waiting.push(item)
-  @note_change()
+  @note_change(order)
   @expect_no_harm_since(before)
   if @shows_anyone_late() {
     expect not @can_all_be_on_time(@waiting, @kind, @shown_free_at())
@@ -298,6 +312,7 @@ pub fn Shop.book(edit self, delay: Int, length: Int) {
   (begin, end) = (@now + delay, @now + delay + length)
   before = @projection()
   order = @order()
+  holding = if @put_off.is_empty() { none } else { copy self }
   @queue.book_stop(at(begin), at(end), at(@now)) catch refusal {
     expect if end <= begin {
       refusal == :no_length
@@ -312,9 +327,10 @@ pub fn Shop.book(edit self, delay: Int, length: Int) {
   expect end > begin and end > @now
   @stop_count += 1
   for minute in max(begin, @now)..end { @stopped.add(minute) }
+  if holding is some(earlier) { @end_holds_in_cut_gaps(earlier) }
   if @doing is :switching(began, time) { @free_at = @switch_end(began, time) }
   if @is_resting() { @free_at = min(@free_at, @now) }
-  @note_change()
+  @note_change(order)
 
   // The stop may harm anyone, but the new order may not add to that.
   @expect_no_harm_since(@timed_from(@shown_free_at(), order))
@@ -347,11 +363,11 @@ pub fn Shop.cancel(edit self, ids: [Int]) {
 
   @waiting.retain(item => not ids.has(item.id))
   if not @is_busy() { @free_at = @free_at_if_changed() }
-  @note_change()
+  @note_change(order)
 
   // Nobody loses by it. Outside an overrun, whoever gets on time by moving up stays so.
   @expect_no_harm_since(before)
-  if not @has_overrun_change {
+  if not @has_overrun_change() {
     @expect_no_harm_since(@timed_from(@shown_free_at(), order.filter(item => not ids.has(item.id))))
   }
 
@@ -366,21 +382,79 @@ pub fn Shop.cancel_drawn(edit self, edit rng: random.Rng, odds: Int) {
 }
 
 // An item that the table has a place for is only refused if it has to go ahead of others, and no
-// order has time for that. In a long queue, the search may miss one in which somebody's late.
+// order has time for that without passing one that holds its place. In a long queue, the search may
+// miss an order in which somebody's late.
 fn Shop.expect_no_room_for(self, item: Item) {
   expect @starts(@order() + [item]) is none
 
   free_at = @free_at_if_changed()
   expect not @can_all_be_on_time(@waiting + [item], @kind, free_at)
-  if @waiting.size >= 9 or @waiting.any(other => @may_keep_out(other)) { return }
+  if @waiting.size >= 9 { return }
 
   order = if @has_run_over() { @order_if_free() } else { @order() }
-  expect not @can_meet(@waiting + [item], @limits(@timed_from(free_at, order)), free_at)
+  limits = @limits(@timed_from(free_at, order))
+  expect not @can_meet(@waiting + [item], limits, free_at, @kept_behind(order, item))
 }
 
-// With a stop ahead, an item that holds its place keeps out an arrival once its cutoff has passed.
-fn Shop.may_keep_out(self, item: Item) -> Bool {
-  @may_hold.has(item.id) and @cutoffs[item.id] < @now and @stopped.any(minute => minute >= @now)
+// Returns the pairs of ids in which the first has to stay behind the second, as that one holds its
+// place. For an arrival that can't go at the back, that only counts once the cutoff has passed.
+fn Shop.kept_behind(self, order: [Item], arrival: Item) -> Set<(Int, Int)> {
+  var pairs = Set<(Int, Int)>()
+  for place, item in order {
+    cutoff = @cutoffs[item.id]
+    if not @put_off.has(item.id) or cutoff >= @now { continue }
+    if order[..place + 1].any(other => @is_too_long(other.work, cutoff)) { continue }
+    for behind in order[place + 1..] + [arrival] { pairs.add((behind.id, item.id)) }
+  }
+
+  pairs
+}
+
+// Returns whether the work fits no gap from then until the last stop, or no stop is left.
+fn Shop.is_too_long(self, work: Int, since: Int) -> Bool {
+  last_stopped = @stopped.keys().max() else return true
+  last_stopped < @free_at_if_changed() or @first_fit(since, work) > last_stopped
+}
+
+// An overrun has just ended. It has put off each item that's now later than `expected_starts`, past
+// its cutoff and behind a stop. The model has no exception for one that loses over a week.
+fn Shop.begin_holds(edit self, expected_starts: Map<Int, Int>, due: Int) {
+  first_stopped = @stopped.keys().filter(minute => minute >= due).min() else {
+    @put_off.clear()
+    return
+  }
+
+  for id, start in @projection() {
+    if start <= @cutoffs[id] {
+      @put_off.swap_remove(id)
+    } else if expected_starts.get(id) is some(was) and start > max(was, first_stopped) {
+      @put_off.add(id)
+    }
+  }
+}
+
+// `before` is the shop from just before a new stop. If that has left no part of an item's gap long
+// enough, neither it nor those behind it hold their places.
+fn Shop.end_holds_in_cut_gaps(edit self, before: Shop) {
+  order = before.order()
+  free_at = before.free_at_if_changed()
+  starts = before.timed_from(free_at, order)
+  minutes_stopped = before.stopped.keys()
+  first_cut = order.find_where(item => {
+    start = starts.get(item.id) else panic("an item is missing")
+    gap_begin = minutes_stopped.filter(minute => minute < start).max().map(last => last + 1)
+    gap_end = minutes_stopped.filter(minute => minute >= start).min() else return false
+    @first_fit(gap_begin else free_at, item.work) > gap_end
+  })
+
+  for item in order[first_cut else order.size..] { @put_off.swap_remove(item.id) }
+}
+
+// Returns whether the machine has waited for the first item's gap, and is asked too late for it.
+fn Shop.has_missed_gap(self) -> Bool {
+  :waiting(wait) = @doing else return false
+  first = @order().first() else return false
+  wait.gap is some(gap) and gap < @now and @first_fit(@now, first.work) > @now
 }
 
 // Returns the start that a new item would get as far back as the table allows.
@@ -408,8 +482,11 @@ pub fn Shop.next(edit self) -> Item? {
 
   // The machine is free now, even if the projection expected it to be busy for longer.
   before = @timed_from(@now, @order())
-  has_run_over = @has_run_over()
-  had_overrun_change = replace(edit @has_overrun_change, false)
+  expected = @expected_if_overrun(@order())
+  expected_starts =
+    expected.map(plan => @timed_from(plan.free_at, plan.order.filter(item => @waiting.has(item))))
+  had_overrun_change = @before_overrun.take() is not none
+  if @has_missed_gap() { @put_off.clear() }
   run = @run_if_free()
   @doing = :nothing(run)
   @free_at = @now
@@ -447,7 +524,8 @@ pub fn Shop.next(edit self) -> Item? {
       first = @order()[0]
       work = if first.kind == @kind { first.work } else { 0 }
       expect until > at(@now) and until == at(@first_fit(@now, work))
-      @doing = :waiting(Wait { until: minutes(until), run })
+      gap = if first.kind == @kind { minutes(until) } else { none }
+      @doing = :waiting(Wait { until: minutes(until), gap, run })
     }
     :busy(_) => panic("no switch is under way")
     :empty => expect @waiting.is_empty()
@@ -465,10 +543,8 @@ pub fn Shop.next(edit self) -> Item? {
     expect not @can_all_be_on_time(waiting_before, kind_before, @now)
   }
 
-  if has_run_over and not @stopped.is_empty() {
-    for id, start in @projection() {
-      if start > @cutoffs[id] { @may_hold.add(id) }
-    }
+  if expected is some(plan) and expected_starts is some(starts) {
+    @begin_holds(starts, plan.free_at)
   }
 
   started
@@ -592,12 +668,26 @@ pub fn Shop.order_if_free(self) -> List<Item> {
 }
 
 // Tries every order of the items, which are listed as they arrived. Returns whether there's one
-// that starts each by its limit, if it has one, on a machine that's free at that time.
-pub fn Shop.can_meet(self, items: [Item], limits: Map<Int, Int>, free_at: Int) -> Bool {
-  @can_meet_from(@kind, free_at, items, limits)
+// that starts each by its limit, if it has one, on a machine that's free at that time. In each pair
+// of ids in `kept_behind`, the first has to start after the second.
+pub fn Shop.can_meet(
+  self,
+  items: [Item],
+  limits: Map<Int, Int>,
+  free_at: Int,
+  kept_behind: Set<(Int, Int)> = Set(),
+) -> Bool {
+  @can_meet_from(@kind, free_at, items, limits, kept_behind)
 }
 
-fn Shop.can_meet_from(self, from: Int, free_at: Int, rest: [Item], limits: Map<Int, Int>) -> Bool {
+fn Shop.can_meet_from(
+  self,
+  from: Int,
+  free_at: Int,
+  rest: [Item],
+  limits: Map<Int, Int>,
+  kept_behind: Set<(Int, Int)>,
+) -> Bool {
   if rest.is_empty() { return true }
   for kind in 0..kind_count {
     first = rest.find_where(item => item.kind == kind) else continue
@@ -606,7 +696,8 @@ fn Shop.can_meet_from(self, from: Int, free_at: Int, rest: [Item], limits: Map<I
     start = @start_after(from, free_at, kind, item.work) else return false
     if limits.get(item.id) is some(limit) and start > limit { return false }
     if @has_to_wait(item, others) { continue }
-    if @can_meet_from(kind, start + item.work, others, limits) { return true }
+    if others.any(other => kept_behind.has((item.id, other.id))) { continue }
+    if @can_meet_from(kind, start + item.work, others, limits, kept_behind) { return true }
   }
 
   false

@@ -87,6 +87,37 @@ test "every rule holds on a table with no way back, where items are often refuse
   drain(edit shop)
 }
 
+// There's no way back from kind 3, so an arrival can't go at the back while one of those waits. The
+// shifts are short and everything runs over, so that long items often hold their places.
+test "an arrival is only refused for an item that holds its place if it would have to pass it" {
+  var rng = random.new(each(0..200)), listed = Map<(Int, Int), Int>()
+  for from in 0..kind_count - 1 {
+    for to in 0..kind_count {
+      if from != to { listed[(from, to)] = rng.below(4) }
+    }
+  }
+
+  var shop = Shop.new(listed, 0)
+  for shift in 0..8 { shop.book(60 * shift + 30, 30) }
+  _ = shop.add(0, 3, 0)
+  _ = shop.add(1, 15 + rng.below(10), rng.below(10))
+  _ = shop.add(3, rng.below(5), 600)
+  for _ in 0..8 {
+    _ = shop.next()
+    for _ in 0..rng.below(4) {
+      shop.pass(rng.below(8))
+      match rng.below(8) {
+        0 => shop.book(rng.below(70), 1 + rng.below(5))
+        1 => shop.cancel_drawn(edit rng, 6)
+        else => _ = shop.add(rng.below(kind_count), rng.below(12), rng.below(300))
+      }
+    }
+
+    if rng.below(2) == 0 { shop.finish() }
+    shop.pass(rng.below(15))
+  }
+}
+
 test "on a machine that keeps its times, an item that was ever on time starts on time" {
   var rng = random.new(each(0..20))
   var shop = random_shop(edit rng), promised = Set<Int>()
