@@ -1,10 +1,8 @@
 // Fills a queue and drains it, with easy, tight and hopeless latest starts, and prints the time
 // that each takes. The last time, the items arrive during an overrun. The arguments, if any, are
 // the number of items and the number of kinds.
-import changeovers { Queue, Switch }
 import random
-
-data Job { id: Int, kind: Int, work: Duration }
+import ./bench { Job }
 
 fn fill_and_drain(
   count: Int,
@@ -13,22 +11,10 @@ fn fill_and_drain(
   most_slack: Duration,
   is_overrun: Bool = false,
 ) {
-  var rng = random.new(1), switches = List<Switch<Int>>()
-  for from in 0..kinds {
-    for to in 0..kinds {
-      if from != to {
-        switches.push(Switch { from, to, time: 5m + rng.below(300) * 1s })
-      }
-    }
-  }
-
   began = Clock.monotonic()
-  var queue = Queue<Int, Job>.new(switches, 0, max_idle: 0s), now = Moment.epoch()
-  if is_overrun {
-    queue.add(Job { id: -1, kind: 0, work: 0s }, 0, 0s, now, now)
-    _ = queue.next(now)
-  }
-
+  var rng = random.new(1), now = Moment.epoch()
+  var queue = bench.drawn_line(edit rng, kinds)
+  if is_overrun { bench.begin_overrun(edit queue, now) }
   for id in 0..count {
     if is_overrun { now += 1s }
     job = Job { id, kind: rng.below(kinds), work: 30s + rng.below(60) * 1s }
@@ -37,27 +23,17 @@ fn fill_and_drain(
   }
 
   late = queue.order(now).count(slot => slot.lateness > 0s)
-  var last_ids = List.filled(kinds, -1), served = 0, switch_count = 0
-  loop {
-    match queue.next(now) {
-      :start(job) => {
-        if job.id <= last_ids[job.kind] { panic("a kind's items are out of order") }
-        last_ids[job.kind] = job.id
-        served += 1
-        now += job.work + (rng.below(21) - 10) * 1s
-      }
-      :switch(_, until) => {
-        switch_count += 1
-        now = until
-      }
-      :idle(_) | :wait(_) | :busy(_) => panic("the machine has no reason to wait")
-      :empty => break
-    }
-  }
+  var last_ids = List.filled(kinds, -1)
+  tally = bench.drain(queue, now, (job, _) => {
+    if job.id <= last_ids[job.kind] { panic("a kind's items are out of order") }
+    last_ids[job.kind] = job.id
+    job.work + (rng.below(21) - 10) * 1s
+  })
 
-  if served != count { panic("an item was lost") }
+  if tally.jobs != count { panic("an item was lost") }
+  if tally.waits > 0 { panic("the machine has no reason to wait") }
   took = Clock.monotonic() - began
-  Console.print("{count} items, {late} projected late, {switch_count} switches, {took.ms()} ms")
+  Console.print("{count} items, {late} projected late, {tally.switches} switches, {took.ms()} ms")
 }
 
 fn argument(index: Int, otherwise: Int) -> Int {
