@@ -1,4 +1,4 @@
-// A paint mixer for the example tests. Times are in minutes.
+// What the example tests share, above all a paint mixer. Times are in minutes.
 import changeovers { Queue, Switch }
 
 pub type Color = white | red | black | rinse
@@ -22,6 +22,18 @@ pub fn even_table() -> List<Switch<Color>> {
   ])
 }
 
+// Returns an empty queue with numbered kinds, set for 0, in which every switch takes 10 minutes.
+pub fn even_queue<Item: Owned>(kind_count: Int) -> Queue<Int, Item> {
+  var switches = List<Switch<Int>>()
+  for from in 0..kind_count {
+    for to in 0..kind_count {
+      if from != to { switches.push(Switch { from, to, time: 10m }) }
+    }
+  }
+
+  Queue<Int, Item>.new(switches, 0, 0s)
+}
+
 // Queues each (name, color, work, latest start).
 pub fn add_all(edit mixer: Mixer, now: Int, items: [(Str, Color, Int, Int)]) {
   for (name, color, work, latest_start) in items {
@@ -39,8 +51,11 @@ pub fn cancel(edit mixer: Mixer, now: Int, names: [Str]) -> Text {
 }
 
 // Writes the projected order as in "a@0 b@15+3", where b starts at 15 and is 3 minutes late.
-pub fn order_text(mixer: Mixer, now: Int) -> Text {
-  mixer.order(at(now))
+pub fn order_text<Kind: Key + Copy + Owned, Item: Owned + Shown>(
+  queue: Queue<Kind, Item>,
+  now: Int,
+) -> Text {
+  queue.order(at(now))
     .map(slot => {
       lateness = if slot.lateness > 0s { "+{slot.lateness / 1m}" } else { "" }
       "{slot.item}@{(slot.start - at(0)) / 1m}{lateness}"

@@ -1,26 +1,18 @@
 // If some order has everyone on time, the queue takes one, even with too many items to try every
 // order. Times are in minutes. A switch takes 10 and an item 5, and a name begins with its kind.
-import changeovers { Queue, Switch }
+import changeovers { Queue }
 import random
-import ./paint { at }
+import ./paint { at, even_queue, order_text }
 
 data Item { name: Text, latest_start: Moment }
+
+Item is Shown {
+  fn text(self) -> Text { @name }
+}
 
 type Line = Queue<Int, Item>
 
 const letters = "abcdef"
-
-// Returns an empty queue for a machine that's set for a.
-fn line_with(kind_count: Int) -> Line {
-  var switches = List<Switch<Int>>()
-  for from in 0..kind_count {
-    for to in 0..kind_count {
-      if from != to { switches.push(Switch { from, to, time: 10m }) }
-    }
-  }
-
-  Line.new(switches, 0, 0s)
-}
 
 fn add_one(edit line: Line, now: Int, name: Str, latest_start: Int) {
   kind = letters.find(name[0]) else panic("a name begins with its kind")
@@ -34,16 +26,6 @@ fn add_by_kind(edit line: Line, now: Int, latest_starts: [List<Int>]) {
       add_one(edit line, now, "{Char(letters[kind])}{i + 1}", latest_start)
     }
   }
-}
-
-// Writes the projected order as in "a@0 b@15+3", where b starts at 15 and is 3 minutes late.
-fn order_text(line: Line, now: Int) -> Text {
-  line.order(at(now))
-    .map(slot => {
-      lateness = if slot.lateness > 0s { "+{slot.lateness / 1m}" } else { "" }
-      "{slot.item.name}@{(slot.start - at(0)) / 1m}{lateness}"
-    })
-    .join(" ")
 }
 
 // Expects those latenesses of the late items, both as projected at 0 and as they're served.
@@ -68,8 +50,8 @@ fn expect_lateness(take line: Line, expected: [Duration]) {
 }
 
 // Returns a line that started a0 at minute 0, with the other items waiting.
-fn working_on_a0(latest_starts: [List<Int>]) -> Line {
-  var line = line_with(3)
+fn working_on_a0(latest_starts: [List<Int>], kind_count: Int = 3) -> Line {
+  var line = even_queue<Item>(kind_count)
   add_one(edit line, 0, "a0", 0)
   add_by_kind(edit line, 0, latest_starts)
   expect line.next(at(0)) is :start(item) and item.name == "a0"
@@ -77,13 +59,13 @@ fn working_on_a0(latest_starts: [List<Int>]) -> Line {
 }
 
 test "ten items get the one order that has them all on time" {
-  var line = line_with(3)
+  var line = even_queue<Item>(3)
   add_by_kind(edit line, 0, [[30, 35, 75, 80], [50, 55, 60, 95], [10, 15]])
   expect order_text(line, 0) == "c1@10 c2@15 a1@30 a2@35 b1@50 b2@55 b3@60 a3@75 a4@80 b4@95"
 }
 
 test "if no order has everyone on time, lateness is weighed against switching" {
-  var line = line_with(3)
+  var line = even_queue<Item>(3)
   add_by_kind(edit line, 0, [[30, 35, 75, 80], [50, 55, 60, 95], [10, 14]])
   expect order_text(line, 0) == "c1@10 c2@15+1 a1@30 a2@35 b1@50 b2@55 b3@60 a3@75 a4@80 b4@95"
 }
@@ -132,25 +114,25 @@ fn rounds_of_runs(kind_count: Int, rounds: Int, run_size: Int, slack: Int) -> Li
 }
 
 test "a hundred items of four kinds are all on time, however many kinds the table has" {
-  var line = line_with(each(4, 40))
+  var line = even_queue<Item>(each(4, 40))
   add_by_kind(edit line, 0, rounds_of_runs(4, 5, 5, 30))
   expect_lateness(line, [])
 }
 
 test "96 items of six kinds are all on time, with no time to spare" {
-  var line = line_with(6)
+  var line = even_queue<Item>(6)
   add_by_kind(edit line, 0, rounds_of_runs(6, 4, 4, 0))
   expect_lateness(line, [])
 }
 
 test "of a hundred items that just miss fitting, only the last is late" {
-  var line = line_with(4)
+  var line = even_queue<Item>(4)
   for i in 0..100 { add_one(edit line, 0, "{Char(letters[i % 4])}{i}", 524) }
   expect_lateness(line, [1m])
 }
 
 test "ten urgent items are all on time in a queue of any length, if the others can wait" {
-  var line = line_with(6)
+  var line = even_queue<Item>(6)
   for i in 0..each(91, 300, 1500) {
     add_one(edit line, 0, "{Char(letters[3 + i % 3])}{i}", 10_000 + 10 * i)
   }
@@ -175,7 +157,7 @@ test "drawn batches with more items or kinds than the search is exact for are on
     start += 5
   }
 
-  var line = line_with(kind_count)
+  var line = even_queue<Item>(kind_count)
   add_by_kind(edit line, 0, latest_starts)
   expect_lateness(line, [])
 }
@@ -188,7 +170,7 @@ test "a hundred items of four kinds are on time even if only a search of every o
     [(295, 12), (275, 13), (205, 13), (265, 7)],
   )
 
-  var line = line_with(4)
+  var line = even_queue<Item>(4)
   add_by_kind(edit line, 0, kinds.map(((first, gap)) => List.filled_by(25, i => first + i * gap)))
   expect_lateness(line, [])
 }
@@ -213,7 +195,7 @@ fn late_names(line: Line, now: Int) -> List<Text> {
 }
 
 test "a rush item that has to be a minute late isn't hours late" {
-  var line = line_with(4), now = at(0)
+  var line = even_queue<Item>(4), now = at(0)
   add_forty(edit line)
   add_one(edit line, 0, "d1", 9)
   expect late_names(line, 0) == ["d1"] and weight(line, 0) <= 1651
@@ -228,10 +210,8 @@ test "a rush item that has to be a minute late isn't hours late" {
   expect now <= at(300)
 }
 
-test "nor is one that arrives during an overrun" {
-  var line = line_with(4)
-  add_one(edit line, 0, "a0", 0)
-  expect line.next(at(0)) is :start(_)
+test "a rush item that arrives during an overrun isn't hours late, and starts as it's shown" {
+  var line = working_on_a0([], kind_count: 4)
   add_forty(edit line)
   add_one(edit line, 6, "d1", 9)
   expect late_names(line, 6) == ["d1"] and weight(line, 6) <= 1657
@@ -243,15 +223,13 @@ test "nor is one that arrives during an overrun" {
 }
 
 test "a rush item is still left late where that saves a switch" {
-  var line = line_with(2)
+  var line = even_queue<Item>(2)
   add_by_kind(edit line, 0, [[0, 100], [5]])
   expect order_text(line, 0) == "a1@0 a2@5 b1@20+15"
 }
 
 test "a rush item keeps its early start as the overrun goes on, however many items come with it" {
-  var line = line_with(4)
-  add_one(edit line, 0, "a0", 0)
-  expect line.next(at(0)) is :start(_)
+  var line = working_on_a0([], kind_count: 4)
   add_forty(edit line)
   for _ in 0..each(0, 12) { add_one(edit line, 6, "b", 9999) }
   add_one(edit line, 6, "d1", 9)

@@ -1,8 +1,7 @@
 // Breaks, nights and other stops. An item's name begins with its kind, where a is white, b is red
 // and c is black.
-import changeovers { Queue, Switch }
 import random
-import ./paint { Mixer, add_all, at, book, even_table, order_text, table_of }
+import ./paint { Mixer, add_all, at, book, even_queue, even_table, order_text, table_of }
 
 // Returns an empty mixer that stops from 60 to 90.
 fn with_lunch(max_idle: Duration = 0s) -> Mixer {
@@ -165,18 +164,6 @@ test "there's no idle that would leave an item of 0s only the last instant befor
   expect loose.next(at(20)) == :idle(at(35))
 }
 
-// Every switch takes 10 minutes.
-fn queue_with(kind_count: Int) -> Queue<Int, Int> {
-  var switches = List<Switch<Int>>()
-  for from in 0..kind_count {
-    for to in 0..kind_count {
-      if from != to { switches.push(Switch { from, to, time: 10m }) }
-    }
-  }
-
-  Queue<Int, Int>.new(switches, 0, 0s)
-}
-
 test "a hundred items are all on time around ten stops, whenever those are booked" {
   // Each gap has 100 minutes, so the times are counted without the stops, and then put right.
   var latest_starts = List<Int>(), time = 0
@@ -190,7 +177,7 @@ test "a hundred items are all on time around ten stops, whenever those are booke
   expect latest_starts[..13] == [0, 7, 14, 21, 28, 45, 52, 59, 66, 73, 90, 120, 127]
   expect latest_starts[99] == 1087
 
-  var queue = queue_with(4), now = at(0)
+  var queue = even_queue<Int>(4), now = at(0)
   for step in each(["stops", "items"], ["items", "stops"]) {
     if step == "stops" {
       for i in 0..10 { queue.book_stop(at(100 + 120 * i), at(120 + 120 * i), now) }
@@ -222,7 +209,7 @@ fn clock_after(worked: Int) -> Int { worked / 480 * 1440 + worked % 480 + worked
 test "drawn batches are on time in eight-hour days, even beyond what the search is exact for" {
   var rng = random.new(each(0..5))
   (size, kind_count) = each((100, 4), (100, 6), (400, 4))
-  var queue = queue_with(kind_count)
+  var queue = even_queue<Int>(kind_count)
   for day in 0..10 {
     queue.book_stop(at(day * 1440 + 240), at(day * 1440 + 300), at(0))
     queue.book_stop(at(day * 1440 + 540), at(day * 1440 + 1440), at(0))
