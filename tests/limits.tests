@@ -1,6 +1,6 @@
 // The limits that README.md gives. An item's name begins with its kind, where a is white and b is
 // red.
-import ./paint { Mixer, add_all, at, book, cancel, even_table, order_text }
+import ./paint { Mixer, add_all, at, book, cancel, even_table, order_text, working_on_a1 }
 
 test "an item that exactly fills a gap misses it if the call is late" {
   var mixer = Mixer.new(even_table(), :white, 0s)
@@ -45,9 +45,7 @@ test "each item that starts begins the limit on idling anew" {
 }
 
 test "the order of two changes at one moment of an overrun matters, until the overrun goes on" {
-  var booked_first = Mixer.new(even_table(), :white, 0s)
-  add_all(edit booked_first, 0, [("a1", :white, 5, 0), ("b1", :red, 5, 55), ("a2", :white, 30, 50)])
-  expect booked_first.next(at(0)) == :start("a1")
+  var booked_first = working_on_a1([("b1", :red, 5, 55), ("a2", :white, 30, 50)])
   var added_first = copy booked_first
 
   book(edit booked_first, 10, 35, 45)

@@ -1,33 +1,33 @@
-// Items that arrive while work or a switch is running over. An item's name begins with its kind,
-// where a is white, b is red and c is black.
+// Arrivals, new stops and cancellations while work or a switch is running over. An item's name
+// begins with its kind, where a is white, b is red and c is black.
 import random
-import ./paint { Color, Mixer, add_all, at, book, cancel, even_table, order_text, table_of }
+import ./paint {
+  Color, Mixer, add_all, at, book, cancel, even_table, order_text, table_of, working_on_a1,
+}
 
-// Returns a mixer that should finish a1 at minute 5.
-fn working_on_a1(a2_by: Int = 999, b_by: Int = 20) -> Mixer {
-  var mixer = Mixer.new(even_table(), :white, 0s)
-  add_all(edit mixer, 0, [("a1", :white, 5, 0), ("a2", :white, 5, a2_by), ("b", :red, 5, b_by)])
-  expect mixer.next(at(0)) == :start("a1")
+// Returns a mixer in which b can be rescued if a1 ends after minute 5, since c is late anyway.
+fn with_b_to_rescue(a2_by: Int = 999, b_by: Int = 20) -> Mixer {
+  var mixer = working_on_a1([("a2", :white, 5, a2_by), ("b", :red, 5, b_by)])
   add_all(edit mixer, 0, [("c", :black, 5, 0)])
   expect order_text(mixer, 0) == "a2@5 b@20 c@35+35"
   mixer
 }
 
 test "an item is rescued from an overrun in which nothing arrives" {
-  var mixer = working_on_a1()
+  var mixer = with_b_to_rescue()
   expect mixer.next(at(8)) == :switch(:red, at(18))
   expect order_text(mixer, 8) == "b@18 c@33+33 a2@48"
 }
 
 test "an arrival with hours to spare doesn't cost a waiting item its rescue" {
-  var mixer = working_on_a1()
+  var mixer = with_b_to_rescue()
   add_all(edit mixer, 7, [("a3", :white, 5, 999)])
   expect mixer.next(at(8)) == :switch(:red, at(18))
   expect order_text(mixer, 8) == "b@18 c@33+33 a2@48 a3@53"
 }
 
 test "two arrivals don't cost a waiting item its rescue" {
-  var mixer = working_on_a1()
+  var mixer = with_b_to_rescue()
   add_all(edit mixer, 6, [("a3", :white, 5, 999)])
   add_all(edit mixer, 9, [("a4", :white, 5, 999)])
   expect mixer.next(at(10)) == :switch(:red, at(20))
@@ -35,20 +35,20 @@ test "two arrivals don't cost a waiting item its rescue" {
 }
 
 test "if only one can be on time, it's the item that was waiting and not the arrival" {
-  var mixer = working_on_a1()
+  var mixer = with_b_to_rescue()
   add_all(edit mixer, 7, [("a3", :white, 5, 15)])
   expect mixer.next(at(8)) == :switch(:red, at(18))
   expect order_text(mixer, 8) == "b@18 c@33+33 a2@48 a3@53+38"
 }
 
 test "the run goes on if the overrun is too long for any rescue" {
-  var mixer = working_on_a1()
+  var mixer = with_b_to_rescue()
   add_all(edit mixer, 12, [("a3", :white, 5, 999)])
   expect mixer.next(at(13)) == :start("a2")
 }
 
 test "the run goes on after an arrival if a rescue would make another item late" {
-  var mixer = working_on_a1(a2_by: 9)
+  var mixer = with_b_to_rescue(a2_by: 9)
   add_all(edit mixer, 7, [("a3", :white, 5, 999)])
   expect mixer.next(at(8)) == :start("a2")
 }
@@ -64,14 +64,14 @@ test "an arrival while a switch runs over doesn't cost a waiting item its rescue
 }
 
 test "an arrival doesn't take the slack that a waiting item needs later in the overrun" {
-  var mixer = working_on_a1(b_by: 27)
+  var mixer = with_b_to_rescue(b_by: 27)
   add_all(edit mixer, 6, [("a3", :white, 5, 15)])
   expect mixer.next(at(8)) == :switch(:red, at(18))
   expect order_text(mixer, 8) == "b@18 c@33+33 a2@48 a3@53+38"
 }
 
 test "a waiting item is rescued however many items arrive" {
-  var mixer = working_on_a1()
+  var mixer = with_b_to_rescue()
   latest_start = each(15, 999)
   for i in 0..each(6, 9, 10, 40) {
     add_all(edit mixer, 6 + i / 10, [("a", :white, 5, latest_start)])
@@ -83,9 +83,7 @@ test "a waiting item is rescued however many items arrive" {
 
 test "an arrival doesn't block a rescue that only a longer overrun makes possible" {
   // At 17 a rescue would make a2 late, but by 18 it's late anyway.
-  var mixer = Mixer.new(even_table(), :white, 0s)
-  add_all(edit mixer, 0, [("a1", :white, 15, 0), ("a2", :white, 5, 17), ("b", :red, 5, 30)])
-  expect mixer.next(at(0)) == :start("a1")
+  var mixer = working_on_a1([("a2", :white, 5, 17), ("b", :red, 5, 30)], work: 15)
   add_all(edit mixer, 17, [("a3", :white, 5, 25)])
   expect mixer.next(at(18)) == :switch(:red, at(28))
   expect order_text(mixer, 18) == "b@28 a2@43+26 a3@48+23"
@@ -93,9 +91,7 @@ test "an arrival doesn't block a rescue that only a longer overrun makes possibl
 
 // Returns a mixer that should finish a1 at minute 5, and then switch.
 fn ending_a_run() -> Mixer {
-  var mixer = Mixer.new(even_table(), :white, 0s)
-  add_all(edit mixer, 0, [("a1", :white, 5, 0), ("b1", :red, 5, 21), ("c1", :black, 5, 999)])
-  expect mixer.next(at(0)) == :start("a1")
+  var mixer = working_on_a1([("b1", :red, 5, 21), ("c1", :black, 5, 999)])
   expect order_text(mixer, 0) == "b1@15 c1@30"
   mixer
 }
@@ -129,7 +125,7 @@ test "an arrival is shown in its place while a switch runs over" {
 }
 
 test "an arrival is shown ahead of a waiting item for as long as that has time for it" {
-  var mixer = working_on_a1(b_by: 27)
+  var mixer = with_b_to_rescue(b_by: 27)
   add_all(edit mixer, 6, [("a3", :white, 5, 15)])
   expect order_text(mixer, 6) == "a2@6 a3@11 b@26 c@41+41"
   expect order_text(mixer, 8) == "b@18 c@33+33 a2@48 a3@53+38"
@@ -138,7 +134,7 @@ test "an arrival is shown ahead of a waiting item for as long as that has time f
 }
 
 test "a rescue is shown once an item has arrived during the overrun, and not before" {
-  var mixer = working_on_a1()
+  var mixer = with_b_to_rescue()
   expect order_text(mixer, 7) == "a2@7 b@22+2 c@37+37"
   add_all(edit mixer, 7, [("a3", :white, 5, 999)])
   expect order_text(mixer, 8) == "b@18 c@33+33 a2@48 a3@53"
@@ -153,18 +149,14 @@ test "the order shown is the one that's followed, even if the clock is set back"
 }
 
 test "an urgent arrival is shown ahead of the run" {
-  var mixer = Mixer.new(even_table(), :white, 0s)
-  add_all(edit mixer, 0, [("a1", :white, 5, 0), ("a2", :white, 5, 999)])
-  expect mixer.next(at(0)) == :start("a1")
+  var mixer = working_on_a1([("a2", :white, 5, 999)])
   add_all(edit mixer, 7, [("b", :red, 5, 18)])
   expect order_text(mixer, 7) == "b@17 a2@32"
   expect mixer.next(at(8)) == :switch(:red, at(18))
 }
 
 test "a rescue keeps an arrival on time if both can be" {
-  var mixer = Mixer.new(even_table(), :white, 0s)
-  add_all(edit mixer, 0, [("a1", :white, 5, 0), ("a2", :white, 5, 999), ("b", :red, 5, 22)])
-  expect mixer.next(at(0)) == :start("a1")
+  var mixer = working_on_a1([("a2", :white, 5, 999), ("b", :red, 5, 22)])
   add_all(edit mixer, 6, [("c", :black, 5, 40)])
   expect order_text(mixer, 6) == "a2@6 b@21 c@36"
   expect mixer.next(at(8)) == :switch(:red, at(18))
@@ -172,13 +164,7 @@ test "a rescue keeps an arrival on time if both can be" {
 }
 
 test "an arrival that's left late to save a switch isn't rescued, during an overrun or not" {
-  var mixer = Mixer.new(even_table(), :white, 0s)
-  add_all(edit mixer, 0, [
-    ("a1", :white, each(5, 7), 0),
-    ("a2", :white, 5, 0),
-    ("a3", :white, 5, 99),
-  ])
-  expect mixer.next(at(0)) == :start("a1")
+  var mixer = working_on_a1([("a2", :white, 5, 0), ("a3", :white, 5, 99)], work: each(5, 7))
 
   // One more switch would have b on time, but a2 is late anyway, so lateness is only a cost.
   add_all(edit mixer, 7, [("b", :red, 5, 22)])
@@ -186,9 +172,7 @@ test "an arrival that's left late to save a switch isn't rescued, during an over
 }
 
 test "the order stops showing an arrival on time once a waiting item needs its place" {
-  var mixer = Mixer.new(even_table(), :white, 0s)
-  add_all(edit mixer, 0, [("a1", :white, 5, 0), ("a2", :white, 5, 35), ("b", :red, 5, 22)])
-  expect mixer.next(at(0)) == :start("a1")
+  var mixer = working_on_a1([("a2", :white, 5, 35), ("b", :red, 5, 22)])
   add_all(edit mixer, 6, [("c", :black, 5, 40)])
   expect order_text(mixer, 6) == "a2@6 b@21 c@36"
   expect order_text(mixer, 8) == "b@18 a2@33 c@48+8"
@@ -197,9 +181,7 @@ test "the order stops showing an arrival on time once a waiting item needs its p
 
 test "a batch that arrives during an overrun is shown as it would be if the work had just ended" {
   var rng = random.new(each(0..40))
-  var overrunning = Mixer.new(even_table(), :white, 0s)
-  add_all(edit overrunning, 0, [("a1", :white, 5, 0)])
-  expect overrunning.next(at(0)) == :start("a1")
+  var overrunning = working_on_a1([])
   var free = copy overrunning
   expect free.next(at(6)) == :empty
 
@@ -218,9 +200,7 @@ test "a batch that arrives during an overrun is shown as it would be if the work
 fn with_no_way_back() -> Mixer {
   rows =
     table_of([(:white, :red, 10), (:white, :black, 10), (:red, :black, 10), (:black, :red, 10)])
-  var mixer = Mixer.new(rows, :white, 0s)
-  add_all(edit mixer, 0, [("a1", :white, 5, 0), ("c", :black, 5, 99), ("b", :red, 5, 30)])
-  expect mixer.next(at(0)) == :start("a1")
+  var mixer = working_on_a1([("c", :black, 5, 99), ("b", :red, 5, 30)], rows: rows)
   expect order_text(mixer, 0) == "c@15 b@30"
   mixer
 }
@@ -240,14 +220,14 @@ test "an arrival that has to go first is still served if the overrun outlasts th
 }
 
 test "a stop that's booked during an overrun shows its rescues, and costs none" {
-  var mixer = working_on_a1()
+  var mixer = with_b_to_rescue()
   book(edit mixer, 7, 500, 600)
   expect order_text(mixer, 7) == "b@17 c@32+32 a2@47"
   expect mixer.next(at(8)) == :switch(:red, at(18))
 }
 
 test "a stop doesn't let an arrival take the slack that a waiting item needs later in the overrun" {
-  var mixer = working_on_a1(b_by: 27)
+  var mixer = with_b_to_rescue(b_by: 27)
   add_all(edit mixer, 6, [("a3", :white, 5, 15)])
   book(edit mixer, 6, 500, 600)
   expect order_text(mixer, 6) == "a2@6 a3@11 b@26 c@41+41"
@@ -256,7 +236,7 @@ test "a stop doesn't let an arrival take the slack that a waiting item needs lat
 }
 
 test "an item that a stop makes late during an overrun is rescued, whenever that ends" {
-  var mixer = working_on_a1(b_by: 27)
+  var mixer = with_b_to_rescue(b_by: 27)
   book(edit mixer, 6, 24, 40)
   expect order_text(mixer, 6) == "b@16 c@47+47 a2@62"
   expect mixer.next(at(8)) == :switch(:red, at(18))
@@ -264,7 +244,7 @@ test "an item that a stop makes late during an overrun is rescued, whenever that
 }
 
 test "a stop's rescue spares an arrival that's shown on time, unless the overrun goes on" {
-  var mixer = working_on_a1(b_by: 27)
+  var mixer = with_b_to_rescue(b_by: 27)
   add_all(edit mixer, 6, [("a3", :white, 5, 15)])
   book(edit mixer, 6, 24, 40)
   expect order_text(mixer, 6) == "a2@6 a3@11 b@42+15 c@57+57"
@@ -292,9 +272,7 @@ test "an item that's cancelled during an overrun is gone, whenever that ends" {
 }
 
 test "a cancellation during an overrun puts everyone on time at once if some order can" {
-  var mixer = Mixer.new(even_table(), :white, 0s)
-  add_all(edit mixer, 0, [("a1", :white, 5, 0), ("b1", :red, 5, 18), ("b2", :red, 5, 100)])
-  expect mixer.next(at(0)) == :start("a1")
+  var mixer = working_on_a1([("b1", :red, 5, 18), ("b2", :red, 5, 100)])
   add_all(edit mixer, each(0, 6), [("c1", :black, 5, 18)])
   expect order_text(mixer, 7) == "b1@17 b2@22 c1@37+19"
   expect cancel(edit mixer, 7, ["b1"]) == "b1"
@@ -302,7 +280,7 @@ test "a cancellation during an overrun puts everyone on time at once if some ord
 }
 
 test "a cancellation during an overrun shows its rescues, and costs none" {
-  var mixer = working_on_a1()
+  var mixer = with_b_to_rescue()
   add_all(edit mixer, each(0, 6), [("c2", :black, 5, 999)])
   expect cancel(edit mixer, 7, ["c2"]) == "c2"
   expect order_text(mixer, 7) == "b@17 c@32+32 a2@47"
@@ -310,17 +288,18 @@ test "a cancellation during an overrun shows its rescues, and costs none" {
 }
 
 test "cancelling nothing during an overrun shows no rescue" {
-  var mixer = working_on_a1()
+  var mixer = with_b_to_rescue()
   expect cancel(edit mixer, 7, ["a1"]) == "" and order_text(mixer, 7) == "a2@7 b@22+2 c@37+37"
 }
 
 // Returns a mixer in which a rescue of b at minute 7 would make a3 late.
 fn with_a_blocked_rescue() -> Mixer {
-  var mixer = Mixer.new(even_table(), :white, 0s)
-  add_all(edit mixer, 0, [("a1", :white, 5, 0), ("a2", :white, 4, 999), ("a3", :white, 1, 11)])
-  add_all(edit mixer, 0, [("b", :red, 5, 20), ("c", :black, 5, 0)])
-  expect mixer.next(at(0)) == :start("a1")
-  mixer
+  working_on_a1([
+    ("a2", :white, 4, 999),
+    ("a3", :white, 1, 11),
+    ("b", :red, 5, 20),
+    ("c", :black, 5, 0),
+  ])
 }
 
 test "a cancellation makes at once a rescue that the cancelled item had ruled out" {
@@ -343,25 +322,14 @@ test "a cancellation's rescue spares an arrival that's shown on time, unless the
 
 test "an item is rescued from the rest of an overrun just if moving up has put it on time" {
   (b_by, expected) = each((22, "b@18 c@33+33 a3@53"), (21, "a3@8 b@23+2 c@38+38"))
-  var mixer = Mixer.new(even_table(), :white, 0s)
-  add_all(edit mixer, 0, [("a1", :white, 5, 0), ("a2", :white, 30, 9), ("a3", :white, 5, 999)])
-  expect mixer.next(at(0)) == :start("a1")
+  var mixer = working_on_a1([("a2", :white, 30, 9), ("a3", :white, 5, 999)])
   add_all(edit mixer, each(0, 6), [("c", :black, 10, 0), ("b", :red, 5, b_by)])
   expect cancel(edit mixer, 7, ["a2"]) == "a2"
   expect order_text(mixer, 8) == expected
 }
 
-// Returns a mixer that should finish a1 at minute 5, with those items waiting.
-fn working_ahead_of(items: [(Str, Color, Int, Int)]) -> Mixer {
-  var mixer = Mixer.new(even_table(), :white, 0s)
-  add_all(edit mixer, 0, [("a1", :white, 5, 0)])
-  add_all(edit mixer, 0, items)
-  expect mixer.next(at(0)) == :start("a1")
-  mixer
-}
-
 test "a stop makes its rescues although an item arrived earlier in the overrun" {
-  var mixer = working_ahead_of([("c1", :black, 10, 45), ("b1", :red, 20, 30)])
+  var mixer = working_on_a1([("c1", :black, 10, 45), ("b1", :red, 20, 30)])
   add_all(edit mixer, 15, [("a2", :white, 5, 1000)])
   book(edit mixer, 15, 35, 65)
   expect order_text(mixer, 15) == "c1@25 b1@75+45 a2@105"
@@ -369,7 +337,7 @@ test "a stop makes its rescues although an item arrived earlier in the overrun" 
 }
 
 test "two stops in one overrun make the same rescue in either order" {
-  var mixer = working_ahead_of([("b1", :red, 30, 25), ("c1", :black, 10, 55)])
+  var mixer = working_on_a1([("b1", :red, 30, 25), ("c1", :black, 10, 55)])
   for (begin, end) in each([(20, 30), (10_000, 10_480)], [(10_000, 10_480), (20, 30)]) {
     book(edit mixer, 10, begin, end)
   }
@@ -379,8 +347,7 @@ test "two stops in one overrun make the same rescue in either order" {
 }
 
 test "a stop and a cancellation in one overrun make the same rescue in either order" {
-  var mixer =
-    working_ahead_of([("a2", :white, 10, 35), ("a3", :white, 20, 40), ("b1", :red, 5, 35)])
+  var mixer = working_on_a1([("a2", :white, 10, 35), ("a3", :white, 20, 40), ("b1", :red, 5, 35)])
   for is_booking in each([true, false], [false, true]) {
     if is_booking { book(edit mixer, 20, 30, 40) } else { _ = cancel(edit mixer, 20, ["a2"]) }
   }
@@ -390,7 +357,7 @@ test "a stop and a cancellation in one overrun make the same rescue in either or
 }
 
 test "a cancellation makes its rescues however many items have arrived in the overrun" {
-  var mixer = working_ahead_of([
+  var mixer = working_on_a1([
     ("a2", :white, 5, 5),
     ("b1", :red, 30, 20),
     ("a3", :white, 30, 75),

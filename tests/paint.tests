@@ -41,6 +41,19 @@ pub fn add_all(edit mixer: Mixer, now: Int, items: [(Str, Color, Int, Int)]) {
   }
 }
 
+// Returns a mixer that started a1, a white item, at minute 0, with those items waiting.
+pub fn working_on_a1(
+  waiting: [(Str, Color, Int, Int)],
+  work: Int = 5,
+  rows: [Switch<Color>] = even_table(),
+) -> Mixer {
+  var mixer = Mixer.new(rows, :white, 0s)
+  add_all(edit mixer, 0, [("a1", :white, work, 0)])
+  add_all(edit mixer, 0, waiting)
+  expect mixer.next(at(0)) == :start("a1")
+  mixer
+}
+
 pub fn book(edit mixer: Mixer, now: Int, begin: Int, end: Int) {
   mixer.book_stop(at(begin), at(end), at(now))
 }
