@@ -8,6 +8,11 @@ pub const kind_count = 4
 
 pub data Item { id: Int, kind: Int, work: Int, arrival: Int, latest_start: Int }
 
+// `starts` has each item's start by its id.
+pub fn Item.is_on_time_in(self, starts: Map<Int, Int>) -> Bool {
+  (starts.get(@id) else panic("an item is missing")) <= @latest_start
+}
+
 // What the machine was last told to do.
 type Doing =
   | nothing(Run?)        // It idles, or has no orders. There's no run unless an item was last.
@@ -181,6 +186,11 @@ pub fn Shop.projection(self) -> Map<Int, Int> {
   }
 
   Map.of(slots, slot => (slot.item.id, minutes(slot.start)))
+}
+
+pub fn Shop.on_time_ids(self) -> Set<Int> {
+  starts = @projection()
+  Set.of(@waiting.filter(item => item.is_on_time_in(starts)).map(item => item.id))
 }
 
 fn Shop.expect_no_harm_since(self, before: Map<Int, Int>) {

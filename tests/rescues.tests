@@ -1,6 +1,7 @@
 // A rescue has to be made whenever some order allows it. With up to nine items waiting the search
-// is exact, so these compare it with trying every order. Each test counts the rescues that were due
-// and those that weren't possible, so that it can't pass by drawing none.
+// is exact, so most of these compare it with trying every order. Those count the rescues that were
+// due and the ones that weren't possible, so that they can't pass by drawing none. The last three
+// compare an overrun in which items arrive with the same overrun without them.
 import random
 import ./model { Item, Shop, kind_count, random_shop }
 
@@ -23,8 +24,18 @@ fn shop_about_to_overrun(edit rng: random.Rng, most_waiting: Int, has_stops: Boo
   shop
 }
 
-fn is_on_time(item: Item, starts: Map<Int, Int>) -> Bool {
-  (starts.get(item.id) else panic("an item is missing")) <= item.latest_start
+// Every kind can reach every other, though some only by a detour, so an arrival can always wait.
+fn shop_with_no_dead_end(edit rng: random.Rng) -> Shop {
+  var listed = Map<(Int, Int), Int>()
+  for from in 0..kind_count {
+    for to in 0..kind_count {
+      if from != to and (to == (from + 1) % kind_count or rng.below(4) > 0) {
+        listed[(from, to)] = rng.below(13)
+      }
+    }
+  }
+
+  Shop.new(listed, rng.below(13))
 }
 
 fn at_time(take shop: Shop, time: Int) -> Shop {
@@ -45,11 +56,11 @@ fn expect_rescues(shop: Shop, ended: Shop, order: [Item], edit tally: Tally) {
 
   var limits = ended.limits(delayed)
   for item in shop.order() {
-    if is_on_time(item, delayed) or not is_on_time(item, expected) { continue }
+    if item.is_on_time_in(delayed) or not item.is_on_time_in(expected) { continue }
     var stricter = copy limits
     stricter[item.id] = item.latest_start
     if ended.can_meet(ended.waiting, stricter, end) {
-      expect is_on_time(item, starts)
+      expect item.is_on_time_in(starts)
       limits = stricter
       tally.due += 1
     } else {
@@ -101,15 +112,15 @@ fn expect_turn_of_arrival(without: Shop, shop: Shop, end: Int, edit tally: Tally
   for id, limit in limits { expect starts.get(id) is some(start) and start <= limit }
 
   arrival = shop.waiting.last() else panic("an item has just arrived")
-  if not is_on_time(arrival, shop.projection()) { return }
+  if not arrival.is_on_time_in(shop.projection()) { return }
   limits[arrival.id] = arrival.latest_start
   if not ended.can_meet(ended.waiting, limits, end) {
     tally.impossible += 1
     return
   }
 
-  expect is_on_time(arrival, starts)
-  if not is_on_time(arrival, ended.timed_from(end, shop.order())) { tally.due += 1 }
+  expect arrival.is_on_time_in(starts)
+  if not arrival.is_on_time_in(ended.timed_from(end, shop.order())) { tally.due += 1 }
 }
 
 test "an arrival during an overrun costs nobody a rescue, and is then rescued if it can be" {
@@ -136,7 +147,7 @@ test "an arrival during an overrun costs nobody a rescue, and is then rescued if
 fn expect_no_rescue_left(shop: Shop, owed: Set<Int>, edit tally: Tally) {
   starts = starts_if_free(shop)
   for item in shop.waiting {
-    if not owed.has(item.id) or is_on_time(item, starts) { continue }
+    if not owed.has(item.id) or item.is_on_time_in(starts) { continue }
     var limits = shop.limits(starts)
     limits[item.id] = item.latest_start
     expect not shop.can_meet(shop.waiting, limits, shop.now)
@@ -149,20 +160,20 @@ test "a cancellation during an overrun leaves no item late that some order could
   has_stops = each(false, true)
   for _ in 0..400 {
     var shop = shop_about_to_overrun(edit rng, 3 + rng.below(4), has_stops)
-    var owed = on_time_ids(shop)
+    var owed = shop.on_time_ids()
     for _ in 0..rng.below(4) {
       shop.pass(1 + rng.below(3))
       if not shop.add(rng.below(kind_count), rng.below(9), rng.below(60)) { continue }
       arrival = shop.waiting[shop.waiting.size - 1]
-      if is_on_time(arrival, shop.projection()) { owed.add(arrival.id) }
+      if arrival.is_on_time_in(shop.projection()) { owed.add(arrival.id) }
     }
 
     if shop.waiting.is_empty() { continue }
     shop.pass(1 + rng.below(8))
-    was_on_time = on_time_ids(shop)
+    was_on_time = shop.on_time_ids()
     shop.cancel([shop.waiting[rng.below(shop.waiting.size)].id])
     expect_no_rescue_left(shop, owed, edit tally)
-    tally.due += on_time_ids(shop).intersection(owed).difference(was_on_time).size
+    tally.due += shop.on_time_ids().intersection(owed).difference(was_on_time).size
   }
 
   expect tally.due >= 20 and tally.impossible >= 20
@@ -172,10 +183,10 @@ test "no mix of changes during an overrun leaves an item late that some order co
   var rng = random.new(each(0..8)), tally = Tally {}
   for _ in 0..300 {
     var shop = shop_about_to_overrun(edit rng, 3 + rng.below(4), rng.below(2) == 0)
-    owed = on_time_ids(shop)
+    owed = shop.on_time_ids()
     shop.pass(1 + rng.below(15))
     for _ in 0..6 {
-      was_on_time = on_time_ids(shop)
+      was_on_time = shop.on_time_ids()
       if shop.waiting.is_empty() { break }
       match rng.below(4) {
         0 if shop.waiting.size < 9 =>
@@ -185,7 +196,7 @@ test "no mix of changes during an overrun leaves an item late that some order co
       }
 
       expect_no_rescue_left(shop, owed, edit tally)
-      tally.due += on_time_ids(shop).intersection(owed).difference(was_on_time).size
+      tally.due += shop.on_time_ids().intersection(owed).difference(was_on_time).size
       shop.pass(rng.below(2))
     }
   }
@@ -193,9 +204,74 @@ test "no mix of changes during an overrun leaves an item late that some order co
   expect tally.due >= 20 and tally.impossible >= 20
 }
 
-fn on_time_ids(shop: Shop) -> Set<Int> {
-  starts = shop.projection()
-  Set.of(shop.waiting.filter(item => is_on_time(item, starts)).map(item => item.id))
+// Ends the overrun at that time, and returns the ids of the items that are then on time.
+fn on_time_after(shop: Shop, end: Int) -> Set<Int> {
+  var ended = at_time(shop, end)
+  started = ended.next()
+  var on_time = ended.on_time_ids()
+  if started is some(item) and end <= item.latest_start { on_time.add(item.id) }
+  on_time
+}
+
+test "whoever would be on time after an overrun still is if one more item arrives during it" {
+  var rng = random.new(each(0..300))
+  var shop = shop_with_no_dead_end(edit rng)
+  has_stops = each(false, true)
+  if has_stops { shop.book_drawn(edit rng, 60) }
+  for _ in 0..1 + rng.below(4) {
+    _ = shop.add(rng.below(kind_count), rng.below(9), rng.below(50))
+  }
+
+  // This starts either an item or a switch, and some items may arrive before it runs over.
+  shop.get_busy()
+  for _ in 0..rng.below(3) {
+    _ = shop.add(rng.below(kind_count), rng.below(9), rng.below(50))
+  }
+
+  shop.finish()
+  shop.pass(1)
+
+  if has_stops { shop.book(rng.below(40), rng.below(10)) }
+  end = shop.now + rng.below(13)
+  var saved = on_time_after(shop, end)
+  for _ in 0..3 {
+    shop.pass(rng.below(end - shop.now + 1))
+    expect shop.add(rng.below(kind_count), rng.below(9), rng.below(70))
+    on_time = on_time_after(shop, end)
+    expect on_time.has_all(saved)
+    saved = on_time
+  }
+}
+
+// `quiet` has the same stops and cancellations, but nothing arrives there.
+test "whoever would be on time after an overrun still is, however many items come and go in it" {
+  var rng = random.new(each(0..300))
+  var shop = shop_with_no_dead_end(edit rng)
+  expect shop.add(0, 5, 0) and shop.next() is not none
+  for _ in 0..3 + rng.below(7) {
+    _ = shop.add(rng.below(kind_count), rng.below(9), rng.below(70))
+  }
+
+  shop.pass(6 + rng.below(8))
+  var quiet = copy shop
+  for _ in 0..30 {
+    match rng.below(12) {
+      0 => {
+        (delay, length) = (rng.below(40), 1 + rng.below(15))
+        shop.book(delay, length)
+        quiet.book(delay, length)
+      }
+      1 => {
+        ids = shop.waiting.filter(_ => rng.below(4) == 0).map(item => item.id)
+        shop.cancel(ids)
+        quiet.cancel(ids)
+      }
+      else => expect shop.add(rng.below(kind_count), rng.below(9), rng.below(200))
+    }
+
+    end = shop.now + 1 + rng.below(6)
+    expect on_time_after(shop, end).has_all(on_time_after(quiet, end))
+  }
 }
 
 test "items that come and go during an overrun leave no trace on the order that follows it" {

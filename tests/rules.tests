@@ -128,11 +128,7 @@ test "on a machine that keeps its times, an item that was ever on time starts on
       }
     }
 
-    starts = shop.projection()
-    for item in shop.waiting {
-      if starts.get(item.id) is some(start) and start <= item.latest_start { promised.add(item.id) }
-    }
-
+    promised.add_all(shop.on_time_ids())
     shop.finish()
     if shop.next() is some(item) and promised.has(item.id) { expect shop.now <= item.latest_start }
   }
@@ -162,94 +158,6 @@ test "a short queue has nobody late if that's possible, and then loses the least
 
     // To end as a stop begins loses no less than to end as it ends, with an item of 0s.
     expect shop.first_fit(end, 0) == shop.first_fit(best_end, 0)
-  }
-}
-
-// Every kind can reach every other, though some only by a detour, so an arrival can always wait.
-fn shop_with_no_dead_end(edit rng: random.Rng) -> Shop {
-  var listed = Map<(Int, Int), Int>()
-  for from in 0..kind_count {
-    for to in 0..kind_count {
-      if from != to and (to == (from + 1) % kind_count or rng.below(4) > 0) {
-        listed[(from, to)] = rng.below(13)
-      }
-    }
-  }
-
-  Shop.new(listed, rng.below(13))
-}
-
-// Ends the overrun at that time, and returns the ids of the items that are then on time.
-fn on_time_after(take shop: Shop, end: Int) -> Set<Int> {
-  var on_time = Set<Int>()
-  shop.pass(end - shop.now)
-  if shop.next() is some(item) and end <= item.latest_start { on_time.add(item.id) }
-  starts = shop.projection()
-  for item in shop.waiting {
-    if starts.get(item.id) is some(start) and start <= item.latest_start { on_time.add(item.id) }
-  }
-
-  on_time
-}
-
-test "whoever would be on time after an overrun still is if one more item arrives during it" {
-  var rng = random.new(each(0..300))
-  var shop = shop_with_no_dead_end(edit rng)
-  has_stops = each(false, true)
-  if has_stops { shop.book_drawn(edit rng, 60) }
-  for _ in 0..1 + rng.below(4) {
-    _ = shop.add(rng.below(kind_count), rng.below(9), rng.below(50))
-  }
-
-  // This starts either an item or a switch, and some items may arrive before it runs over.
-  shop.get_busy()
-  for _ in 0..rng.below(3) {
-    _ = shop.add(rng.below(kind_count), rng.below(9), rng.below(50))
-  }
-
-  shop.finish()
-  shop.pass(1)
-
-  if has_stops { shop.book(rng.below(40), rng.below(10)) }
-  end = shop.now + rng.below(13)
-  var saved = on_time_after(shop, end)
-  for _ in 0..3 {
-    shop.pass(rng.below(end - shop.now + 1))
-    expect shop.add(rng.below(kind_count), rng.below(9), rng.below(70))
-    on_time = on_time_after(shop, end)
-    expect on_time.has_all(saved)
-    saved = on_time
-  }
-}
-
-// `quiet` has the same stops and cancellations, but nothing arrives there.
-test "whoever would be on time after an overrun still is, however many items come and go in it" {
-  var rng = random.new(each(0..300))
-  var shop = shop_with_no_dead_end(edit rng)
-  expect shop.add(0, 5, 0) and shop.next() is not none
-  for _ in 0..3 + rng.below(7) {
-    _ = shop.add(rng.below(kind_count), rng.below(9), rng.below(70))
-  }
-
-  shop.pass(6 + rng.below(8))
-  var quiet = copy shop
-  for _ in 0..30 {
-    match rng.below(12) {
-      0 => {
-        (delay, length) = (rng.below(40), 1 + rng.below(15))
-        shop.book(delay, length)
-        quiet.book(delay, length)
-      }
-      1 => {
-        ids = shop.waiting.filter(_ => rng.below(4) == 0).map(item => item.id)
-        shop.cancel(ids)
-        quiet.cancel(ids)
-      }
-      else => expect shop.add(rng.below(kind_count), rng.below(9), rng.below(200))
-    }
-
-    end = shop.now + 1 + rng.below(6)
-    expect on_time_after(shop, end).has_all(on_time_after(quiet, end))
   }
 }
 
@@ -332,11 +240,7 @@ test "on a machine that keeps its times, only a new stop makes late an item that
       promised = Set()
     }
 
-    starts = shop.projection()
-    for item in shop.waiting {
-      if starts.get(item.id) is some(start) and start <= item.latest_start { promised.add(item.id) }
-    }
-
+    promised.add_all(shop.on_time_ids())
     shop.finish()
     if shop.next() is some(item) and promised.has(item.id) { expect shop.now <= item.latest_start }
   }
